@@ -1,0 +1,55 @@
+# Notes
+
+## Open questions
+- **Does the host choose the numbers and the breaks?** The brief says that the host gives out the
+  numbers and secretly breaks the links. Here the server draws both when the host restarts the
+  cluster, and keeps them from the host too, so that the host can play.
+- **Is agreeing on the wrong player a win?** The brief says "ideally" the highest number, so it is.
+  Agreeing on the highest is a *perfect* win, and is counted apart.
+- **What if someone never sends their note?** The brief has everyone send one in each round, so by
+  default a round waits for them. A host may choose a clock instead, and whoever misses it is silent.
+
+## Rules that always hold
+
+Who may do what:
+- A visitor can read how to play, create an account and sign in, and nothing else.
+- Anyone who is signed in can create a cluster, and is its host. They can join one if they have its code.
+- Someone who isn't in a cluster sees nothing of it. With its code, they see its name and who is in it.
+- Only the host restarts a cluster, calls a game off, adds a bot or removes someone else.
+- Nobody is put in a cluster by someone else.
+- Nobody sends a note or names a leader for another person.
+- Nobody is in charge of the whole server, and no account can look into a game.
+
+The game:
+- A game has 3 to 7 players, and no two have the same freshness number.
+- The breaks always leave some route from every player to every other.
+- The players, the numbers and the breaks don't change once a game has begun.
+- In each of six rounds, a player sends at most one short note, to one other player.
+- A round closes only when everyone has sent their note, or its time is up.
+- Leaders are named only after the sixth round. A note or a choice can't be taken back.
+- The group wins only if everyone names a leader, and they all name the same one.
+- A game that's over never changes.
+
+Secrets, until the game is over:
+- A note appears only to its recipient, after its round closes, and only over a working link.
+- A sender sees what they wrote, and never whether it arrived.
+- Nobody sees another player's number or choice, or which links are broken. That includes the host.
+- A bot knows only what a person in its seat would.
+
+Once it's over, the replay shows the cluster's members every note, including those that vanished.
+
+## Other rules that a player would notice
+- An account is a name and a password. A name has 2 to 12 letters or digits and starts with a letter.
+  There's no mail, so a forgotten password can't be reset.
+- A note has up to 60 characters. Freshness numbers run from 1 to 99.
+- A sixth, a third or half of the links are broken, rounded down, as the host chooses. Everyone is
+  told how many.
+- Everyone sees who has moved in this round, but not whom they wrote to or named.
+- With a clock, a player who misses a round sends nothing, and a missed choice loses the game.
+- Someone who joins during a game waits for the next one. They can watch the earlier replays.
+- If a player leaves or is removed during a game, it's called off. That counts as a game that
+  wasn't won, and its replay has only the rounds that closed.
+- Removing a person changes the cluster's code, so that they can't come straight back.
+- If the host leaves, the person who has been there longest takes over. When the last person
+  leaves, the cluster and its replays are deleted.
+- A cluster's record lists and counts its latest 100 games.
