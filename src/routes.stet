@@ -2,13 +2,9 @@
 import server/backend
 import server/http
 import ./account
-import ./account_mail
 import ./clusters
-import ./people
-import ./reset
 import ./state { database }
 
-// To keep one user from filling the server, add `calls_per_tenant` (`stet doc OVERLOAD`).
 pub fn config() -> http.Config {
   http.Config {
     logged_params: ["id"],  // The log shows each mutation's id, so it mustn't be a secret.
@@ -19,11 +15,7 @@ pub fn config() -> http.Config {
 pub fn add(edit router: backend.Router) {
   account.add_routes(edit router)
   clusters.add_routes(edit router)
-  people.add_routes(edit router)
-  reset.add_routes(edit router)
   backend.add_sign_out(edit router, database)
-  router.background(() => account_mail.send_codes(database))
-  router.background(() => account_mail.send_links(database))
 }
 
 // Says who sent each request.

@@ -4,11 +4,6 @@ import server/members
 import server/saved_state
 import server/store
 import ./cluster { Cluster }
-import ./roles { Role }
-
-// A form shows the message that follows each `where`.
-pub type UserName = Text
-  where not it.is_blank() and it.char_count() <= 100, "Enter a name of up to 100 characters."
 
 pub data ClusterIndexes { member: store.Index<Text> }
 
@@ -21,7 +16,7 @@ pub ClusterIndexes is store.Indexes<Text, Cluster> {
 }
 
 pub type State {
-  pub names: store.Table<Text, UserName> = store.Table(),  // by user id
+  pub names: store.Table<Text, Text> = store.Table(),  // by user id
   pub clusters: store.Table<Text, Cluster, store.InMemory, ClusterIndexes> = store.Table(),
 }
 
@@ -29,33 +24,21 @@ pub State is store.Tables
 
 pub const database = saved_state.Database<State>.new()
 
-// Users sign in with an email address that they've shown is theirs. Their session is in a cookie.
+// Users sign in by name, and their session is in a cookie.
 pub const store_options: saved_state.Options = saved_state.Options {
-  members: members.Options {
-    token_transport: :cookie,
-    names: :confirmed_emails,
-    // So that an admin who leaves can be removed by another. Any admin can then demote or disable
-    // the rest, so say that in your README.
-    top_role: Role.admin.rank(),
-  },
+  members: members.Options { token_transport: :cookie },
 }
 
 pub State is saved_state.Stored {
   keeps_members = true
-  keeps_jobs = true
-  staff_role = Role.staff.rank()  // The lowest rank for an export that takes `Staff`.
 
   // This runs after every change, whichever mutation, job or sign-up made it. If a rule is broken,
-  // nothing is saved. To add a rule, copy one of these, and test it in state.tests.
+  // nothing is saved.
   fn rules(before: State, after: State, edit tx: saved_state.Tx) {
-    // A new table won't compile until it's listed here. Give it a rule, or write `name: _`.
     State { names, clusters } = after
 
     only_own_name = names.all_changes(before.names, (member_id, _, _) => member_id == tx.user_id)
-    tx.guard_rule(
-      "only staff can set someone else's name",
-      only_own_name or tx.role >= Role.staff.rank(),
-    )
+    tx.guard_rule("nobody sets someone else's name", only_own_name)
 
     founded_alone = clusters.all_changes(before.clusters, (_, was, now) => {
       founded = now else return true

@@ -1,0 +1,11 @@
+// A player's name is one short word, so that it fits in a note and on the map.
+import unicode
+
+pub type PlayerName = Text
+  where is_one_word(it), "Use 2 to 12 letters or digits, starting with a letter."
+
+pub fn is_one_word(name: Str) -> Bool {
+  2 <= name.char_count() <= 12 and not name[0].is_digit() and name.chars.all(is_in_word)
+}
+
+pub fn is_in_word(character: Char) -> Bool { character.is_digit() or unicode.is_letter(character) }
