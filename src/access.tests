@@ -1,6 +1,7 @@
 import server/access_test { Customer }
 import server/scenarios
 import ./account { joined }
+import ./clusters { code_of }
 import ./main { play }
 
 with scenarios
@@ -8,12 +9,21 @@ with scenarios
 // This finds each export by itself, and fails if a user can see or change what's another's.
 test "each route keeps users apart" {
   set_time_limit(5m)
-  access_test.run(play, set_up_users, [:shared("/_calls/account/join")])
+  access_test.run(play, set_up_users, [
+    :shared("/_calls/account/join"),
+
+    // A code works for whoever has it.
+    :shared("/_calls/clusters/invitation /_calls/clusters/join"),
+  ])
 }
 
 // This is called for each of two users, on one server.
 fn set_up_users(name: Str) -> Customer {
   (user, signed_out) = (joined(name), joined("old{name}"))
   expect signed_out.post("/_calls/sign_out", "").status() == 204
+
+  id = user.send(Server.clusters.create("{name}'s cluster"))
+  _ = joined("ex{name}").send(Server.clusters.join(code_of(user, id)))
+  user.send(Server.clusters.remove(id, "ex{name}"))
   Customer { people: [user], refused: [(signed_out, "/_calls/account/my_name")] }
 }

@@ -1,4 +1,5 @@
 // A cluster is a group of friends who play together, game after game.
+import calls
 import ../share/basics { max_players }
 
 pub type ClusterName = Text
@@ -7,10 +8,29 @@ pub type ClusterName = Text
 // A bot is a member who has no account. No two members have the same name.
 pub data Member { name: Text, user_id: Text? }
 
+pub fn Member.is_bot(self) -> Bool { @user_id is none }
+
 // The members are in the order that they joined.
-pub data Cluster { name: ClusterName, host_id: Text, members: List<Member> }
+pub data Cluster { name: ClusterName, code: Text, host_id: Text, members: List<Member> }
   where members.size <= max_players
 
 pub fn Cluster.has_member(self, user_id: Str) -> Bool {
   @members.any(member => member.user_id == user_id)
+}
+
+pub fn Cluster.add(edit self, take member: Member) {
+  if @members.size >= max_players {
+    fail calls.invalid("This cluster is full. Its host can remove someone to make room.")
+  }
+
+  @members.push(member)
+}
+
+// If it's the host who goes, the person who has been here longest takes over. Returns none if no
+// person would be left.
+pub fn Cluster.without(self, leaver: Member) -> Cluster? {
+  members = @members.filter(member => member != leaver)
+  longest_here = try members.first_where(member => not member.is_bot())?.user_id
+  host_id = if leaver.user_id == @host_id { longest_here } else { @host_id }
+  Cluster { ..self, host_id, members }
 }

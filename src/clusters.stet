@@ -1,13 +1,18 @@
-// Creating a cluster, and finding one's own.
+// Creating a cluster, joining one and leaving it.
+import calls
 import server/backend { Tx, User }
 import ./access
 import ./account
 import ./cluster { Cluster, Member }
+import ./invite_code
 import ./state { State }
 
 pub type ClusterName = cluster.ClusterName
 
 pub data ClusterCard { key id: Text, name: Text, members: List<Text> }
+pub data ListedMember { key name: Text, is_host: Bool, is_me: Bool, is_bot: Bool }
+pub data Lobby { name: Text, code: Text, members: List<ListedMember>, is_host: Bool }
+pub data Invitation { name: Text, members: List<Text> }
 
 export query mine(user: User, db: State) -> List<ClusterCard> {
   access.clusters_of(db, user).map(((id, saved)) => ClusterCard {
@@ -17,10 +22,65 @@ export query mine(user: User, db: State) -> List<ClusterCard> {
   })
 }
 
+export query lobby(user: User, db: State, id: Text) -> Lobby {
+  saved = access.own_cluster(db, user, id)
+  members = saved.members.map(member => ListedMember {
+    name: member.name,
+    is_host: member.user_id == saved.host_id,
+    is_me: member.user_id == user.id,
+    is_bot: member.is_bot(),
+  })
+
+  Lobby { name: saved.name, code: saved.code, members, is_host: access.is_host(user, saved) }
+}
+
+export query invitation(_user: User, db: State, code: Text) -> Invitation {
+  (_, saved) = access.inviting_cluster(db, code)
+  Invitation { name: saved.name, members: saved.members.map(member => member.name) }
+}
+
 // Returns the new cluster's id.
 export mutation create(user: User, edit db: State, edit tx: Tx, name: ClusterName) -> Text {
   id = tx.new_id()
-  host = Member { name: account.name_of(db, user.id), user_id: user.id }
-  db.clusters.insert(id, Cluster { name, host_id: user.id, members: [host] })
+  code = invite_code.draw()
+  db.clusters.insert(id, Cluster { name, code, host_id: user.id, members: [as_member(db, user)] })
   id
+}
+
+// Returns the cluster's id. Joining a second time changes nothing.
+export mutation join(user: User, edit db: State, code: Text) -> Text {
+  var (id, saved) = access.inviting_cluster(db, code)
+  if not saved.has_member(user.id) {
+    saved.add(as_member(db, user))
+    db.clusters.put(id, saved)
+  }
+
+  id
+}
+
+export mutation leave(user: User, edit db: State, id: Text) {
+  saved = access.own_cluster(db, user, id)
+  save_without(edit db, id, saved, as_member(db, user))
+}
+
+export mutation remove(user: User, edit db: State, id: Text, name: Text) {
+  saved = access.hosted_cluster(db, user, id)
+  leaver = saved.members.first_where(member => member.name == name)
+    else fail calls.invalid("They have already left.")
+
+  // A person who is removed still knows the old code.
+  code = if leaver.is_bot() { saved.code } else { invite_code.draw() }
+  save_without(edit db, id, Cluster { ..saved, code }, leaver)
+}
+
+fn as_member(db: State, user: User) -> Member {
+  Member { name: account.name_of(db, user.id), user_id: user.id }
+}
+
+fn save_without(edit db: State, id: Str, saved: Cluster, leaver: Member) {
+  if saved.without(leaver) is some(smaller) {
+    db.clusters.put(id, smaller)
+  } else {
+    db.clusters.remove(id)
+  }
 }

@@ -1,9 +1,21 @@
+import tasks
 import test_tabs { css, open_tab }
-import server/scenarios
+import server/scenarios { TestClient, becomes_true, wait }
 import ./account { join_by_form, joined }
 import ./main { play }
 
 with scenarios
+
+// Makes a cluster of new users, of whom the first is the host. Returns its id and their clients.
+pub fn gathered(names: [Str]) -> (Text, List<TestClient>) {
+  people = names.map(name => joined(name))
+  id = people[0].send(Server.clusters.create("Game night"))
+  code = code_of(people[0], id)
+  for person in people[1..] { _ = person.send(Server.clusters.join(code)) }
+  (id, people)
+}
+
+pub fn code_of(member: TestClient, id: Str) -> Text { member.send(Server.clusters.lobby(id)).code }
 
 test "the first screen lists only one's own clusters, newest first" with test_tabs {
   play(() => {
@@ -18,5 +30,77 @@ test "the first screen lists only one's own clusters, newest first" with test_ta
     }
 
     expect tab.texts(css(".cluster-card h2")) == ["Game night", "Lunch"]
+  })
+}
+
+test "a newcomer follows the host's link, makes an account and joins" with test_tabs {
+  play(() => {
+    (id, people) = gathered(["Ann"])
+    (host, path) = (people[0].open_tab("/clusters/{id}"), "/join/{code_of(people[0], id)}")
+    host.click("Copy link")
+    expect host.copied() is some(link) and link.ends_with(path)
+
+    guest = open_tab(path, browser: "phone")
+    join_by_form(guest, "Bo")
+    expect guest.is_visible("Already here: Ann")
+    guest.click("Join this cluster")
+    expect guest.address() == "/clusters/{id}" and not guest.is_visible("Remove Ann")
+    expect becomes_true(2s, () => host.texts(css(".roster strong")) == ["Ann", "Bo"])
+    expect host.is_visible("2 of 7")
+  })
+}
+
+test "a code can be typed in lower case, and a wrong one is explained" with test_tabs {
+  play(() => {
+    (id, people) = gathered(["Ann"])
+    tab = joined("Bo").open_tab("/")
+    tab.type("Invite code", "AAAAAAAA")
+    tab.click("Join")
+    expect tab.has_text(css("main"), "No cluster has that code.")
+    wait(1s)
+    tab.type("Invite code", code_of(people[0], id).lower_ascii())
+    tab.click("Join")
+    expect tab.address() == "/clusters/{id}"
+  })
+}
+
+test "joining twice takes one seat, and of three who race for the last, one gets it" {
+  play(() => {
+    (id, people) = gathered(["Ann", "Bo", "Cy", "Di", "Ed", "Flo"])
+    code = code_of(people[0], id)
+    _ = people[1].send(Server.clusters.join(code))
+    late = ["Gus", "Hal", "Ivy"].map(name => joined(name))
+    replies = tasks.map_index(late.size, i => late[i].post_call(Server.clusters.join(code)))
+    expect replies.count(reply => reply.status() == 200) == 1
+    expect replies.count(reply => reply.contains("This cluster is full.")) == 2
+  })
+}
+
+test "only the host removes someone, who then can't come back with the old code" with test_tabs {
+  play(() => {
+    (id, people) = gathered(["Ann", "Bo", "Cy"])
+    old_code = code_of(people[1], id)
+    expect people[2].send(Server.clusters.remove(id, "Bo")) fails e and e.kind is :forbidden
+
+    host = people[0].open_tab("/clusters/{id}")
+    host.click("Remove Bo")
+    host.click("Remove")
+    expect host.texts(css(".roster strong")) == ["Ann", "Cy"]
+    expect people[1].send(Server.clusters.lobby(id)) fails e and e.kind is :not_found
+    expect people[1].send(Server.clusters.join(old_code)) fails e and e.kind is :not_found
+  })
+}
+
+test "a host who leaves hands over, and the last to leave deletes the cluster" with test_tabs {
+  play(() => {
+    (id, people) = gathered(["Ann", "Bo", "Cy"])
+    (code, tab) = (code_of(people[0], id), people[0].open_tab("/clusters/{id}"))
+    tab.click("Leave the cluster")
+    tab.click("Leave")
+    expect tab.is_visible("You aren't in a cluster yet.")
+    expect people[1..].map(it => it.send(Server.clusters.lobby(id)).is_host) == [true, false]
+
+    for person in people[1..] { person.send(Server.clusters.leave(id)) }
+    expect people[0].send(Server.clusters.invitation(code)) fails e and e.kind is :not_found
   })
 }

@@ -4,11 +4,13 @@ import server/members
 import server/saved_state
 import server/store
 import ./cluster { Cluster }
+import ./cluster_rules
 
-pub data ClusterIndexes { member: store.Index<Text> }
+pub data ClusterIndexes { code: store.Index<Text>, member: store.Index<Text> }
 
 pub ClusterIndexes is store.Indexes<Text, Cluster> {
   fn add_keys(edit self, _id: Text, saved: Cluster) {
+    @code.add_unique(saved.code)
     for each_member in saved.members {
       if each_member.user_id is some(user_id) { @member.add(user_id) }
     }
@@ -40,11 +42,25 @@ pub State is saved_state.Stored {
     only_own_name = names.all_changes(before.names, (member_id, _, _) => member_id == tx.user_id)
     tx.guard_rule("nobody sets someone else's name", only_own_name)
 
-    founded_alone = clusters.all_changes(before.clusters, (_, was, now) => {
-      founded = now else return true
-      was is not none or founded.host_id == tx.user_id
+    joins = clusters.all_changes(before.clusters, (_, was, now) => {
+      cluster_rules.people_join_by_themselves(was, now, tx.user_id)
     })
 
-    tx.guard_rule("whoever creates a cluster is its host", founded_alone)
+    kept_joins = tx.keeps_rule("people join by themselves, and only the host adds a bot", joins)
+    proved require kept_joins
+
+    removals = clusters.all_changes(before.clusters, (_, was, now) => {
+      cluster_rules.only_host_removes_others(was, now, tx.user_id)
+    })
+
+    kept_removals = tx.keeps_rule("only the host removes someone else", removals)
+    proved require kept_removals
+
+    hosts = clusters.all_changes(before.clusters, (_, was, now) => {
+      cluster_rules.only_host_hands_over(was, now, tx.user_id)
+    })
+
+    kept_hosts = tx.keeps_rule("whoever creates a cluster is its host, until they hand over", hosts)
+    proved require kept_hosts
   }
 }

@@ -1,4 +1,5 @@
 // The first screen lists the clusters that someone is in, and lets them start or join another.
+import router
 import ../../src/clusters { ClusterCard }
 import ./layout { Field, Shell }
 
@@ -10,21 +11,37 @@ view HomeScreen() at "/" in Shell {
   <ul class="cluster-cards">
     for card in @cards { <li><Card card={card}/></li> }
   </ul>
-  <form
-    class="card"
-    on.submit={
-      _ = await Server.clusters.create(form)
-      form.reset()
-    }
-  >
-    <Field label="Cluster name" name="name" required autocomplete="off"/>
-    <button class="primary">"Create a cluster"</button>
-  </form>
+  <div class="halves">
+    <form class="card" on.submit={open_cluster(await Server.clusters.create(form))}>
+      <h2>"Host a game"</h2>
+      <Field
+        label="Cluster name"
+        name="name"
+        placeholder="Friday night"
+        required
+        autocomplete="off"
+      />
+      <button class="primary">"Create a cluster"</button>
+    </form>
+    <form class="card" on.submit={open_cluster(await Server.clusters.join(form))}>
+      <h2>"Join your friends"</h2>
+      <Field
+        label="Invite code"
+        name="code"
+        required
+        autocomplete="off"
+        autocapitalize="characters"
+      />
+      <button>"Join"</button>
+    </form>
+  </div>
 }
 
+fn open_cluster(id: Str) { router.push("/clusters/{id}") }
+
 view Card(card: ClusterCard) {
-  <div class="card cluster-card">
+  <a class="card cluster-card" href="/clusters/{card.id}">
     <h2>{card.name}</h2>
     <p class="muted">{card.members.join(", ")}</p>
-  </div>
+  </a>
 }

@@ -1,0 +1,34 @@
+// A cluster between games: who is in it, and how it has done.
+import router
+import widgets/dialog
+import ../../src/clusters
+import ./layout { Shell }
+import ./roster { Roster }
+
+view LobbyScreen(id: Text) at "/clusters/{id}" in Shell {
+  live lobby = await Server.clusters.lobby(id)
+
+  <title>{@lobby.name}</title>
+  <header>
+    <h1>{@lobby.name}</h1>
+    <button class="ghost" on.click={leave(id)}>"Leave the cluster"</button>
+  </header>
+  <div class="halves">
+    <Roster id={id} lobby={@lobby}/>
+  </div>
+}
+
+action leave(id: Text) {
+  skip if running
+
+  detail = "Any game that you're playing is called off. If you're the last person here, the cluster and its replays are deleted."
+  if await dialog.confirm(
+    "Leave this cluster?",
+    detail: detail,
+    accept: "Leave",
+    is_destructive: true,
+  ) {
+    await Server.clusters.leave(id)
+    router.push("/")
+  }
+}

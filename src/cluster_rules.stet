@@ -1,0 +1,27 @@
+// How a cluster may change. `State.rules` asks these about each row that a change has touched.
+// `was` is none for a row that's being added, and `now` is none for one that's being deleted.
+import ./cluster { Cluster, Member }
+
+pub fn people_join_by_themselves(was: Cluster?, now: Cluster?, user_id: Str) -> Bool {
+  changed = now else return true
+  changed.members.all(member => {
+    is_in(was, member) or member.user_id == user_id or (member.is_bot() and was?.host_id == user_id)
+  })
+}
+
+pub fn only_host_removes_others(was: Cluster?, now: Cluster?, user_id: Str) -> Bool {
+  earlier = was else return true
+  earlier.host_id == user_id or earlier.members.all(member => {
+    is_in(now, member) or member.user_id == user_id or (member.is_bot() and now is none)
+  })
+}
+
+pub fn only_host_hands_over(was: Cluster?, now: Cluster?, user_id: Str) -> Bool {
+  changed = now else return true
+  earlier = was else return changed.host_id == user_id
+  changed.host_id == earlier.host_id or earlier.host_id == user_id
+}
+
+fn is_in(saved: Cluster?, member: Member) -> Bool {
+  saved is some(found) and found.members.has(member)
+}
