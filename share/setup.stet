@@ -1,0 +1,15 @@
+// What a host chooses when they restart a cluster.
+import ./basics { PlayerCount }
+
+pub table Damage | label: Str | sixths: Size {
+  flaky          | "Flaky"    | 1
+  degraded       | "Degraded" | 2
+  meltdown       | "Meltdown" | 3
+}
+
+pub fn link_count(players: PlayerCount) -> Size { players * (players - 1) }
+
+pub fn Damage.break_count(self, players: PlayerCount) -> Size { link_count(players) * @sixths / 6 }
+
+expect Damage.all.map(damage => damage.break_count(3)) == [1, 2, 3]
+expect Damage.all.map(damage => damage.break_count(5)) == [3, 6, 10]
