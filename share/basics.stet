@@ -15,3 +15,20 @@ pub type Seat = Size
 
 // A link carries notes one way. The way back is another link.
 pub data Link { from: Seat, to: Seat }
+
+pub const max_freshness = 99
+
+pub type Freshness = Int where 1 <= it <= max_freshness
+pub type Round = Size where 1 <= it <= round_count
+
+pub const max_note_length = 60
+
+pub type NoteText = Text
+  where not it.is_blank() and it.char_count() <= max_note_length,
+    "Write a note of up to 60 characters."
+
+pub data Note { round: Round, from: Seat, to: Seat, text: NoteText } where from != to
+
+pub fn Note.link(self) -> Link { Link { from: @from, to: @to } }
+
+pub data Choice { voter: Seat, leader: Seat }

@@ -1,0 +1,40 @@
+// What's drawn when a cluster is restarted: everyone's number, and the links that are broken.
+import ../share/basics {
+  Freshness, Link, max_freshness, max_players, min_players, PlayerCount, Seat,
+}
+import ../share/setup { Damage }
+import ./cluster { Member }
+import ./network
+
+// A bot has no `user_id`.
+pub data Player { name: Text, user_id: Text?, freshness: Freshness }
+
+pub data Deal { players: List<Player>, broken: List<Link> }
+  where min_players <= players.size <= max_players
+    and has_no_ties(players)
+    and network.is_connected(players.size, broken)
+
+fn has_no_ties(players: [Player]) -> Bool {
+  players.all(player => players.count(other => other.freshness == player.freshness) == 1)
+}
+
+pub fn draw(members: [Member], damage: Damage) -> Deal {
+  size = PlayerCount.of(members.size) else panic("a restart counts the players first")
+  numbers = network.draw(List.filled_by(max_freshness, i => i + 1), size)
+  players = List.filled_by(size, seat => Player {
+    name: members[seat].name,
+    user_id: members[seat].user_id,
+    freshness: numbers[seat],
+  })
+
+  Deal { players, broken: network.draw_breaks(size, damage) }
+}
+
+pub fn Deal.seat_of(self, user_id: Str) -> Seat? {
+  @players.find_where(player => player.user_id == user_id)
+}
+
+pub fn Deal.is_freshest(self, seat: Seat) -> Bool {
+  candidate = @players.get(seat) else return false
+  @players.all(player => player.freshness <= candidate.freshness)
+}

@@ -1,0 +1,123 @@
+// One game, from a restart to its outcome. Nothing here knows about accounts or the store.
+import calls
+import ../share/basics { Choice, Note, NoteText, Round, round_count, Seat }
+import ../share/outcome { Outcome }
+import ../share/setup { Damage }
+import ./deal { Deal }
+
+pub type RoundCount = Size where it <= round_count
+pub type Status = running | decided | called_off
+
+// `notes` has every note that was sent, whether or not it arrived.
+pub data Game {
+  deal: Deal,
+  damage: Damage,
+  started: Moment,
+  status: Status = :running,
+  closed_rounds: RoundCount = 0,
+  notes: List<Note> = [],
+  choices: List<Choice> = [],
+}
+
+pub fn Game.is_over(self) -> Bool { @status != :running }
+
+// The round that notes are being written for. It's none once it's time to name a leader.
+pub fn Game.round(self) -> Round? { Round.of(@closed_rounds + 1) }
+
+// A turn is one of the rounds, or the vote that follows them.
+pub fn Game.has_moved(self, seat: Seat) -> Bool {
+  match @round() {
+    some(round) => @notes.any(note => note.round == round and note.from == seat)
+    none => @choices.any(choice => choice.voter == seat)
+  }
+}
+
+pub fn Game.has_everyone_moved(self) -> Bool {
+  claim result == every seat in 0..@deal.players.size { @has_moved(seat) }
+
+  for seat in 0..@deal.players.size {
+    if not @has_moved(seat) { return false }
+  }
+
+  true
+}
+
+// The sender says which round they wrote for, so that a late note can't use up their next turn.
+pub fn Game.send(edit self, round: Round, from: Seat, to: Seat, text: NoteText) {
+  // The breaks play no part in this, so a sender learns nothing from being accepted.
+  claim succeeds
+    == (not old @is_over()
+      and round == old @closed_rounds + 1
+      and not old @has_moved(from)
+      and to != from
+      and to < @deal.players.size)
+
+  @check_running()
+  if @round() != round {
+    fail calls.invalid("Round {round} isn't open, so that note wasn't sent.")
+  }
+
+  if @has_moved(from) {
+    fail calls.invalid("You've already sent your note for this round.")
+  }
+
+  if to == from or to >= @deal.players.size {
+    fail calls.invalid("Choose another player to write to.")
+  }
+
+  @notes.push(Note { round, from, to, text })
+}
+
+pub fn Game.name_leader(edit self, voter: Seat, leader: Seat) {
+  @check_running()
+  if @round() is not none {
+    fail calls.invalid("Leaders are named after the sixth round.")
+  }
+
+  if @has_moved(voter) { fail calls.invalid("You've already named a leader.") }
+  if leader >= @deal.players.size { fail calls.invalid("Choose one of the players.") }
+  @choices.push(Choice { voter, leader })
+}
+
+pub fn Game.check_running(self) {
+  if @is_over() { fail calls.invalid("This game is already over.") }
+}
+
+pub fn Game.close_turn(edit self) {
+  if @closed_rounds < round_count { @closed_rounds += 1 } else { @status = :decided }
+}
+
+// How the game ended, or none if it's still running.
+pub fn Game.outcome(self) -> Outcome? {
+  spec is_win = result is some(ended) and ended.is_win
+  claim (result is none) == (@status == :running)
+  claim is_win == (@status == :decided and @all_agree())
+  claim if is_win {
+    every choice in @choices { (result == :perfect) == @deal.is_freshest(choice.leader) }
+  }
+
+  match (@status, @agreed_leader()) {
+    (:running, _) => none
+    (:called_off, _) => :called_off
+    (:decided, none) => :split
+    (:decided, some(leader)) => if @deal.is_freshest(leader) { :perfect } else { :stale }
+  }
+}
+
+spec fn Game.all_agree(self) -> Bool {
+  every seat in 0..@deal.players.size {
+    any choice in @choices { choice.voter == seat }
+  }
+    and every one in @choices {
+      every other in @choices { one.leader == other.leader }
+    }
+}
+
+fn Game.agreed_leader(self) -> Seat? {
+  leader = (try @choices.first()).leader
+  for seat in 0..@deal.players.size {
+    if not @choices.any(choice => choice.voter == seat) { return none }
+  }
+
+  if @choices.all(choice => choice.leader == leader) { leader } else { none }
+}
