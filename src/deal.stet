@@ -6,8 +6,9 @@ import ../share/setup { Damage }
 import ./cluster { Member }
 import ./network
 
-// A bot has no `user_id`.
 pub data Player { name: Text, user_id: Text?, freshness: Freshness }
+
+pub fn Player.is_bot(self) -> Bool { @user_id is none }
 
 pub data Deal { players: List<Player>, broken: List<Link> }
   where min_players <= players.size <= max_players

@@ -42,6 +42,14 @@ pub fn Game.has_everyone_moved(self) -> Bool {
   true
 }
 
+pub fn Game.has_arrived(self, note: Note) -> Bool {
+  note.round <= @closed_rounds and not @deal.broken.has(note.link())
+}
+
+pub fn Game.choice_of(self, voter: Seat) -> Seat? {
+  @choices.first_where(choice => choice.voter == voter)?.leader
+}
+
 // The sender says which round they wrote for, so that a late note can't use up their next turn.
 pub fn Game.send(edit self, round: Round, from: Seat, to: Seat, text: NoteText) {
   // The breaks play no part in this, so a sender learns nothing from being accepted.

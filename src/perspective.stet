@@ -1,0 +1,69 @@
+// All that one player may know while a game is running. It's what their page is sent.
+import ../share/basics { Choice, Freshness, Link, Note, Round, Seat }
+import ./deal { Deal }
+import ./game { Game }
+
+pub data Peer { name: Text, is_bot: Bool, has_moved: Bool }
+
+// `peers` has every player by seat, including this one. `round` is none during the vote.
+pub data Perspective {
+  seat: Seat,
+  freshness: Freshness,
+  peers: List<Peer>,
+  round: Round?,
+  break_count: Size,
+  inbox: List<Note>,
+  outbox: List<Note>,
+  choice: Seat?,
+}
+
+pub fn of(played: Game, seat: Seat) -> Perspective {
+  require seat < played.deal.players.size
+
+  // A note appears only to its recipient, after its round closes, and only over a working link.
+  // Every such note does appear.
+  claim every note: Note {
+    result.inbox.has(note)
+      == (played.notes.has(note)
+        and note.to == seat
+        and note.round <= played.closed_rounds
+        and not played.deal.broken.has(Link { from: note.from, to: seat }))
+  }
+
+  claim every note: Note {
+    result.outbox.has(note) == (played.notes.has(note) and note.from == seat)
+  }
+
+  players = played.deal.players
+  Perspective {
+    seat,
+    freshness: players[seat].freshness,
+    peers: List.filled_by(players.size, other => peer(played, other)),
+    round: played.round(),
+    break_count: played.damage.break_count(players.size),
+    inbox: played.notes.filter(note => note.to == seat and played.has_arrived(note)),
+    outbox: played.notes.filter(note => note.from == seat),
+    choice: played.choice_of(seat),
+  }
+}
+
+fn peer(played: Game, seat: Seat) -> Peer {
+  player = played.deal.players[seat]
+  Peer { name: player.name, is_bot: player.is_bot(), has_moved: played.has_moved(seat) }
+}
+
+// A player would see just the same if everyone else had other numbers, and other links were broken,
+// apart from those that lead to them. So they can't tell whether their own notes arrived.
+pub proof fn hides_the_deal(played: Game, seat: Seat, other: Deal) {
+  require seat < played.deal.players.size and other.players.size == played.deal.players.size
+  require every at, player in played.deal.players {
+    other.players[at].name == player.name and other.players[at].user_id == player.user_id
+  }
+
+  require other.players[seat].freshness == played.deal.players[seat].freshness
+  require every link: Link {
+    if link.to == seat { other.broken.has(link) == played.deal.broken.has(link) }
+  }
+
+  claim of(Game { ..played, deal: other }, seat) == of(played, seat)
+}
