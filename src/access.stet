@@ -1,10 +1,16 @@
 // Who may see and do what. Queries and mutations get their rows from these functions, and don't
 // test the user themselves.
 import calls
-import server/backend { User }
+import server/backend { Tx, User }
+import server/private_rows
+import ../share/basics { Seat }
 import ./cluster { Cluster }
+import ./game { Game }
 import ./invite_code
+import ./perspective { Perspective }
 import ./state { State }
+
+// ## Clusters
 
 // The user's clusters with their ids, newest first.
 pub fn clusters_of(db: State, user: User) -> List<(Text, Cluster)> {
@@ -34,3 +40,49 @@ pub fn inviting_cluster(db: State, code: Str) -> (Text, Cluster) {
   db.clusters.find(it => it.code, invite_code.from_typed(code))
     else fail calls.not_found("No cluster has that code. It may have changed, so ask the host.")
 }
+
+// ## Games
+// A saved game is private to its cluster, and even a member isn't shown all of it until it's over.
+
+fn read_game(db: State, user_id: Str, id: Str, term: Int) -> Game? {
+  claim if result is not none {
+    db.clusters.row(id) is some(saved) and saved.has_member(user_id)
+  }
+
+  if not (try db.clusters.get(id)).has_member(user_id) { return none }
+  stored = try db.games.get((id, term))
+  copy try stored.read(private_rows.read_as(id))
+}
+
+// How much of a game someone may see. A member who joined after it began sees nothing yet.
+pub type Sight = own_seat(Perspective) | nothing | everything(Game)
+
+// This is the only way for a query to get at a game.
+pub fn sight_of_game(db: State, user: User, id: Str, term: Int) -> Sight {
+  claim if succeeds and result is :everything(shown) { shown.status != :running }
+
+  played = read_game(db, user.id, id, term) else fail no_such_game()
+  if played.is_over() { return :everything(played) }
+  seat = played.deal.seat_of(user.id) else return :nothing
+  :own_seat(perspective.of(played, seat))
+}
+
+// The rest return a game with its secrets. Each takes a Tx, which a query doesn't have.
+
+pub fn game_to_change(db: State, tx: Tx, id: Str, term: Int) -> Game {
+  read_game(db, tx.user_id, id, term) else fail no_such_game()
+}
+
+pub fn seat_in_game(db: State, tx: Tx, id: Str, term: Int) -> (Game, Seat) {
+  played = game_to_change(db, tx, id, term)
+  seat = played.deal.seat_of(tx.user_id)
+    else fail calls.forbidden("You joined after this game began. You'll be in the next one.")
+  (played, seat)
+}
+
+pub fn running_game(db: State, tx: Tx, id: Str) -> Game? {
+  played = try read_game(db, tx.user_id, id, (try db.clusters.get(id)).latest_term)
+  if played.is_over() { none } else { played }
+}
+
+fn no_such_game() -> calls.CallError { calls.not_found("That game isn't in any of your clusters.") }

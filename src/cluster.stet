@@ -10,9 +10,14 @@ pub data Member { name: Text, user_id: Text? }
 
 pub fn Member.is_bot(self) -> Bool { @user_id is none }
 
-// The members are in the order that they joined.
-pub data Cluster { name: ClusterName, code: Text, host_id: Text, members: List<Member> }
-  where members.size <= max_players
+// The members are in the order that they joined. `latest_term` is 0 until the first game.
+pub data Cluster {
+  name: ClusterName,
+  code: Text,
+  host_id: Text,
+  members: List<Member>,
+  latest_term: Int = 0,
+} where members.size <= max_players
 
 pub fn Cluster.has_member(self, user_id: Str) -> Bool {
   @members.any(member => member.user_id == user_id)

@@ -58,29 +58,37 @@ export mutation join(user: User, edit db: State, code: Text) -> Text {
   id
 }
 
-export mutation leave(user: User, edit db: State, id: Text) {
+export mutation leave(user: User, edit db: State, edit tx: Tx, id: Text) {
   saved = access.own_cluster(db, user, id)
-  save_without(edit db, id, saved, as_member(db, user))
+  save_without(edit db, tx, id, saved, as_member(db, user))
 }
 
-export mutation remove(user: User, edit db: State, id: Text, name: Text) {
+export mutation remove(user: User, edit db: State, edit tx: Tx, id: Text, name: Text) {
   saved = access.hosted_cluster(db, user, id)
   leaver = saved.members.first_where(member => member.name == name)
     else fail calls.invalid("They have already left.")
 
   // A person who is removed still knows the old code.
   code = if leaver.is_bot() { saved.code } else { invite_code.draw() }
-  save_without(edit db, id, Cluster { ..saved, code }, leaver)
+  save_without(edit db, tx, id, Cluster { ..saved, code }, leaver)
 }
 
 fn as_member(db: State, user: User) -> Member {
   Member { name: account.name_of(db, user.id), user_id: user.id }
 }
 
-fn save_without(edit db: State, id: Str, saved: Cluster, leaver: Member) {
-  if saved.without(leaver) is some(smaller) {
-    db.clusters.put(id, smaller)
-  } else {
-    db.clusters.remove(id)
+fn save_without(edit db: State, tx: Tx, id: Str, saved: Cluster, leaver: Member) {
+  smaller = saved.without(leaver) else return delete(edit db, id)
+  var running = access.running_game(db, tx, id)
+  if edit running is some(played) and played.deal.players.any(it => it.name == leaver.name) {
+    played.call_off()
+    db.put_game(id, saved.latest_term, played)
   }
+
+  db.clusters.put(id, smaller)
+}
+
+fn delete(edit db: State, id: Str) {
+  db.clusters.remove(id)
+  _ = db.games.remove_range(:under(id))
 }

@@ -87,7 +87,12 @@ pub fn Game.name_leader(edit self, voter: Seat, leader: Seat) {
   @choices.push(Choice { voter, leader })
 }
 
-pub fn Game.check_running(self) {
+pub fn Game.call_off(edit self) {
+  @check_running()
+  @status = :called_off
+}
+
+fn Game.check_running(self) {
   if @is_over() { fail calls.invalid("This game is already over.") }
 }
 

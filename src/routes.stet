@@ -3,6 +3,7 @@ import server/backend
 import server/http
 import ./account
 import ./clusters
+import ./games
 import ./state { database }
 
 pub fn config() -> http.Config {
@@ -15,6 +16,7 @@ pub fn config() -> http.Config {
 pub fn add(edit router: backend.Router) {
   account.add_routes(edit router)
   clusters.add_routes(edit router)
+  games.add_routes(edit router)
   backend.add_sign_out(edit router, database)
 }
 

@@ -1,10 +1,12 @@
 // What the server saves, and the rules that it follows. Rows are held in memory, and each change is
 // synced to a log on disk before the reply is sent.
 import server/members
+import server/private_rows { Private }
 import server/saved_state
 import server/store
 import ./cluster { Cluster }
 import ./cluster_rules
+import ./game { Game }
 
 pub data ClusterIndexes { code: store.Index<Text>, member: store.Index<Text> }
 
@@ -20,9 +22,16 @@ pub ClusterIndexes is store.Indexes<Text, Cluster> {
 pub type State {
   pub names: store.Table<Text, Text> = store.Table(),  // by user id
   pub clusters: store.Table<Text, Cluster, store.InMemory, ClusterIndexes> = store.Table(),
+
+  // By the cluster's id and the term. Each row's owner is its cluster.
+  pub games: store.Table<(Text, Int), Private<Game>> = store.Table(),
 }
 
 pub State is store.Tables
+
+pub fn State.put_game(edit self, cluster_id: Str, term: Int, take played: Game) {
+  @games.put((cluster_id, term), Private(cluster_id, played))
+}
 
 pub const database = saved_state.Database<State>.new()
 
@@ -37,7 +46,7 @@ pub State is saved_state.Stored {
   // This runs after every change, whichever mutation, job or sign-up made it. If a rule is broken,
   // nothing is saved.
   fn rules(before: State, after: State, edit tx: saved_state.Tx) {
-    State { names, clusters } = after
+    State { names, clusters, games: _ } = after
 
     only_own_name = names.all_changes(before.names, (member_id, _, _) => member_id == tx.user_id)
     tx.guard_rule("nobody sets someone else's name", only_own_name)

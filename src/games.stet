@@ -1,0 +1,70 @@
+// Restarting a cluster, and playing. As in Raft, each of a cluster's games is a numbered term.
+import calls
+import server/backend { Tx, User }
+import ../share/basics { min_players, NoteText, Round, Seat }
+import ../share/outcome { Outcome }
+import ../share/setup { Damage }
+import ./access
+import ./cluster { Cluster }
+import ./deal
+import ./game { Game }
+import ./perspective { Perspective }
+import ./state { State }
+import ./turns
+
+pub type Board = playing(Perspective) | sitting_out | over(Outcome?)
+
+export query board(user: User, db: State, id: Text, term: Int) -> Board {
+  match access.sight_of_game(db, user, id, term) {
+    :own_seat(known) => :playing(known)
+    :nothing => :sitting_out
+    :everything(played) => :over(played.outcome())
+  }
+}
+
+// Returns the new game's term.
+export mutation restart(user: User, edit db: State, edit tx: Tx, id: Text, damage: Damage) -> Int {
+  saved = access.hosted_cluster(db, user, id)
+  if access.running_game(db, tx, id) is not none {
+    fail calls.invalid("A game is already running.")
+  }
+
+  if saved.members.size < min_players {
+    fail calls.invalid("It takes at least {min_players} players.")
+  }
+
+  term = saved.latest_term + 1
+  db.clusters.put(id, Cluster { ..saved, latest_term: term })
+  db.put_game(id, term, Game { deal: deal.draw(saved.members, damage), damage, started: tx.now })
+  term
+}
+
+export mutation send(
+  edit db: State,
+  edit tx: Tx,
+  id: Text,
+  term: Int,
+  round: Round,
+  to: Seat,
+  text: NoteText,
+) {
+  var (played, seat) = access.seat_in_game(db, tx, id, term)
+  played.send(round, seat, to, text)
+  turns.close_if_ready(edit played)
+  db.put_game(id, term, played)
+}
+
+export mutation name_leader(edit db: State, edit tx: Tx, id: Text, term: Int, leader: Seat) {
+  var (played, seat) = access.seat_in_game(db, tx, id, term)
+  played.name_leader(seat, leader)
+  turns.close_if_ready(edit played)
+  db.put_game(id, term, played)
+}
+
+// This names the term, so that a screen that's out of date can't call off a later game.
+export mutation call_off(user: User, edit db: State, edit tx: Tx, id: Text, term: Int) {
+  _ = access.hosted_cluster(db, user, id)
+  var played = access.game_to_change(db, tx, id, term)
+  played.call_off()
+  db.put_game(id, term, played)
+}

@@ -1,0 +1,166 @@
+// Games that are played by calling the server directly, as anyone could.
+import tasks
+import server/scenarios { TestClient, anonymous, kill, start }
+import ./account { joined }
+import ./clusters { code_of, gathered }
+import ./main { play }
+
+with scenarios
+
+// Friends who are playing their cluster's first game. `people` is by seat.
+pub data Party { id: Text, people: List<TestClient>, term: Int = 1 }
+
+pub fn started(names: [Str] = ["Ann", "Bo", "Cy"], damage: Damage = :flaky) -> Party {
+  (id, people) = gathered(names)
+  _ = people[0].send(Server.games.restart(id, damage))
+  Party { id, people }
+}
+
+pub fn Party.board_of(self, seat: Seat) -> Board {
+  @people[seat].send(Server.games.board(@id, @term))
+}
+
+pub fn Party.known_to(self, seat: Seat) -> Perspective {
+  :playing(known) = @board_of(seat) else panic("they aren't playing")
+  known
+}
+
+pub fn Party.write(self, round: Round, from: Seat, to: Seat, text: NoteText) {
+  @people[from].send(Server.games.send(@id, @term, round, to, text))
+}
+
+// Everyone writes to the next seat in odd rounds, and to the one before in even rounds. A note such
+// as "r2 0>1" gives its round, its sender and its recipient.
+pub fn Party.play_rounds(self, first: Round = 1, last: Round = 6) {
+  size = @people.size
+  for round in first..=last {
+    for from in 0..size {
+      to = (from + if round % 2 == 1 { 1 } else { size - 1 }) % size
+      @write(round, from, to, "r{round} {from}>{to}")
+    }
+  }
+}
+
+pub fn Party.vote(self, leaders: [Seat]) {
+  for voter, leader in leaders {
+    @people[voter].send(Server.games.name_leader(@id, @term, leader))
+  }
+}
+
+fn Party.outcome(self) -> Outcome? {
+  :over(ended) = @board_of(0) else return none
+  ended
+}
+
+test "a game runs through six rounds and a vote, and survives a restart of the server" {
+  play(() => {
+    party = started()
+    party.play_rounds(last: 3)
+    known = party.known_to(1)
+    kill()
+    start([])
+    expect party.known_to(1) == known and known.round == 4
+
+    party.play_rounds(first: 4)
+
+    // Each of the six links was used three times, and one of them is broken.
+    expect [0, 1, 2].sum(seat => party.known_to(seat).inbox.size) == 15
+    freshest = [0, 1, 2].max_by(seat => party.known_to(seat).freshness) else never
+    party.vote([freshest, freshest, freshest])
+    expect party.outcome() == :perfect
+  })
+}
+
+test "only the host restarts a cluster, with three players or more, and one game at a time" {
+  play(() => {
+    (id, people) = gathered(["Ann", "Bo"])
+    restarting = Server.games.restart(id, :flaky)
+    expect people[0].send(restarting) fails e and e.message.contains("at least 3 players")
+    _ = joined("Cy").send(Server.clusters.join(code_of(people[0], id)))
+    expect people[1].send(restarting) fails e and e.kind is :forbidden
+    expect people[0].send(restarting) == 1
+    expect people[0].send(restarting) fails e and e.message == "A game is already running."
+  })
+}
+
+test "when everyone sends twice at once, each has one note and one round closes" {
+  play(() => {
+    simulate(only: [], () => {
+      party = started()
+      replies = tasks.map_index(6, i => {
+        party.people[i % 3].post_call(Server.games.send(party.id, 1, 1, (i + 1) % 3, "try {i}"))
+      })
+
+      expect replies.count(reply => reply.status() == 200) == 3
+      for seat in 0..3 {
+        expect party.known_to(seat).outbox.size == 1 and party.known_to(seat).round == 2
+      }
+    })
+  })
+}
+
+test "a round's last note is saved once, even if the server crashes or its disk fails" {
+  play(() => {
+    party = started()
+    party.write(1, 1, 0, "first")
+    party.write(1, 2, 0, "second")
+    ann = party.people[0].with_header("idempotency-key", "last-note")
+    sending = Server.games.send(party.id, 1, 1, 1, "last")
+    _ = simulate(() => ann.post_call(sending))
+    ann.send(sending)
+    expect party.known_to(0).outbox.size == 1 and party.known_to(0).round == 2
+  })
+}
+
+test "a latecomer sits out, and a stranger sees nothing" {
+  play(() => {
+    (party, di) = (started(), joined("Di"))
+    (looking, sending) =
+      (Server.games.board(party.id, 1), Server.games.send(party.id, 1, 1, 1, "hi"))
+    expect anonymous().send(looking) fails e and e.kind is :signed_out
+    expect di.send(looking) fails e and e.kind is :not_found
+    expect di.send(sending) fails e and e.kind is :not_found
+
+    _ = di.send(Server.clusters.join(code_of(party.people[0], party.id)))
+    expect di.send(looking) is :sitting_out
+    expect di.send(sending) fails e and e.kind is :forbidden
+    di.send(Server.clusters.leave(party.id))
+    expect party.outcome() is none
+  })
+}
+
+test "only the host calls a game off, and an old screen can't touch the next one" {
+  play(() => {
+    party = started()
+    (ann, calling_off) = (party.people[0], Server.games.call_off(party.id, 1))
+    expect party.people[1].send(calling_off) fails e and e.kind is :forbidden
+    ann.send(calling_off)
+    expect party.outcome() == :called_off
+
+    _ = ann.send(Server.games.restart(party.id, :flaky))
+    expect ann.send(calling_off) fails e and e.message == "This game is already over."
+    expect party.write(1, 0, 1, "late") fails e and e.message == "This game is already over."
+    expect Party { ..party, term: 2 }.known_to(0).outbox.is_empty()
+  })
+}
+
+test "a game is called off if a player leaves or is removed, and they lose all access" {
+  play(() => {
+    party = started()
+    if each(true, false) {
+      party.people[1].send(Server.clusters.leave(party.id))
+    } else {
+      party.people[0].send(Server.clusters.remove(party.id, "Bo"))
+    }
+
+    expect party.outcome() == :called_off
+    expect party.board_of(1) fails e and e.kind is :not_found
+    expect party.write(1, 1, 0, "still here") fails e and e.kind is :not_found
+    for call in [Server.games.name_leader(party.id, 1, 0), Server.games.call_off(party.id, 1)] {
+      expect party.people[1].send(call) fails e and e.kind is :not_found
+    }
+
+    expect party.people[1].send(Server.games.restart(party.id, :flaky)) fails e
+      and e.kind is :not_found
+  })
+}
