@@ -35,7 +35,7 @@ export mutation restart(user: User, edit db: State, edit tx: Tx, id: Text, damag
 
   term = saved.latest_term + 1
   db.clusters.put(id, Cluster { ..saved, latest_term: term })
-  db.put_game(id, term, Game { deal: deal.draw(saved.members, damage), damage, started: tx.now })
+  db.add_game(id, term, Game { deal: deal.draw(saved.members, damage), damage, started: tx.now })
   term
 }
 

@@ -7,6 +7,7 @@ import server/store
 import ./cluster { Cluster }
 import ./cluster_rules
 import ./game { Game }
+import ./game_rules
 
 pub data ClusterIndexes { code: store.Index<Text>, member: store.Index<Text> }
 
@@ -29,6 +30,10 @@ pub type State {
 
 pub State is store.Tables
 
+pub fn State.add_game(edit self, cluster_id: Str, term: Int, take new: Game) {
+  @games.insert((cluster_id, term), Private(cluster_id, new))
+}
+
 pub fn State.put_game(edit self, cluster_id: Str, term: Int, take played: Game) {
   @games.put((cluster_id, term), Private(cluster_id, played))
 }
@@ -46,7 +51,7 @@ pub State is saved_state.Stored {
   // This runs after every change, whichever mutation, job or sign-up made it. If a rule is broken,
   // nothing is saved.
   fn rules(before: State, after: State, edit tx: saved_state.Tx) {
-    State { names, clusters, games: _ } = after
+    State { names, clusters, games } = after
 
     only_own_name = names.all_changes(before.names, (member_id, _, _) => member_id == tx.user_id)
     tx.guard_rule("nobody sets someone else's name", only_own_name)
@@ -71,5 +76,47 @@ pub State is saved_state.Stored {
 
     kept_hosts = tx.keeps_rule("whoever creates a cluster is its host, until they hand over", hosts)
     proved require kept_hosts
+
+    starts = games.all_changes(before.games, ((id, _), was, now) => {
+      started = now else return not clusters.has(id)
+      was is not none
+        or (before.clusters.get(id)?.host_id == tx.user_id and game_rules.is_fresh(opened(started)))
+    })
+
+    kept_starts =
+      tx.keeps_rule("only the host starts a game, and it lasts as long as its cluster", starts)
+    proved require kept_starts
+
+    past = all_game_edits(before, after, game_rules.keeps_its_past)
+    kept_past = tx.keeps_rule("a deal, a move and a finished game never change", past)
+    proved require kept_past
+
+    own = all_game_edits(
+      before,
+      after,
+      (was, now) => game_rules.moves_are_own(was, now, tx.user_id),
+    )
+    kept_own = tx.keeps_rule("nobody moves for another person", own)
+    proved require kept_own
+
+    in_turn = all_game_edits(before, after, game_rules.moves_are_in_turn)
+    kept_in_turn =
+      tx.keeps_rule("a player has one note in each round, and then one choice", in_turn)
+    proved require kept_in_turn
+
+    waits = all_game_edits(before, after, game_rules.turn_waits_for_everyone)
+    kept_waits = tx.keeps_rule("a turn waits for everyone", waits)
+    proved require kept_waits
   }
+}
+
+fn all_game_edits(before: State, after: State, rule: fn(Game, Game) -> Bool) -> Bool {
+  after.games.all_changes(before.games, (_, was, now) => {
+    (some(earlier), some(later)) = (was, now) else return true
+    rule(opened(earlier), opened(later))
+  })
+}
+
+fn opened(stored: Private<Game>) -> read Game {
+  stored.read(private_rows.read_as(stored.owner)) else never
 }

@@ -1,6 +1,9 @@
 // These tests break each rule in `State.rules` on purpose. The mutations never do, so nothing else
 // would notice if a rule were weakened or removed.
+import ../share/basics { Choice, Note }
 import ./cluster { Member }
+import ./deal { Deal }
+import ./game { sample_game }
 
 fn person(id: Str) -> Member { Member { name: id, user_id: id } }
 fn bot() -> Member { Member { name: "Raft", user_id: none } }
@@ -57,4 +60,67 @@ test "whoever creates a cluster is its host, until they hand over" {
   expect not may_save_cluster("bo", Cluster { ..lunch(), host_id: "bo" })
   founded = Cluster { ..lunch(), members: [person("bo")] }
   expect broken_rule(State {}, "bo", db => db.clusters.put("new", founded)) is not none
+}
+
+// ## Games
+
+fn state_with(played: Game) -> State {
+  var db = state_with_lunch()
+  db.put_game("lunch", 1, played)
+  db
+}
+
+fn rule_against(user_id: Str, was: Game, make_edit: fn(edit Game)) -> Text? {
+  var now = copy was
+  make_edit(edit now)
+  broken_rule(state_with(was), user_id, db => db.put_game("lunch", 1, now))
+}
+
+fn anns_note() -> Note { Note { round: 1, from: 0, to: 1, text: "hi" } }
+fn anns_choice() -> Choice { Choice { voter: 0, leader: 1 } }
+fn after_anns_note() -> Game { Game { ..sample_game(), notes: [anns_note()] } }
+fn at_the_vote() -> Game { Game { ..sample_game(), closed_rounds: 6 } }
+fn after_anns_choice() -> Game { Game { ..at_the_vote(), choices: [anns_choice()] } }
+
+test "only the host starts a game, and it lasts as long as its cluster" {
+  before = state_with_lunch()
+  expect broken_rule(before, "ann", db => db.put_game("lunch", 1, sample_game())) is none
+  expect broken_rule(before, "bo", db => db.put_game("lunch", 1, sample_game())) is not none
+  expect broken_rule(before, "ann", db => db.put_game("lunch", 1, at_the_vote())) is not none
+  expect broken_rule(state_with(sample_game()), "ann", db => db.games.remove(("lunch", 1)))
+    is not none
+}
+
+test "a deal, a move and a finished game never change" {
+  rule = "a deal, a move and a finished game never change"
+  mended = Deal { ..sample_game().deal, broken: [] }
+  expect rule_against("ann", sample_game(), it => it.deal = mended) == rule
+  expect rule_against("ann", after_anns_note(), it => it.notes.clear()) == rule
+  expect rule_against("ann", after_anns_choice(), it => it.choices.clear()) == rule
+  over = Game { ..sample_game(), status: :called_off }
+  expect rule_against("ann", over, it => it.status = :running) == rule
+}
+
+test "nobody moves for another person" {
+  rule = "nobody moves for another person"
+  expect rule_against("ann", sample_game(), it => it.notes.push(anns_note())) is none
+  expect rule_against(each("bo", ""), sample_game(), it => it.notes.push(anns_note())) == rule
+  expect rule_against("ann", at_the_vote(), it => it.choices.push(anns_choice())) is none
+  expect rule_against("bo", at_the_vote(), it => it.choices.push(anns_choice())) == rule
+}
+
+test "a player has one note in each round, and then one choice" {
+  rule = "a player has one note in each round, and then one choice"
+  second_note = each(Note { ..anns_note(), to: 2 }, Note { ..anns_note(), round: 2 })
+  expect rule_against("ann", after_anns_note(), it => it.notes.push(second_note)) == rule
+  expect rule_against("ann", sample_game(), it => it.choices.push(anns_choice())) == rule
+  second_choice = Choice { voter: 0, leader: 2 }
+  expect rule_against("ann", after_anns_choice(), it => it.choices.push(second_choice)) == rule
+}
+
+test "a turn waits for everyone" {
+  rule = "a turn waits for everyone"
+  expect rule_against("ann", after_anns_note(), it => it.close_turn()) == rule
+  expect rule_against("ann", after_anns_choice(), it => it.close_turn()) == rule
+  expect rule_against("ann", at_the_vote(), it => it.closed_rounds = 5) == rule
 }

@@ -1,0 +1,70 @@
+// How a saved game may change, from `was` to `now`. `State.rules` asks these about each one that a
+// change has touched. They don't use Game's methods, so a mistake there isn't repeated here.
+import ../share/basics { round_count, Seat }
+import ./game { Game }
+
+pub fn is_fresh(new: Game) -> Bool {
+  new.status == :running
+    and new.closed_rounds == 0
+    and new.notes.is_empty()
+    and new.choices.is_empty()
+}
+
+pub fn keeps_its_past(was: Game, now: Game) -> Bool {
+  was.status == :running
+    and now.deal == was.deal
+    and was.notes.all(note => now.notes.has(note))
+    and was.choices.all(choice => now.choices.has(choice))
+}
+
+pub fn moves_are_own(was: Game, now: Game, user_id: Str) -> Bool {
+  now.notes.all(note => was.notes.has(note) or may_move(was, note.from, user_id))
+    and now.choices.all(choice => was.choices.has(choice) or may_move(was, choice.voter, user_id))
+}
+
+fn may_move(was: Game, seat: Seat, user_id: Str) -> Bool {
+  was.deal.players.get(seat) is some(player)
+    and (player.user_id == user_id or player.user_id is none)
+}
+
+// A new note is for the open round, and is its sender's only one there. Likewise for a choice.
+pub fn moves_are_in_turn(was: Game, now: Game) -> Bool {
+  notes_are = now.notes.all(note => {
+    was.notes.has(note)
+      or (note.round == was.closed_rounds + 1
+        and now.notes.all(
+          other => other == note or other.round != note.round or other.from != note.from
+        ))
+  })
+
+  choices_are = now.choices.all(choice => {
+    was.choices.has(choice)
+      or (was.closed_rounds == round_count
+        and now.choices.all(other => other == choice or other.voter != choice.voter))
+  })
+
+  notes_are and choices_are
+}
+
+pub fn turn_waits_for_everyone(was: Game, now: Game) -> Bool {
+  if now.status == :decided {
+    return was.closed_rounds == round_count
+      and now.closed_rounds == round_count
+      and all_seats(was, seat => now.choices.any(choice => choice.voter == seat))
+  }
+
+  round = was.closed_rounds + 1
+  now.closed_rounds == was.closed_rounds
+    or (now.closed_rounds == round
+      and all_seats(was, seat => now.notes.any(note => note.round == round and note.from == seat)))
+}
+
+fn all_seats(played: Game, has_moved: pure fn(Seat) -> Bool) -> Bool {
+  claim result == every seat in 0..played.deal.players.size { has_moved(seat) }
+
+  for seat in 0..played.deal.players.size {
+    if not has_moved(seat) { return false }
+  }
+
+  true
+}
