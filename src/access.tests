@@ -1,8 +1,10 @@
 import server/access_test { Customer }
 import server/scenarios
+import server/two_worlds
+import ../share/basics { Link }
 import ./account { joined }
 import ./clusters { code_of }
-import ./games { Party }
+import ./games { Party, started }
 import ./main { play }
 
 with scenarios
@@ -47,4 +49,68 @@ fn play_into_third_game(party: Party) {
   party.vote([0, 0, 0])
   host.send(Server.games.call_off(party.id, host.send(restarting)))
   _ = host.send(restarting)
+}
+
+// ## Secrets among the players
+// Each of these plays a scene twice, changing only a secret, and fails if any route then sends an
+// outsider something different. Ann is the host.
+
+test "not even the host can tell what was written between others, or to whom" {
+  set_time_limit(5m)
+  two_worlds.run(play, worlds => {
+    party = started(["Ann", "Bo", "Cy", "Di"])
+    bo = party.people[1]
+    _ = worlds.secretly_either(
+      owner: bo,
+      outsiders: [party.people[0]],
+      () => bo.post_call(Server.games.send(party.id, 1, 1, 2, "for Cy")),
+      () => bo.post_call(Server.games.send(party.id, 1, 1, 3, "something for Di")),
+    )
+    for from in [0, 2, 3] { party.write(1, from, 1, "hello") }
+  })
+}
+
+test "a recipient can't tell that a note is on its way" {
+  set_time_limit(5m)
+  two_worlds.run(play, worlds => {
+    party = started()
+    bo = party.people[1]
+    _ = worlds.secretly_either(
+      owner: bo,
+      outsiders: [party.people[0], party.people[2]],
+      () => bo.post_call(Server.games.send(party.id, 1, 1, 0, "for Ann")),
+      () => bo.post_call(Server.games.send(party.id, 1, 1, 2, "something for Cy")),
+    )
+  })
+}
+
+test "a note that's sent over a broken link reaches nobody" {
+  set_time_limit(5m)
+  two_worlds.run(play, worlds => {
+    party = started()
+    Link { from, to } = party.find_broken_link()
+    (sender, others) = (party.people[from], [0, 1, 2].filter(seat => seat != from))
+    _ = worlds.secretly_either(
+      owner: sender,
+      outsiders: others.map(seat => party.people[seat]),
+      () => sender.post_call(Server.games.send(party.id, 1, 3, to, "one thing")),
+      () => sender.post_call(Server.games.send(party.id, 1, 3, to, "another")),
+    )
+    for seat in others { party.write(3, seat, from, "hello") }
+  })
+}
+
+test "nobody can tell whom another player has named" {
+  set_time_limit(5m)
+  two_worlds.run(play, worlds => {
+    party = started()
+    party.play_rounds()
+    bo = party.people[1]
+    _ = worlds.secretly_either(
+      owner: bo,
+      outsiders: [party.people[0], party.people[2]],
+      () => bo.post_call(Server.games.name_leader(party.id, 1, 0)),
+      () => bo.post_call(Server.games.name_leader(party.id, 1, 2)),
+    )
+  })
 }

@@ -1,6 +1,7 @@
 // Games that are played by calling the server directly, as anyone could.
 import tasks
 import server/scenarios { TestClient, anonymous, kill, start }
+import ../share/basics { Link }
 import ./account { joined }
 import ./clusters { code_of, gathered }
 import ./main { play }
@@ -39,6 +40,13 @@ pub fn Party.play_rounds(self, first: Round = 1, last: Round = 6) {
       @write(round, from, to, "r{round} {from}>{to}")
     }
   }
+}
+
+// Plays two rounds, which try every link among three players, and sees which note went missing.
+pub fn Party.find_broken_link(self) -> Link {
+  @play_rounds(last: 2)
+  to = [0, 1, 2].first_where(seat => @known_to(seat).inbox.size == 1) else never
+  Link { from: 3 - to - @known_to(to).inbox[0].from, to }
 }
 
 pub fn Party.vote(self, leaders: [Seat]) {
