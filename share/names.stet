@@ -4,6 +4,9 @@ import unicode
 pub type PlayerName = Text
   where is_one_word(it), "Use 2 to 12 letters or digits, starting with a letter."
 
+// In a note, these stand for its sender.
+pub const words_for_oneself: List<Text> = ["i", "im", "me", "my", "mine"]
+
 pub fn is_one_word(name: Str) -> Bool {
   2 <= name.char_count() <= 12 and not name[0].is_digit() and name.chars.all(is_in_word)
 }
