@@ -7,6 +7,13 @@ pub type PlayerName = Text
 // In a note, these stand for its sender.
 pub const words_for_oneself: List<Text> = ["i", "im", "me", "my", "mine"]
 
+pub const bot_names: List<Text> = ["Raft", "Paxos", "Zab", "Chubby", "Gossip", "Quorum"]
+
+// Nobody can have one of these names, since a note that used it would be ambiguous.
+pub fn is_reserved(name: Str) -> Bool {
+  (bot_names + words_for_oneself).any(word => word.equals_no_case_ascii(name))
+}
+
 pub fn is_one_word(name: Str) -> Bool {
   2 <= name.char_count() <= 12 and not name[0].is_digit() and name.chars.all(is_in_word)
 }

@@ -40,7 +40,9 @@ fn set_up_users(name: Str) -> Customer {
   }
 }
 
-const only_for_the_host = "/_calls/clusters/remove /_calls/games/restart /_calls/games/call_off"
+const only_for_the_host = """
+  /_calls/clusters/add_bot /_calls/clusters/remove /_calls/games/restart /_calls/games/call_off
+  """
 
 fn play_into_third_game(party: Party) {
   (host, restarting) = (party.people[0], Server.games.restart(party.id, :flaky))

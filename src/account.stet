@@ -1,5 +1,6 @@
 // Joining, signing in, and a user's own account. An account is just a name and a password, so that
 // a friend who is sent a link can be playing a moment later.
+import calls
 import server/backend { Password, Session, User }
 import ../share/names { PlayerName }
 import ./state { database, State }
@@ -12,6 +13,10 @@ export query my_name(user: User, db: State) -> Text { name_of(db, user.id) }
 
 // The function that's passed last runs in the transaction that adds the account.
 export mutation join(edit session: Session, name: PlayerName, password: Password) by anyone {
+  if names.is_reserved(name) {
+    fail calls.invalid("The game uses that name itself.", field: "name")
+  }
+
   backend.sign_up(edit session, name, password, database, (draft, user) => {
     draft.state.names.insert(user.id, name)
   })

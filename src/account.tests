@@ -43,6 +43,7 @@ test "signing in takes the right password, which its owner can change" with test
 test "a name has to be one word that nobody else has, in any case" with test_tabs {
   (name, refusal) = each(
     ("ZOË", "Someone already has that name."),
+    ("raft", "The game uses that name itself."),
     ("Ann Lee", "Use 2 to 12 letters or digits"),
     ("87", "Use 2 to 12 letters or digits"),
   )

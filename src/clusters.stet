@@ -1,6 +1,7 @@
 // Creating a cluster, joining one and leaving it.
 import calls
 import server/backend { Tx, User }
+import ../share/names { bot_names }
 import ./access
 import ./account
 import ./cluster { Cluster, Member }
@@ -56,6 +57,14 @@ export mutation join(user: User, edit db: State, code: Text) -> Text {
   }
 
   id
+}
+
+export mutation add_bot(user: User, edit db: State, id: Text) {
+  var saved = access.hosted_cluster(db, user, id)
+  name = bot_names.first_where(it => saved.members.all(member => member.name != it))
+    else fail calls.invalid("Every bot is here already.")
+  saved.add(Member { name, user_id: none })
+  db.clusters.put(id, saved)
 }
 
 export mutation leave(user: User, edit db: State, edit tx: Tx, id: Text) {

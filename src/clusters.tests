@@ -3,6 +3,7 @@ import test_tabs { css, open_tab }
 import server/scenarios { TestClient, becomes_true, wait }
 import ./account { join_by_form, joined }
 import ./main { play }
+import ./games
 
 with scenarios
 
@@ -102,5 +103,24 @@ test "a host who leaves hands over, and the last to leave deletes the cluster" w
 
     for person in people[1..] { person.send(Server.clusters.leave(id)) }
     expect people[0].send(Server.clusters.invitation(code)) fails e and e.kind is :not_found
+  })
+}
+
+test "only the host adds bots, until the cluster is full, and a bot never becomes the host"
+    with test_tabs {
+  play(() => {
+    (id, people) = gathered(["Ann"])
+    (code, host, bo) = (code_of(people[0], id), people[0].open_tab("/clusters/{id}"), joined("Bo"))
+    host.click("Add a bot")
+    expect host.texts(css(".roster strong")) == ["Ann", "Raft"]
+    _ = bo.send(Server.clusters.join(code))
+    expect bo.send(Server.clusters.add_bot(id)) fails e and e.kind is :forbidden
+
+    people[0].send(Server.clusters.leave(id))
+    for _ in 0..5 { bo.send(Server.clusters.add_bot(id)) }
+    expect bo.send(Server.clusters.add_bot(id)) fails e and e.kind is :invalid
+    _ = bo.send(Server.games.restart(id, :flaky))
+    bo.send(Server.clusters.leave(id))
+    expect bo.send(Server.clusters.invitation(code)) fails e and e.kind is :not_found
   })
 }

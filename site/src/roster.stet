@@ -19,6 +19,11 @@ pub view Roster(id: Text, lobby: Lobby) {
         />
       }
     </ul>
+    if lobby.is_host and lobby.members.size < max_players {
+      <button on.click={await Server.clusters.add_bot(id)}>
+        <Icon name={icons.bot}/>"Add a bot"
+      </button>
+    }
     <InviteCode code={lobby.code}/>
   </div>
 }
