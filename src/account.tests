@@ -53,3 +53,15 @@ test "a name has to be one word that nobody else has, in any case" with test_tab
     expect tab.has_text(css("form"), refusal)
   })
 }
+
+test "a visitor can read how to play, and so can a player" with test_tabs {
+  play(() => {
+    tab = open_tab("/")
+    expect tab.is_visible("Pass notes")
+    join_by_form(tab, "Ann")
+    tab.click("How to play")
+    expect tab.is_visible("Pass notes")
+    tab.click("Got it")
+    expect not tab.is_visible("Pass notes")
+  })
+}

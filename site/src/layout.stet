@@ -5,6 +5,7 @@ import widgets/dialog
 import widgets/toasts
 import ../../src/account
 import ./sign_in { SignInAgain }
+import ./welcome { HowToPlay }
 
 // Goes around every screen, including the sign-in form.
 pub view Layout(children: view()) {
@@ -30,6 +31,7 @@ pub view Shell(children: view()) in Layout {
     <header>
       <a class="brand" href="/"><Icon name={icons.crown}/>"Who Is Leader Now"</a>
       <div class="row end">
+        <Help/>
         <a class="row account-link" href="/account" aria-label="Your account">
           <Avatar name={@name}/>
           <span class="wide-only">{@name}</span>
@@ -39,6 +41,22 @@ pub view Shell(children: view()) in Layout {
     </header>
     <main class="flow">children()</main>
   </div>
+}
+
+view Help() {
+  var is_open = false
+
+  <button class="ghost icon" aria-label="How to play" on.click={@is_open = true}>
+    <Icon name={icons.circle_question_mark}/>
+  </button>
+  if @is_open {
+    <dialog.Dialog aria-label="The rules" on.close={@is_open = false}>
+      <div class="stack">
+        <HowToPlay/>
+        <button on.click={@is_open = false}>"Got it"</button>
+      </div>
+    </dialog.Dialog>
+  }
 }
 
 // An input and its label. If what's typed is refused, Stet puts the reason after the label, inside
