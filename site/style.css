@@ -25,6 +25,34 @@
 .account-link { color: inherit; text-decoration: none }
 h1 { overflow-wrap: anywhere }
 
+/* Radio buttons that look like a row of keys. */
+.choices { display: flex; flex-flow: row wrap; gap: .5rem; padding: 0; border: 0 }
+.choices legend { margin-bottom: .6rem; padding: 0; font-weight: 600 }
+.choices label { position: relative; display: grid; flex: 1 0 auto; gap: 0; justify-items: center; margin: 0; padding: .6rem .8rem; border: 1px solid var(--border); border-radius: var(--radius); color: var(--seat, inherit); font: 600 1rem/1.4 var(--font-heading); cursor: pointer }
+.choices label:hover { border-color: currentColor }
+.choices label:has(:checked) { border-color: var(--primary); background: color-mix(in srgb, var(--primary) 14%, transparent) }
+.choices label:has(:focus-visible) { outline: 2px solid var(--ring); outline-offset: 2px }
+.choices input { position: absolute; inset: 0; width: 100%; height: 100%; margin: 0; opacity: 0; cursor: pointer }
+
+.notes { display: grid; gap: .5rem; margin: .5rem 0 0; padding: 0; list-style: none }
+.notes li { margin: 0 }
+.note { display: grid; grid-template-columns: 1fr auto; gap: .15rem .5rem; padding: .55rem .8rem; border: 1px solid var(--border); border-radius: var(--radius); background: var(--card) }
+.note .route, .note .remark { font-size: .85rem; color: var(--muted-foreground) }
+.note .words { grid-column: 1 / -1; font-family: var(--font-heading); overflow-wrap: anywhere }
+.note.received { background: color-mix(in srgb, var(--seat) 12%, var(--card)); border-color: color-mix(in srgb, var(--seat) 45%, transparent) }
+.note.sent, .note.vanished { border-style: dashed; background: none; color: var(--muted-foreground) }
+.note.arrived .remark { color: var(--arrived) }
+.note.vanished { border-color: color-mix(in srgb, var(--vanished) 60%, transparent) }
+.note.vanished .remark { color: var(--vanished) }
+.silence { color: var(--muted-foreground); font-style: italic }
+.player-name { color: var(--seat); font-family: var(--font-heading) }
+
+.legend { display: flex; flex-wrap: wrap; justify-content: center; gap: .25rem 1rem; font-size: .85rem; color: var(--muted-foreground) }
+.legend span::before { margin-inline-end: .35rem; font-weight: 700 }
+.legend .arrived::before { content: "→"; color: var(--arrived) }
+.legend .unknown::before { content: "⇢"; color: var(--primary) }
+.legend .vanished::before { content: "✕"; color: var(--vanished) }
+
 .sign-in { width: 100%; max-width: 24rem; margin-inline: auto }
 .sign-in button { width: 100% }
 .signed-out { visibility: hidden }

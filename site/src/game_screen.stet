@@ -1,0 +1,41 @@
+// One game's screen, which turns into its replay when it's over.
+import widgets/dialog
+import ../../src/clusters
+import ../../src/games
+import ./layout { Shell }
+import ./play { Play }
+
+view GameScreen(id: Text, term: Int) at "/clusters/{id}/terms/{term}" in Shell {
+  live lobby = await Server.clusters.lobby(id)
+  live board = await Server.games.board(id, term)
+
+  <title>"Term {term} · {@lobby.name}"</title>
+  <nav class="row" aria-label="This game">
+    <a href="/clusters/{id}">"← {@lobby.name}"</a>
+    <span class="muted">"Term {term}"</span>
+    if @lobby.is_host and @board is :playing(_) {
+      <button class="ghost small end" on.click={call_off(id, term)}>"Call the game off"</button>
+    }
+  </nav>
+  match @board {
+    :playing(known) => <Play id={id} term={term} known={known}/>
+    :sitting_out => <p class="empty">
+      "This game began before you joined. Its replay will appear here."
+    </p>
+    :over(ended) => <h1>{ended?.label else ""}</h1>
+  }
+}
+
+action call_off(id: Text, term: Int) {
+  skip if running
+
+  detail = "It ends for everyone, and counts as a game that wasn't won."
+  if await dialog.confirm(
+    "Call this game off?",
+    detail: detail,
+    accept: "Call it off",
+    is_destructive: true,
+  ) {
+    await Server.games.call_off(id, term)
+  }
+}

@@ -1,0 +1,3 @@
+.move { border-color: color-mix(in srgb, var(--primary) 55%, transparent) }
+.move .input input { font-family: var(--font-heading); min-height: 2.5rem }
+.phrases { --gap: .4rem }

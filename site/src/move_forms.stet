@@ -1,0 +1,91 @@
+// The two moves that a player makes: sending a note, and naming a leader.
+import calls
+import icons { Icon }
+import ../../share/basics { Freshness, max_note_length, NoteText, Round, Seat }
+import ../../src/games
+import ../../src/perspective { Perspective }
+
+pub view NoteForm(
+  id: Text,
+  term: Int,
+  round: Round,
+  known: Perspective,
+  numbers: List<Freshness?>,
+  edit picked: Seat?,
+) {
+  live names = known.peers.map(peer => peer.name)
+  var typed = ""
+
+  action send() {
+    skip if running
+
+    to = @picked else fail calls.invalid("Choose who to send it to.")
+    text = NoteText.of(@typed.trim())
+      else fail calls.invalid("Write a note of up to {max_note_length} characters.")
+    await Server.games.send(id, term, round, to, text)
+    (@typed, @picked) = ("", none)
+  }
+
+  fn add(phrase: Str) {
+    @typed = if @typed.is_blank() { phrase } else { "{@typed.trim()}, {phrase}" }
+  }
+
+  <form class="card move" on.submit={send()}>
+    <SeatPicker legend="Send one note to" names={@names} except={known.seat} picked={edit @picked}/>
+    <div class="input">
+      <input
+        aria-label="Your note"
+        placeholder="I have {known.freshness}. Pass it on!"
+        autocomplete="off"
+        value={edit @typed}
+      />
+      length = @typed.trim().char_count()
+      <span class="number" class.danger={length > max_note_length}>
+        "{length}/{max_note_length}"
+      </span>
+    </div>
+    <div class="row phrases">
+      for seat, number in numbers key seat {
+        phrase = "{@names[seat]} {number else continue}"
+        <button type="button" class="small" aria-label="Add {phrase}" on.click={add(phrase)}>
+          "+ {phrase}"
+        </button>
+      }
+      <button class="primary end"><Icon name={icons.send}/>"Send"</button>
+    </div>
+    if known.peers.any(peer => peer.is_bot) {
+      <small class="muted">
+        "Bots only understand numbers: your own, or one that follows a name."
+      </small>
+    }
+  </form>
+}
+
+pub view LeaderForm(id: Text, term: Int, names: List<Text>, edit picked: Seat?) {
+  action name_leader() {
+    skip if running
+
+    leader = @picked else fail calls.invalid("Choose a leader first.")
+    await Server.games.name_leader(id, term, leader)
+  }
+
+  <form class="card move" on.submit={name_leader()}>
+    <SeatPicker legend="Name the leader" names={names} picked={edit @picked}/>
+    <div class="row">
+      <small class="muted">"You win only if everyone names the same one."</small>
+      <button class="primary end"><Icon name={icons.crown}/>"Lock it in"</button>
+    </div>
+  </form>
+}
+
+view SeatPicker(legend: Str, names: List<Text>, except: Seat? = none, edit picked: Seat?) {
+  <fieldset class="choices">
+    <legend>{legend}</legend>
+    for seat, name in names if except != seat key seat {
+      <label class="seat-{seat}">
+        <input type="radio" name="seat" checked={@picked == seat} on.change={@picked = seat}/>
+        {name}
+      </label>
+    }
+  </fieldset>
+}

@@ -1,0 +1,53 @@
+// The network as far as one player knows it. Clicking a server chooses it for their move.
+import ../../share/basics { Freshness, Link, Seat }
+import ../../share/setup
+import ../../src/perspective { Perspective }
+import ./network_map { NetworkMap, Node, Wire }
+
+pub view OwnMap(known: Perspective, numbers: List<Freshness?>, edit picked: Seat?) {
+  live size = known.peers.size
+
+  fn may_pick(seat: Seat) -> Bool {
+    not known.peers[known.seat].has_moved and (seat != known.seat or known.round is none)
+  }
+
+  <div class="card stack own-map">
+    <dl class="facts">
+      <div class="seat-{known.seat}">
+        <dt class="eyebrow">"Your freshness"</dt>
+        <dd>"{known.freshness}"</dd>
+      </div>
+      <div>
+        <dt class="eyebrow">"Dead links"</dt>
+        <dd>"{known.break_count} of {setup.link_count(@size)}"</dd>
+      </div>
+    </dl>
+    <NetworkMap label="What you know of the network">
+      for seat in 0..@size {
+        if known.inbox.any(note => note.from == seat) {
+          <Wire link={Link { from: seat, to: known.seat }} size={@size} kind={:working}/>
+        }
+        if known.outbox.any(note => note.to == seat) {
+          <Wire link={Link { from: known.seat, to: seat }} size={@size} kind={:unknown}/>
+        }
+      }
+      for seat, peer in known.peers key seat {
+        <Node
+          seat={seat}
+          size={@size}
+          name={peer.name}
+          number={if numbers[seat] is some(number) { "{number}" } else { "?" }}
+          class.lit={seat == known.seat}
+          class.pickable={may_pick(seat)}
+          class.picked={@picked == seat}
+          on.click={if may_pick(seat) { @picked = seat }}
+        />
+      }
+    </NetworkMap>
+    <p class="legend">
+      <span class="arrived">"Has reached you"</span>
+      <span class="unknown">"Sent, fate unknown"</span>
+      "Others' numbers are hearsay."
+    </p>
+  </div>
+}

@@ -1,0 +1,76 @@
+// A running game, as one player sees it.
+import ../../share/basics { round_count, Seat }
+import ../../share/hearsay
+import ../../src/perspective { Perspective }
+import ./move_forms { LeaderForm, NoteForm }
+import ./note_log { NoteLog }
+import ./own_map { OwnMap }
+
+pub view Play(id: Text, term: Int, known: Perspective) {
+  live names = known.peers.map(peer => peer.name)
+  live has_moved = known.peers[known.seat].has_moved
+  live numbers = numbers_known(known)
+
+  // Both the map and the forms choose this.
+  var picked: Seat? = none
+
+  if not @has_moved { <title>"Your move · Who Is Leader Now"</title> }
+  <header>
+    <h1 aria-live="polite">
+      if known.round is some(round) {
+        "Round {round} of {round_count}"
+      } else {
+        "Who is leader now?"
+      }
+    </h1>
+    <Progress turn={known.round else (round_count + 1)}/>
+  </header>
+  <div class="halves play">
+    <OwnMap known={known} numbers={@numbers} picked={edit @picked}/>
+    <div class="stack">
+      if @has_moved {
+        <Waiting known={known}/>
+      } else if known.round is some(round) {
+        <NoteForm
+          id={id}
+          term={term}
+          round={round}
+          known={known}
+          numbers={@numbers}
+          picked={edit @picked}
+        />
+      } else {
+        <LeaderForm id={id} term={term} names={@names} picked={edit @picked}/>
+      }
+      <NoteLog known={known} names={@names}/>
+    </div>
+  </div>
+}
+
+// By seat, the player's own number and those that they've been told.
+fn numbers_known(known: Perspective) -> List<basics.Freshness?> {
+  var numbers = hearsay.numbers_in(known.inbox, known.peers.map(peer => peer.name))
+  numbers[known.seat] = known.freshness
+  numbers
+}
+
+view Progress(turn: Int) {
+  <div class="progress" aria-hidden="true">
+    for step in 1..=round_count + 1 {
+      <span class.done={step < turn} class.current={step == turn}></span>
+    }
+  </div>
+}
+
+view Waiting(known: Perspective) {
+  live late = known.peers.filter(peer => not peer.has_moved).map(peer => peer.name)
+
+  <div class="card stack" role="status">
+    if known.choice is some(leader) {
+      <h2>"You named {known.peers[leader].name}."</h2>
+    } else {
+      <h2>"Your note is on its way. Or is it?"</h2>
+    }
+    <p class="row muted"><span class="spinner"></span>"Waiting for {@late.join(", ")}"</p>
+  </div>
+}

@@ -1,0 +1,123 @@
+// Games that are played through the page.
+import test_tabs { BrowserTab, css }
+import server/scenarios { becomes_true, wait }
+import ../share/basics { Link, Seat }
+import ./games { Party, started }
+import ./main { play }
+
+with scenarios, test_tabs
+
+pub const names: List<Text> = ["Ann", "Bo", "Cy"]
+
+pub fn tab_of(party: Party, seat: Seat) -> BrowserTab {
+  party.people[seat].open_tab("/clusters/{party.id}/terms/{party.term}")
+}
+
+pub fn send_note(tab: BrowserTab, to: Str, text: Str) {
+  wait(1s)
+  tab.click(to)
+  tab.type("Your note", text)
+  tab.click("Send")
+}
+
+test "a player sees their own number, sends a note, and waits for the round to close" {
+  play(() => {
+    party = started()
+    (tab, number) = (tab_of(party, 1), party.known_to(1).freshness)
+    expect tab.texts(css(".facts dd")) == ["{number}", "1 of 6"]
+    expect tab.texts(css(".node")) == ["Ann ?", "Bo {number}", "Cy ?"]
+    expect tab.texts(css(".choices label")) == ["Ann", "Cy"]
+    expect not tab.is_visible("Call the game off")
+
+    tab.click(css(".node.seat-2"))
+    tab.click("Add Bo {number}")
+    tab.click("Send")
+    expect tab.is_visible("Waiting for Ann, Cy")
+    expect tab.texts(css(".note")) == ["Bo → Cy fate unknown Bo {number}"]
+
+    party.write(1, 0, 2, "not for Bo")
+    expect becomes_true(2s, () => tab.is_visible("Waiting for Cy"))
+    party.write(1, 2, 0, "nor is this")
+    expect becomes_true(2s, () => tab.is_visible("Round 2 of 6"))
+    expect tab.is_visible("Nothing reached you.") and tab.value("Your note") == ""
+  })
+}
+
+test "the log and the map show just the notes that arrived" {
+  play(() => {
+    party = started()
+    Link { from: unheard, to: reader } = party.find_broken_link()
+    heard = 3 - unheard - reader
+    party.write(3, unheard, reader, "I have 98")
+    party.write(3, heard, reader, "I have 55")
+    party.write(3, reader, heard, "hello")
+
+    tab = tab_of(party, reader)
+    expect tab.count(css(".received")) == 2 and tab.texts(css(".received .words"))[0] == "I have 55"
+    expect tab.texts(css(".node"))[heard] == "{names[heard]} 55"
+    expect tab.texts(css(".node"))[unheard] == "{names[unheard]} ?"
+    expect tab.count(css(".wire.working")) == 1 and tab.count(css(".wire.unknown")) == 2
+    expect tab.count(css(".wire.working.from-{heard}.to-{reader}")) == 1
+  })
+}
+
+test "a mistake in a note is explained, and what was typed stays" {
+  play(() => {
+    tab = tab_of(started(), 0)
+    tab.click("Send")
+    expect tab.has_text(css("body"), "Choose who to send it to.")
+    text = each("  ", "x".repeat(61))
+    send_note(tab, "Bo", text)
+    expect tab.has_text(css("body"), "Write a note of up to 60 characters.")
+    expect tab.value("Your note") == text
+  })
+}
+
+test "the round's last note is sent once, whatever the network does" {
+  play(() => {
+    party = started()
+    for from in [1, 2] { party.write(1, from, 0, "hello") }
+    tab = tab_of(party, 0)
+    tab.set_network(each(:lost_request(1), :lost_reply(1), :repeat(5s)))
+    send_note(tab, "Bo", "just once")
+    wait(45s)
+    expect party.known_to(0).outbox.size == 1
+    expect tab.is_visible("Round 2 of 6") and tab.value("Your note") == ""
+  })
+}
+
+test "a note that's overtaken by one from another device doesn't use up the next round" {
+  play(() => {
+    party = started()
+    tab = tab_of(party, 0)
+    tab.set_network(:late_request(1s))
+    send_note(tab, "Bo", "too slow")
+    party.play_rounds(last: 1)
+    wait(3s)
+    expect tab.has_text(css("body"), "Round 1 isn't open, so that note wasn't sent.")
+    expect party.known_to(0).outbox.size == 1
+  })
+}
+
+test "after six rounds a player names a leader, who may be themselves" {
+  play(() => {
+    party = started()
+    party.play_rounds()
+    tab = tab_of(party, 2)
+    tab.click("Lock it in")
+    expect tab.has_text(css("body"), "Choose a leader first.")
+    tab.click("Cy")
+    tab.click("Lock it in")
+    expect tab.is_visible("You named Cy.") and party.known_to(2).choice == 2
+  })
+}
+
+test "the host calls a game off, and the others see that" {
+  play(() => {
+    party = started()
+    (host, bo) = (tab_of(party, 0), tab_of(party, 1))
+    host.click("Call the game off")
+    host.click("Call it off")
+    expect becomes_true(2s, () => bo.texts(css("h1")) == ["Called off"])
+  })
+}
