@@ -57,6 +57,15 @@ fn play_into_third_game(party: Party) {
 // Each of these plays a scene twice, changing only a secret, and fails if any route then sends an
 // outsider something different. Ann is the host.
 
+// The replay is meant to show every note once the game is over, and these routes can end it. To try
+// a restart, the test first calls the game off.
+const ending_the_game: [Str] = [
+  "POST /_calls/games/call_off",
+  "POST /_calls/games/restart",
+  "POST /_calls/clusters/remove",
+  "POST /_calls/clusters/leave",
+]
+
 test "not even the host can tell what was written between others, or to whom" {
   set_time_limit(5m)
   two_worlds.run(play, worlds => {
@@ -69,7 +78,7 @@ test "not even the host can tell what was written between others, or to whom" {
       () => bo.post_call(Server.games.send(party.id, 1, 1, 3, "something for Di")),
     )
     for from in [0, 2, 3] { party.write(1, from, 1, "hello") }
-  })
+  }, except: ending_the_game)
 }
 
 test "a recipient can't tell that a note is on its way" {
@@ -99,7 +108,7 @@ test "a note that's sent over a broken link reaches nobody" {
       () => sender.post_call(Server.games.send(party.id, 1, 3, to, "another")),
     )
     for seat in others { party.write(3, seat, from, "hello") }
-  })
+  }, except: ending_the_game)
 }
 
 test "nobody can tell whom another player has named" {

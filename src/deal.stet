@@ -39,3 +39,10 @@ pub fn Deal.is_freshest(self, seat: Seat) -> Bool {
   candidate = @players.get(seat) else return false
   @players.all(player => player.freshness <= candidate.freshness)
 }
+
+pub fn Deal.freshest(self) -> Seat {
+  claim @is_freshest(result)
+
+  highest = @players.map(player => player.freshness).max()
+  @players.find_where(player => player.freshness == highest) else never
+}

@@ -126,7 +126,7 @@ spec fn Game.all_agree(self) -> Bool {
     }
 }
 
-fn Game.agreed_leader(self) -> Seat? {
+pub fn Game.agreed_leader(self) -> Seat? {
   leader = (try @choices.first()).leader
   for seat in 0..@deal.players.size {
     if not @choices.any(choice => choice.voter == seat) { return none }

@@ -2,23 +2,23 @@
 import calls
 import server/backend { Tx, User }
 import ../share/basics { min_players, NoteText, Round, Seat }
-import ../share/outcome { Outcome }
 import ../share/setup { Damage }
 import ./access
 import ./cluster { Cluster }
 import ./deal
 import ./game { Game }
 import ./perspective { Perspective }
+import ./replay { Replay }
 import ./state { State }
 import ./turns
 
-pub type Board = playing(Perspective) | sitting_out | over(Outcome?)
+pub type Board = playing(Perspective) | sitting_out | over(Replay)
 
 export query board(user: User, db: State, id: Text, term: Int) -> Board {
   match access.sight_of_game(db, user, id, term) {
     :own_seat(known) => :playing(known)
     :nothing => :sitting_out
-    :everything(played) => :over(played.outcome())
+    :everything(played) => :over(replay.of(played))
   }
 }
 

@@ -2,6 +2,7 @@
 import tasks
 import server/scenarios { TestClient, anonymous, kill, start }
 import ../share/basics { Link }
+import ../share/outcome { Outcome }
 import ./account { joined }
 import ./clusters { code_of, gathered }
 import ./main { play }
@@ -56,8 +57,8 @@ pub fn Party.vote(self, leaders: [Seat]) {
 }
 
 fn Party.outcome(self) -> Outcome? {
-  :over(ended) = @board_of(0) else return none
-  ended
+  :over(shown) = @board_of(0) else return none
+  shown.outcome
 }
 
 test "a game runs through six rounds and a vote, and survives a restart of the server" {

@@ -4,6 +4,9 @@ import ../../src/clusters
 import ../../src/games
 import ./layout { Shell }
 import ./play { Play }
+import ./replay_player { ReplayPlayer }
+import ./transcript { Transcript }
+import ./verdict { Verdict }
 
 view GameScreen(id: Text, term: Int) at "/clusters/{id}/terms/{term}" in Shell {
   live lobby = await Server.clusters.lobby(id)
@@ -22,7 +25,11 @@ view GameScreen(id: Text, term: Int) at "/clusters/{id}/terms/{term}" in Shell {
     :sitting_out => <p class="empty">
       "This game began before you joined. Its replay will appear here."
     </p>
-    :over(ended) => <h1>{ended?.label else ""}</h1>
+    :over(shown) => {
+      <Verdict shown={shown}><a class="button" href="/clusters/{id}">"Play again"</a></Verdict>
+      <ReplayPlayer shown={shown}/>
+      <Transcript shown={shown}/>
+    }
   }
 }
 

@@ -1,0 +1,4 @@
+.controls { --gap: .5rem 1.25rem }
+.controls > button { min-width: 10.5rem }
+.controls :global([role=tablist]) { flex: 1 1 20rem; gap: 0 }
+.controls :global([role=tab]) { flex: 1 1 auto; justify-content: center; padding-inline: .25rem; font-family: var(--font-heading) }

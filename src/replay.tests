@@ -1,0 +1,107 @@
+import test_tabs { css }
+import server/scenarios { becomes_true, wait }
+import ./games { Party, started }
+import ./main { play }
+import ./playing { names, tab_of }
+
+with scenarios, test_tabs
+
+fn numbers_of(party: Party) -> List<Int> { [0, 1, 2].map(seat => party.known_to(seat).freshness) }
+
+test "the verdict says who was named, and who should have been" {
+  play(() => {
+    party = started()
+    numbers = numbers_of(party)
+    [low, _, high] = [0, 1, 2].sorted_by(seat => numbers[seat]) else never
+    truth = "was the freshest, with {numbers[high]}."
+    (leaders, title, detail) = each(
+      (
+        [high, high, high],
+        "Perfect election",
+        "You win! Everyone named {names[high]}, who {truth}",
+      ),
+      (
+        [low, low, low],
+        "Stale leader",
+        "You win! Everyone named {names[low]}, who had {numbers[low]}. But {names[high]} {truth}",
+      ),
+      (
+        [high, high, low],
+        "Split brain",
+        "You lose: you named 2 different leaders. {names[high]} {truth}",
+      ),
+    )
+    party.play_rounds()
+    tab = tab_of(party, 1)
+    party.vote(leaders.map(it => Seat(it)))
+    expect becomes_true(2s, () => tab.is_visible(title)) and tab.is_visible(detail)
+
+    wait(1s)
+    tab.click("Vote")
+    expect tab.texts(css(".step li"))
+      == [0, 1, 2].map(it => "{names[it]} named {names[leaders[it]]}")
+    expect tab.texts(css(".node")) == [0, 1, 2].map(it => "{names[it]} {numbers[it]}")
+    expect tab.count(css(".crown")) == 1 and tab.count(css(".node.seat-{high} .crown")) == 1
+  })
+}
+
+test "the replay shows the dead link, and the notes that vanished there" {
+  play(() => {
+    party = started()
+    Link { from, to } = party.find_broken_link()
+    party.play_rounds(first: 3)
+    party.vote([0, 0, 0])
+    tab = tab_of(party, 2)
+    expect tab.texts(css(".step li")) == ["{names[from]} couldn't reach {names[to]}"]
+    expect tab.count(css(".wire")) == 1 and tab.count(css(".broken.from-{from}.to-{to}")) == 1
+
+    round = if to == (from + 1) % 3 { 1 } else { 2 }
+    tab.click("R{round}")
+    expect tab.is_visible("Round {round}: 2 of 3 arrived") and tab.count(css(".wire.arrived")) == 2
+    expect tab.count(css(".wire.vanished.from-{from}.to-{to}")) == 1
+    expect tab.texts(css(".note.vanished"))
+      == ["{names[from]} → {names[to]} vanished r{round} {from}>{to}"]
+
+    rows = tab.texts(css("tbody tr"))
+    expect tab.is_visible("18 sent, 3 vanished") and rows.size == 18
+    expect rows.filter(row => row.contains("Vanished")) == [round, round + 2, round + 4].map(it => {
+      "r{it} {from}>{to} {it} {names[from]} {names[to]} Vanished"
+    })
+  })
+}
+
+test "a server lights up in the round that it's told the highest number" {
+  play(() => {
+    party = started()
+    (numbers, dead) = (numbers_of(party), party.find_broken_link())
+    best = [0, 1, 2].max_by(seat => numbers[seat]) else never
+    told = [0, 1, 2].first_where(to => to != best and Link { from: best, to } != dead) else never
+    party.write(3, best, told, "I have {numbers[best]}")
+    for from in [told, 3 - best - told] { party.write(3, from, best, "hello") }
+    party.people[0].send(Server.games.call_off(party.id, 1))
+
+    tab = tab_of(party, 0)
+    tab.click("R2")
+    expect tab.texts(css(".lit .name")) == [names[best]]
+    tab.click("R3")
+    expect tab.texts(css(".lit .name")) == [best, told].sorted().map(seat => names[seat])
+  })
+}
+
+test "a game that's called off replays only the rounds that closed, by itself if asked" {
+  play(() => {
+    party = started()
+    party.play_rounds(last: 3)
+    party.write(4, 1, 2, "never delivered")
+    party.people[0].send(Server.games.call_off(party.id, 1))
+    tab = tab_of(party, 0)
+    expect tab.texts(css("[role=tab]")) == ["Breaks", "R1", "R2", "R3"]
+    expect tab.count(css("tbody tr")) == 9
+
+    tab.click("Play the replay")
+    wait(5s)
+    tab.click("Pause")
+    wait(1m)
+    expect tab.texts(css("[role=tab][aria-selected=true]")) == ["R2"]
+  })
+}
