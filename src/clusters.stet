@@ -10,9 +10,21 @@ import ./state { State }
 
 pub type ClusterName = cluster.ClusterName
 
-pub data ClusterCard { key id: Text, name: Text, members: List<Text> }
+// What a cluster's latest game wants of one member.
+pub type Activity = idle | to_move | waiting | sitting_out
+
+pub data ClusterCard { key id: Text, name: Text, members: List<Text>, activity: Activity }
 pub data ListedMember { key name: Text, is_host: Bool, is_me: Bool, is_bot: Bool }
-pub data Lobby { name: Text, code: Text, members: List<ListedMember>, is_host: Bool }
+
+pub data Lobby {
+  name: Text,
+  code: Text,
+  members: List<ListedMember>,
+  is_host: Bool,
+  latest_term: Int,
+  activity: Activity,
+}
+
 pub data Invitation { name: Text, members: List<Text> }
 
 export query mine(user: User, db: State) -> List<ClusterCard> {
@@ -20,6 +32,7 @@ export query mine(user: User, db: State) -> List<ClusterCard> {
     id,
     name: saved.name,
     members: saved.members.map(member => member.name),
+    activity: activity_of(db, user, id, saved),
   })
 }
 
@@ -32,7 +45,23 @@ export query lobby(user: User, db: State, id: Text) -> Lobby {
     is_bot: member.is_bot(),
   })
 
-  Lobby { name: saved.name, code: saved.code, members, is_host: access.is_host(user, saved) }
+  Lobby {
+    name: saved.name,
+    code: saved.code,
+    members,
+    is_host: access.is_host(user, saved),
+    latest_term: saved.latest_term,
+    activity: activity_of(db, user, id, saved),
+  }
+}
+
+fn activity_of(db: State, user: User, id: Str, saved: Cluster) -> Activity {
+  if saved.latest_term == 0 { return :idle }
+  match access.sight_of_game(db, user, id, saved.latest_term) {
+    :own_seat(known) => if known.peers[known.seat].has_moved { :waiting } else { :to_move }
+    :nothing => :sitting_out
+    :everything(_) => :idle
+  }
 }
 
 export query invitation(_user: User, db: State, code: Text) -> Invitation {

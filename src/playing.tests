@@ -2,6 +2,7 @@
 import test_tabs { BrowserTab, css }
 import server/scenarios { becomes_true, wait }
 import ../share/basics { Link, Seat }
+import ./clusters { gathered }
 import ./games { Party, started }
 import ./main { play }
 
@@ -119,5 +120,60 @@ test "the host calls a game off, and the others see that" {
     host.click("Call the game off")
     host.click("Call it off")
     expect becomes_true(2s, () => bo.texts(css("h1")) == ["Called off"])
+  })
+}
+
+test "a restart takes everyone in the lobby to the game, and they can still go back" {
+  play(() => {
+    (id, people) = gathered(["Ann", "Bo"])
+    (host, bo) = (people[0].open_tab("/clusters/{id}"), people[1].open_tab("/clusters/{id}"))
+    expect host.is_visible("You need 1 more server") and not host.is_visible("Restart the cluster")
+    for _ in 0..2 { people[0].send(Server.clusters.add_bot(id)) }
+    wait(2s)
+    expect host.texts(css(".choices small"))[..3] == ["2 dead", "4 dead", "6 dead"]
+    expect bo.is_visible("Waiting for the host to restart it")
+
+    host.click("Meltdown")
+    host.click("Restart the cluster")
+    for tab in [host, bo] {
+      expect becomes_true(2s, () => tab.is_visible("Round 1 of 6")) and tab.is_visible("6 of 12")
+    }
+
+    bo.back()
+    wait(2s)
+    expect bo.is_visible("Back to the game")
+  })
+}
+
+test "the first screen says whose move it is" {
+  play(() => {
+    party = started()
+    tab = party.people[1].open_tab("/")
+    expect tab.is_visible("Your move")
+    party.write(1, 1, 0, "hello")
+    expect becomes_true(2s, () => tab.is_visible("Game under way"))
+    party.people[0].send(Server.games.call_off(party.id, 1))
+    expect becomes_true(2s, () => tab.is_visible("Between games"))
+  })
+}
+
+test "one person plays a whole game with two bots" {
+  play(() => {
+    (id, people) = gathered(["Ann"])
+    for _ in 0..2 { people[0].send(Server.clusters.add_bot(id)) }
+    tab = people[0].open_tab("/clusters/{id}")
+    tab.click("Restart the cluster")
+    for round in 1..=6 {
+      expect becomes_true(2s, () => tab.is_visible("Round {round} of 6"))
+      everything_known = tab.texts(css(".node")).join(", ")
+      send_note(tab, if round % 2 == 0 { "Raft" } else { "Paxos" }, everything_known)
+    }
+
+    known = tab.texts(css(".node"))
+    best = known.max_by(node => node.cut(' ').1?.to_int() else 0) else never
+    wait(1s)
+    tab.click(best.cut(' ').0)
+    tab.click("Lock it in")
+    expect tab.texts(css("h1")) == ["Perfect election"]
   })
 }

@@ -4,6 +4,7 @@ import server/http
 import ./account
 import ./clusters
 import ./games
+import ./history
 import ./state { database }
 
 pub fn config() -> http.Config {
@@ -17,6 +18,7 @@ pub fn add(edit router: backend.Router) {
   account.add_routes(edit router)
   clusters.add_routes(edit router)
   games.add_routes(edit router)
+  history.add_routes(edit router)
   backend.add_sign_out(edit router, database)
 }
 

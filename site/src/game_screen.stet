@@ -26,7 +26,15 @@ view GameScreen(id: Text, term: Int) at "/clusters/{id}/terms/{term}" in Shell {
       "This game began before you joined. Its replay will appear here."
     </p>
     :over(shown) => {
-      <Verdict shown={shown}><a class="button" href="/clusters/{id}">"Play again"</a></Verdict>
+      <Verdict shown={shown}>
+        if @lobby.activity is :to_move | :waiting {
+          <a class="button primary" href="/clusters/{id}/terms/{@lobby.latest_term}">
+            "Join term {@lobby.latest_term}"
+          </a>
+        } else {
+          <a class="button" href="/clusters/{id}">"Play again"</a>
+        }
+      </Verdict>
       <ReplayPlayer shown={shown}/>
       <Transcript shown={shown}/>
     }

@@ -43,5 +43,10 @@ view Card(card: ClusterCard) {
   <a class="card cluster-card" href="/clusters/{card.id}">
     <h2>{card.name}</h2>
     <p class="muted">{card.members.join(", ")}</p>
+    match card.activity {
+      :idle => <span class="badge">"Between games"</span>
+      :to_move => <span class="badge primary">"Your move"</span>
+      :waiting | :sitting_out => <span class="badge success">"Game under way"</span>
+    }
   </a>
 }

@@ -2,11 +2,23 @@
 import router
 import widgets/dialog
 import ../../src/clusters
+import ../../src/history
 import ./layout { Shell }
+import ./next_game { NextGame }
+import ./record { Record }
 import ./roster { Roster }
 
 view LobbyScreen(id: Text) at "/clusters/{id}" in Shell {
   live lobby = await Server.clusters.lobby(id)
+  live past = await Server.history.recent(id)
+  var term_on_arrival = @lobby.latest_term
+
+  // Whoever is waiting here when a game begins is taken straight to it.
+  task follow_restart {
+    run while @lobby.latest_term > @term_on_arrival and @lobby.activity is :to_move
+
+    router.push("/clusters/{id}/terms/{@lobby.latest_term}")
+  }
 
   <title>{@lobby.name}</title>
   <header>
@@ -15,7 +27,9 @@ view LobbyScreen(id: Text) at "/clusters/{id}" in Shell {
   </header>
   <div class="halves">
     <Roster id={id} lobby={@lobby}/>
+    <NextGame id={id} lobby={@lobby}/>
   </div>
+  <Record id={id} past={@past}/>
 }
 
 action leave(id: Text) {

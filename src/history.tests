@@ -1,0 +1,46 @@
+import test_tabs { css }
+import server/scenarios
+import ./games { Party, started }
+import ./main { play }
+
+with scenarios, test_tabs
+
+// Ends the party's game in the given way, and starts their next. Returns the leader's name.
+fn finish(edit party: Party, ending: Outcome) -> Text {
+  [low, _, high] = [0, 1, 2].sorted_by(seat => party.known_to(seat).freshness) else never
+  leader = if ending is :perfect { high } else { low }
+  name = party.known_to(0).peers[leader].name
+  party.play_rounds()
+  match ending {
+    :called_off => party.people[0].send(Server.games.call_off(party.id, party.term))
+    :split => party.vote([low, low, high])
+    else => party.vote([leader, leader, leader])
+  }
+
+  party.term = party.people[0].send(Server.games.restart(party.id, :meltdown))
+  name
+}
+
+test "the record lists finished games, newest first, and counts the wins" {
+  play(() => {
+    var party = started(), leaders = List<Text>()
+    for ending in [Outcome.perfect, :split, :stale, :called_off, :stale, :stale] {
+      leaders.push(finish(edit party, ending))
+    }
+
+    tab = party.people[1].open_tab("/clusters/{party.id}")
+    expect tab.texts(css(".stats dd")) == ["4 of 6", "1", "2"]
+    expect tab.texts(css("tbody tr")) == [
+      "Term 6 Stale leader {leaders[5]} now 3 3",
+      "Term 5 Stale leader {leaders[4]} now 3 3",
+      "Term 4 Called off Nobody now 3 3",
+      "Term 3 Stale leader {leaders[2]} now 3 3",
+      "Term 2 Split brain Nobody now 3 3",
+      "Term 1 Perfect election {leaders[0]} now 3 1",
+    ]
+    tab.click("Term 2")
+    expect tab.texts(css("h1")) == ["Split brain"]
+    tab.click("Join term 7")
+    expect tab.is_visible("Round 1 of 6")
+  })
+}
