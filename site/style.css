@@ -21,21 +21,22 @@
 
 .halves { display: grid; grid-template-columns: repeat(auto-fit, minmax(min(21rem, 100%), 1fr)); gap: 1.25rem; align-items: start }
 .eyebrow { font: 600 .78rem var(--font-heading); letter-spacing: .08em; text-transform: uppercase; color: var(--muted-foreground) }
-.brand { font-family: var(--font-heading) }
+.brand { font-family: var(--font-heading); font-size: min(1rem, 3.3vw); white-space: nowrap }
 .account-link { color: inherit; text-decoration: none }
 h1 { overflow-wrap: anywhere }
 
 /* Radio buttons that look like a row of keys. */
-.choices { display: flex; flex-flow: row wrap; gap: .5rem; padding: 0; border: 0 }
+.choices { display: grid; grid-template-columns: repeat(auto-fit, minmax(var(--choice-width, 6rem), 1fr)); gap: .5rem; padding: 0; border: 0 }
 .choices legend { margin-bottom: .6rem; padding: 0; font-weight: 600 }
-.choices label { position: relative; display: grid; flex: 1 0 auto; gap: 0; justify-items: center; margin: 0; padding: .6rem .8rem; border: 1px solid var(--border); border-radius: var(--radius); color: var(--seat, inherit); font: 600 1rem/1.4 var(--font-heading); cursor: pointer }
+.choices label { position: relative; display: flex; flex-wrap: wrap; gap: 0 .4rem; justify-content: center; align-items: center; margin: 0; padding: .6rem .3rem; border: 1px solid var(--border); border-radius: var(--radius); color: var(--seat, inherit); font: 600 1rem/1.4 var(--font-heading); cursor: pointer }
+.choices small { flex-basis: 100%; text-align: center; font-family: var(--font-sans) }
 .choices label:hover { border-color: currentColor }
 .choices label:has(:checked) { border-color: var(--primary); background: color-mix(in srgb, var(--primary) 14%, transparent) }
 .choices label:has(:focus-visible) { outline: 2px solid var(--ring); outline-offset: 2px }
 .choices input { position: absolute; inset: 0; width: 100%; height: 100%; margin: 0; opacity: 0; cursor: pointer }
 
 .notes { display: grid; gap: .5rem; margin: .5rem 0 0; padding: 0; list-style: none }
-.notes li { margin: 0 }
+.notes li, .note p { margin: 0 }
 .note { display: grid; grid-template-columns: 1fr auto; gap: .15rem .5rem; padding: .55rem .8rem; border: 1px solid var(--border); border-radius: var(--radius); background: var(--card) }
 .note .route, .note .remark { font-size: .85rem; color: var(--muted-foreground) }
 .note .words { grid-column: 1 / -1; font-family: var(--font-heading); overflow-wrap: anywhere }

@@ -3,7 +3,7 @@ import calls
 import icons { Icon }
 import ../../share/basics { Freshness, max_note_length, NoteText, Round, Seat }
 import ../../src/games
-import ../../src/perspective { Perspective }
+import ../../src/perspective { Peer, Perspective }
 
 pub view NoteForm(
   id: Text,
@@ -13,7 +13,6 @@ pub view NoteForm(
   numbers: List<Freshness?>,
   edit picked: Seat?,
 ) {
-  live names = known.peers.map(peer => peer.name)
   var typed = ""
 
   action send() {
@@ -31,7 +30,12 @@ pub view NoteForm(
   }
 
   <form class="card move" on.submit={send()}>
-    <SeatPicker legend="Send one note to" names={@names} except={known.seat} picked={edit @picked}/>
+    <SeatPicker
+      legend="Send one note to"
+      peers={known.peers}
+      except={known.seat}
+      picked={edit @picked}
+    />
     <div class="input">
       <input
         aria-label="Your note"
@@ -46,7 +50,7 @@ pub view NoteForm(
     </div>
     <div class="row phrases">
       for seat, number in numbers key seat {
-        phrase = "{@names[seat]} {number else continue}"
+        phrase = "{known.peers[seat].name} {number else continue}"
         <button type="button" class="small" aria-label="Add {phrase}" on.click={add(phrase)}>
           "+ {phrase}"
         </button>
@@ -61,7 +65,7 @@ pub view NoteForm(
   </form>
 }
 
-pub view LeaderForm(id: Text, term: Int, names: List<Text>, edit picked: Seat?) {
+pub view LeaderForm(id: Text, term: Int, peers: List<Peer>, edit picked: Seat?) {
   action name_leader() {
     skip if running
 
@@ -70,7 +74,7 @@ pub view LeaderForm(id: Text, term: Int, names: List<Text>, edit picked: Seat?) 
   }
 
   <form class="card move" on.submit={name_leader()}>
-    <SeatPicker legend="Name the leader" names={names} picked={edit @picked}/>
+    <SeatPicker legend="Name the leader" peers={peers} picked={edit @picked}/>
     <div class="row">
       <small class="muted">"You win only if everyone names the same one."</small>
       <button class="primary end"><Icon name={icons.crown}/>"Lock it in"</button>
@@ -78,13 +82,14 @@ pub view LeaderForm(id: Text, term: Int, names: List<Text>, edit picked: Seat?) 
   </form>
 }
 
-view SeatPicker(legend: Str, names: List<Text>, except: Seat? = none, edit picked: Seat?) {
+view SeatPicker(legend: Str, peers: List<Peer>, except: Seat? = none, edit picked: Seat?) {
   <fieldset class="choices">
     <legend>{legend}</legend>
-    for seat, name in names if except != seat key seat {
+    for seat, peer in peers if except != seat key seat {
       <label class="seat-{seat}">
         <input type="radio" name="seat" checked={@picked == seat} on.change={@picked = seat}/>
-        {name}
+        if peer.is_bot { <Icon name={icons.bot}/> }
+        {peer.name}
       </label>
     }
   </fieldset>

@@ -1,5 +1,5 @@
 // A running game, as one player sees it.
-import ../../share/basics { round_count, Seat }
+import ../../share/basics { Freshness, round_count, Seat }
 import ../../share/hearsay
 import ../../src/perspective { Perspective }
 import ./move_forms { LeaderForm, NoteForm }
@@ -40,7 +40,7 @@ pub view Play(id: Text, term: Int, known: Perspective) {
           picked={edit @picked}
         />
       } else {
-        <LeaderForm id={id} term={term} names={@names} picked={edit @picked}/>
+        <LeaderForm id={id} term={term} peers={known.peers} picked={edit @picked}/>
       }
       <NoteLog known={known} names={@names}/>
     </div>
@@ -48,7 +48,7 @@ pub view Play(id: Text, term: Int, known: Perspective) {
 }
 
 // By seat, the player's own number and those that they've been told.
-fn numbers_known(known: Perspective) -> List<basics.Freshness?> {
+fn numbers_known(known: Perspective) -> List<Freshness?> {
   var numbers = hearsay.numbers_in(known.inbox, known.peers.map(peer => peer.name))
   numbers[known.seat] = known.freshness
   numbers
