@@ -7,6 +7,15 @@ pub table Damage | label: Str | sixths: Size {
   meltdown       | "Meltdown" | 3
 }
 
+// How long each round may take, and the vote too.
+pub table Pace | label: Str | limit: Duration? {
+  untimed      | "None"     | none
+  steady       | "2 min"    | 2m
+  brisk        | "45 sec"   | 45s
+}
+
+pub fn Pace.deadline(self, opened: Moment) -> Moment? { opened + (try @limit) }
+
 pub fn link_count(players: PlayerCount) -> Size { players * (players - 1) }
 
 pub fn Damage.break_count(self, players: PlayerCount) -> Size { link_count(players) * @sixths / 6 }

@@ -8,7 +8,7 @@ import ./turns
 fn cy_after_hearing(text: NoteText) -> Perspective {
   var played = sample_game()
   played.send(1, 0, 2, text)
-  played.close_turn()
+  played.close_turn(Moment.epoch())
   perspective.of(played, 2)
 }
 
@@ -29,7 +29,7 @@ fn perfect_games(size: Size, damage: Damage) -> Int {
   var wins = 0
   for _ in 0..100 {
     var played = Game { ..sample_game(), deal: deal.draw(members, damage), damage }
-    while not played.is_over() { turns.close_if_ready(edit played) }
+    while not played.is_over() { turns.close_if_ready(edit played, Moment.epoch()) }
     if played.outcome() == :perfect { wins += 1 }
   }
 

@@ -2,17 +2,19 @@
 import calls
 import ../share/basics { Choice, Note, NoteText, Round, round_count, Seat }
 import ../share/outcome { Outcome }
-import ../share/setup { Damage }
+import ../share/setup { Damage, Pace }
 import ./deal { Deal }
 
 pub type RoundCount = Size where it <= round_count
 pub type Status = running | decided | called_off
 
-// `notes` has every note that was sent, whether or not it arrived.
+// `notes` has every note that was sent, whether or not it arrived. `deadline` is the open turn's.
 pub data Game {
   deal: Deal,
   damage: Damage,
   started: Moment,
+  pace: Pace = :untimed,
+  deadline: Moment? = none,
   status: Status = :running,
   closed_rounds: RoundCount = 0,
   notes: List<Note> = [],
@@ -41,6 +43,8 @@ pub fn Game.has_everyone_moved(self) -> Bool {
 
   true
 }
+
+pub fn Game.is_out_of_time(self, now: Moment) -> Bool { @deadline is some(end) and now >= end }
 
 pub fn Game.has_arrived(self, note: Note) -> Bool {
   note.round <= @closed_rounds and not @deal.broken.has(note.link())
@@ -90,14 +94,17 @@ pub fn Game.name_leader(edit self, voter: Seat, leader: Seat) {
 pub fn Game.call_off(edit self) {
   @check_running()
   @status = :called_off
+  @deadline = none
 }
 
 fn Game.check_running(self) {
   if @is_over() { fail calls.invalid("This game is already over.") }
 }
 
-pub fn Game.close_turn(edit self) {
+// The next turn's time runs from now, so that it isn't lost if the server has been down.
+pub fn Game.close_turn(edit self, now: Moment) {
   if @closed_rounds < round_count { @closed_rounds += 1 } else { @status = :decided }
+  @deadline = if @is_over() { none } else { @pace.deadline(now) }
 }
 
 // How the game ended, or none if it's still running.

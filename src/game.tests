@@ -20,7 +20,7 @@ pub fn sample_game() -> Game {
 fn outcome_of(leaders: [Seat]) -> Outcome? {
   var voted = Game { ..sample_game(), closed_rounds: 6 }
   for voter, leader in leaders { voted.name_leader(voter, leader) }
-  voted.close_turn()
+  voted.close_turn(Moment.epoch())
   voted.outcome()
 }
 
@@ -43,7 +43,7 @@ test "a player sends one note in the open round, to someone else who is playing"
 test "a player names a leader once, after the sixth round" {
   var played = Game { ..sample_game(), closed_rounds: 5 }
   expect played.name_leader(0, 1) fails e and e.message.contains("after the sixth round")
-  played.close_turn()
+  played.close_turn(Moment.epoch())
   expect played.send(6, 0, 1, "hi") fails e and e.message.contains("isn't open")
   expect played.name_leader(0, 3) fails e and e.message.contains("one of the players")
   played.name_leader(0, 0)

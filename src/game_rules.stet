@@ -29,7 +29,7 @@ fn may_move(was: Game, seat: Seat, user_id: Str) -> Bool {
 
 // A new note is for the open round, and is its sender's only one there. Likewise for a choice.
 pub fn moves_are_in_turn(was: Game, now: Game) -> Bool {
-  notes_are = now.notes.all(note => {
+  are_notes_in_turn = now.notes.all(note => {
     was.notes.has(note)
       or (note.round == was.closed_rounds + 1
         and now.notes.all(
@@ -37,26 +37,27 @@ pub fn moves_are_in_turn(was: Game, now: Game) -> Bool {
         ))
   })
 
-  choices_are = now.choices.all(choice => {
+  are_choices_in_turn = now.choices.all(choice => {
     was.choices.has(choice)
       or (was.closed_rounds == round_count
         and now.choices.all(other => other == choice or other.voter != choice.voter))
   })
 
-  notes_are and choices_are
+  are_notes_in_turn and are_choices_in_turn
 }
 
-pub fn turn_waits_for_everyone(was: Game, now: Game) -> Bool {
+pub fn turn_waits_for_everyone(was: Game, now: Game, time: Moment) -> Bool {
+  is_time_up = was.deadline is some(end) and end <= time
   if now.status == :decided {
     return was.closed_rounds == round_count
       and now.closed_rounds == round_count
-      and all_seats(was, seat => now.choices.any(choice => choice.voter == seat))
+      and (is_time_up or all_seats(was, seat => now.choices.any(choice => choice.voter == seat)))
   }
 
+  if now.closed_rounds == was.closed_rounds { return true }
   round = was.closed_rounds + 1
-  now.closed_rounds == was.closed_rounds
-    or (now.closed_rounds == round
-      and all_seats(was, seat => now.notes.any(note => note.round == round and note.from == seat)))
+  have_all_sent = all_seats(was, seat => now.notes.any(it => it.round == round and it.from == seat))
+  now.closed_rounds == round and (is_time_up or have_all_sent)
 }
 
 fn all_seats(played: Game, has_moved: pure fn(Seat) -> Bool) -> Bool {

@@ -2,7 +2,7 @@
 import calls
 import server/backend { Tx, User }
 import ../share/basics { min_players, NoteText, Round, Seat }
-import ../share/setup { Damage }
+import ../share/setup { Damage, Pace }
 import ./access
 import ./cluster { Cluster }
 import ./deal
@@ -23,7 +23,14 @@ export query board(user: User, db: State, id: Text, term: Int) -> Board {
 }
 
 // Returns the new game's term.
-export mutation restart(user: User, edit db: State, edit tx: Tx, id: Text, damage: Damage) -> Int {
+export mutation restart(
+  user: User,
+  edit db: State,
+  edit tx: Tx,
+  id: Text,
+  damage: Damage,
+  pace: Pace = :untimed,
+) -> Int {
   saved = access.hosted_cluster(db, user, id)
   if access.running_game(db, tx, id) is not none {
     fail calls.invalid("A game is already running.")
@@ -35,7 +42,14 @@ export mutation restart(user: User, edit db: State, edit tx: Tx, id: Text, damag
 
   term = saved.latest_term + 1
   db.clusters.put(id, Cluster { ..saved, latest_term: term })
-  db.add_game(id, term, Game { deal: deal.draw(saved.members, damage), damage, started: tx.now })
+  db.add_game(id, term, Game {
+    deal: deal.draw(saved.members, damage),
+    damage,
+    started: tx.now,
+    pace,
+    deadline: pace.deadline(tx.now),
+  })
+
   term
 }
 
@@ -49,16 +63,23 @@ export mutation send(
   text: NoteText,
 ) {
   var (played, seat) = access.seat_in_game(db, tx, id, term)
+  check_in_time(played, tx.now)
   played.send(round, seat, to, text)
-  turns.close_if_ready(edit played)
+  turns.close_if_ready(edit played, tx.now)
   db.put_game(id, term, played)
 }
 
 export mutation name_leader(edit db: State, edit tx: Tx, id: Text, term: Int, leader: Seat) {
   var (played, seat) = access.seat_in_game(db, tx, id, term)
+  check_in_time(played, tx.now)
   played.name_leader(seat, leader)
-  turns.close_if_ready(edit played)
+  turns.close_if_ready(edit played, tx.now)
   db.put_game(id, term, played)
+}
+
+// The job that closes a turn may run late, so a move can't rely on it.
+fn check_in_time(played: Game, now: Moment) {
+  if played.is_out_of_time(now) { fail calls.invalid("The time for that move has run out.") }
 }
 
 // This names the term, so that a screen that's out of date can't call off a later game.

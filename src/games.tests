@@ -12,9 +12,9 @@ with scenarios
 // Friends who are playing their cluster's first game. `people` is by seat.
 pub data Party { id: Text, people: List<TestClient>, term: Int = 1 }
 
-pub fn started(names: [Str] = ["Ann", "Bo", "Cy"], damage: Damage = :flaky) -> Party {
+pub fn started(names: [Str] = ["Ann", "Bo", "Cy"], pace: Pace = :untimed) -> Party {
   (id, people) = gathered(names)
-  _ = people[0].send(Server.games.restart(id, damage))
+  _ = people[0].send(Server.games.restart(id, :flaky, pace))
   Party { id, people }
 }
 
@@ -172,4 +172,10 @@ test "a game is called off if a player leaves or is removed, and they lose all a
     expect party.people[1].send(Server.games.restart(party.id, :flaky)) fails e
       and e.kind is :not_found
   })
+}
+
+test "a move at the deadline is refused, even if the turn hasn't been closed yet" {
+  timed = Game { ..game.sample_game(), deadline: Moment.epoch() + 45s }
+  expect check_in_time(timed, Moment.epoch() + 44s) succeeds
+  expect check_in_time(timed, Moment.epoch() + 45s) fails e and e.message.contains("has run out")
 }

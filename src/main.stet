@@ -13,11 +13,16 @@ import server/http
 import server/private_rows
 import server/saved_state
 import ./access
+import ./deadlines
 import ./routes
 import ./state { database }
 
 // No other code can look inside a saved game.
-claim never uses private_rows.read_as except [access.read_game, state.State.rules]
+claim never uses private_rows.read_as except [
+  access.read_game,
+  deadlines.close_late_turn,
+  state.State.rules,
+]
 
 fn main() {
   system.private_file_modes()  // so that this machine's other users can't read what it saves

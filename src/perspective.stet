@@ -11,6 +11,7 @@ pub data Perspective {
   freshness: Freshness,
   peers: List<Peer>,
   round: Round?,
+  deadline: Moment?,
   break_count: Size,
   inbox: List<Note>,
   outbox: List<Note>,
@@ -40,6 +41,7 @@ pub fn of(played: Game, seat: Seat) -> Perspective {
     freshness: players[seat].freshness,
     peers: List.filled_by(players.size, other => peer(played, other)),
     round: played.round(),
+    deadline: played.deadline,
     break_count: played.damage.break_count(players.size),
     inbox: played.notes.filter(note => note.to == seat and played.has_arrived(note)),
     outbox: played.notes.filter(note => note.from == seat),

@@ -11,7 +11,7 @@ test "a note reaches only its recipient, once its round closes, and only over a 
   played.send(1, 2, 0, "hello")
   expect inboxes(played) == ["", "", ""]
 
-  played.close_turn()
+  played.close_turn(Moment.epoch())
   played.send(2, 0, 2, "too early")
   expect inboxes(played) == ["the way back works, hello", "", ""]
   expect of(played, 0).outbox.map(note => "{note.text}") == ["lost", "too early"]

@@ -134,9 +134,11 @@ test "a restart takes everyone in the lobby to the game, and they can still go b
     expect bo.is_visible("Waiting for the host to restart it")
 
     host.click("Meltdown")
+    host.click("45 sec")
     host.click("Restart the cluster")
     for tab in [host, bo] {
       expect becomes_true(2s, () => tab.is_visible("Round 1 of 6")) and tab.is_visible("6 of 12")
+      expect becomes_true(1s, () => tab.is_visible("0:45"))
     }
 
     bo.back()

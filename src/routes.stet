@@ -3,6 +3,7 @@ import server/backend
 import server/http
 import ./account
 import ./clusters
+import ./deadlines
 import ./games
 import ./history
 import ./state { database }
@@ -17,9 +18,11 @@ pub fn config() -> http.Config {
 pub fn add(edit router: backend.Router) {
   account.add_routes(edit router)
   clusters.add_routes(edit router)
+  deadlines.add_routes(edit router)
   games.add_routes(edit router)
   history.add_routes(edit router)
   backend.add_sign_out(edit router, database)
+  router.background(() => deadlines.close_late_turns())
 }
 
 // Says who sent each request.

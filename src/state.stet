@@ -20,12 +20,20 @@ pub ClusterIndexes is store.Indexes<Text, Cluster> {
   }
 }
 
+pub data GameIndexes { deadline: store.Due }
+
+pub GameIndexes is store.Indexes<(Text, Int), Private<Game>> {
+  fn add_keys(edit self, _key: (Text, Int), stored: Private<Game>) {
+    @deadline.add(stored.read_for_index(@deadline).deadline)
+  }
+}
+
 pub type State {
   pub names: store.Table<Text, Text> = store.Table(),  // by user id
   pub clusters: store.Table<Text, Cluster, store.InMemory, ClusterIndexes> = store.Table(),
 
   // By the cluster's id and the term. Each row's owner is its cluster.
-  pub games: store.Table<(Text, Int), Private<Game>> = store.Table(),
+  pub games: store.Table<(Text, Int), Private<Game>, store.InMemory, GameIndexes> = store.Table(),
 }
 
 pub State is store.Tables
@@ -104,8 +112,11 @@ pub State is saved_state.Stored {
       tx.keeps_rule("a player has one note in each round, and then one choice", in_turn)
     proved require kept_in_turn
 
-    waits = all_game_edits(before, after, game_rules.turn_waits_for_everyone)
-    kept_waits = tx.keeps_rule("a turn waits for everyone", waits)
+    waits = all_game_edits(before, after, (was, now) => {
+      game_rules.turn_waits_for_everyone(was, now, tx.now)
+    })
+
+    kept_waits = tx.keeps_rule("a turn waits for everyone, until its time is up", waits)
     proved require kept_waits
   }
 }

@@ -118,9 +118,14 @@ test "a player has one note in each round, and then one choice" {
   expect rule_against("ann", after_anns_choice(), it => it.choices.push(second_choice)) == rule
 }
 
-test "a turn waits for everyone" {
-  rule = "a turn waits for everyone"
-  expect rule_against("ann", after_anns_note(), it => it.close_turn()) == rule
-  expect rule_against("ann", after_anns_choice(), it => it.close_turn()) == rule
+test "a turn waits for everyone, until its time is up" {
+  rule = "a turn waits for everyone, until its time is up"
+  expect rule_against("ann", after_anns_note(), it => it.close_turn(Moment.epoch())) == rule
+  expect rule_against("ann", after_anns_choice(), it => it.close_turn(Moment.epoch())) == rule
   expect rule_against("ann", at_the_vote(), it => it.closed_rounds = 5) == rule
+
+  now = Moment.epoch()
+  expect rule_against("", Game { ..sample_game(), deadline: now + 1ms }, it => it.close_turn(now))
+    == rule
+  expect rule_against("", Game { ..sample_game(), deadline: now }, it => it.close_turn(now)) is none
 }

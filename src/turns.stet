@@ -5,18 +5,22 @@ import ./game { Game }
 import ./game_rules
 import ./perspective
 
-// The bots move along with the first person who does.
-pub fn close_if_ready(edit played: Game) {
+// The bots move along with the first person who does, or else when the time is up.
+pub fn close_if_ready(edit played: Game, now: Moment) {
+  require not played.is_over()
+
   move_bots(edit played)
-  if played.has_everyone_moved() { played.close_turn() }
+  if played.has_everyone_moved() or played.is_out_of_time(now) { played.close_turn(now) }
 }
 
 fn move_bots(edit played: Game) {
+  claim only_bots_moved(old played, played)
+
   for seat in 0..played.deal.players.size {
-    invariant game_rules.moves_are_in_turn(old played, played)
+    invariant only_bots_moved(old played, played)
 
     if played.deal.players[seat].is_bot() and not played.has_moved(seat) {
-      move_bot(edit played, seat)
+      move_bot(edit played, seat) catch _ { panic("a bot only makes moves that are allowed") }
     }
   }
 }
@@ -27,4 +31,17 @@ fn move_bot(edit played: Game, seat: Seat) {
     some(round) => played.send(round, seat, bots.recipient(known), bots.note_text(known))
     none => played.name_leader(seat, bots.leader(known))
   }
+}
+
+spec fn only_bots_moved(was: Game, now: Game) -> Bool {
+  identical(now, Game { ..was, notes: now.notes, choices: now.choices })
+    and every note in was.notes { now.notes.has(note) }
+    and every choice in was.choices { now.choices.has(choice) }
+    and every note in now.notes { was.notes.has(note) or is_bot(was, note.from) }
+    and every choice in now.choices { was.choices.has(choice) or is_bot(was, choice.voter) }
+    and game_rules.moves_are_in_turn(was, now)
+}
+
+spec fn is_bot(played: Game, seat: Seat) -> Bool {
+  played.deal.players.get(seat) is some(player) and player.is_bot()
 }

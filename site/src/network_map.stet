@@ -34,7 +34,12 @@ pub view Node(seat: Seat, size: Size, name: Str, number: Str, has_crown: Bool = 
   // The name goes on the side that has no arrows.
   live name_y = if @center.y < height / 2.0 { -node_radius - 12.0 } else { node_radius + 23.0 }
 
-  <g class="node seat-{seat}" transform="translate({@center.x.round()} {@center.y.round()})" ...>
+  <g
+    role="presentation"
+    class="node seat-{seat}"
+    transform="translate({@center.x.round()} {@center.y.round()})"
+    ...
+  >
     <circle class="halo" r={node_radius + 6.0}/>
     <circle class="body" r={node_radius}/>
     <text class="name" y={@name_y}>"{name} "</text>

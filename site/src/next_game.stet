@@ -1,7 +1,7 @@
 // The lobby's way into a game. The host restarts the cluster here, and the others wait for that.
 import icons { Icon }
 import ../../share/basics { min_players, PlayerCount }
-import ../../share/setup { Damage }
+import ../../share/setup { Damage, Pace }
 import ../../src/clusters { Lobby }
 import ../../src/games
 
@@ -33,11 +33,12 @@ pub view NextGame(id: Text, lobby: Lobby) {
   </div>
 }
 
-// This outlasts the form, so that the next game starts out like the last.
+// These outlast the form, so that the next game starts out like the last.
 var damage = Damage.degraded
+var pace = Pace.untimed
 
 view RestartForm(id: Text, players: PlayerCount) {
-  <form on.submit={_ = await Server.games.restart(id, @damage)}>
+  <form on.submit={_ = await Server.games.restart(id, @damage, @pace)}>
     <h2>"The cluster is down"</h2>
     <fieldset class="choices">
       <legend>"How many of its {setup.link_count(players)} links will break?"</legend>
@@ -56,6 +57,15 @@ view RestartForm(id: Text, players: PlayerCount) {
       }
     </fieldset>
     <p class="muted">"They're drawn in secret, even from you, so you play too."</p>
+    <fieldset class="choices">
+      <legend>"Time limit for each round"</legend>
+      for choice in Pace.all {
+        <label>
+          <input type="radio" name="pace" checked={@pace == choice} on.change={@pace = choice}/>
+          {choice.label}
+        </label>
+      }
+    </fieldset>
     <button class="primary"><Icon name={icons.power}/>"Restart the cluster"</button>
   </form>
 }

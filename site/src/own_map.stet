@@ -1,4 +1,5 @@
-// The network as far as one player knows it. Clicking a server chooses it for their move.
+// The network as far as one player knows it. Clicking a server is a shortcut for choosing it in
+// the form, which also works by keyboard.
 import ../../share/basics { Freshness, Link, Seat }
 import ../../share/setup
 import ../../src/perspective { Perspective }

@@ -2,6 +2,7 @@
 import ../../share/basics { Freshness, round_count, Seat }
 import ../../share/hearsay
 import ../../src/perspective { Perspective }
+import ./countdown { Countdown }
 import ./move_forms { LeaderForm, NoteForm }
 import ./note_log { NoteLog }
 import ./own_map { OwnMap }
@@ -23,6 +24,7 @@ pub view Play(id: Text, term: Int, known: Perspective) {
         "Who is leader now?"
       }
     </h1>
+    if known.deadline is some(deadline) { <Countdown deadline={deadline}/> }
     <Progress turn={known.round else (round_count + 1)}/>
   </header>
   <div class="halves play">
