@@ -38,7 +38,7 @@ fn read_freshness(word: Str) -> Freshness? { Freshness.of(try word.to_int()) }
 fn words_of(text: Str) -> List<Text> {
   var spaced = ""
   for character in text.chars {
-    spaced.push_char(if names.is_in_word(character) { character } else { ' ' })
+    spaced.push_char(if unicode.is_word_char(character) { character } else { ' ' })
   }
 
   spaced.words().list().map(word => unicode.lower(word))

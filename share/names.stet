@@ -7,15 +7,23 @@ pub type PlayerName = Text
 // In a note, these stand for its sender.
 pub const words_for_oneself: List<Text> = ["i", "im", "me", "my", "mine"]
 
+const words_before_numbers: List<Text> = ["have", "has", "is", "round"]
+
 pub const bot_names: List<Text> = ["Raft", "Paxos", "Zab", "Chubby", "Gossip", "Quorum"]
 
 // Nobody can have one of these names, since a note that used it would be ambiguous.
 pub fn is_reserved(name: Str) -> Bool {
-  (bot_names + words_for_oneself).any(word => word.equals_no_case_ascii(name))
+  (bot_names + words_for_oneself + words_before_numbers).any(
+    word => word.equals_no_case_ascii(name)
+  )
 }
 
 pub fn is_one_word(name: Str) -> Bool {
-  2 <= name.char_count() <= 12 and not name[0].is_digit() and name.chars.all(is_in_word)
+  (first_letters, rest) = unicode.split_prefix_where(name, unicode.is_letter)
+  2 <= name.char_count() <= 12
+    and not first_letters.is_empty()
+    and rest.chars.all(unicode.is_word_char)
 }
 
-pub fn is_in_word(character: Char) -> Bool { character.is_digit() or unicode.is_letter(character) }
+expect is_one_word(each("Bo", "R2D2", "Zoë", "प्रिया"))
+expect not is_one_word(each("", "B", "2Pac", "Ann_87", "Bartholomew12"))
