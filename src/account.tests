@@ -60,8 +60,8 @@ test "a visitor can read how to play, and so can a player" with test_tabs {
     expect tab.is_visible("Pass notes")
     join_by_form(tab, "Ann")
     tab.click("How to play")
-    expect tab.is_visible("Pass notes")
+    expect tab.has_text(css("dialog"), "Pass notes")
     tab.click("Got it")
-    expect not tab.is_visible("Pass notes")
+    expect not tab.is_visible(css("dialog"))
   })
 }

@@ -2,7 +2,8 @@
 import test_tabs { BrowserTab, css }
 import server/scenarios { becomes_true, wait }
 import ../share/basics { Link, Seat }
-import ./clusters { gathered }
+import ./account { joined }
+import ./clusters { code_of, gathered }
 import ./games { Party, started }
 import ./main { play }
 
@@ -177,5 +178,28 @@ test "one person plays a whole game with two bots" {
     tab.click(best.cut(' ').0)
     tab.click("Lock it in")
     expect tab.texts(css("h1")) == ["Perfect election"]
+  })
+}
+
+test "a latecomer is told to wait, and gets the replay when the game ends" {
+  play(() => {
+    (party, di) = (started(), joined("Di"))
+    _ = di.send(Server.clusters.join(code_of(party.people[0], party.id)))
+    tab = di.open_tab("/clusters/{party.id}")
+    expect tab.is_visible("It began before you joined. You'll be in the next one.")
+    party.play_rounds()
+    party.vote([0, 1, 2])
+    wait(2s)
+    tab.click("Term 1")
+    expect tab.has_text(css(".verdict"), "3 different leaders")
+  })
+}
+
+test "someone who is removed while they're playing is told that they're out" {
+  play(() => {
+    party = started()
+    tab = tab_of(party, 1)
+    party.people[0].send(Server.clusters.remove(party.id, "Bo"))
+    expect becomes_true(5s, () => tab.has_text(css("h1"), "You aren't in this cluster."))
   })
 }

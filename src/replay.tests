@@ -62,6 +62,7 @@ test "the replay shows the dead link, and the notes that vanished there" {
     expect tab.texts(css(".note.vanished"))
       == ["{names[from]} → {names[to]} vanished r{round} {from}>{to}"]
 
+    tab.type("Rows per page", "25")
     rows = tab.texts(css("tbody tr"))
     expect tab.is_visible("18 sent, 3 vanished") and rows.size == 18
     expect rows.filter(row => row.contains("Vanished")) == [round, round + 2, round + 4].map(it => {

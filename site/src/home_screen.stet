@@ -2,6 +2,7 @@
 import router
 import ../../src/clusters { ClusterCard }
 import ./layout { Field, Shell }
+import ./welcome { HowToPlay }
 
 view HomeScreen() at "/" in Shell {
   live cards = await Server.clusters.mine()
@@ -35,6 +36,7 @@ view HomeScreen() at "/" in Shell {
       <button>"Join"</button>
     </form>
   </div>
+  <HowToPlay/>
 }
 
 fn open_cluster(id: Str) { router.push("/clusters/{id}") }

@@ -31,8 +31,13 @@ pub view NetworkMap(label: Str, children: view()) {
 pub view Node(seat: Seat, size: Size, name: Str, number: Str, has_crown: Bool = false, ...g) {
   live center = position(seat, size)
 
-  // The name goes on the side that has no arrows.
-  live name_y = if @center.y < height / 2.0 { -node_radius - 12.0 } else { node_radius + 23.0 }
+  // The name goes on the outside, away from the arrows.
+  live name_x = (@center.x - width / 2.0) / 7.0
+  live name_y = if @center.y.round() <= height / 2.0 {
+    -node_radius - 12.0
+  } else {
+    node_radius + 23.0
+  }
 
   <g
     role="presentation"
@@ -42,7 +47,7 @@ pub view Node(seat: Seat, size: Size, name: Str, number: Str, has_crown: Bool = 
   >
     <circle class="halo" r={node_radius + 6.0}/>
     <circle class="body" r={node_radius}/>
-    <text class="name" y={@name_y}>"{name} "</text>
+    <text class="name" x={@name_x.round()} y={@name_y}>"{name} "</text>
     <text class="freshness" y="7">{number}</text>
     if has_crown {
       <path class="crown" d="M14 -16 l-3 -18 l9 7 l6 -11 l6 11 l9 -7 l-3 18 z"/>

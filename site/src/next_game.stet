@@ -56,7 +56,6 @@ view RestartForm(id: Text, players: PlayerCount) {
         </label>
       }
     </fieldset>
-    <p class="muted">"They're drawn in secret, even from you, so you play too."</p>
     <fieldset class="choices">
       <legend>"Time limit for each round"</legend>
       for choice in Pace.all {
@@ -67,5 +66,6 @@ view RestartForm(id: Text, players: PlayerCount) {
       }
     </fieldset>
     <button class="primary"><Icon name={icons.power}/>"Restart the cluster"</button>
+    <small class="muted">"The breaks are kept secret even from you, so you play too."</small>
   </form>
 }

@@ -1,6 +1,6 @@
 // Every note of a game that's over, to search and filter.
 import fields
-import extra/data_table { DataTable }
+import extra/data_table { DataTable, Query }
 import ../../src/replay { Replay }
 
 data NoteRow { round: Int, from: Text, to: Text, text: Text, fate: Text }
@@ -23,7 +23,14 @@ pub view Transcript(shown: Replay) {
     data_table.column("to", "To", filter: true),
     data_table.column("fate", "Fate", filter: true),
   ]
-  live table = data_table.table(@rows, row => "{row.round} {row.from}", @columns)
+  var query = Query { page_size: 10 }
+  live table = data_table.table(
+    @rows,
+    row => "{row.round} {row.from}",
+    @columns,
+    @query,
+    on.query: @query = value,
+  )
   live vanished = shown.notes.count(traced => not traced.has_arrived)
 
   <section>
