@@ -47,6 +47,7 @@ test "a newcomer follows the host's link, makes an account and joins" with test_
     guest.click("Join this cluster")
     expect guest.address() == "/clusters/{id}" and not guest.is_visible("Remove Ann")
     expect becomes_true(2s, () => host.texts(css(".roster strong")) == ["Ann", "Bo"])
+    expect guest.texts(css(".roster li")) == ["Ann host", "Bo you"]
     expect host.is_visible("2 of 7")
   })
 }

@@ -44,3 +44,16 @@ test "the record lists finished games, newest first, and counts the wins" {
     expect tab.is_visible("Round 1 of 6")
   })
 }
+
+test "the record has the latest 100 games" {
+  play(() => {
+    party = started()
+    for term in 1..=101 {
+      party.people[0].send(Server.games.call_off(party.id, term))
+      _ = party.people[0].send(Server.games.restart(party.id, :flaky))
+    }
+
+    past = party.people[0].send(Server.history.recent(party.id))
+    expect past.size == 100 and past[0].term == 101 and past[99].term == 2
+  })
+}

@@ -28,6 +28,7 @@ test "a player sees their own number, sends a note, and waits for the round to c
     (tab, number) = (tab_of(party, 1), party.known_to(1).freshness)
     expect tab.texts(css(".facts dd")) == ["{number}", "1 of 6"]
     expect tab.texts(css(".node")) == ["Ann ?", "Bo {number}", "Cy ?"]
+    expect tab.texts(css(".lit .name")) == ["Bo"]
     expect tab.texts(css(".choices label")) == ["Ann", "Cy"]
     expect not tab.is_visible("Call the game off")
 
@@ -60,6 +61,18 @@ test "the log and the map show just the notes that arrived" {
     expect tab.texts(css(".node"))[unheard] == "{names[unheard]} ?"
     expect tab.count(css(".wire.working")) == 1 and tab.count(css(".wire.unknown")) == 2
     expect tab.count(css(".wire.working.from-{heard}.to-{reader}")) == 1
+  })
+}
+
+test "an arrow starts at its sender, and points at its recipient" {
+  play(() => {
+    party = started()
+    party.write(1, 0, 1, "hello")
+    tab = tab_of(party, 0)
+    expect tab.attribute(css(".node.seat-0"), "transform") == "translate(220 99)"
+    expect tab.attribute(css(".node.seat-1"), "transform") == "translate(348 321)"
+    expect tab.attribute(css(".wire"), "transform")
+      == "translate(220 99) rotate(60) translate(37 7)"
   })
 }
 

@@ -89,6 +89,27 @@ test "a server lights up in the round that it's told the highest number" {
   })
 }
 
+test "a server isn't lit by a note that vanished" {
+  play(() => {
+    var party = started(), dead = party.find_broken_link()
+
+    // The freshest player is always lit, so this needs a deal whose dead link leads to another.
+    while numbers_of(party).max() == numbers_of(party)[dead.to] {
+      party.people[0].send(Server.games.call_off(party.id, party.term))
+      party.term = party.people[0].send(Server.games.restart(party.id, :flaky))
+      dead = party.find_broken_link()
+    }
+
+    numbers = numbers_of(party)
+    party.write(3, dead.from, dead.to, "Ann {numbers[0]}, Bo {numbers[1]}, Cy {numbers[2]}")
+    for from in [dead.to, 3 - dead.from - dead.to] { party.write(3, from, dead.from, "hello") }
+    party.people[0].send(Server.games.call_off(party.id, party.term))
+    tab = tab_of(party, 0)
+    tab.click("R3")
+    expect tab.count(css(".lit")) == 1
+  })
+}
+
 test "a game that's called off replays only the rounds that closed, by itself if asked" {
   play(() => {
     party = started()
