@@ -40,15 +40,20 @@ Once it's over, the replay shows the cluster's members every note, including tho
 
 ## Other rules that a player would notice
 - An account is a name and a password. A name has 2 to 12 letters or digits and starts with a letter.
+  Nobody else may have it, and the bots' names and a few words such as "me" are reserved.
   There's no mail, so a forgotten password can't be reset.
 - A note has up to 60 characters. Freshness numbers run from 1 to 99.
 - A sixth, a third or half of the links are broken, rounded down, as the host chooses. Everyone is
   told how many.
 - Everyone sees who has moved in this round, but not whom they wrote to or named.
+- Bots and the map read a number in a note as belonging to the last player named before it, or else
+  to the sender, and keep the highest for each. A bot names the freshest player that it has heard of.
+- A clock allows 2 minutes or 45 seconds for each round, and for the vote. If the server is down for
+  longer than that, only the turn that was open is lost.
 - With a clock, a player who misses a round sends nothing, and a missed choice loses the game.
 - Someone who joins during a game waits for the next one. They can watch the earlier replays.
 - If a player leaves or is removed during a game, it's called off. That counts as a game that
-  wasn't won, and its replay has only the rounds that closed.
+  wasn't won, and its replay has only the rounds that closed, and no choices.
 - Removing a person changes the cluster's code, so that they can't come straight back.
 - If the host leaves, the person who has been there longest takes over. When the last person
   leaves, the cluster and its replays are deleted.
