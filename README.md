@@ -22,7 +22,7 @@ Start reading at src/game.stet. src/perspective.stet is what one player may know
 - **The group wins exactly when the vote has closed, and everyone has named the same leader** (src/game.stet).
 - **A replay's data has every note of each round that closed,** and marks as vanished just those that were sent over broken links (src/replay.stet).
 
-The compiler also checks that only three functions open a saved game (src/main.stet). That no two players have the same number is checked on every deal.
+The compiler also checks that only three functions open a saved game (src/main.stet), apart from the index that reads its deadline. That no two players have the same number is checked on every deal.
 
 ## What's only tested
 - That no route tells a player of another's note or choice during a game, or tells a stranger anything. The tests play a scene twice with different secrets, and compare every reply.
