@@ -45,9 +45,7 @@ pub fn inviting_cluster(db: State, code: Str) -> (Text, Cluster) {
 // A saved game is private to its cluster, and even a member isn't shown all of it until it's over.
 
 fn read_game(db: State, user_id: Str, id: Str, term: Int) -> Game? {
-  claim if result is not none {
-    db.clusters.row(id) is some(saved) and saved.has_member(user_id)
-  }
+  claim identical(result, if db.is_member(id, user_id) { db.saved_game(id, term) } else { none })
 
   if not (try db.clusters.get(id)).has_member(user_id) { return none }
   stored = try db.games.get((id, term))

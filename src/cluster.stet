@@ -20,6 +20,8 @@ pub data Cluster {
 } where members.size <= max_players
 
 pub fn Cluster.has_member(self, user_id: Str) -> Bool {
+  claim result == any member in @members { member.user_id == user_id }
+
   @members.any(member => member.user_id == user_id)
 }
 

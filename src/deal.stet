@@ -32,6 +32,9 @@ pub fn draw(members: [Member], damage: Damage) -> Deal {
 }
 
 pub fn Deal.seat_of(self, user_id: Str) -> Seat? {
+  claim if result is some(seat) { @players.get(seat)?.user_id == user_id }
+  claim (result is none) == every player in @players { player.user_id != user_id }
+
   @players.find_where(player => player.user_id == user_id)
 }
 

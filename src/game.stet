@@ -28,6 +28,13 @@ pub fn Game.round(self) -> Round? { Round.of(@closed_rounds + 1) }
 
 // A turn is one of the rounds, or the vote that follows them.
 pub fn Game.has_moved(self, seat: Seat) -> Bool {
+  claim result
+    == if @closed_rounds < round_count {
+      any note in @notes { note.from == seat and note.round == @closed_rounds + 1 }
+    } else {
+      any choice in @choices { choice.voter == seat }
+    }
+
   match @round() {
     some(round) => @notes.any(note => note.round == round and note.from == seat)
     none => @choices.any(choice => choice.voter == seat)
@@ -54,15 +61,27 @@ pub fn Game.choice_of(self, voter: Seat) -> Seat? {
   @choices.first_where(choice => choice.voter == voter)?.leader
 }
 
+// The breaks play no part in this, so a sender learns nothing from being accepted.
+pub spec fn Game.may_send(self, round: Round, from: Seat, to: Seat) -> Bool {
+  @status == :running
+    and round == @closed_rounds + 1
+    and not @has_moved(from)
+    and to != from
+    and to < @deal.players.size
+}
+
+pub spec fn Game.may_name(self, voter: Seat, leader: Seat) -> Bool {
+  @status == :running
+    and @closed_rounds == round_count
+    and not @has_moved(voter)
+    and leader < @deal.players.size
+}
+
 // The sender says which round they wrote for, so that a late note can't use up their next turn.
 pub fn Game.send(edit self, round: Round, from: Seat, to: Seat, text: NoteText) {
-  // The breaks play no part in this, so a sender learns nothing from being accepted.
-  claim succeeds
-    == (not old @is_over()
-      and round == old @closed_rounds + 1
-      and not old @has_moved(from)
-      and to != from
-      and to < @deal.players.size)
+  claim succeeds == old @may_send(round, from, to)
+  claim identical(self, Game { ..old self, notes: @notes })
+  claim @notes == if succeeds { old @notes + [Note { round, from, to, text }] } else { old @notes }
 
   @check_running()
   if @round() != round {
@@ -81,6 +100,10 @@ pub fn Game.send(edit self, round: Round, from: Seat, to: Seat, text: NoteText) 
 }
 
 pub fn Game.name_leader(edit self, voter: Seat, leader: Seat) {
+  claim succeeds == old @may_name(voter, leader)
+  claim identical(self, Game { ..old self, choices: @choices })
+  claim @choices == if succeeds { old @choices + [Choice { voter, leader }] } else { old @choices }
+
   @check_running()
   if @round() is not none {
     fail calls.invalid("Leaders are named after the sixth round.")

@@ -1,7 +1,7 @@
 // Restarting a cluster, and playing. As in Raft, each of a cluster's games is a numbered term.
 import calls
 import server/backend { Tx, User }
-import ../share/basics { min_players, NoteText, Round, Seat }
+import ../share/basics { Choice, min_players, Note, NoteText, Round, Seat }
 import ../share/setup { Damage, Pace }
 import ./access
 import ./cluster { Cluster }
@@ -62,6 +62,12 @@ export mutation send(
   to: Seat,
   text: NoteText,
 ) {
+  spec turn = turn_of(old db, old tx, id, term)
+  claim succeeds == (turn is some((was, from)) and was.may_send(round, from, to))
+  claim if succeeds and turn is some((_, from)) {
+    db.saved_game(id, term) is some(now) and now.notes.has(Note { round, from, to, text })
+  }
+
   var (played, seat) = access.seat_in_game(db, tx, id, term)
   check_in_time(played, tx.now)
   played.send(round, seat, to, text)
@@ -70,11 +76,25 @@ export mutation send(
 }
 
 export mutation name_leader(edit db: State, edit tx: Tx, id: Text, term: Int, leader: Seat) {
+  spec turn = turn_of(old db, old tx, id, term)
+  claim succeeds == (turn is some((was, voter)) and was.may_name(voter, leader))
+  claim if succeeds and turn is some((_, voter)) {
+    db.saved_game(id, term) is some(now) and now.choices.has(Choice { voter, leader })
+  }
+
   var (played, seat) = access.seat_in_game(db, tx, id, term)
   check_in_time(played, tx.now)
   played.name_leader(seat, leader)
   turns.close_if_ready(edit played, tx.now)
   db.put_game(id, term, played)
+}
+
+// The game and the caller's seat in it, if they're playing and the turn's time hasn't run out.
+spec fn turn_of(db: State, tx: Tx, id: Str, term: Int) -> (Game, Seat)? {
+  played = try db.saved_game(id, term)
+  is_late = played.deadline is some(end) and end <= tx.now
+  if is_late or not db.is_member(id, tx.user_id) { return none }
+  (played, try played.deal.seat_of(tx.user_id))
 }
 
 // The job that closes a turn may run late, so a move can't rely on it.

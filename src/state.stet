@@ -43,7 +43,21 @@ pub fn State.add_game(edit self, cluster_id: Str, term: Int, take new: Game) {
 }
 
 pub fn State.put_game(edit self, cluster_id: Str, term: Int, take played: Game) {
+  claim identical(@saved_game(cluster_id, term), some(played))
+  claim @games.differs_only_at(old @games, (cluster_id, term))
+  claim identical(@clusters, old @clusters)
+
   @games.put((cluster_id, term), Private(cluster_id, played))
+}
+
+pub spec fn State.is_member(self, cluster_id: Str, user_id: Str) -> Bool {
+  @clusters.row(cluster_id) is some(saved) and saved.has_member(user_id)
+}
+
+// Only a claim can look at a game this way. Code has to go through access.stet.
+pub spec fn State.saved_game(self, cluster_id: Str, term: Int) -> Game? {
+  stored = try @games.row((cluster_id, term))
+  if stored.owner == cluster_id { opened(stored) } else { none }
 }
 
 pub const database = saved_state.Database<State>.new()

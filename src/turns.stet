@@ -1,5 +1,5 @@
 // When a turn ends. A turn is one of the six rounds, or the vote.
-import ../share/basics { Seat }
+import ../share/basics { round_count, Seat }
 import ./bots
 import ./game { Game }
 import ./game_rules
@@ -9,15 +9,35 @@ import ./perspective
 pub fn close_if_ready(edit played: Game, now: Moment) {
   require not played.is_over()
 
+  // Nobody is kept waiting, whether for a bot or for a person whose time is up.
+  claim has_closed(old played, played)
+    == (have_people_moved(old played) or (old played).is_out_of_time(now))
+
   move_bots(edit played)
   if played.has_everyone_moved() or played.is_out_of_time(now) { played.close_turn(now) }
 }
 
+// Whether the turn that was open in `was` has closed.
+pub spec fn has_closed(was: Game, now: Game) -> Bool {
+  if was.closed_rounds == round_count { return now.status == :decided }
+  now.closed_rounds == was.closed_rounds + 1 and now.status == :running
+}
+
+spec fn have_people_moved(played: Game) -> Bool {
+  every seat, player in played.deal.players { player.is_bot() or played.has_moved(seat) }
+}
+
 fn move_bots(edit played: Game) {
   claim only_bots_moved(old played, played)
+  claim every seat, player in played.deal.players {
+    played.has_moved(seat) == (player.is_bot() or (old played).has_moved(seat))
+  }
 
   for seat in 0..played.deal.players.size {
     invariant only_bots_moved(old played, played)
+    invariant every earlier in 0..seat {
+      if is_bot(played, earlier) { played.has_moved(earlier) }
+    }
 
     if played.deal.players[seat].is_bot() and not played.has_moved(seat) {
       move_bot(edit played, seat) catch _ { panic("a bot only makes moves that are allowed") }
