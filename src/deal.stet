@@ -39,6 +39,10 @@ pub fn Deal.seat_of(self, user_id: Str) -> Seat? {
 }
 
 pub fn Deal.is_freshest(self, seat: Seat) -> Bool {
+  claim result
+    == (seat < @players.size
+      and every player in @players { player.freshness <= @players[seat].freshness })
+
   candidate = @players.get(seat) else return false
   @players.all(player => player.freshness <= candidate.freshness)
 }

@@ -58,6 +58,9 @@ pub fn Game.has_arrived(self, note: Note) -> Bool {
 }
 
 pub fn Game.choice_of(self, voter: Seat) -> Seat? {
+  claim if result is some(leader) { @choices.has(Choice { voter, leader }) }
+  claim (result is none) == every choice in @choices { choice.voter != voter }
+
   @choices.first_where(choice => choice.voter == voter)?.leader
 }
 
@@ -134,6 +137,7 @@ pub fn Game.close_turn(edit self, now: Moment) {
 pub fn Game.outcome(self) -> Outcome? {
   spec is_win = result is some(ended) and ended.is_win
   claim (result is none) == (@status == :running)
+  claim (result == :called_off) == (@status == :called_off)
   claim is_win == (@status == :decided and @all_agree())
   claim if is_win {
     every choice in @choices { (result == :perfect) == @deal.is_freshest(choice.leader) }
@@ -157,6 +161,11 @@ spec fn Game.all_agree(self) -> Bool {
 }
 
 pub fn Game.agreed_leader(self) -> Seat? {
+  claim (result is not none) == @all_agree()
+  claim if result is some(leader) {
+    every choice in @choices { choice.leader == leader }
+  }
+
   leader = (try @choices.first()).leader
   for seat in 0..@deal.players.size {
     if not @choices.any(choice => choice.voter == seat) { return none }

@@ -23,9 +23,27 @@ pub PastGame is fields.Fields
 
 // The newest comes first.
 export query recent(user: User, db: State, id: Text) -> List<PastGame> {
+  spec latest_term = db.clusters.row(id)?.latest_term else 0
+  claim if succeeds { db.is_member(id, user.id) and is_true_record(db, id, result) }
+  claim if fails and db.is_member(id, user.id) {
+    any term in 1..=latest_term { db.saved_game(id, term) is none }
+  }
+
+  // A finished game is only left out if the list is full of later ones.
+  claim every term in 1..=latest_term {
+    if succeeds and is_finished(db, id, term) and not is_listed(result, term) {
+      result.size == 100 and every listed in result { listed.term > term }
+    }
+  }
+
   latest = access.own_cluster(db, user, id).latest_term
   var past = List<PastGame>()
   for term in reverse 1..=latest {
+    invariant is_true_record(db, id, past) and every listed in past { listed.term > term }
+    invariant every later in term + 1..=latest {
+      if is_finished(db, id, later) { is_listed(past, later) }
+    }
+
     if past.size == games_listed { break }
     if access.sight_of_game(db, user, id, term) is :everything(played) {
       past.push(summary(term, played))
@@ -36,6 +54,8 @@ export query recent(user: User, db: State, id: Text) -> List<PastGame> {
 }
 
 fn summary(term: Int, played: Game) -> PastGame {
+  claim result.term == term and describes(result, played)
+
   shown = replay.of(played)
   PastGame {
     term,
@@ -45,4 +65,33 @@ fn summary(term: Int, played: Game) -> PastGame {
     dead_links: shown.broken.size,
     started: played.started,
   }
+}
+
+// ## What the claims mean
+
+spec fn describes(listed: PastGame, played: Game) -> Bool {
+  players = played.deal.players
+  listed.outcome == played.outcome()
+    and listed.players == players.size
+    and listed.dead_links == played.deal.broken.size
+    and listed.started == played.started
+    and if listed.outcome.is_win {
+      every choice in played.choices { players.get(choice.leader)?.name == listed.leader }
+    } else {
+      listed.leader == "Nobody"
+    }
+}
+
+spec fn is_true_record(db: State, id: Str, past: [PastGame]) -> Bool {
+  every listed in past {
+    db.saved_game(id, listed.term) is some(played) and describes(listed, played)
+  } and every at in 1..past.size { past[at - 1].term > past[at].term }
+}
+
+spec fn is_finished(db: State, id: Str, term: Int) -> Bool {
+  db.saved_game(id, term) is some(played) and played.status != :running
+}
+
+spec fn is_listed(past: [PastGame], term: Int) -> Bool {
+  any listed in past { listed.term == term }
 }

@@ -18,14 +18,30 @@ pub data Replay {
 }
 
 pub fn of(played: Game) -> Replay {
-  // It has every note of every round that closed, and says truly whether each arrived.
-  claim every note in played.notes {
-    note.round > played.closed_rounds or any traced in result.notes { traced.note == note }
+  claim result.outcome == played.outcome() and result.closed_rounds == played.closed_rounds
+  claim played.deal.is_freshest(result.freshest)
+  claim is_permutation(result.broken, played.deal.broken)
+
+  // It has each player's true number, and their true choice if the vote closed.
+  claim result.players.size == played.deal.players.size
+  claim every seat, shown in result.players {
+    shown.name == played.deal.players[seat].name
+      and shown.freshness == played.deal.players[seat].freshness
+      and shown.choice == if played.status == :decided { played.choice_of(seat) } else { none }
   }
 
+  // It has a leader just if the group won, and that's whom every player named.
+  claim (result.leader is not none) == result.outcome.is_win
+  claim if result.outcome.is_win {
+    every shown in result.players { shown.choice == result.leader }
+  }
+
+  // It has just the notes of the rounds that closed, and says truly whether each arrived.
+  claim result.notes.map(traced => traced.note)
+    == played.notes.filter(note => note.round <= played.closed_rounds)
   claim every traced in result.notes {
-    played.notes.has(traced.note)
-      and traced.has_arrived != played.deal.broken.has(traced.note.link())
+    traced.has_arrived
+      != played.deal.broken.has(Link { from: traced.note.from, to: traced.note.to })
   }
 
   players = played.deal.players
