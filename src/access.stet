@@ -57,7 +57,17 @@ pub type Sight = own_seat(Perspective) | nothing | everything(Game)
 
 // This is the only way for a query to get at a game.
 pub fn sight_of_game(db: State, user: User, id: Str, term: Int) -> Sight {
-  claim if succeeds and result is :everything(shown) { shown.status != :running }
+  claim succeeds == (db.is_member(id, user.id) and db.saved_game(id, term) is not none)
+  claim if succeeds and db.saved_game(id, term) is some(saved) {
+    match result {
+      :own_seat(known) => saved.status == :running
+        and saved.deal.players.get(known.seat)?.user_id == user.id
+        and known == perspective.of(saved, known.seat)
+      :nothing => saved.status == :running
+        and every player in saved.deal.players { player.user_id != user.id }
+      :everything(shown) => saved.status != :running and shown == saved
+    }
+  }
 
   played = read_game(db, user.id, id, term) else fail no_such_game()
   if played.is_over() { return :everything(played) }

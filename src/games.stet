@@ -15,6 +15,15 @@ import ./turns
 pub type Board = playing(Perspective) | sitting_out | over(Replay)
 
 export query board(user: User, db: State, id: Text, term: Int) -> Board {
+  claim succeeds == (db.is_member(id, user.id) and db.saved_game(id, term) is not none)
+  claim if succeeds and db.saved_game(id, term) is some(saved) {
+    match (saved.status, saved.deal.seat_of(user.id)) {
+      (:running, some(seat)) => result == :playing(perspective.of(saved, seat))
+      (:running, none) => result == :sitting_out
+      else => result == :over(replay.of(saved))
+    }
+  }
+
   match access.sight_of_game(db, user, id, term) {
     :own_seat(known) => :playing(known)
     :nothing => :sitting_out

@@ -21,6 +21,11 @@ pub data Perspective {
 pub fn of(played: Game, seat: Seat) -> Perspective {
   require seat < played.deal.players.size
 
+  claim result.seat == seat and result.freshness == played.deal.players[seat].freshness
+  claim result.choice == played.choice_of(seat) and result.deadline == played.deadline
+  claim result.round == played.round()
+  claim result.break_count == played.damage.break_count(played.deal.players.size)
+
   // A note appears only to its recipient, after its round closes, and only over a working link.
   // Every such note does appear.
   claim every note: Note {
