@@ -55,8 +55,19 @@ fn read_game(db: State, user_id: Str, id: Str, term: Int) -> Game? {
 // How much of a game someone may see. A member who joined after it began sees nothing yet.
 pub type Sight = own_seat(Perspective) | nothing | everything(Game)
 
+// It's none if they mustn't even learn that the game exists.
+pub spec fn due_sight(db: State, user_id: Str, id: Str, term: Int) -> Sight? {
+  opaque
+  if not db.is_member(id, user_id) { return none }
+  saved = try db.saved_game(id, term)
+  if saved.status != :running { return :everything(saved) }
+  seat = saved.deal.seat_of(user_id) else return :nothing
+  :own_seat(perspective.of(saved, seat))
+}
+
 // This is the only way for a query to get at a game.
 pub fn sight_of_game(db: State, user: User, id: Str, term: Int) -> Sight {
+  claim if succeeds { identical(some(result), due_sight(db, user.id, id, term)) }
   claim succeeds == (db.is_member(id, user.id) and db.saved_game(id, term) is not none)
   claim if succeeds and db.saved_game(id, term) is some(saved) {
     match result {

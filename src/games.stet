@@ -20,7 +20,7 @@ export query board(user: User, db: State, id: Text, term: Int) -> Board {
     match (saved.status, saved.deal.seat_of(user.id)) {
       (:running, some(seat)) => result == :playing(perspective.of(saved, seat))
       (:running, none) => result == :sitting_out
-      else => result == :over(replay.of(saved))
+      else => if replay.of(saved) returns shown { result == :over(shown) }
     }
   }
 
