@@ -1,9 +1,9 @@
 import server/access_test { Customer }
-import server/scenarios
+import server/scenarios { Reply, TestClient }
 import server/two_worlds
 import ../share/basics { Link }
 import ./account { joined }
-import ./clusters { code_of }
+import ./clusters { code_of, gathered }
 import ./games { Party, started }
 import ./main { play }
 
@@ -66,6 +66,16 @@ const ending_the_game: [Str] = [
   "POST /_calls/clusters/leave",
 ]
 
+// The test can't get this route to work before the vote, so a scene has to ask for its refusals.
+fn vote_too_early(party: Party, voters: [Int]) {
+  for voter in voters {
+    for leader in 0..party.people.size {
+      expect party.people[voter].send(Server.games.name_leader(party.id, 1, leader)) fails e
+        and e.kind is :invalid
+    }
+  }
+}
+
 test "not even the host can tell what was written between others, or to whom" {
   set_time_limit(5m)
   two_worlds.run(play, worlds => {
@@ -78,6 +88,7 @@ test "not even the host can tell what was written between others, or to whom" {
       () => bo.post_call(Server.games.send(party.id, 1, 1, 3, "something for Di")),
     )
     for from in [0, 2, 3] { party.write(1, from, 1, "hello") }
+    vote_too_early(party, [0])
   }, except: ending_the_game)
 }
 
@@ -92,6 +103,7 @@ test "a recipient can't tell that a note is on its way" {
       () => bo.post_call(Server.games.send(party.id, 1, 1, 0, "for Ann")),
       () => bo.post_call(Server.games.send(party.id, 1, 1, 2, "something for Cy")),
     )
+    vote_too_early(party, [0, 2])
   })
 }
 
@@ -108,6 +120,7 @@ test "a note that's sent over a broken link reaches nobody" {
       () => sender.post_call(Server.games.send(party.id, 1, 3, to, "another")),
     )
     for seat in others { party.write(3, seat, from, "hello") }
+    vote_too_early(party, others)
   }, except: ending_the_game)
 }
 
@@ -124,4 +137,85 @@ test "nobody can tell whom another player has named" {
       () => bo.post_call(Server.games.name_leader(party.id, 1, 2)),
     )
   })
+}
+
+// ## Secrets of the deal
+// The server draws these, so the tests load its dice.
+
+// Has the host start a game for three, with these numbers and this dead link.
+fn restart_with(party: Party, numbers: [Int], dead: Link) -> Reply {
+  for seat, number in numbers {
+    Random.below.answer_next(number - 1 - numbers[..seat].count(drawn => drawn < number))
+  }
+
+  // The ring has to run against the dead link. Each seat then has one spare link.
+  second_in_ring = if dead.to == (dead.from + 1) % 3 { 1 } else { 0 }
+  for roll in [0, second_in_ring, 0, dead.from] { Random.below.answer_next(roll) }
+  party.people[0].post_call(Server.games.restart(party.id, :flaky))
+}
+
+fn party_of_three() -> Party {
+  (id, people) = gathered(["Ann", "Bo", "Cy"])
+  Party { id, people }
+}
+
+test "loaded dice give the deal that was asked for" {
+  (from, step) = (each(0..3), each(1, 2))
+  play(() => {
+    (party, dead) = (party_of_three(), Link { from, to: (from + step) % 3 })
+    _ = restart_with(party, [40, 87, 12], dead)
+    expect [0, 1, 2].map(seat => party.known_to(seat).freshness) == [40, 87, 12]
+    expect party.find_broken_link() == dead
+  })
+}
+
+// How far a scene goes before the outsiders try every route.
+type Stage = about_to_write | written | about_to_vote | voted
+
+// Ann writes to Bo in odd rounds, and names him. Di joins too late to play.
+fn play_until(party: Party, di: TestClient, stage: Stage) {
+  ann = party.people[0]
+  _ = di.send(Server.clusters.join(code_of(ann, party.id)))
+  party.play_rounds(last: 2)
+  vote_too_early(party, [0])
+  if stage is :about_to_vote | :voted { party.play_rounds(first: 3) }
+  move = match stage {
+    :written => Server.games.send(party.id, 1, 3, 1, "are you there?")
+    :voted => Server.games.name_leader(party.id, 1, 1)
+    else => return
+  }
+
+  ann.send(move)
+  expect ann.send(move) fails e and e.kind is :invalid
+  expect di.send(move) fails e and e.kind is :forbidden
+}
+
+test "a sender can't tell whether their note arrived, even if they're the host" {
+  set_time_limit(5m)
+  stage = each(Stage.all)
+  two_worlds.run(play, worlds => {
+    (party, di) = (party_of_three(), joined("Di"))
+    _ = worlds.secretly_either(
+      owner: party.people[1],
+      outsiders: [party.people[0], di],
+      () => restart_with(party, [40, 87, 12], Link { from: 0, to: 1 }),
+      () => restart_with(party, [40, 87, 12], Link { from: 1, to: 2 }),
+    )
+    play_until(party, di, stage)
+  }, except: ending_the_game)
+}
+
+test "nobody can tell another player's number, or whether their own is the highest" {
+  set_time_limit(5m)
+  stage = each(Stage.all)
+  two_worlds.run(play, worlds => {
+    (party, di) = (party_of_three(), joined("Di"))
+    _ = worlds.secretly_either(
+      owner: party.people[1],
+      outsiders: [party.people[0], di],
+      () => restart_with(party, [40, 87, 55], Link { from: 1, to: 2 }),
+      () => restart_with(party, [40, 5, 12], Link { from: 1, to: 2 }),
+    )
+    play_until(party, di, stage)
+  }, except: ending_the_game)
 }
