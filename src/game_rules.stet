@@ -1,18 +1,22 @@
 // How a saved game may change, from `was` to `now`. `State.rules` asks these about each one that a
 // change has touched. They don't use Game's methods, so a mistake there isn't repeated here.
 import ../share/basics { round_count, Seat }
+import ../share/setup { Pace }
 import ./game { Game }
 
-pub fn is_fresh(new: Game) -> Bool {
+pub fn is_fresh(new: Game, time: Moment) -> Bool {
   new.status == :running
     and new.closed_rounds == 0
     and new.notes.is_empty()
     and new.choices.is_empty()
+    and new.started == time
+    and new.deadline == end_of_turn(new.pace, time)
 }
 
 pub fn keeps_its_past(was: Game, now: Game) -> Bool {
   was.status == :running
     and now.deal == was.deal
+    and (now.damage, now.pace, now.started) == (was.damage, was.pace, was.started)
     and was.notes.all(note => now.notes.has(note))
     and was.choices.all(choice => now.choices.has(choice))
 }
@@ -44,6 +48,21 @@ pub fn moves_are_in_turn(was: Game, now: Game) -> Bool {
   })
 
   are_notes_in_turn and are_choices_in_turn
+}
+
+// A deadline is set when its turn opens, and never moves.
+pub fn keeps_to_its_pace(was: Game, now: Game, time: Moment) -> Bool {
+  if now.status != :running { return now.deadline is none }
+  if now.closed_rounds == was.closed_rounds { return now.deadline == was.deadline }
+  now.deadline == end_of_turn(was.pace, time)
+}
+
+fn end_of_turn(pace: Pace, opened: Moment) -> Moment? {
+  match pace {
+    :untimed => none
+    :steady => opened + 2m
+    :brisk => opened + 45s
+  }
 }
 
 pub fn turn_waits_for_everyone(was: Game, now: Game, time: Moment) -> Bool {

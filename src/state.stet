@@ -102,7 +102,8 @@ pub State is saved_state.Stored {
     starts = games.all_changes(before.games, ((id, _), was, now) => {
       started = now else return not clusters.has(id)
       was is not none
-        or (before.clusters.get(id)?.host_id == tx.user_id and game_rules.is_fresh(opened(started)))
+        or (before.clusters.get(id)?.host_id == tx.user_id
+          and game_rules.is_fresh(opened(started), tx.now))
     })
 
     kept_starts =
@@ -110,7 +111,7 @@ pub State is saved_state.Stored {
     proved require kept_starts
 
     past = all_game_edits(before, after, game_rules.keeps_its_past)
-    kept_past = tx.keeps_rule("a deal, a move and a finished game never change", past)
+    kept_past = tx.keeps_rule("a deal, a setting, a move and a finished game never change", past)
     proved require kept_past
 
     own = all_game_edits(
@@ -132,6 +133,13 @@ pub State is saved_state.Stored {
 
     kept_waits = tx.keeps_rule("a turn waits for everyone, until its time is up", waits)
     proved require kept_waits
+
+    paced = all_game_edits(before, after, (was, now) => {
+      game_rules.keeps_to_its_pace(was, now, tx.now)
+    })
+
+    kept_paced = tx.keeps_rule("each turn has just the time that the host chose", paced)
+    proved require kept_paced
   }
 }
 

@@ -91,10 +91,13 @@ test "only the host starts a game, and it lasts as long as its cluster" {
     is not none
 }
 
-test "a deal, a move and a finished game never change" {
-  rule = "a deal, a move and a finished game never change"
+test "a deal, a setting, a move and a finished game never change" {
+  rule = "a deal, a setting, a move and a finished game never change"
   mended = Deal { ..sample_game().deal, broken: [] }
   expect rule_against("ann", sample_game(), it => it.deal = mended) == rule
+  expect rule_against("ann", sample_game(), it => it.damage = :meltdown) == rule
+  expect rule_against("ann", sample_game(), it => it.pace = :brisk) == rule
+  expect rule_against("ann", sample_game(), it => it.started = it.started + 1s) == rule
   expect rule_against("ann", after_anns_note(), it => it.notes.clear()) == rule
   expect rule_against("ann", after_anns_choice(), it => it.choices.clear()) == rule
   over = Game { ..sample_game(), status: :called_off }
@@ -128,4 +131,34 @@ test "a turn waits for everyone, until its time is up" {
   expect rule_against("", Game { ..sample_game(), deadline: now + 1ms }, it => it.close_turn(now))
     == rule
   expect rule_against("", Game { ..sample_game(), deadline: now }, it => it.close_turn(now)) is none
+}
+
+fn may_start(new: Game) -> Bool {
+  broken_rule(state_with_lunch(), "ann", db => db.put_game("lunch", 1, new)) is none
+}
+
+test "a game begins now, and its first round has just the time that the host chose" {
+  now = Moment.epoch()
+  expect may_start(Game { ..sample_game(), pace: :brisk, deadline: now + 45s })
+  expect not may_start(Game { ..sample_game(), pace: :brisk })
+  expect not may_start(Game { ..sample_game(), pace: each(:untimed, :steady), deadline: now + 45s })
+  expect not may_start(Game { ..sample_game(), started: now - 1s })
+}
+
+test "each turn has just the time that the host chose" {
+  (rule, now) = ("each turn has just the time that the host chose", Moment.epoch())
+  expect rule_against("ann", sample_game(), it => it.deadline = now) == rule
+
+  timed = Game { ..sample_game(), pace: :brisk, deadline: now + 10s }
+  moved = each(some(now), some(now + 45s), none)
+  expect rule_against("ann", timed, it => it.deadline = moved) == rule
+
+  due = Game { ..timed, deadline: now }
+  next = Game { ..due, closed_rounds: 1, deadline: now + 45s }
+  expect rule_against("", due, it => it = next) is none
+  wrong = each(some(now), some(now + 44s), some(now + 2m), none)
+  expect rule_against("", due, it => it = Game { ..next, deadline: wrong }) == rule
+
+  // The timer would keep coming back to a game that's over, if it still had a deadline.
+  expect rule_against("ann", timed, it => it.status = :called_off) == rule
 }
