@@ -50,6 +50,24 @@ pub fn moves_are_in_turn(was: Game, now: Game) -> Bool {
   are_notes_in_turn and are_choices_in_turn
 }
 
+// `moves_are_in_turn` can't tell a second copy of a move from the first.
+pub fn repeats_no_move(was: Game, now: Game) -> Bool {
+  (are_distinct(now.notes) or not are_distinct(was.notes))
+    and (are_distinct(now.choices) or not are_distinct(was.choices))
+}
+
+fn are_distinct<T: Equal>(moves: [T]) -> Bool {
+  every later in 0..moves.size {
+    every earlier in 0..later { moves[earlier] != moves[later] }
+  }
+}
+
+pub fn moves_name_players(was: Game, now: Game) -> Bool {
+  size = was.deal.players.size
+  now.notes.all(note => was.notes.has(note) or note.to < size)
+    and now.choices.all(choice => was.choices.has(choice) or choice.leader < size)
+}
+
 // A deadline is set when its turn opens, and never moves.
 pub fn keeps_to_its_pace(was: Game, now: Game, time: Moment) -> Bool {
   if now.status != :running { return now.deadline is none }

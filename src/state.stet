@@ -127,6 +127,14 @@ pub State is saved_state.Stored {
       tx.keeps_rule("a player has one note in each round, and then one choice", in_turn)
     proved require kept_in_turn
 
+    once = all_game_edits(before, after, game_rules.repeats_no_move)
+    kept_once = tx.keeps_rule("no move is saved twice", once)
+    proved require kept_once
+
+    named = all_game_edits(before, after, game_rules.moves_name_players)
+    kept_named = tx.keeps_rule("only a player is written to, or named as the leader", named)
+    proved require kept_named
+
     waits = all_game_edits(before, after, (was, now) => {
       game_rules.turn_waits_for_everyone(was, now, tx.now)
     })

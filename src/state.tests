@@ -121,6 +121,19 @@ test "a player has one note in each round, and then one choice" {
   expect rule_against("ann", after_anns_choice(), it => it.choices.push(second_choice)) == rule
 }
 
+test "no move is saved twice" {
+  (rule, user_id) = ("no move is saved twice", each("ann", "bo"))
+  expect rule_against(user_id, after_anns_note(), it => it.notes.push(anns_note())) == rule
+  expect rule_against(user_id, after_anns_choice(), it => it.choices.push(anns_choice())) == rule
+}
+
+test "only a player is written to, or named as the leader" {
+  rule = "only a player is written to, or named as the leader"
+  (note, choice) = (Note { ..anns_note(), to: 3 }, Choice { voter: 0, leader: 3 })
+  expect rule_against("ann", sample_game(), it => it.notes.push(note)) == rule
+  expect rule_against("ann", at_the_vote(), it => it.choices.push(choice)) == rule
+}
+
 test "a turn waits for everyone, until its time is up" {
   rule = "a turn waits for everyone, until its time is up"
   expect rule_against("ann", after_anns_note(), it => it.close_turn(Moment.epoch())) == rule

@@ -60,6 +60,8 @@ spec fn only_bots_moved(was: Game, now: Game) -> Bool {
     and every note in now.notes { was.notes.has(note) or is_bot(was, note.from) }
     and every choice in now.choices { was.choices.has(choice) or is_bot(was, choice.voter) }
     and game_rules.moves_are_in_turn(was, now)
+    and game_rules.repeats_no_move(was, now)
+    and game_rules.moves_name_players(was, now)
 }
 
 spec fn is_bot(played: Game, seat: Seat) -> Bool {
