@@ -10,6 +10,11 @@ pub data Member { name: Text, user_id: Text? }
 
 pub fn Member.is_bot(self) -> Bool { @user_id is none }
 
+// A person is known by their account, and a bot by its name.
+pub fn Member.is_known_as(self, name: Str, user_id: Text?) -> Bool {
+  @user_id == user_id and (not @is_bot() or @name == name)
+}
+
 // The members are in the order that they joined. `latest_term` is 0 until the first game.
 pub data Cluster {
   name: ClusterName,
@@ -36,7 +41,7 @@ pub fn Cluster.add(edit self, take member: Member) {
 // If it's the host who goes, the person who has been here longest takes over. Returns none if no
 // person would be left.
 pub fn Cluster.without(self, leaver: Member) -> Cluster? {
-  members = @members.filter(member => member != leaver)
+  members = @members.filter(member => not leaver.is_known_as(member.name, member.user_id))
   longest_here = try members.first_where(member => not member.is_bot())?.user_id
   host_id = if leaver.user_id == @host_id { longest_here } else { @host_id }
   Cluster { ..self, host_id, members }

@@ -118,7 +118,8 @@ fn as_member(db: State, user: User) -> Member {
 fn save_without(edit db: State, tx: Tx, id: Str, saved: Cluster, leaver: Member) {
   smaller = saved.without(leaver) else return delete(edit db, id)
   var running = access.running_game(db, tx, id)
-  if edit running is some(played) and played.deal.players.any(it => it.name == leaver.name) {
+  if edit running is some(played)
+      and played.deal.players.any(it => leaver.is_known_as(it.name, it.user_id)) {
     played.call_off()
     db.put_game(id, saved.latest_term, played)
   }

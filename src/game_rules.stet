@@ -2,6 +2,7 @@
 // change has touched. They don't use Game's methods, so a mistake there isn't repeated here.
 import ../share/basics { round_count, Seat }
 import ../share/setup { Pace }
+import ./cluster { Cluster }
 import ./game { Game }
 
 pub fn is_fresh(new: Game, time: Moment) -> Bool {
@@ -105,4 +106,22 @@ fn all_seats(played: Game, has_moved: pure fn(Seat) -> Bool) -> Bool {
   }
 
   true
+}
+
+// ## A game and its cluster
+// `earlier` and `later` are the game's cluster, before the change and after it.
+
+pub fn may_call_off(played: Game, earlier: Cluster, later: Cluster, user_id: Str) -> Bool {
+  is_leaving = earlier.has_member(user_id) and not later.has_member(user_id)
+  earlier.host_id == user_id
+    or (is_leaving and played.deal.players.any(player => player.user_id == user_id))
+}
+
+// Such a game would wait for a note that can never be sent.
+pub fn is_stranded(played: Game, earlier: Cluster, later: Cluster) -> Bool {
+  played.status == :running and played.deal.players.any(player => {
+    player.user_id is some(user_id)
+      and earlier.has_member(user_id)
+      and not later.has_member(user_id)
+  })
 }

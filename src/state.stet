@@ -148,6 +148,30 @@ pub State is saved_state.Stored {
 
     kept_paced = tx.keeps_rule("each turn has just the time that the host chose", paced)
     proved require kept_paced
+
+    call_offs = games.all_changes(before.games, ((id, _), _, now) => {
+      stored = now else return true
+      if opened(stored).status != :called_off { return true }
+      (some(earlier), some(later)) = (before.clusters.get(id), clusters.get(id)) else return false
+      game_rules.may_call_off(opened(stored), earlier, later, tx.user_id)
+    })
+
+    kept_call_offs =
+      tx.keeps_rule("only the host, or a player who leaves, calls a game off", call_offs)
+    proved require kept_call_offs
+
+    endings = clusters.all_changes(before.clusters, (id, was, now) => {
+      (some(earlier), some(later)) = (was, now) else return true
+      stored = games.get((id, earlier.latest_term)) else return true
+      stored.owner != id or not game_rules.is_stranded(opened(stored), earlier, later)
+    })
+
+    kept_endings = tx.keeps_rule("a game ends when a person who is playing goes", endings)
+    proved require kept_endings
+
+    owners = games.all_changes(before.games, ((id, _), _, now) => now is none or now?.owner == id)
+    kept_owners = tx.keeps_rule("a game belongs to the cluster that it's saved under", owners)
+    proved require kept_owners
   }
 }
 

@@ -175,3 +175,36 @@ test "each turn has just the time that the host chose" {
   // The timer would keep coming back to a game that's over, if it still had a deadline.
   expect rule_against("ann", timed, it => it.status = :called_off) == rule
 }
+
+// Ann and Bo are playing, and Di joined too late. The change may take one person out of the
+// cluster.
+fn rule_against_ending(user_id: Str, leaver_id: Str?, status: game.Status) -> Text? {
+  var before = state_with(sample_game()), saved = Cluster { ..lunch(), latest_term: 1 }
+  saved.members.push(person("di"))
+  before.clusters.put("lunch", saved)
+  if leaver_id is some(id) { saved.members.retain(member => member != person(id)) }
+  broken_rule(before, user_id, db => {
+    db.clusters.put("lunch", saved)
+    db.put_game("lunch", 1, Game { ..sample_game(), status })
+  })
+}
+
+test "only the host, or a player who leaves, calls a game off" {
+  rule = "only the host, or a player who leaves, calls a game off"
+  expect rule_against_ending("ann", none, :called_off) is none
+  expect rule_against_ending("bo", "bo", :called_off) is none
+  expect rule_against_ending(each("bo", "di", "stranger", ""), none, :called_off) == rule
+  expect rule_against_ending("di", "di", :called_off) == rule
+}
+
+test "a game ends when a person who is playing goes" {
+  rule = "a game ends when a person who is playing goes"
+  expect rule_against_ending(each("ann", "bo"), "bo", :running) == rule
+  expect rule_against_ending("di", "di", :running) is none
+}
+
+test "a game belongs to the cluster that it's saved under" {
+  misfiled = Private("dinner", sample_game())
+  expect broken_rule(state_with(sample_game()), "ann", db => db.games.put(("lunch", 1), misfiled))
+    == "a game belongs to the cluster that it's saved under"
+}
