@@ -52,6 +52,9 @@ fn seats(size: Size) -> List<Seat> { List.filled_by(size, seat => seat) }
 pub fn draw_breaks(size: PlayerCount, damage: Damage) -> List<Link> {
   claim is_connected(size, result)
 
+  // Players are told this number, so each has to be a different link, and a real one.
+  claim result.size == damage.break_count(size) and are_different_links(size, result)
+
   ring = draw(seats(size), size)
   spare = all_links(size).filter(link => not is_in_ring(link, ring))
   broken = draw(spare, damage.break_count(size))
@@ -61,7 +64,26 @@ pub fn draw_breaks(size: PlayerCount, damage: Damage) -> List<Link> {
 }
 
 fn all_links(size: Size) -> List<Link> {
-  seats(size).flat_map(from => seats(size).filter(to => to != from).map(to => Link { from, to }))
+  claim are_different_links(size, result)
+
+  var found = List<Link>()
+  for from in 0..size {
+    invariant are_different_links(size, found) and every link in found { link.from < from }
+
+    for to in 0..size {
+      invariant are_different_links(size, found)
+      invariant every link in found { link.from < from or (link.from == from and link.to < to) }
+
+      if to != from { found.push(Link { from, to }) }
+    }
+  }
+
+  found
+}
+
+spec fn are_different_links(size: Size, links: [Link]) -> Bool {
+  links.all_distinct(link => link)
+    and every link in links { link.from < size and link.to < size and link.from != link.to }
 }
 
 fn is_in_ring(link: Link, ring: [Seat]) -> Bool {
@@ -84,6 +106,7 @@ fn ring_link(ring: [Seat], at: Size) -> Link {
 pub fn draw<T: Owned + Equal + Copy>(items: [T], count: Size) -> List<T> {
   require count <= items.size
   claim result.size == count and every item in result { items.has(item) }
+  claim if items.all_distinct(item => item) { result.all_distinct(item => item) }
   claim if count == items.size {
     every item in items { result.has(item) }
   }
