@@ -20,6 +20,14 @@ fn has_no_ties(players: [Player]) -> Bool {
 }
 
 pub fn draw(members: [Member], damage: Damage) -> Deal {
+  claim result.players.size == members.size
+  claim every seat, player in result.players {
+    player.name == members[seat].name and player.user_id == members[seat].user_id
+  }
+
+  claim result.broken.size == damage.break_count(result.players.size)
+  claim network.are_different_links(result.players.size, result.broken)
+
   size = PlayerCount.of(members.size) else panic("a restart counts the players first")
   numbers = network.draw(List.filled_by(max_freshness, i => i + 1), size)
   players = List.filled_by(size, seat => Player {

@@ -10,6 +10,7 @@ pub fn is_fresh(new: Game, time: Moment) -> Bool {
     and new.closed_rounds == 0
     and new.notes.is_empty()
     and new.choices.is_empty()
+    and new.deal.broken.size == new.damage.break_count(new.deal.players.size)
     and new.started == time
     and new.deadline == end_of_turn(new.pace, time)
 }
@@ -98,6 +99,18 @@ pub fn turn_waits_for_everyone(was: Game, now: Game, time: Moment) -> Bool {
   now.closed_rounds == round and (is_time_up or have_all_sent)
 }
 
+pub fn turn_closes_when_ready(was: Game, now: Game) -> Bool {
+  if now.status != :running or now.closed_rounds != was.closed_rounds { return true }
+  any seat, player in now.deal.players {
+    player.user_id is not none and not has_moved_in_open_turn(now, seat)
+  }
+}
+
+fn has_moved_in_open_turn(played: Game, seat: Seat) -> Bool {
+  if played.closed_rounds == round_count { return played.choices.any(it => it.voter == seat) }
+  played.notes.any(it => it.round == played.closed_rounds + 1 and it.from == seat)
+}
+
 fn all_seats(played: Game, has_moved: pure fn(Seat) -> Bool) -> Bool {
   claim result == every seat in 0..played.deal.players.size { has_moved(seat) }
 
@@ -110,6 +123,16 @@ fn all_seats(played: Game, has_moved: pure fn(Seat) -> Bool) -> Bool {
 
 // ## A game and its cluster
 // `earlier` and `later` are the game's cluster, before the change and after it.
+
+pub fn is_next_game_of(new: Game, term: Int, earlier: Cluster, later: Cluster) -> Bool {
+  (players, members) = (new.deal.players, later.members)
+  earlier.latest_term < term
+    and later.latest_term == term
+    and players.size == members.size
+    and every seat, player in players {
+      player.name == members[seat].name and player.user_id == members[seat].user_id
+    }
+}
 
 pub fn may_call_off(played: Game, earlier: Cluster, later: Cluster, user_id: Str) -> Bool {
   is_leaving = earlier.has_member(user_id) and not later.has_member(user_id)

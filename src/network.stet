@@ -81,7 +81,7 @@ fn all_links(size: Size) -> List<Link> {
   found
 }
 
-spec fn are_different_links(size: Size, links: [Link]) -> Bool {
+pub spec fn are_different_links(size: Size, links: [Link]) -> Bool {
   links.all_distinct(link => link)
     and every link in links { link.from < size and link.to < size and link.from != link.to }
 }

@@ -110,6 +110,25 @@ pub State is saved_state.Stored {
       tx.keeps_rule("only the host starts a game, and it lasts as long as its cluster", starts)
     proved require kept_starts
 
+    dealt = games.all_changes(before.games, ((id, term), was, now) => {
+      (none, some(stored)) = (was, now) else return true
+      (some(earlier), some(later)) = (before.clusters.get(id), clusters.get(id)) else return false
+      game_rules.is_next_game_of(opened(stored), term, earlier, later)
+    })
+
+    kept_dealt =
+      tx.keeps_rule("a new game is its cluster's latest, and seats just its members", dealt)
+    proved require kept_dealt
+
+    terms = clusters.all_changes(before.clusters, (id, was, now) => {
+      (some(earlier), some(later)) = (was, now) else return true
+      later.latest_term == earlier.latest_term
+        or latest_game(after, id, earlier)?.status != :running
+    })
+
+    kept_terms = tx.keeps_rule("a cluster plays one game at a time", terms)
+    proved require kept_terms
+
     past = all_game_edits(before, after, game_rules.keeps_its_past)
     kept_past = tx.keeps_rule("a deal, a setting, a move and a finished game never change", past)
     proved require kept_past
@@ -142,6 +161,10 @@ pub State is saved_state.Stored {
     kept_waits = tx.keeps_rule("a turn waits for everyone, until its time is up", waits)
     proved require kept_waits
 
+    closes = all_game_edits(before, after, game_rules.turn_closes_when_ready)
+    kept_closes = tx.keeps_rule("a turn closes once every person has moved", closes)
+    proved require kept_closes
+
     paced = all_game_edits(before, after, (was, now) => {
       game_rules.keeps_to_its_pace(was, now, tx.now)
     })
@@ -162,8 +185,8 @@ pub State is saved_state.Stored {
 
     endings = clusters.all_changes(before.clusters, (id, was, now) => {
       (some(earlier), some(later)) = (was, now) else return true
-      stored = games.get((id, earlier.latest_term)) else return true
-      stored.owner != id or not game_rules.is_stranded(opened(stored), earlier, later)
+      played = latest_game(after, id, earlier) else return true
+      not game_rules.is_stranded(played, earlier, later)
     })
 
     kept_endings = tx.keeps_rule("a game ends when a person who is playing goes", endings)
@@ -180,6 +203,11 @@ fn all_game_edits(before: State, after: State, rule: fn(Game, Game) -> Bool) -> 
     (some(earlier), some(later)) = (was, now) else return true
     rule(opened(earlier), opened(later))
   })
+}
+
+fn latest_game(db: State, cluster_id: Str, saved: Cluster) -> Game? {
+  stored = try db.games.get((cluster_id, saved.latest_term))
+  if stored.owner == cluster_id { opened(stored) } else { none }
 }
 
 fn opened(stored: Private<Game>) -> read Game {

@@ -82,13 +82,50 @@ fn after_anns_note() -> Game { Game { ..sample_game(), notes: [anns_note()] } }
 fn at_the_vote() -> Game { Game { ..sample_game(), closed_rounds: 6 } }
 fn after_anns_choice() -> Game { Game { ..at_the_vote(), choices: [anns_choice()] } }
 
+// The sample game's players.
+fn trio() -> Cluster {
+  players = sample_game().deal.players
+  Cluster { ..lunch(), members: players.map(it => Member { name: it.name, user_id: it.user_id }) }
+}
+
+fn start(edit db: State, saved: Cluster, term: Int, new: Game) {
+  db.clusters.put("lunch", Cluster { ..saved, latest_term: term })
+  db.put_game("lunch", term, new)
+}
+
+fn may_start(new: Game, user_id: Str = "ann", saved: Cluster = trio()) -> Bool {
+  var before = State {}
+  before.clusters.insert("lunch", saved)
+  broken_rule(before, user_id, db => start(edit db, saved, 1, new)) is none
+}
+
 test "only the host starts a game, and it lasts as long as its cluster" {
-  before = state_with_lunch()
-  expect broken_rule(before, "ann", db => db.put_game("lunch", 1, sample_game())) is none
-  expect broken_rule(before, "bo", db => db.put_game("lunch", 1, sample_game())) is not none
-  expect broken_rule(before, "ann", db => db.put_game("lunch", 1, at_the_vote())) is not none
+  expect may_start(sample_game()) and not may_start(sample_game(), user_id: "bo")
+  expect not may_start(each(at_the_vote(), after_anns_note()))
+  expect not may_start(Game { ..sample_game(), damage: :meltdown })
   expect broken_rule(state_with(sample_game()), "ann", db => db.games.remove(("lunch", 1)))
     is not none
+}
+
+test "a new game is its cluster's latest, and seats just its members" {
+  [ann, bo, cy] = trio().members else never
+  members: List<Member> = each([ann, bo, Member { ..cy, user_id: "di" }], [ann, cy, bo])
+  expect not may_start(sample_game(), saved: Cluster { ..trio(), members })
+  expect not may_start(sample_game(), saved: Cluster { ..trio(), members: [ann, bo, cy, bot()] })
+
+  var before = State {}
+  before.clusters.insert("lunch", trio())
+  expect broken_rule(before, "ann", db => db.put_game("lunch", 1, sample_game()))
+    == "a new game is its cluster's latest, and seats just its members"
+}
+
+test "a cluster plays one game at a time" {
+  var before = State {}
+  start(edit before, trio(), 1, sample_game())
+  expect broken_rule(before, "ann", db => start(edit db, trio(), 2, sample_game()))
+    == "a cluster plays one game at a time"
+  before.put_game("lunch", 1, Game { ..sample_game(), status: :called_off })
+  expect broken_rule(before, "ann", db => start(edit db, trio(), 2, sample_game())) is none
 }
 
 test "a deal, a setting, a move and a finished game never change" {
@@ -146,8 +183,17 @@ test "a turn waits for everyone, until its time is up" {
   expect rule_against("", Game { ..sample_game(), deadline: now }, it => it.close_turn(now)) is none
 }
 
-fn may_start(new: Game) -> Bool {
-  broken_rule(state_with_lunch(), "ann", db => db.put_game("lunch", 1, new)) is none
+test "a turn closes once every person has moved" {
+  rule = "a turn closes once every person has moved"
+  notes = [1, 2].map(from => Note { ..anns_note(), from, to: 0 })
+  expect rule_against("ann", Game { ..sample_game(), notes }, it => it.notes.push(anns_note()))
+    == rule
+  choices = [1, 2].map(voter => Choice { voter, leader: 0 })
+  expect rule_against(
+    "ann",
+    Game { ..at_the_vote(), choices },
+    it => it.choices.push(anns_choice()),
+  ) == rule
 }
 
 test "a game begins now, and its first round has just the time that the host chose" {

@@ -13,12 +13,14 @@ pub fn close_if_ready(edit played: Game, now: Moment) {
   claim has_closed(old played, played)
     == (have_people_moved(old played) or (old played).is_out_of_time(now))
 
+  claim game_rules.turn_closes_when_ready(old played, played)
+
   move_bots(edit played)
   if played.has_everyone_moved() or played.is_out_of_time(now) { played.close_turn(now) }
 }
 
 // Whether the turn that was open in `was` has closed.
-pub spec fn has_closed(was: Game, now: Game) -> Bool {
+spec fn has_closed(was: Game, now: Game) -> Bool {
   if was.closed_rounds == round_count { return now.status == :decided }
   now.closed_rounds == was.closed_rounds + 1 and now.status == :running
 }
