@@ -13,6 +13,12 @@ pub fn close_late_turns() {
 }
 
 fn close_late_turn(edit db: State, edit tx: Tx, key: (Text, Int)) {
+  claim if (old db).saved_game(key.0, key.1) is some(was)
+      and was.deadline is some(end)
+      and end <= old tx.now {
+    db.saved_game(key.0, key.1) is some(now) and turns.has_closed(was, now)
+  }
+
   stored = db.games.get(key) else panic("a game that's due is there")
   var played = copy (stored.read(private_rows.read_as(stored.owner)) else never)
   turns.close_if_ready(edit played, tx.now)

@@ -40,6 +40,11 @@ export mutation restart(
   damage: Damage,
   pace: Pace = :untimed,
 ) -> Int {
+  claim if user.id == old tx.user_id { succeeds == may_restart(old db, user.id, id) }
+  claim if succeeds {
+    db.saved_game(id, result) is some(new) and new.damage == damage and new.pace == pace
+  }
+
   saved = access.hosted_cluster(db, user, id)
   if access.running_game(db, tx, id) is not none {
     fail calls.invalid("A game is already running.")
@@ -60,6 +65,14 @@ export mutation restart(
   })
 
   term
+}
+
+spec fn may_restart(db: State, user_id: Str, id: Str) -> Bool {
+  db.clusters.row(id) is some(saved)
+    and saved.host_id == user_id
+    and saved.has_member(user_id)
+    and saved.members.size >= 3
+    and db.saved_game(id, saved.latest_term)?.status != :running
 }
 
 export mutation send(

@@ -20,7 +20,7 @@ pub fn close_if_ready(edit played: Game, now: Moment) {
 }
 
 // Whether the turn that was open in `was` has closed.
-spec fn has_closed(was: Game, now: Game) -> Bool {
+pub spec fn has_closed(was: Game, now: Game) -> Bool {
   if was.closed_rounds == round_count { return now.status == :decided }
   now.closed_rounds == was.closed_rounds + 1 and now.status == :running
 }
@@ -48,6 +48,17 @@ fn move_bots(edit played: Game) {
 }
 
 fn move_bot(edit played: Game, seat: Seat) {
+  // A bot's move comes from what a person in its seat would be shown, and from nothing else.
+  spec shown = perspective.of(old played, seat)
+  claim every note in played.notes {
+    (old played).notes.has(note)
+      or (note.to == bots.recipient(shown) and note.text == bots.note_text(shown))
+  }
+
+  claim every choice in played.choices {
+    (old played).choices.has(choice) or choice.leader == bots.leader(shown)
+  }
+
   known = perspective.of(played, seat)
   match played.round() {
     some(round) => played.send(round, seat, bots.recipient(known), bots.note_text(known))
