@@ -25,6 +25,9 @@ pub fn of(played: Game, seat: Seat) -> Perspective {
   claim result.choice == played.choice_of(seat) and result.deadline == played.deadline
   claim result.round == played.round()
   claim result.break_count == played.damage.break_count(played.deal.players.size)
+  claim result.peers.size == played.deal.players.size and every at, shown in result.peers {
+    shown.name == played.deal.players[at].name and shown.has_moved == played.has_moved(at)
+  }
 
   // A note appears only to its recipient, after its round closes, and only over a working link.
   // Every such note does appear.

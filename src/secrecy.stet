@@ -75,6 +75,7 @@ spec fn are_twins(one: State, other: State, user_id: Str) -> Bool {
 }
 
 spec fn are_twin_games(one: Game?, other: Game?, user_id: Str) -> Bool {
+  opaque
   identical(one, other)
     or (one is some(first) and other is some(second) and are_alike_to_user(first, second, user_id))
 }
@@ -133,6 +134,7 @@ pub fn send_tells_nothing(
 ) -> ProofOnly<Bool> fails nothing {
   claim if are_twins(old one, old other, old tx.user_id) { result }
 
+  proof twins_give_the_same_turn(one, other, tx.user_id, id, term)
   first = reply(() => games.send(edit one, edit tx, id, term, round, to, text))
   second = reply(() => games.send(edit other, edit tx, id, term, round, to, text))
   proof_only(identical(first, second))
@@ -148,10 +150,13 @@ pub fn name_leader_tells_nothing(
 ) -> ProofOnly<Bool> fails nothing {
   claim if are_twins(old one, old other, old tx.user_id) { result }
 
+  proof twins_give_the_same_turn(one, other, tx.user_id, id, term)
   first = reply(() => games.name_leader(edit one, edit tx, id, term, leader))
   second = reply(() => games.name_leader(edit other, edit tx, id, term, leader))
   proof_only(identical(first, second))
 }
+
+// ## Lemmas
 
 proof fn twins_give_the_same_sights(one: State, other: State, user_id: Str) {
   claim every id: Text {
@@ -171,4 +176,24 @@ proof fn twins_give_the_same_sights(one: State, other: State, user_id: Str) {
       seat_sees_the_same(first, second, seat)
     }
   }
+}
+
+// This lists all that a move is checked against.
+proof fn twins_give_the_same_turn(one: State, other: State, user_id: Str, id: Text, term: Int) {
+  claim if are_twins(one, other, user_id) {
+    one.is_member(id, user_id) == other.is_member(id, user_id)
+      and match (one.saved_game(id, term), other.saved_game(id, term)) {
+        (some(first), some(second)) => are_at_the_same_turn(first, second, user_id)
+        (first, second) => first is none and second is none
+      }
+  }
+}
+
+spec fn are_at_the_same_turn(one: Game, other: Game, user_id: Str) -> Bool {
+  one.status == other.status
+    and one.deadline == other.deadline
+    and one.closed_rounds == other.closed_rounds
+    and one.deal.players.size == other.deal.players.size
+    and one.deal.seat_of(user_id) == other.deal.seat_of(user_id)
+    and if one.deal.seat_of(user_id) is some(seat) { one.has_moved(seat) == other.has_moved(seat) }
 }
