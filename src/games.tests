@@ -174,6 +174,22 @@ test "a game is called off if a player leaves or is removed, and they lose all a
   })
 }
 
+test "removing a bot calls its game off, unless it came late, and leaves the other bots" {
+  play(() => {
+    (id, people) = gathered(["Ann"])
+    (ann, party) = (people[0], Party { id, people })
+    for _ in 0..2 { ann.send(Server.clusters.add_bot(id)) }
+    _ = ann.send(Server.games.restart(id, :flaky))
+    ann.send(Server.clusters.add_bot(id))
+    ann.send(Server.clusters.remove(id, "Zab"))
+    expect party.outcome() is none
+
+    ann.send(Server.clusters.remove(id, "Raft"))
+    expect party.outcome() == :called_off
+    expect ann.send(Server.clusters.lobby(id)).members.map(it => it.name) == ["Ann", "Paxos"]
+  })
+}
+
 test "a move at the deadline is refused, even if the turn hasn't been closed yet" {
   timed = Game { ..game.sample_game(), deadline: Moment.epoch() + 45s }
   expect check_in_time(timed, Moment.epoch() + 44s) succeeds
