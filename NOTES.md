@@ -15,17 +15,20 @@ Who may do what:
 - A visitor can read how to play, create an account and sign in, and nothing else.
 - Anyone who is signed in can create a cluster, and is its host. They can join one if they have its code.
 - Someone who isn't in a cluster sees nothing of it. With its code, they see its name and who is in it.
-- Only the host restarts a cluster, calls a game off, adds a bot or removes someone else.
+- Only the host restarts a cluster, adds a bot or removes someone else.
+- A game is called off only by the host, or by a player's leaving.
 - Nobody is put in a cluster by someone else.
 - Nobody sends a note or names a leader for another person.
 - Nobody is in charge of the whole server, and no account can look into a game.
 
 The game:
+- A cluster plays one game at a time, which seats everyone who was a member when it began.
 - A game has 3 to 7 players, and no two have the same freshness number.
 - The breaks always leave some route from every player to every other.
-- The players, the numbers and the breaks don't change once a game has begun.
+- The players, the numbers, the breaks, the damage and the pace don't change once a game has begun.
 - In each of six rounds, a player sends at most one short note, to one other player.
-- A round closes only when everyone has sent their note, or its time is up.
+- A round or the vote closes as soon as everyone has moved or its time is up, and no sooner.
+- A turn's deadline is set by the pace when it opens, and never moves. With no clock, there's none.
 - Leaders are named only after the sixth round. A note or a choice can't be taken back.
 - The group wins only if everyone names a leader, and they all name the same one.
 - A game that's over never changes.

@@ -8,27 +8,48 @@ A host makes a cluster and sends its link round. They choose how many links brea
     stet test
     stet prove
 
-Start reading at src/game.stet. src/perspective.stet is what one player may know, src/access.stet says who may see and do what, and src/state.stet has the saved data and its rules. The page is in site/, and share/ has what both sides use.
+Start reading at src/game.stet. src/perspective.stet is what one player may know, src/access.stet says who may see and do what, src/state.stet has the saved data and its rules, and src/secrecy.stet proves that secrets are kept. The page is in site/, and share/ has what both sides use.
 
 ## What's proved
-- **No mutation or timer can break these,** and each is also checked at every save (src/state.stet):
-  - People join a cluster by themselves. Only its host adds a bot, removes another person, hands over or starts a game.
-  - Nobody sends a note or names a leader for another person.
-  - A player can't have two different notes in a round, or two different choices. A note is for the open round, and a choice comes after the sixth.
-  - A round or the vote closes only when everyone has moved, or its deadline has passed. That the deadline is the one that the host chose is only tested.
-  - The numbers, the breaks, a move that's been made and a game that's over never change.
-- **The breaks that are drawn leave a route from every player to every other,** of six links at most (src/network.stet). How many are broken is only tested.
-- **A seat's inbox has exactly the notes that were sent to it, in rounds that have closed, over working links.** What a seat is shown doesn't depend on anyone else's number, or on any link that doesn't lead to it, so it can't reveal whether that seat's notes arrived (src/perspective.stet). That each person is given their own seat is only tested.
-- **The group wins exactly when the vote has closed, and everyone has named the same leader** (src/game.stet).
-- **A replay's data has every note of each round that closed,** and marks as vanished just those that were sent over broken links (src/replay.stet).
+**No mutation or timer can break these,** and each is also checked at every save (src/state.stet). They're about changes, so they say nothing of rows that another release saved.
+- People join a cluster by themselves. Only its host adds a bot, removes another person, hands over or starts a game.
+- A cluster plays one game at a time, and a new game seats just its members.
+- Nobody sends a note or names a leader for another person.
+- A player has at most one note in a round, and one choice. A note is for the open round and goes to a player. A choice comes after the sixth round and names a player.
+- A round or the vote closes only when everyone has moved, or its deadline has passed. It does close once every person has moved.
+- Each turn's deadline is the time that the game's pace allows, counted from when the turn opened, and never moves. With no clock, there's none.
+- Only the host, or a player who is leaving, calls a game off. A game does end when a person who is playing leaves or is removed.
+- The numbers, the breaks, the pace, the damage, a move that's been made and a game that's over never change.
 
-The compiler also checks that only three functions open a saved game (src/main.stet), apart from the index that reads its deadline. That no two players have the same number is checked on every deal.
+**Valid requests work** (src/games.stet). A note, a choice or a restart is accepted exactly when it's allowed. A move is saved as it was sent, from the caller's own seat, and a new game has the pace and the damage that the host chose. When the timer handles a game whose time is up, the turn closes (src/deadlines.stet). That the timer runs on time is only tested.
+
+**The breaks that are drawn leave a route from every player to every other,** of six links at most, and there are just as many as the players are told (src/network.stet). That this is a sixth, a third or half of the links, and that the draw varies, are only tested.
+
+**A running game keeps its secrets:**
+- A player is sent their own seat's view, a latecomer none, and a stranger is refused. The whole game is only shown once it's over (src/access.stet, and `board` in src/games.stet).
+- A seat's inbox has exactly the notes that were sent to it, in rounds that have closed, over working links (src/perspective.stet).
+- A seat sees who has moved. Apart from its inbox, nothing in its view depends on the breaks, the others' numbers or choices, or what they wrote or to whom. So a sender isn't told whether their note arrived. The same goes for all that the board, the lobby and the list of clusters reply, and for the reply to a note or a choice, refusals included (src/secrecy.stet). That proof covers just those five routes, one request at a time.
+- `move_bot` works out a bot's move from its own seat's view alone (src/turns.stet). No claim stops other code from moving for a bot.
+
+**The ending is told truly:**
+- The group wins exactly when the vote has closed, and everyone has named the same leader. The win is perfect just if that's the freshest player (src/game.stet).
+- A replay has that outcome, and the true numbers and breaks. It has the true choices if the vote closed, and otherwise none. It has just the notes of the rounds that closed, and marks as vanished just those that were sent over broken links (src/replay.stet).
+- The record goes only to members. It lists the latest 100 finished games, newest first, each with its true outcome, leader, and numbers of players and dead links (src/history.stet).
+
+The proofs stop at the values that a query or a mutation returns. They trust Stet's store, and that sign-in found the right person. They say nothing of a request that panics, or of how long a reply takes.
+
+## What's checked in other ways
+- The compiler checks that only three functions open a saved game (src/main.stet), apart from the index that reads its deadline.
+- That a game has 3 to 7 players, no two with the same number, is checked on every deal.
+- That a note is short is checked as its request is read.
+- That nobody sets another person's name is checked at every save.
 
 ## What's only tested
-- That no route tells a player of another's note or choice during a game, or tells a stranger anything. The tests play a scene twice with different secrets, and compare every reply.
-- That joining takes the code, that only the host calls a game off, and that a game ends when a player leaves.
-- The bots, the clock, signing in, and what happens in races, crashes and lost replies.
-- Everything that the page shows.
+- That the other routes give away no note, choice, number or dead link during a game. The tests play a scene twice with different secrets, and compare every reply. Most leave out the four routes that can end a game, since its replay then tells all.
+- That a stranger sees nothing of a cluster's lobby, that joining takes the code, and that removing a person changes it.
+- That the host's calling a game off is accepted, and that a game ends when a bot is removed.
+- How well the bots play, signing in, and what happens in races, crashes and lost replies.
+- Everything that the page shows, including the record's counts of wins.
 
 Nothing stops friends from talking outside the game, or one person from taking two seats with two accounts.
 
