@@ -127,6 +127,17 @@ test "after six rounds a player names a leader, who may be themselves" {
   })
 }
 
+test "whom a player was writing to when the time ran out isn't picked as their leader" {
+  play(() => {
+    party = started(pace: :brisk)
+    party.play_rounds(last: 5)
+    tab = tab_of(party, 0)
+    tab.click("Bo")
+    wait(46s)
+    expect tab.is_visible("Lock it in") and not tab.is_checked("Bo")
+  })
+}
+
 test "the host calls a game off, and the others see that" {
   play(() => {
     party = started()
