@@ -138,6 +138,40 @@ test "whom a player was writing to when the time ran out isn't picked as their l
   })
 }
 
+// What becomes of a player's sixth note, once they've picked its recipient.
+type LastNote = sent | reply_lost | sent_offline | sent_elsewhere | never_sent
+
+test "however the last round ends, the only leader picked is the one that the player picks" {
+  (last_note, on_the_map) = (each(LastNote.all), each(true, false))
+  play(() => {
+    party = started(pace: :brisk)
+    party.play_rounds(last: 5)
+    for from in [1, 2] { party.write(6, from, 0, "hello") }
+    tab = tab_of(party, 0)
+    tab.click(if on_the_map { css(".node.seat-1") } else { "Bo" })
+    tab.type("Your note", "last words")
+    if last_note is :reply_lost { tab.set_network(:lost_reply(1)) }
+    if last_note is :sent_offline { tab.set_network(:offline) }
+    match last_note {
+      :sent | :reply_lost | :sent_offline => tab.click("Send")
+      :sent_elsewhere => party.write(6, 0, 1, "from my phone")
+      :never_sent => {}
+    }
+
+    if last_note is :sent_offline | :never_sent { wait(46s) }
+    tab.set_network(:ok)
+    expect becomes_true(30s, () => tab.is_visible("Lock it in"))
+    expect not tab.is_visible(css(".picked")) and not names.any(name => tab.is_checked(name))
+
+    wait(1s)
+    tab.click(if on_the_map { css(".node.seat-2") } else { "Cy" })
+    wait(5s)
+    expect tab.texts(css(".picked .name")) == ["Cy"] and tab.is_checked("Cy")
+    tab.click("Lock it in")
+    expect party.known_to(0).choice == 2
+  })
+}
+
 test "the host calls a game off, and the others see that" {
   play(() => {
     party = started()
