@@ -12,8 +12,9 @@ pub view Play(id: Text, term: Int, known: Perspective) {
   live has_moved = known.peers[known.seat].has_moved
   live numbers = numbers_known(known)
 
-  // Both the map and the forms choose this.
-  var picked: Seat? = none
+  // Each of these is chosen on the map, or in its form.
+  var recipient: Seat? = none
+  var leader: Seat? = none
 
   if not @has_moved { <title>"Your move · Who Is Leader Now"</title> }
   <header>
@@ -28,7 +29,11 @@ pub view Play(id: Text, term: Int, known: Perspective) {
     <Progress turn={known.round else (round_count + 1)}/>
   </header>
   <div class="halves play">
-    <OwnMap known={known} numbers={@numbers} picked={edit @picked}/>
+    if known.round is none {
+      <OwnMap known={known} numbers={@numbers} picked={edit @leader}/>
+    } else {
+      <OwnMap known={known} numbers={@numbers} picked={edit @recipient}/>
+    }
     <div class="stack">
       if @has_moved {
         <Waiting known={known}/>
@@ -39,10 +44,10 @@ pub view Play(id: Text, term: Int, known: Perspective) {
           round={round}
           known={known}
           numbers={@numbers}
-          picked={edit @picked}
+          picked={edit @recipient}
         />
       } else {
-        <LeaderForm id={id} term={term} peers={known.peers} picked={edit @picked}/>
+        <LeaderForm id={id} term={term} peers={known.peers} picked={edit @leader}/>
       }
       <NoteLog known={known} names={@names}/>
     </div>
