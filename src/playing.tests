@@ -76,6 +76,15 @@ test "an arrow starts at its sender, and points at its recipient" {
   })
 }
 
+test "a note's arrow points at its recipient, even if their names are written right to left" {
+  play(() => {
+    party = started(["דן", "רון", "Cy"])
+    party.write(1, 0, 1, "hello")
+    [from, to] = tab_of(party, 0).bounding_boxes(css(".route .player-name")) else never
+    expect from.x < to.x
+  })
+}
+
 test "a mistake in a note is explained, and what was typed stays" {
   play(() => {
     tab = tab_of(started(), 0)
