@@ -5,7 +5,7 @@ A cooperative game for three to seven friends, each in their own browser. You're
 A host makes a cluster and sends its link round. They choose how many links break and whether rounds have a clock, and can fill seats with bots, so one person can try it alone. NOTES.md has the rules in full.
 
     stet run --watch    # then open http://127.0.0.1:8081. It needs no settings, but does need Node 22.15
-    stet test
+    stet test           # one test needs Chromium
     stet prove
 
 Start reading at src/game.stet. src/perspective.stet is what one player may know, src/access.stet says who may see and do what, src/state.stet has the saved data and its rules, and src/secrecy.stet proves that secrets are kept. The page is in site/, and share/ has what both sides use.

@@ -39,6 +39,7 @@ pub view NoteCard(note: Note, names: List<Text>, remark: Str = "", ...li) {
   </li>
 }
 
+// Without the bdi, two names that are written right to left would swap places.
 pub view PlayerName(seat: Seat, names: List<Text>) {
-  <strong class="player-name seat-{seat}">{names[seat]}</strong>
+  <strong class="player-name seat-{seat}"><bdi>{names[seat]}</bdi></strong>
 }
