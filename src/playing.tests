@@ -227,6 +227,18 @@ test "the first screen says whose move it is" {
   })
 }
 
+test "a tab in the background says in its title that it's the player's move" {
+  play(() => {
+    party = started()
+    party.write(1, 0, 1, "hello")
+    tab = tab_of(party, 0)
+    tab.hide()
+    wait(1m)
+    for from in [1, 2] { party.write(1, from, 0, "hello") }
+    expect becomes_true(10s, () => tab.title().starts_with("Your move"))
+  })
+}
+
 test "one person plays a whole game with two bots" {
   play(() => {
     (id, people) = gathered(["Ann"])
