@@ -239,6 +239,27 @@ test "a tab in the background says in its title that it's the player's move" {
   })
 }
 
+test "a hidden tab keeps up with a visible one, from the lobby to the verdict" {
+  play(() => {
+    (id, people) = gathered(names)
+    party = Party { id, people }
+    [visible, hidden] = people[1..].map(person => person.open_tab("/clusters/{id}")) else never
+    hidden.hide()
+    for step in 0..=7 {
+      match step {
+        0 => _ = people[0].send(Server.games.restart(id, :flaky))
+        7 => party.vote([0, 0, 0])
+        else => party.play_rounds(first: step, last: step)
+      }
+
+      wait(10s)
+      expect hidden.title() == visible.title()
+      expect hidden.texts(css("h1")) == visible.texts(css("h1"))
+      expect hidden.title().starts_with("Your move") == (step < 7)
+    }
+  })
+}
+
 test "one person plays a whole game with two bots" {
   play(() => {
     (id, people) = gathered(["Ann"])
