@@ -54,6 +54,8 @@ Once it's over, the replay shows the cluster's members every note, including tho
 - A clock allows 2 minutes or 45 seconds for each round, and for the vote. If the server is down for
   longer than that, only the turn that was open is lost.
 - With a clock, a player who misses a round sends nothing, and a missed choice loses the game.
+- A tab's title says when it's the player's move. In the background that takes up to 5 seconds,
+  or longer if the browser slows the tab down.
 - Someone who joins during a game waits for the next one. They can watch the earlier replays.
 - If a player leaves or is removed during a game, it's called off. That counts as a game that
   wasn't won, and its replay has only the rounds that closed, and no choices.

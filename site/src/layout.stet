@@ -1,6 +1,7 @@
 // What the screens share.
 import avatar { Avatar }
 import icons { Icon }
+import tab
 import widgets/dialog
 import widgets/toasts
 import ../../src/account
@@ -26,6 +27,16 @@ pub view Shell(children: view()) in Layout {
   live name = await Server.account.my_name()
 
   task live { await Server.follow_changes() }
+
+  // That rests while the tab is hidden, which is when its title most needs to say "Your move".
+  task refresh_while_hidden {
+    run while not tab.visible
+
+    loop {
+      await sleep(5s)
+      Server.refresh()
+    }
+  }
 
   <div class="shell">
     <header>
