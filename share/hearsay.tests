@@ -20,6 +20,10 @@ test "of two numbers for one player, the higher is kept" {
   expect heard[0] == 5 and heard[1] == 87 and heard[2] is none
 }
 
+test "a name is the same whether its accent is typed with its letter or after it" {
+  expect gist("Zoe\u{308} 87") == "Zoë 87"
+}
+
 test "any note can be read" (text: NoteText) {
   expect rumors_in(from_ann(text), players).all(rumor => rumor.seat < players.size)
 }
