@@ -1,6 +1,8 @@
 // Scenes get their users from `joined` and `join_by_form`.
 import test_tabs { BrowserTab, css, open_tab }
 import server/scenarios { TestClient, anonymous, as_user }
+import ../share/basics { Note, NoteText }
+import ../share/hearsay
 import ./main { play }
 
 with scenarios
@@ -51,6 +53,30 @@ test "a name has to be one word that nobody else has, in any case" with test_tab
     (_, tab) = (joined("Zoë"), open_tab("/"))
     join_by_form(tab, name)
     expect tab.has_text(css("form"), refusal)
+  })
+}
+
+// These are alike in case, in accents, or in how they're encoded.
+const spellings: List<List<Text>> = [
+  ["Zoë", "ZOË", "Zoe\u{308}", "Zoe"],
+  ["Νικος", "ΝΙΚΟΣ", "νικοσ"],
+  ["Voß", "VOẞ", "Voss"],
+  ["İpek", "I\u{307}pek", "i\u{307}pek", "ipek"],
+  ["민수", "\u{1106}\u{1175}\u{11ab}\u{1109}\u{116e}"],
+  ["Gossip", "GOSSIP", "Goſſip", "Goßip"],
+]
+
+test "a note means a player by just the spellings that nobody else can join with" {
+  alike = each(spellings)
+  play(() => {
+    var players = copy names.bot_names
+    for spelling in alike {
+      note = Note { round: 1, from: 0, to: 1, text: NoteText.of("{spelling} 87") else never }
+      means_someone = hearsay.rumors_in(note, players)[0].seat != note.from
+      joining = Server.account.join(PlayerName.of(spelling) else never, "a-password")
+      expect anonymous().post_call(joining).status() == if means_someone { 400 } else { 200 }
+      if not means_someone { players.push(spelling) }
+    }
   })
 }
 
