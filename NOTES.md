@@ -51,6 +51,8 @@ Once it's over, the replay shows the cluster's members every note, including tho
 - Everyone sees who has moved in this round, but not whom they wrote to or named.
 - Bots and the map read a number in a note as belonging to the last player named before it, or else
   to the sender, and keep the highest for each. A bot names the freshest player that it has heard of.
+  A name or a number has to be a word of its own, so "Bo87" says nothing. A name's case doesn't
+  matter, but its accents do. "I" and "me" name the sender, and a number after "round" is skipped.
 - A clock allows 2 minutes or 45 seconds for each round, and for the vote. If the server is down for
   longer than that, only the turn that was open is lost.
 - With a clock, a player who misses a round sends nothing, and a missed choice loses the game.

@@ -13,7 +13,7 @@ pub fn rumors_in(note: Note, players: [Text]) -> List<Rumor> {
   for word in words_of(note.text) {
     if names.words_for_oneself.has(word) {
       subject = note.from
-    } else if players.find_where(name => unicode.lower(name) == word) is some(seat) {
+    } else if players.find_where(name => names.key(name) == word) is some(seat) {
       subject = seat
     } else if previous != "round" and read_freshness(word) is some(freshness) {
       rumors.push(Rumor { seat: subject, freshness })
@@ -41,5 +41,5 @@ fn words_of(text: Str) -> List<Text> {
     spaced.push_char(if unicode.is_word_char(character) { character } else { ' ' })
   }
 
-  spaced.words().list().map(word => unicode.lower(word))
+  spaced.words().list().map(word => names.key(word))
 }

@@ -11,11 +11,13 @@ const words_before_numbers: List<Text> = ["have", "has", "is", "round"]
 
 pub const bot_names: List<Text> = ["Raft", "Paxos", "Zab", "Chubby", "Gossip", "Quorum"]
 
+// Two spellings have the same key if they'd be one account. `unicode.name_key` won't do, since it
+// has one key for Voß and Voss, who can be two players.
+pub fn key(name: Str) -> Text { unicode.nfc(unicode.fold_simple(unicode.nfc(name))) }
+
 // Nobody can have one of these names, since a note that used it would be ambiguous.
 pub fn is_reserved(name: Str) -> Bool {
-  (bot_names + words_for_oneself + words_before_numbers).any(
-    word => word.equals_no_case_ascii(name)
-  )
+  (bot_names + words_for_oneself + words_before_numbers).any(word => key(word) == key(name))
 }
 
 pub fn is_one_word(name: Str) -> Bool {
