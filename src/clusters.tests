@@ -78,6 +78,22 @@ test "joining twice takes one seat, and of three who race for the last, one gets
   })
 }
 
+test "a person can be in 20 clusters, and has to leave one to create or join another" {
+  play(() => {
+    (bos_id, people) = gathered(["Bo"])
+    ann = joined("Ann")
+    ids = List.filled_by(20, _ => ann.send(Server.clusters.create("Game night")))
+    one_more =
+      each(Server.clusters.create("One more"), Server.clusters.join(code_of(people[0], bos_id)))
+    expect ann.send(one_more) fails e and e.message.contains("Leave one")
+    expect ann.send(Server.clusters.join(code_of(ann, ids[0]))) == ids[0]
+
+    ann.send(Server.clusters.leave(ids[0]))
+    _ = ann.send(one_more)
+    expect ann.send(Server.clusters.mine()).size == 20
+  })
+}
+
 test "only the host removes someone, who then can't come back with the old code" with test_tabs {
   play(() => {
     (id, people) = gathered(["Ann", "Bo", "Cy"])

@@ -92,6 +92,17 @@ test "only the host restarts a cluster, with three players or more, and one game
   })
 }
 
+test "a cluster can play 500 games, and then keeps their replays" {
+  set_time_limit(2m)
+  play(() => {
+    (id, people) = gathered(["Ann", "Bo", "Cy"])
+    (ann, restarting) = (people[0], Server.games.restart(id, :flaky))
+    for _ in 0..500 { ann.send(Server.games.call_off(id, ann.send(restarting))) }
+    expect ann.send(restarting) fails e and e.message.contains("Create a new one")
+    expect Party { id, people }.outcome() == :called_off
+  })
+}
+
 test "when everyone sends twice at once, each has one note and one round closes" {
   play(() => {
     simulate(only: [], () => {
