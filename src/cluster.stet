@@ -2,6 +2,10 @@
 import calls
 import ../share/basics { max_players }
 
+// Together, these keep one account from filling the server.
+pub const max_clusters_each = 20
+pub const max_terms = 500
+
 pub type ClusterName = Text
   where not it.is_blank() and it.char_count() <= 40, "Enter a name of up to 40 characters."
 

@@ -22,6 +22,10 @@ pub fn only_host_hands_over(was: Cluster?, now: Cluster?, user_id: Str) -> Bool 
   changed.host_id == earlier.host_id or earlier.host_id == user_id
 }
 
+pub fn is_joining(was: Cluster?, now: Cluster?, user_id: Str) -> Bool {
+  now?.has_member(user_id) == true and was?.has_member(user_id) != true
+}
+
 fn is_in(saved: Cluster?, member: Member) -> Bool {
   saved is some(found) and found.members.has(member)
 }

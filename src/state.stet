@@ -4,7 +4,7 @@ import server/members
 import server/private_rows { Private }
 import server/saved_state
 import server/store
-import ./cluster { Cluster }
+import ./cluster { Cluster, max_clusters_each, max_terms }
 import ./cluster_rules
 import ./game { Game }
 import ./game_rules
@@ -98,6 +98,23 @@ pub State is saved_state.Stored {
 
     kept_hosts = tx.keeps_rule("whoever creates a cluster is its host, until they hand over", hosts)
     proved require kept_hosts
+
+    few_clusters = clusters.all_changes(before.clusters, (_, was, now) => {
+      not cluster_rules.is_joining(was, now, tx.user_id)
+        or clusters.count_by(it => it.member, tx.user_id) <= max_clusters_each
+    })
+
+    kept_few_clusters =
+      tx.keeps_rule("nobody joins more than their share of clusters", few_clusters)
+    proved require kept_few_clusters
+
+    few_terms = clusters.all_new_values(
+      before.clusters,
+      saved => saved.latest_term,
+      term => term <= max_terms,
+    )
+    kept_few_terms = tx.keeps_rule("no cluster plays more than its share of games", few_terms)
+    proved require kept_few_terms
 
     starts = games.all_changes(before.games, ((id, _), was, now) => {
       started = now else return not clusters.has(id)

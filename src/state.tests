@@ -62,6 +62,26 @@ test "whoever creates a cluster is its host, until they hand over" {
   expect broken_rule(State {}, "bo", db => db.clusters.put("new", founded)) is not none
 }
 
+test "nobody joins more than their share of clusters, but they keep any that they had" {
+  (rule, count) = ("nobody joins more than their share of clusters", each(19, 20, 21))
+  alone = Cluster { ..lunch(), host_id: "cy", members: [person("cy")], code: "NEW" }
+  var before = state_with_lunch()
+  for i in 0..count {
+    before.clusters.insert("{i}", Cluster { ..alone, code: "{i}" })
+  }
+
+  with_cy = Cluster { ..lunch(), members: lunch().members + [person("cy")] }
+  (id, one_more) = each(("new", copy alone), ("lunch", with_cy))
+  broken = broken_rule(before, "cy", db => db.clusters.put(id, one_more))
+  expect if count < 20 { broken is none } else { broken == rule }
+  expect broken_rule(before, "cy", db => db.clusters.put("0", alone)) is none
+}
+
+test "no cluster plays more than its share of games" {
+  expect may_save_cluster("ann", Cluster { ..lunch(), latest_term: 500 })
+  expect not may_save_cluster("ann", Cluster { ..lunch(), latest_term: 501 })
+}
+
 // ## Games
 
 fn state_with(played: Game) -> State {
