@@ -13,6 +13,7 @@ Start reading at src/game.stet. src/perspective.stet is what one player may know
 ## What's proved
 **No mutation or timer can break these,** and each is also checked at every save (src/state.stet). They're about changes, so they say nothing of rows that another release saved.
 - People join a cluster by themselves. Only its host adds a bot, removes another person, hands over or starts a game.
+- Nobody creates or joins a 21st cluster, as counted by the index of members, which is only tested. No cluster starts a term after its 500th.
 - A cluster plays one game at a time, and a new game seats just its members.
 - Nobody sends a note or names a leader for another person.
 - A player has at most one note in a round, and one choice. A note is for the open round and goes to a player. A choice comes after the sixth round and names a player.

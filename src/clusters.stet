@@ -4,7 +4,7 @@ import server/backend { Tx, User }
 import ../share/names { bot_names }
 import ./access
 import ./account
-import ./cluster { Cluster, Member }
+import ./cluster { Cluster, max_clusters_each, Member }
 import ./invite_code
 import ./state { State }
 
@@ -74,6 +74,7 @@ export mutation create(user: User, edit db: State, edit tx: Tx, name: ClusterNam
   id = tx.new_id()
   code = invite_code.draw()
   db.clusters.insert(id, Cluster { name, code, host_id: user.id, members: [as_member(db, user)] })
+  check_not_in_too_many(db, user)
   id
 }
 
@@ -83,9 +84,16 @@ export mutation join(user: User, edit db: State, code: Text) -> Text {
   if not saved.has_member(user.id) {
     saved.add(as_member(db, user))
     db.clusters.put(id, saved)
+    check_not_in_too_many(db, user)
   }
 
   id
+}
+
+fn check_not_in_too_many(db: State, user: User) {
+  if db.clusters.count_by(it => it.member, user.id) > max_clusters_each {
+    fail calls.invalid("You can be in up to {max_clusters_each} clusters. Leave one to make room.")
+  }
 }
 
 export mutation add_bot(user: User, edit db: State, id: Text) {

@@ -4,7 +4,7 @@ import server/backend { Tx, User }
 import ../share/basics { Choice, min_players, Note, NoteText, Round, Seat }
 import ../share/setup { Damage, Pace }
 import ./access
-import ./cluster { Cluster }
+import ./cluster { Cluster, max_terms }
 import ./deal
 import ./game { Game }
 import ./perspective { Perspective }
@@ -54,6 +54,10 @@ export mutation restart(
     fail calls.invalid("It takes at least {min_players} players.")
   }
 
+  if saved.latest_term >= max_terms {
+    fail calls.invalid("A cluster can play up to {max_terms} games. Create a new one to play on.")
+  }
+
   term = saved.latest_term + 1
   db.clusters.put(id, Cluster { ..saved, latest_term: term })
   db.add_game(id, term, Game {
@@ -72,6 +76,7 @@ spec fn may_restart(db: State, user_id: Str, id: Str) -> Bool {
     and saved.host_id == user_id
     and saved.has_member(user_id)
     and saved.members.size >= 3
+    and saved.latest_term < 500
     and db.saved_game(id, saved.latest_term)?.status != :running
 }
 
