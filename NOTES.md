@@ -62,6 +62,7 @@ Once it's over, the replay shows the cluster's members every note, including tho
 - Someone who joins during a game waits for the next one. They can watch the earlier replays.
 - If a player leaves or is removed during a game, it's called off. That counts as a game that
   wasn't won, and its replay has only the rounds that closed, and no choices.
+- A new code has 12 characters. An older one of 8, which is easier to guess, works until it's changed.
 - Removing a person changes the cluster's code, so that they can't come straight back.
 - If the host leaves, the person who has been there longest takes over. When the last person
   leaves, the cluster and its replays are deleted.

@@ -1,9 +1,9 @@
-// The code that lets someone join a cluster. It's short enough to read aloud, and there are about a
-// million million of them, which is too many to guess.
+// The code that lets someone join a cluster. It's short enough to read aloud, and since nothing
+// limits wrong guesses, it has to be long enough to withstand them.
 
 // This leaves out the characters that look like others.
 const alphabet = "23456789ABCDEFGHJKMNPQRSTUVWXYZ"
-const length = 8
+const length = 12
 
 pub fn draw() -> Text {
   var code = ""
