@@ -18,6 +18,7 @@ Who may do what:
 - Only the host restarts a cluster, adds a bot or removes someone else.
 - A game is called off only by the host, or by a player's leaving.
 - Nobody is put in a cluster by someone else.
+- A cluster's host is one of its members, nobody is in it twice, and only its last person deletes it.
 - Nobody creates or joins a cluster while they're in 20, and no cluster starts more than 500 games.
 - Nobody sends a note or names a leader for another person.
 - Nobody is in charge of the whole server, and no account can look into a game.

@@ -13,6 +13,7 @@ Start reading at src/game.stet. src/perspective.stet is what one player may know
 ## What's proved
 **No mutation or timer can break these,** and each is also checked at every save (src/state.stet). They're about changes, so they say nothing of rows that another release saved.
 - People join a cluster by themselves. Only its host adds a bot, removes another person, hands over or starts a game.
+- A cluster's host stays one of its members, and nobody is in it twice. It isn't deleted while another person is in it.
 - Nobody creates or joins a 21st cluster, as counted by the index of members, which is only tested. No cluster starts a term after its 500th.
 - A cluster plays one game at a time, and a new game seats just its members.
 - Nobody sends a note or names a leader for another person.

@@ -34,6 +34,14 @@ pub fn Cluster.has_member(self, user_id: Str) -> Bool {
   @members.any(member => member.user_id == user_id)
 }
 
+pub fn Cluster.has_nobody_twice(self) -> Bool {
+  every later in 0..@members.size {
+    every earlier in 0..later {
+      @members[later].is_bot() or @members[earlier].user_id != @members[later].user_id
+    }
+  }
+}
+
 pub fn Cluster.add(edit self, take member: Member) {
   if @members.size >= max_players {
     fail calls.invalid("This cluster is full. Its host can remove someone to make room.")
@@ -45,6 +53,8 @@ pub fn Cluster.add(edit self, take member: Member) {
 // If it's the host who goes, the person who has been here longest takes over. Returns none if no
 // person would be left.
 pub fn Cluster.without(self, leaver: Member) -> Cluster? {
+  claim if @has_nobody_twice() and result is some(smaller) { smaller.has_nobody_twice() }
+
   members = @members.filter(member => not leaver.is_known_as(member.name, member.user_id))
   longest_here = try members.first_where(member => not member.is_bot())?.user_id
   host_id = if leaver.user_id == @host_id { longest_here } else { @host_id }

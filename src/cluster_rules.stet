@@ -22,6 +22,25 @@ pub fn only_host_hands_over(was: Cluster?, now: Cluster?, user_id: Str) -> Bool 
   changed.host_id == earlier.host_id or earlier.host_id == user_id
 }
 
+// Otherwise nobody could restart it.
+pub fn keeps_a_host(was: Cluster?, now: Cluster?) -> Bool {
+  changed = now else return true
+  has_host(changed) or (was is some(earlier) and not has_host(earlier))
+}
+
+fn has_host(saved: Cluster) -> Bool { saved.has_member(saved.host_id) }
+
+// A game would wait for ever for a move from a person's second seat.
+pub fn seats_nobody_twice(was: Cluster?, now: Cluster?) -> Bool {
+  changed = now else return true
+  changed.has_nobody_twice() or (was is some(earlier) and not earlier.has_nobody_twice())
+}
+
+pub fn only_last_person_deletes(was: Cluster?, now: Cluster?, user_id: Str) -> Bool {
+  (some(deleted), none) = (was, now) else return true
+  deleted.members.all(member => member.is_bot() or member.user_id == user_id)
+}
+
 pub fn is_joining(was: Cluster?, now: Cluster?, user_id: Str) -> Bool {
   now?.has_member(user_id) == true and was?.has_member(user_id) != true
 }

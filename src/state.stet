@@ -99,6 +99,27 @@ pub State is saved_state.Stored {
     kept_hosts = tx.keeps_rule("whoever creates a cluster is its host, until they hand over", hosts)
     proved require kept_hosts
 
+    hosted = clusters.all_changes(before.clusters, (_, was, now) => {
+      cluster_rules.keeps_a_host(was, now)
+    })
+
+    kept_hosted = tx.keeps_rule("a cluster's host is one of its members", hosted)
+    proved require kept_hosted
+
+    seated = clusters.all_changes(before.clusters, (_, was, now) => {
+      cluster_rules.seats_nobody_twice(was, now)
+    })
+
+    kept_seated = tx.keeps_rule("nobody is in a cluster twice", seated)
+    proved require kept_seated
+
+    deletions = clusters.all_changes(before.clusters, (_, was, now) => {
+      cluster_rules.only_last_person_deletes(was, now, tx.user_id)
+    })
+
+    kept_deletions = tx.keeps_rule("a cluster isn't deleted while someone else is in it", deletions)
+    proved require kept_deletions
+
     few_clusters = clusters.all_changes(before.clusters, (_, was, now) => {
       not cluster_rules.is_joining(was, now, tx.user_id)
         or clusters.count_by(it => it.member, tx.user_id) <= max_clusters_each

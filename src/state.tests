@@ -62,6 +62,22 @@ test "whoever creates a cluster is its host, until they hand over" {
   expect broken_rule(State {}, "bo", db => db.clusters.put("new", founded)) is not none
 }
 
+test "a cluster's host is one of its members" {
+  without_ann = Cluster { ..lunch(), members: [person("bo"), bot()] }
+  expect may_save_cluster("ann", Cluster { ..without_ann, host_id: "bo" })
+  expect not may_save_cluster("ann", Cluster { ..without_ann, host_id: each("ann", "stranger") })
+}
+
+test "nobody is in a cluster twice" {
+  members = lunch().members + [Member { ..person("bo"), name: each("bo", "Bob") }]
+  expect not may_save_cluster("bo", Cluster { ..lunch(), members })
+}
+
+test "a cluster isn't deleted while someone else is in it" {
+  expect broken_rule(state_with_lunch(), "ann", db => db.clusters.remove("lunch"))
+    == "a cluster isn't deleted while someone else is in it"
+}
+
 test "nobody joins more than their share of clusters, but they keep any that they had" {
   (rule, count) = ("nobody joins more than their share of clusters", each(19, 20, 21))
   alone = Cluster { ..lunch(), host_id: "cy", members: [person("cy")], code: "NEW" }
