@@ -37,6 +37,10 @@ export query mine(user: User, db: State) -> List<ClusterCard> {
 }
 
 export query lobby(user: User, db: State, id: Text) -> Lobby {
+  claim if succeeds {
+    db.is_member(id, user.id) and db.clusters.row(id)?.code == result.code
+  }
+
   saved = access.own_cluster(db, user, id)
   members = saved.members.map(member => ListedMember {
     name: member.name,
@@ -80,6 +84,12 @@ export mutation create(user: User, edit db: State, edit tx: Tx, name: ClusterNam
 
 // Returns the cluster's id. Joining a second time changes nothing.
 export mutation join(user: User, edit db: State, code: Text) -> Text {
+  claim if succeeds {
+    (old db).clusters.row(result)?.code == invite_code.from_typed(code)
+      and db.is_member(result, user.id)
+      and db.clusters.differs_only_at((old db).clusters, result)
+  }
+
   var (id, saved) = access.inviting_cluster(db, code)
   if not saved.has_member(user.id) {
     saved.add(as_member(db, user))

@@ -25,6 +25,7 @@ pub PastGame is fields.Fields
 export query recent(user: User, db: State, id: Text) -> List<PastGame> {
   spec latest_term = db.clusters.row(id)?.latest_term else 0
   claim if succeeds { db.is_member(id, user.id) and is_true_record(db, id, result) }
+  claim if succeeds { result.size <= 100 }
   claim if fails and db.is_member(id, user.id) {
     any term in 1..=latest_term { db.saved_game(id, term) is none }
   }
@@ -40,6 +41,7 @@ export query recent(user: User, db: State, id: Text) -> List<PastGame> {
   var past = List<PastGame>()
   for term in reverse 1..=latest {
     invariant is_true_record(db, id, past) and every listed in past { listed.term > term }
+    invariant past.size <= games_listed
     invariant every later in term + 1..=latest {
       if is_finished(db, id, later) { is_listed(past, later) }
     }

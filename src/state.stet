@@ -13,8 +13,21 @@ pub data ClusterIndexes { code: store.Index<Text>, member: store.Index<Text> }
 
 pub ClusterIndexes is store.Indexes<Text, Cluster> {
   fn add_keys(edit self, _id: Text, saved: Cluster) {
+    claim every code: Text {
+      @code.has(code) == ((old @code).has(code) or code == saved.code)
+    }
+
+    claim every id: Text {
+      @member.has(id) == ((old @member).has(id) or saved.has_member(id))
+    }
+
     @code.add_unique(saved.code)
-    for each_member in saved.members {
+    for done, each_member in saved.members {
+      invariant every id: Text {
+        @member.has(id)
+          == ((old @member).has(id) or any at in 0..done { saved.members[at].user_id == id })
+      }
+
       if each_member.user_id is some(user_id) { @member.add(user_id) }
     }
   }
