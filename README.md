@@ -49,7 +49,7 @@ The proofs stop at the values that a query or a mutation returns. They trust Ste
 - That nobody sets another person's name is checked at every save.
 
 ## What's only tested
-- That the other routes give away no note, choice, number or dead link during a game. The tests play a scene twice with different secrets, and compare every reply. Most leave out the four routes that can end a game, since its replay then tells all.
+- That the other routes give away no note, choice, number or dead link during a game. The tests play a scene twice with different secrets, and compare every reply. Most leave out the four routes that can end a game, since its replay then tells all. Another test checks their replies when they don't end it.
 - That the list of clusters has only one's own, that a code is hard to guess, that the right one is accepted, and that removing a person changes it.
 - That the host's calling a game off is accepted, and that a game ends when a bot is removed.
 - How well the bots play, signing in, and what happens in races, crashes and lost replies.

@@ -219,3 +219,34 @@ test "nobody can tell another player's number, or whether their own is the highe
     play_until(party, di, stage)
   }, except: ending_the_game)
 }
+
+// The tests above leave these routes out. This calls each in a way that leaves the game running.
+test "a route that could end the game tells no secret when it doesn't" {
+  numbers = each([40, 87, 55], [40, 5, 12])
+  (dead, secret_seat) = each((Link { from: 0, to: 1 }, 0), (Link { from: 1, to: 2 }, 2))
+  is_voting = each(false, true)
+  play(() => {
+    party = party_of_three()
+    (id, ann, cy, di) = (party.id, party.people[0], party.people[2], joined("Di"))
+    _ = restart_with(party, numbers, dead)
+    for latecomer in [copy di, joined("Ed")] {
+      _ = latecomer.send(Server.clusters.join(code_of(ann, id)))
+    }
+
+    if is_voting {
+      party.play_rounds()
+      party.people[1].send(Server.games.name_leader(id, 1, secret_seat))
+    } else {
+      party.write(1, 1, secret_seat, "a secret")
+    }
+
+    restarting = Server.games.restart(id, :flaky)
+    expect ann.send(restarting) fails e and e.message == "A game is already running."
+    expect cy.send(restarting) fails e and e.message == "Only the host can do that."
+    expect cy.send(Server.games.call_off(id, 1)) fails e
+      and e.message == "Only the host can do that."
+    expect ann.post_call(Server.clusters.remove(id, "Ed")).body == "null"
+    expect di.post_call(Server.clusters.leave(id)).body == "null"
+    expect party.board_of(0) is :playing(_)
+  })
+}
