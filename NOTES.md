@@ -8,6 +8,19 @@
   Agreeing on the highest is a *perfect* win, and is counted apart.
 - **What if someone never sends their note?** The brief has everyone send one in each round, so by
   default a round waits for them. A host may choose a clock instead, and whoever misses it is silent.
+- **What should the replay of a game that's called off show?** The brief has a replay only after six
+  rounds. Here it shows everyone the notes of the rounds that closed, so any player can expose them
+  by leaving. It could show nothing, or else the open round's notes too.
+- **May someone who didn't play read a game's notes?** Here anyone who joins a cluster gets all of
+  its earlier replays. They could be kept to each game's players.
+- **Should a host be able to change the code?** Only removing a person does so. Someone who leaves
+  first keeps a working code, so they can come back to read replays, or to spoil another game.
+- **Should a cluster get a new host if its own has vanished?** Here nobody else can restart it, so the
+  others have to make a new one, which doesn't have their record.
+- **Should just anyone be able to make an account?** Here they can, at 600 an hour from one address.
+  So one person can take two seats, or use many accounts to fill the server. It could take an invitation.
+- **Are 20 clusters for a person, and 500 games for a cluster, enough?** The brief has no limits. With
+  these, one account's games brought a server to 85 MB. Old replays could be deleted to make room instead.
 
 ## Rules that always hold
 
@@ -41,7 +54,8 @@ Secrets, until the game is over:
 - Nobody sees another player's number or choice, or which links are broken. That includes the host.
 - A bot knows only what a person in its seat would.
 
-Once it's over, the replay shows the cluster's members every note, including those that vanished.
+Once it's over, the replay shows the cluster's members every note of each round that closed,
+including those that vanished.
 
 ## Other rules that a player would notice
 - An account is a name and a password. A name has 2 to 12 letters or digits and starts with a letter.
