@@ -53,13 +53,15 @@ test "only the host removes someone else" {
   without_bo = Cluster { ..lunch(), members: [person("ann"), bot()] }
   expect may_save_cluster(each("ann", "bo"), without_bo) and not may_save_cluster("cy", without_bo)
   expect not may_save_cluster("bo", Cluster { ..lunch(), members: [person("ann"), person("bo")] })
-  expect broken_rule(state_with_lunch(), "bo", db => db.clusters.remove("lunch")) is not none
+  expect broken_rule(state_with_lunch(), "bo", db => db.clusters.remove("lunch"))
+    == "only the host removes someone else"
 }
 
 test "whoever creates a cluster is its host, until they hand over" {
   expect not may_save_cluster("bo", Cluster { ..lunch(), host_id: "bo" })
   founded = Cluster { ..lunch(), members: [person("bo")] }
-  expect broken_rule(State {}, "bo", db => db.clusters.put("new", founded)) is not none
+  expect broken_rule(State {}, "bo", db => db.clusters.put("new", founded))
+    == "whoever creates a cluster is its host, until they hand over"
 }
 
 test "a cluster's host is one of its members" {
