@@ -13,7 +13,7 @@ Start reading at src/game.stet. src/perspective.stet is what one player may know
 ## What's proved
 **No mutation or timer can break these,** and each is also checked at every save (src/state.stet). They're about changes, so they say nothing of rows that another release saved.
 - People join a cluster by themselves. Only its host adds a bot, removes another person, hands over or starts a game.
-- A cluster's host stays one of its members, and nobody is in it twice. It isn't deleted while another person is in it.
+- A cluster's host stays one of its members, and no person is in it twice. It isn't deleted while another person is in it.
 - Nobody creates or joins a 21st cluster, and no cluster starts a term after its 500th.
 - A cluster plays one game at a time, and a new game seats just its members.
 - Nobody sends a note or names a leader for another person.
@@ -25,7 +25,7 @@ Start reading at src/game.stet. src/perspective.stet is what one player may know
 
 **Valid requests work** (src/games.stet). A note, a choice or a restart is accepted exactly when it's allowed. A move is saved as it was sent, from the caller's own seat, and a new game has the pace and the damage that the host chose. When the timer handles a game whose time is up, the turn closes (src/deadlines.stet). That the timer runs on time is only tested.
 
-**A cluster is closed to strangers.** Its lobby, which has its code, goes only to members. A request to join changes only the cluster whose code it gave (src/clusters.stet).
+**A cluster's lobby, which has its code, goes only to members.** A request to join changes only the cluster whose code it gave (src/clusters.stet).
 
 **The breaks that are drawn leave a route from every player to every other,** of six links at most, and there are just as many as the players are told (src/network.stet). That this is a sixth, a third or half of the links, and that the draw varies, are only tested.
 
@@ -50,7 +50,7 @@ The proofs stop at the values that a query or a mutation returns. They trust Ste
 
 ## What's only tested
 - That the other routes give away no note, choice, number or dead link during a game. The tests play a scene twice with different secrets, and compare every reply. Most leave out the four routes that can end a game, since its replay then tells all. Another test checks their replies when they don't end it.
-- That the list of clusters has only one's own, that a code is hard to guess, that the right one is accepted, and that removing a person changes it.
+- That the list of clusters has only one's own, that seeing an invitation takes the code, that a code is hard to guess, that the right one is accepted, and that removing a person changes it.
 - That the host's calling a game off is accepted, and that a game ends when a bot is removed.
 - How well the bots play, signing in, and what happens in races, crashes and lost replies.
 - Everything that the page shows, including the record's counts of wins.
