@@ -1,31 +1,16 @@
 # Notes
 
 ## Open questions
-- **Does the host choose the numbers and the breaks?** The brief says that the host gives out the
-  numbers and secretly breaks the links. Here the server draws both when the host restarts the
-  cluster, and keeps them from the host too, so that the host can play.
-- **Is agreeing on the wrong player a win?** The brief says "ideally" the highest number, so it is.
-  Agreeing on the highest is a *perfect* win, and is counted apart.
-- **What if someone never sends their note?** The brief has everyone send one in each round, so by
-  default a round waits for them. A host may choose a clock instead, and whoever misses it is silent.
-- **What should the replay of a game that's called off show?** The brief has a replay only after six
-  rounds. Here it shows everyone the notes of the rounds that closed, so any player can expose them
-  by leaving. It could show nothing, or else the open round's notes too.
-- **May someone who didn't play read a game's notes?** Here anyone who joins a cluster gets all of
-  its earlier replays. They could be kept to each game's players.
 - **Should a host be able to change the code?** Only removing a person does so. Someone who leaves
   first keeps a working code, so they can come back to read replays, or to spoil another game.
 - **Should a cluster get a new host if its own has vanished?** Here nobody else can restart it, so the
   others have to make a new one, which doesn't have their record.
-- **Should just anyone be able to make an account?** Here they can, at 600 an hour from one address.
-  So one person can take two seats, or use many accounts to fill the server. It could take an invitation.
-- **Are 20 clusters for a person, and 500 games for a cluster, enough?** The brief has no limits. With
-  these, one account's games brought a server to 85 MB. Old replays could be deleted to make room instead.
 
 ## Rules that always hold
 
 Who may do what:
-- A visitor can read how to play, create an account and sign in, and nothing else.
+- A visitor can read how to play, create an account and sign in, and nothing else. Anyone may make
+  an account, with no invitation.
 - Anyone who is signed in can create a cluster, and is its host. They can join one if they have its code.
 - Someone who isn't in a cluster sees nothing of it. With its code, they see its name and who is in it.
 - Only the host restarts a cluster, adds a bot or removes someone else.
@@ -39,13 +24,16 @@ Who may do what:
 The game:
 - A cluster plays one game at a time, which seats everyone who was a member when it began.
 - A game has 3 to 7 players, and no two have the same freshness number.
+- The server draws the numbers and the breaks, and hides them from the host too.
 - The breaks always leave some route from every player to every other.
 - The players, the numbers, the breaks, the damage and the pace don't change once a game has begun.
 - In each of six rounds, a player sends at most one short note, to one other player.
 - A round or the vote closes as soon as everyone has moved or its time is up, and no sooner.
-- A turn's deadline is set by the pace when it opens, and never moves. With no clock, there's none.
+- A turn's deadline is set by the pace when it opens, and never moves. With no clock, there's none,
+  and a round waits for everyone.
 - Leaders are named only after the sixth round. A note or a choice can't be taken back.
-- The group wins only if everyone names a leader, and they all name the same one.
+- The group wins only if everyone names a leader, and they all name the same one. Agreeing on a
+  stale leader wins, but only agreeing on the freshest is perfect.
 - A game that's over never changes.
 
 Secrets, until the game is over:
@@ -55,7 +43,8 @@ Secrets, until the game is over:
 - A bot knows only what a person in its seat would.
 
 Once it's over, the replay shows the cluster's members every note of each round that closed,
-including those that vanished.
+including those that vanished. That goes for a game that was called off too, and whoever joins a
+cluster may read its earlier replays.
 
 ## Other rules that a player would notice
 - An account is a name and a password. A name has 2 to 12 letters or digits and starts with a letter.
@@ -74,7 +63,7 @@ including those that vanished.
 - With a clock, a player who misses a round sends nothing, and a missed choice loses the game.
 - A tab's title says when it's the player's move. In the background that takes up to 5 seconds,
   or longer if the browser slows the tab down.
-- Someone who joins during a game waits for the next one. They can watch the earlier replays.
+- Someone who joins during a game waits for the next one.
 - If a player leaves or is removed during a game, it's called off. That counts as a game that
   wasn't won, and its replay has only the rounds that closed, and no choices.
 - A new code has 12 characters. An older one of 8, which is easier to guess, works until it's changed.

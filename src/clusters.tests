@@ -38,6 +38,7 @@ test "a newcomer follows the host's link, makes an account and joins" with test_
   play(() => {
     (id, people) = gathered(["Ann"])
     (host, path) = (people[0].open_tab("/clusters/{id}"), "/join/{code_of(people[0], id)}")
+    expect host.is_visible("Whoever joins can read this cluster's earlier replays.")
     host.click("Copy link")
     expect host.copied() is some(link) and link.ends_with(path)
 

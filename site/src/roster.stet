@@ -75,4 +75,5 @@ view InviteCode(code: Text) {
     </div>
     <button class="end" on.click={copy_link()}><Icon name={icons.link}/>"Copy link"</button>
   </div>
+  <small class="muted">"Whoever joins can read this cluster's earlier replays."</small>
 }
