@@ -3,7 +3,7 @@ import test_tabs { css, open_tab }
 import server/scenarios { TestClient, becomes_true, wait }
 import ./account { join_by_form, joined }
 import ./main { play }
-import ./games
+import ./games { started }
 
 with scenarios
 
@@ -140,5 +140,27 @@ test "only the host adds bots, until the cluster is full, and a bot never become
     _ = bo.send(Server.games.restart(id, :flaky))
     bo.send(Server.clusters.leave(id))
     expect bo.send(Server.clusters.invitation(code)) fails e and e.kind is :not_found
+  })
+}
+
+// ## A new code
+
+test "a new code shuts out someone who left, and lets a newcomer in" with test_tabs {
+  play(() => {
+    party = started(["Ann", "Bo", "Cy", "Di"])
+    [ann, bo, _, di] = party.people else never
+    (id, old_code) = (party.id, code_of(di, party.id))
+    di.send(Server.clusters.leave(id))
+    (old_link, bos_lobby) = (di.open_tab("/join/{old_code}"), bo.open_tab("/clusters/{id}"))
+    expect old_link.is_visible("Join this cluster") and not bos_lobby.is_visible("New code")
+
+    ann.open_tab("/clusters/{id}").click("New code")
+    expect di.send(Server.clusters.join(old_code)) fails e and e.kind is :not_found
+    expect becomes_true(2s, () => old_link.has_text(css("h1"), "No cluster has that code."))
+
+    code = code_of(bo, id)
+    expect code != old_code and code.size == 12
+    expect becomes_true(2s, () => bos_lobby.texts(css(".invite-code")) == [code])
+    expect joined("Ed").send(Server.clusters.join(code)) == id
   })
 }
