@@ -22,6 +22,11 @@ pub fn only_host_hands_over(was: Cluster?, now: Cluster?, user_id: Str) -> Bool 
   changed.host_id == earlier.host_id or earlier.host_id == user_id
 }
 
+pub fn only_host_changes_code(was: Cluster?, now: Cluster?, user_id: Str) -> Bool {
+  (some(earlier), some(changed)) = (was, now) else return true
+  changed.code == earlier.code or earlier.host_id == user_id
+}
+
 // Otherwise nobody could restart it.
 pub fn keeps_a_host(was: Cluster?, now: Cluster?) -> Bool {
   changed = now else return true

@@ -69,6 +69,8 @@ fn activity_of(db: State, user: User, id: Str, saved: Cluster) -> Activity {
 }
 
 export query invitation(_user: User, db: State, code: Text) -> Invitation {
+  claim succeeds == any id: Text { db.clusters.row(id)?.code == invite_code.from_typed(code) }
+
   (_, saved) = access.inviting_cluster(db, code)
   Invitation { name: saved.name, members: saved.members.map(member => member.name) }
 }

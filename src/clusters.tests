@@ -1,6 +1,6 @@
 import tasks
 import test_tabs { css, open_tab }
-import server/scenarios { TestClient, becomes_true, wait }
+import server/scenarios { TestClient, becomes_true, kill, start, wait }
 import ./account { join_by_form, joined }
 import ./main { play }
 import ./games { started }
@@ -162,5 +162,50 @@ test "a new code shuts out someone who left, and lets a newcomer in" with test_t
     expect code != old_code and code.size == 12
     expect becomes_true(2s, () => bos_lobby.texts(css(".invite-code")) == [code])
     expect joined("Ed").send(Server.clusters.join(code)) == id
+  })
+}
+
+type Guest = Size where 1 <= it <= 3
+type Traffic = leaves(Guest) | is_removed(Guest) | joins(Guest) | crash
+type Evening = List<Traffic> where it.size <= 8
+
+test "however people came and went, the host can void every code that they saw" (evening: Evening)
+    with test_tabs {
+  play(() => {
+    party = started(["Ann", "Bo", "Cy", "Di"])
+    (id, people, ann) = (party.id, party.people, party.people[0])
+    var seen: List<Text> = [code_of(ann, id)], is_in = [true; 4]
+    for step in evening {
+      match step {
+        :leaves(guest) if is_in[guest] => {
+          people[guest].send(Server.clusters.leave(id))
+          is_in[guest] = false
+        }
+        :is_removed(guest) if is_in[guest] => {
+          ann.send(Server.clusters.remove(id, people[guest].send(Server.account.my_name())))
+          is_in[guest] = false
+          seen.push(code_of(ann, id))
+        }
+        :joins(guest) => {
+          _ = people[guest].send(Server.clusters.join(code_of(ann, id)))
+          is_in[guest] = true
+        }
+        :crash => {
+          kill()
+          start([])
+        }
+        else => {}
+      }
+
+      expect seen.last() == code_of(ann, id)
+    }
+
+    ann.open_tab("/clusters/{id}").click("New code")
+    for code in seen {
+      for guest in people[1..] {
+        expect guest.send(Server.clusters.invitation(code)) fails e and e.kind is :not_found
+        expect guest.send(Server.clusters.join(code)) fails e and e.kind is :not_found
+      }
+    }
   })
 }

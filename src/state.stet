@@ -112,6 +112,13 @@ pub State is saved_state.Stored {
     kept_hosts = tx.keeps_rule("whoever creates a cluster is its host, until they hand over", hosts)
     proved require kept_hosts
 
+    codes = clusters.all_changes(before.clusters, (_, was, now) => {
+      cluster_rules.only_host_changes_code(was, now, tx.user_id)
+    })
+
+    kept_codes = tx.keeps_rule("only the host changes the code", codes)
+    proved require kept_codes
+
     hosted = clusters.all_changes(before.clusters, (_, was, now) => {
       cluster_rules.keeps_a_host(was, now)
     })

@@ -64,6 +64,11 @@ test "whoever creates a cluster is its host, until they hand over" {
     == "whoever creates a cluster is its host, until they hand over"
 }
 
+test "only the host changes the code" {
+  recoded = Cluster { ..lunch(), code: "OTHER" }
+  expect may_save_cluster("ann", recoded) and not may_save_cluster(each("bo", "cy", ""), recoded)
+}
+
 test "a cluster's host is one of its members" {
   without_ann = Cluster { ..lunch(), members: [person("bo"), bot()] }
   expect may_save_cluster("ann", Cluster { ..without_ann, host_id: "bo" })
