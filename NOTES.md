@@ -1,8 +1,6 @@
 # Notes
 
 ## Open questions
-- **Should a host be able to change the code?** Only removing a person does so. Someone who leaves
-  first keeps a working code, so they can come back to read replays, or to spoil another game.
 - **Should a cluster get a new host if its own has vanished?** Here nobody else can restart it, so the
   others have to make a new one, which doesn't have their record.
 
@@ -14,6 +12,8 @@ Who may do what:
 - Anyone who is signed in can create a cluster, and is its host. They can join one if they have its code.
 - Someone who isn't in a cluster sees nothing of it. With its code, they see its name and who is in it.
 - Only the host restarts a cluster, adds a bot or removes someone else.
+- Only the host changes a cluster's code, and only the current code lets anyone join or see the invitation.
+- A new code doesn't change a game, or show anyone more of it.
 - A game is called off only by the host, or by a player's leaving.
 - Nobody is put in a cluster by someone else.
 - A cluster's host is one of its members, nobody is in it twice, and only its last person deletes it.
@@ -67,7 +67,8 @@ cluster may read its earlier replays.
 - If a player leaves or is removed during a game, it's called off. That counts as a game that
   wasn't won, and its replay has only the rounds that closed, and no choices.
 - A new code has 12 characters. An older one of 8, which is easier to guess, works until it's changed.
-- Removing a person changes the cluster's code, so that they can't come straight back.
+- Removing a person changes the cluster's code, so that they can't come straight back. Leaving by
+  oneself doesn't, so the host can press "New code" at any time. The old code and link stop at once.
 - If the host leaves, the person who has been there longest takes over. When the last person
   leaves, the cluster and its replays are deleted.
 - A cluster's record lists and counts its latest 100 games.

@@ -42,6 +42,7 @@ fn set_up_users(name: Str) -> Customer {
 
 const only_for_the_host = """
   /_calls/clusters/add_bot /_calls/clusters/remove /_calls/games/restart /_calls/games/call_off
+  /_calls/clusters/new_code
   """
 
 fn play_into_third_game(party: Party) {

@@ -108,6 +108,19 @@ fn check_not_in_too_many(db: State, user: User) {
   }
 }
 
+export mutation new_code(user: User, edit db: State, id: Text) {
+  spec was = (old db).clusters.row(id)
+  claim succeeds == (was?.host_id == user.id and (old db).is_member(id, user.id))
+  claim if succeeds and was is some(earlier) {
+    db.clusters.row(id) is some(later) and later == Cluster { ..earlier, code: later.code }
+  }
+
+  claim db.changes_only_cluster(old db, id)
+
+  saved = access.hosted_cluster(db, user, id)
+  db.clusters.put(id, Cluster { ..saved, code: invite_code.draw() })
+}
+
 export mutation add_bot(user: User, edit db: State, id: Text) {
   var saved = access.hosted_cluster(db, user, id)
   name = bot_names.first_where(it => saved.members.all(member => member.name != it))

@@ -165,6 +165,33 @@ test "a new code shuts out someone who left, and lets a newcomer in" with test_t
   })
 }
 
+test "only the host draws a new code, which leaves a running game as it was" {
+  play(() => {
+    party = started(["Ann", "Bo", "Cy", "Di"])
+    [ann, bo, ..] = party.people else never
+    (before, known) = (bo.send(Server.clusters.lobby(party.id)), party.known_to(1))
+    expect bo.send(Server.clusters.new_code(party.id)) fails e and e.kind is :forbidden
+    expect code_of(bo, party.id) == before.code
+
+    ann.send(Server.clusters.new_code(party.id))
+    after = bo.send(Server.clusters.lobby(party.id))
+    expect after.code != before.code and after == Lobby { ..before, code: after.code }
+    expect party.known_to(1) == known and known.round == 1
+    party.write(1, 1, 0, "still playing")
+  })
+}
+
+test "a new code has 12 characters, in place of an older one of 8" {
+  var db = State {}
+  members: List<Member> = [Member { name: "Ann", user_id: "ann" }]
+  db.clusters.insert("old", Cluster { name: "Lunch", code: "K7QM2X9D", host_id: "ann", members })
+  ann = backend.fake_user("ann")
+  expect invitation(ann, db, "K7QM2X9D").name == "Lunch"
+  new_code(ann, edit db, "old")
+  expect lobby(ann, db, "old").code.size == 12
+  expect invitation(ann, db, "K7QM2X9D") fails calls.CallError(e) and e.kind is :not_found
+}
+
 type Guest = Size where 1 <= it <= 3
 type Traffic = leaves(Guest) | is_removed(Guest) | joins(Guest) | crash
 type Evening = List<Traffic> where it.size <= 8

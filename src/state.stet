@@ -67,6 +67,10 @@ pub spec fn State.is_member(self, cluster_id: Str, user_id: Str) -> Bool {
   @clusters.row(cluster_id) is some(saved) and saved.has_member(user_id)
 }
 
+pub spec fn State.changes_only_cluster(self, before: State, cluster_id: Text) -> Bool {
+  @clusters.differs_only_at(before.clusters, cluster_id) and identical(@games, before.games)
+}
+
 // Only a claim can look at a game this way. Code has to go through access.stet.
 pub spec fn State.saved_game(self, cluster_id: Str, term: Int) -> Game? {
   stored = try @games.row((cluster_id, term))

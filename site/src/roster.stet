@@ -24,7 +24,7 @@ pub view Roster(id: Text, lobby: Lobby) {
         <Icon name={icons.bot}/>"Add a bot"
       </button>
     }
-    <InviteCode code={lobby.code}/>
+    <InviteCode id={id} code={lobby.code} may_change={lobby.is_host}/>
   </div>
 }
 
@@ -56,7 +56,7 @@ view MemberRow(id: Text, seat: Int, member: ListedMember, may_remove: Bool) {
   </li>
 }
 
-view InviteCode(code: Text) {
+view InviteCode(id: Text, code: Text, may_change: Bool) {
   action copy_link() {
     skip if running
 
@@ -73,7 +73,19 @@ view InviteCode(code: Text) {
       <p class="eyebrow">"Invite code"</p>
       <p class="invite-code">{code}</p>
     </div>
-    <button class="end" on.click={copy_link()}><Icon name={icons.link}/>"Copy link"</button>
+    <div class="row end">
+      if may_change {
+        <button
+          on.click={
+            await Server.clusters.new_code(id)
+            toasts.show("The old code and its link no longer work.", kind: :success)
+          }
+        >
+          "New code"
+        </button>
+      }
+      <button on.click={copy_link()}><Icon name={icons.link}/>"Copy link"</button>
+    </div>
   </div>
   <small class="muted">"Whoever joins can read this cluster's earlier replays."</small>
 }
