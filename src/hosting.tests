@@ -1,7 +1,9 @@
 import test_tabs { css }
 import server/scenarios { wait }
+import ../share/setup { Pace }
 import ./clusters
 import ./games { Party, started }
+import ./history
 import ./main { play }
 
 with scenarios
@@ -34,5 +36,28 @@ test "a player becomes host when their request has gone unanswered for five minu
     expect party.known_to(1) == known and known.round == 1 and known.outbox.size == 1
     expect ann.send(Server.games.call_off(party.id, 1)) fails e and e.kind is :forbidden
     cy.send(Server.games.call_off(party.id, 1))
+  })
+}
+
+// How far the latest game had got when its host vanished.
+type Stage = in_a_round | at_the_vote | decided | called_off
+
+test "whenever the host vanishes, any player can get the group playing again, with its record"
+    with test_tabs {
+  (stage, seat, pace) = (each(Stage.all), each(1, 3), each(Pace.untimed, :brisk))
+  play(() => {
+    party = started(four, pace: pace)
+    (id, heir) = (party.id, party.people[seat])
+    if stage is :at_the_vote | :decided { party.play_rounds() }
+    if stage is :decided { party.vote([0, 0, 0, 0]) }
+    if stage is :called_off { party.people[0].send(Server.games.call_off(id, 1)) }
+
+    tab = heir.open_tab("/clusters/{id}")
+    tab.click("Ask to be host")
+    tab.close()
+    wait(301s)
+    heir.send(Server.clusters.remove(id, "Ann"))
+    expect heir.send(Server.games.restart(id, :flaky)) == 2
+    expect heir.send(Server.history.recent(id)).map(it => it.term) == [1]
   })
 }
