@@ -26,6 +26,10 @@ pub data Cluster {
   host_id: Text,
   members: List<Member>,
   latest_term: Int = 0,
+
+  // The people who have been here ever since the latest game began. It's none if there's no game,
+  // or if it was begun by a release that didn't keep track.
+  stayer_ids: List<Text>? = none,
 } where members.size <= max_players
 
 pub fn Cluster.has_member(self, user_id: Str) -> Bool {
@@ -58,5 +62,6 @@ pub fn Cluster.without(self, leaver: Member) -> Cluster? {
   members = @members.filter(member => not leaver.is_known_as(member.name, member.user_id))
   longest_here = try members.first_where(member => not member.is_bot())?.user_id
   host_id = if leaver.user_id == @host_id { longest_here } else { @host_id }
-  Cluster { ..self, host_id, members }
+  stayer_ids = @stayer_ids.map(ids => ids.filter(id => leaver.user_id != id))
+  Cluster { ..self, host_id, members, stayer_ids }
 }

@@ -46,6 +46,25 @@ pub fn only_last_person_deletes(was: Cluster?, now: Cluster?, user_id: Str) -> B
   deleted.members.all(member => member.is_bot() or member.user_id == user_id)
 }
 
+// A new term begins with every person on the list, and each comes off it just when they go.
+pub fn tracks_who_has_stayed(was: Cluster?, now: Cluster?) -> Bool {
+  (some(earlier), some(changed)) = (was, now) else return true
+  is_new_term = changed.latest_term != earlier.latest_term
+  ids = changed.stayer_ids else return earlier.stayer_ids is none and not is_new_term
+  if is_new_term {
+    return ids.all(id => changed.has_member(id))
+      and changed.members.all(member => member.is_bot() or ids.any(id => member.user_id == id))
+  }
+
+  earlier_ids = earlier.stayer_ids else return false
+  ids.all(id => earlier_ids.has(id))
+    and earlier_ids.all(id => ids.has(id) != is_going(earlier, changed, id))
+}
+
+fn is_going(earlier: Cluster, changed: Cluster, user_id: Str) -> Bool {
+  earlier.has_member(user_id) and not changed.has_member(user_id)
+}
+
 pub fn is_joining(was: Cluster?, now: Cluster?, user_id: Str) -> Bool {
   now?.has_member(user_id) == true and was?.has_member(user_id) != true
 }

@@ -59,7 +59,8 @@ export mutation restart(
   }
 
   term = saved.latest_term + 1
-  db.clusters.put(id, Cluster { ..saved, latest_term: term })
+  stayer_ids = saved.members.filter_map(member => member.user_id)
+  db.clusters.put(id, Cluster { ..saved, latest_term: term, stayer_ids })
   db.add_game(id, term, Game {
     deal: deal.draw(saved.members, damage),
     damage,

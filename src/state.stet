@@ -144,6 +144,13 @@ pub State is saved_state.Stored {
     kept_deletions = tx.keeps_rule("a cluster isn't deleted while someone else is in it", deletions)
     proved require kept_deletions
 
+    stayers = clusters.all_changes(before.clusters, (_, was, now) => {
+      cluster_rules.tracks_who_has_stayed(was, now)
+    })
+
+    kept_stayers = tx.keeps_rule("a cluster knows who has stayed since its game began", stayers)
+    proved require kept_stayers
+
     few_clusters = clusters.all_changes(before.clusters, (_, was, now) => {
       not cluster_rules.is_joining(was, now, tx.user_id)
         or clusters.count_by(it => it.member, tx.user_id) <= max_clusters_each

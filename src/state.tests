@@ -100,9 +100,32 @@ test "nobody joins more than their share of clusters, but they keep any that the
   expect broken_rule(before, "cy", db => db.clusters.put("0", alone)) is none
 }
 
+fn in_term(saved: Cluster, term: Int) -> Cluster {
+  Cluster { ..saved, latest_term: term, stayer_ids: saved.members.filter_map(it => it.user_id) }
+}
+
 test "no cluster plays more than its share of games" {
-  expect may_save_cluster("ann", Cluster { ..lunch(), latest_term: 500 })
-  expect not may_save_cluster("ann", Cluster { ..lunch(), latest_term: 501 })
+  expect may_save_cluster("ann", in_term(lunch(), 500))
+  expect not may_save_cluster("ann", in_term(lunch(), 501))
+}
+
+// The cluster's first game seated Ann, Bo and Cy, and is over.
+fn rule_against_saving(user_id: Str, was: Cluster, now: Cluster) -> Text? {
+  var before = state_with(Game { ..sample_game(), status: :called_off })
+  before.clusters.put("lunch", was)
+  broken_rule(before, user_id, db => db.clusters.put("lunch", now))
+}
+
+test "a cluster knows who has stayed since its game began" {
+  (rule, all) = ("a cluster knows who has stayed since its game began", in_term(trio(), 1))
+  wrong: List<Text>? = each(none, some(["ann", "bo"]), some(["ann", "bo", "cy", "di"]))
+  expect rule_against_saving("ann", each(trio(), all), Cluster { ..all, stayer_ids: wrong }) == rule
+
+  cy_gone = Cluster { ..all, members: all.members[..2], stayer_ids: ["ann", "bo"] }
+  expect rule_against_saving("cy", all, cy_gone) is none
+  expect rule_against_saving("cy", all, Cluster { ..all, members: cy_gone.members }) == rule
+  expect rule_against_saving("cy", cy_gone, Cluster { ..cy_gone, members: all.members }) is none
+  expect rule_against_saving("cy", cy_gone, all) == rule
 }
 
 // ## Games
@@ -132,7 +155,7 @@ fn trio() -> Cluster {
 }
 
 fn start(edit db: State, saved: Cluster, term: Int, new: Game) {
-  db.clusters.put("lunch", Cluster { ..saved, latest_term: term })
+  db.clusters.put("lunch", in_term(saved, term))
   db.put_game("lunch", term, new)
 }
 
