@@ -1,9 +1,5 @@
 # Notes
 
-## Open questions
-- **Should a cluster get a new host if its own has vanished?** Here nobody else can restart it, so the
-  others have to make a new one, which doesn't have their record.
-
 ## Rules that always hold
 
 Who may do what:
@@ -13,7 +9,9 @@ Who may do what:
 - Someone who isn't in a cluster sees nothing of it. With its code, they see its name and who is in it.
 - Only the host restarts a cluster, adds a bot or removes someone else.
 - Only the host changes a cluster's code, and only the current code lets anyone join or see the invitation.
-- A new code doesn't change a game, or show anyone more of it.
+- The host changes only when the host leaves, or when a request by someone entitled to ask has gone
+  unanswered for the full five minutes, and then to that person.
+- Neither a new code nor a granted request changes a game, or shows anyone more of it.
 - A game is called off only by the host, or by a player's leaving.
 - Nobody is put in a cluster by someone else.
 - A cluster's host is one of its members, nobody is in it twice, and only its last person deletes it.
@@ -71,4 +69,11 @@ cluster may read its earlier replays.
   oneself doesn't, so the host can press "New code" at any time. The old code and link stop at once.
 - If the host leaves, the person who has been there longest takes over. When the last person
   leaves, the cluster and its replays are deleted.
-- A cluster's record lists and counts its latest 100 games.
+- Another person may ask to be host if they have a seat in the latest game, running or over, and
+  haven't left or been removed since it began. Anyone else who asks is told why not. If that game was
+  begun by a release that had no requests, a seat in it and being a member now are enough.
+- A cluster has one request at a time, which keeps its deadline if the server restarts. It ends early
+  only if the host presses "I'm still here" or leaves, or the asker leaves or is removed. A new one
+  may then be made at once.
+- When a request is granted, the old host stays as an ordinary member, and nothing else changes.
+ and counts its latest 100 games.

@@ -35,6 +35,24 @@ pub fn hosted_cluster(db: State, user: User, id: Str) -> Cluster {
   saved
 }
 
+pub fn cluster_to_ask_for(db: State, user: User, id: Str) -> Cluster {
+  saved = own_cluster(db, user, id)
+  if is_host(user, saved) { fail calls.forbidden("You're already the host.") }
+  latest = read_game(db, user.id, id, saved.latest_term)
+    else fail calls.forbidden("Nobody can ask to be host before the cluster's first game.")
+  if latest.deal.seat_of(user.id) is none {
+    fail calls.forbidden("You can't ask to be host, because you had no seat in the latest game.")
+  }
+
+  if saved.stayer_ids is some(ids) and not ids.has(user.id) {
+    fail calls.forbidden(
+      "You can't ask to be host, because you left or were removed after the latest game began."
+    )
+  }
+
+  saved
+}
+
 // The code is all that it takes to be invited. Returns the cluster with its id.
 pub fn inviting_cluster(db: State, code: Str) -> (Text, Cluster) {
   db.clusters.find(it => it.code, invite_code.from_typed(code))

@@ -5,6 +5,7 @@ import ../share/basics { Link }
 import ./account { joined }
 import ./clusters { code_of, gathered }
 import ./games { Party, started }
+import ./hosting
 import ./main { play }
 
 with scenarios
@@ -33,6 +34,8 @@ fn set_up_users(name: Str) -> Customer {
 
   user.send(Server.clusters.remove(id, "ex{name}"))
   play_into_third_game(Party { id, people: [user, friend, spare] })
+  friend.send(Server.hosting.ask(id))
+  user.send(Server.hosting.answer(id))
   Customer {
     people: [user, friend],
     refused: [(signed_out, "/_calls/account/my_name"), (friend, only_for_the_host)],
@@ -42,7 +45,7 @@ fn set_up_users(name: Str) -> Customer {
 
 const only_for_the_host = """
   /_calls/clusters/add_bot /_calls/clusters/remove /_calls/games/restart /_calls/games/call_off
-  /_calls/clusters/new_code
+  /_calls/clusters/new_code /_calls/hosting/answer
   """
 
 fn play_into_third_game(party: Party) {

@@ -19,6 +19,9 @@ pub fn Member.is_known_as(self, name: Str, user_id: Text?) -> Bool {
   @user_id == user_id and (not @is_bot() or @name == name)
 }
 
+// Someone has asked to be host, and will be at the deadline unless the host answers first.
+pub data HostRequest { asker_id: Text, deadline: Moment }
+
 // The members are in the order that they joined. `latest_term` is 0 until the first game.
 pub data Cluster {
   name: ClusterName,
@@ -30,7 +33,17 @@ pub data Cluster {
   // The people who have been here ever since the latest game began. It's none if there's no game,
   // or if it was begun by a release that didn't keep track.
   stayer_ids: List<Text>? = none,
-} where members.size <= max_players
+  host_request: HostRequest? = none,
+}
+  where members.size <= max_players
+    and (host_request is none or members.any(member => member.user_id == host_request?.asker_id))
+
+// Grants the request to be host, if its time is up.
+pub fn Cluster.as_of(self, now: Moment) -> Cluster {
+  request = @host_request else return self
+  if now < request.deadline { return self }
+  Cluster { ..self, host_id: request.asker_id, host_request: none }
+}
 
 pub fn Cluster.has_member(self, user_id: Str) -> Bool {
   claim result == any member in @members { member.user_id == user_id }
@@ -54,8 +67,8 @@ pub fn Cluster.add(edit self, take member: Member) {
   @members.push(member)
 }
 
-// If it's the host who goes, the person who has been here longest takes over. Returns none if no
-// person would be left.
+// If it's the host who goes, the person who has been here longest takes over. A request to be host
+// ends if the host or the asker goes. Returns none if no person would be left.
 pub fn Cluster.without(self, leaver: Member) -> Cluster? {
   claim if @has_nobody_twice() and result is some(smaller) { smaller.has_nobody_twice() }
 
@@ -63,5 +76,13 @@ pub fn Cluster.without(self, leaver: Member) -> Cluster? {
   longest_here = try members.first_where(member => not member.is_bot())?.user_id
   host_id = if leaver.user_id == @host_id { longest_here } else { @host_id }
   stayer_ids = @stayer_ids.map(ids => ids.filter(id => leaver.user_id != id))
-  Cluster { ..self, host_id, members, stayer_ids }
+  host_request = if @host_request is some(request)
+      and leaver.user_id != request.asker_id
+      and leaver.user_id != @host_id {
+    @host_request
+  } else {
+    none
+  }
+
+  Cluster { ..self, host_id, members, stayer_ids, host_request }
 }

@@ -16,10 +16,23 @@ pub fn only_host_removes_others(was: Cluster?, now: Cluster?, user_id: Str) -> B
   })
 }
 
-pub fn only_host_hands_over(was: Cluster?, now: Cluster?, user_id: Str) -> Bool {
+pub fn host_changes_fairly(was: Cluster?, now: Cluster?, user_id: Str, time: Moment) -> Bool {
   changed = now else return true
   earlier = was else return changed.host_id == user_id
-  changed.host_id == earlier.host_id or earlier.host_id == user_id
+  host_id = host_at(earlier, time)
+  if is_going(earlier, changed, host_id) {
+    longest_here = changed.members.first_where(member => not member.is_bot())
+    return host_id == user_id and longest_here?.user_id == changed.host_id
+  }
+
+  is_left_to_the_timer =
+    changed.host_id == earlier.host_id and changed.host_request == earlier.host_request
+  changed.host_id == host_id or is_left_to_the_timer
+}
+
+fn host_at(saved: Cluster, time: Moment) -> Text {
+  if saved.host_request is some(request) and request.deadline <= time { return request.asker_id }
+  saved.host_id
 }
 
 pub fn only_host_changes_code(was: Cluster?, now: Cluster?, user_id: Str) -> Bool {

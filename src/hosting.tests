@@ -1,7 +1,8 @@
 import test_tabs { css }
 import server/scenarios { wait }
 import ../share/setup { Pace }
-import ./clusters
+import ./account { joined }
+import ./clusters { code_of, gathered }
 import ./games { Party, started }
 import ./history
 import ./main { play }
@@ -59,5 +60,107 @@ test "whenever the host vanishes, any player can get the group playing again, wi
     heir.send(Server.clusters.remove(id, "Ann"))
     expect heir.send(Server.games.restart(id, :flaky)) == 2
     expect heir.send(Server.history.recent(id)).map(it => it.term) == [1]
+  })
+}
+
+test "there's one request at a time, and only the host's answer ends it" {
+  play(() => {
+    party = started(four)
+    [ann, bo, cy, _] = party.people else never
+    (asking, answering) = (Server.hosting.ask(party.id), Server.hosting.answer(party.id))
+    cy.send(asking)
+    wait(1m)
+    for player in [bo, cy] {
+      expect player.send(asking) fails e and e.message == "Someone has already asked to be host."
+      expect player.send(answering) fails e and e.kind is :forbidden
+    }
+
+    wait(3m)
+    ann.send(answering)
+    wait(2m)
+    expect host_of(party) == "Ann"
+    bo.send(asking)
+  })
+}
+
+test "a second request has its own five minutes, and the host's note doesn't answer it" {
+  play(() => {
+    party = started(four)
+    [ann, _, cy, _] = party.people else never
+    cy.send(Server.hosting.ask(party.id))
+    wait(1m)
+    ann.send(Server.hosting.answer(party.id))
+    wait(2m)
+    cy.send(Server.hosting.ask(party.id))
+    wait(1m)
+    party.write(1, 0, 1, "I'm still here")
+    wait(2m)
+    expect host_of(party) == "Ann"
+    wait(121s)
+    expect host_of(party) == "Cy"
+  })
+}
+
+test "nobody may ask before the first game, and the host never may" {
+  play(() => {
+    (id, people) = gathered(four)
+    asking = Server.hosting.ask(id)
+    expect people[1].send(asking) fails e and e.message.contains("before the cluster's first game")
+    _ = people[0].send(Server.games.restart(id, :flaky))
+    expect people[0].send(asking) fails e and e.message == "You're already the host."
+  })
+}
+
+test "a newcomer, or someone who went and came back, may not ask until the next game" {
+  play(() => {
+    (party, ed) = (started(four), joined("Ed"))
+    [ann, _, _, di] = party.people else never
+    (id, asking) = (party.id, Server.hosting.ask(party.id))
+    _ = ed.send(Server.clusters.join(code_of(ann, id)))
+    expect ed.send(asking) fails e and e.message.contains("you had no seat in the latest game")
+
+    if each(true, false) {
+      di.send(Server.clusters.leave(id))
+    } else {
+      ann.send(Server.clusters.remove(id, "Di"))
+    }
+
+    expect di.send(asking) fails e and e.kind is :not_found
+    _ = di.send(Server.clusters.join(code_of(ann, id)))
+    expect di.send(asking) fails e and e.message.contains("you left or were removed")
+
+    _ = ann.send(Server.games.restart(id, :flaky))
+    each(ed, di).send(asking)
+  })
+}
+
+test "a request ends if the host leaves, who is succeeded as usual" {
+  play(() => {
+    party = started(four)
+    party.people[2].send(Server.hosting.ask(party.id))
+    wait(1m)
+    party.people[0].send(Server.clusters.leave(party.id))
+    expect host_of(party) == "Bo"
+    wait(5m)
+    expect host_of(party) == "Bo"
+  })
+}
+
+test "a request ends if the asker leaves or is removed, even if they come back" {
+  (is_removed, comes_back) = (each(false, true), each(false, true))
+  play(() => {
+    party = started(four)
+    [ann, _, cy, _] = party.people else never
+    cy.send(Server.hosting.ask(party.id))
+    wait(1m)
+    if is_removed {
+      ann.send(Server.clusters.remove(party.id, "Cy"))
+    } else {
+      cy.send(Server.clusters.leave(party.id))
+    }
+
+    if comes_back { _ = cy.send(Server.clusters.join(code_of(ann, party.id))) }
+    wait(5m)
+    expect host_of(party) == "Ann"
   })
 }

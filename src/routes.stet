@@ -6,6 +6,7 @@ import ./clusters
 import ./deadlines
 import ./games
 import ./history
+import ./hosting
 import ./state { database }
 
 pub fn config() -> http.Config {
@@ -21,8 +22,10 @@ pub fn add(edit router: backend.Router) {
   deadlines.add_routes(edit router)
   games.add_routes(edit router)
   history.add_routes(edit router)
+  hosting.add_routes(edit router)
   backend.add_sign_out(edit router, database)
   router.background(() => deadlines.close_late_turns())
+  router.background(() => hosting.grant_unanswered_requests())
 }
 
 // Says who sent each request.

@@ -9,7 +9,11 @@ import ./cluster_rules
 import ./game { Game }
 import ./game_rules
 
-pub data ClusterIndexes { code: store.Index<Text>, member: store.Index<Text> }
+pub data ClusterIndexes {
+  code: store.Index<Text>,
+  member: store.Index<Text>,
+  request_deadline: store.Due,
+}
 
 pub ClusterIndexes is store.Indexes<Text, Cluster> {
   fn add_keys(edit self, _id: Text, saved: Cluster) {
@@ -22,6 +26,7 @@ pub ClusterIndexes is store.Indexes<Text, Cluster> {
     }
 
     @code.add_unique(saved.code)
+    @request_deadline.add(saved.host_request?.deadline)
     for done, each_member in saved.members {
       invariant every id: Text {
         @member.has(id)
@@ -110,10 +115,11 @@ pub State is saved_state.Stored {
     proved require kept_removals
 
     hosts = clusters.all_changes(before.clusters, (_, was, now) => {
-      cluster_rules.only_host_hands_over(was, now, tx.user_id)
+      cluster_rules.host_changes_fairly(was, now, tx.user_id, tx.now)
     })
 
-    kept_hosts = tx.keeps_rule("whoever creates a cluster is its host, until they hand over", hosts)
+    kept_hosts =
+      tx.keeps_rule("a cluster's creator is its host, until they leave or fail to answer", hosts)
     proved require kept_hosts
 
     codes = clusters.all_changes(before.clusters, (_, was, now) => {

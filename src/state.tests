@@ -1,7 +1,7 @@
 // These tests break each rule in `State.rules` on purpose. The mutations never do, so nothing else
 // would notice if a rule were weakened or removed.
 import ../share/basics { Choice, Note }
-import ./cluster { Member }
+import ./cluster { HostRequest, Member }
 import ./deal { Deal }
 import ./game { sample_game }
 
@@ -57,11 +57,24 @@ test "only the host removes someone else" {
     == "only the host removes someone else"
 }
 
-test "whoever creates a cluster is its host, until they hand over" {
-  expect not may_save_cluster("bo", Cluster { ..lunch(), host_id: "bo" })
+fn asked(saved: Cluster, asker_id: Str, time_left: Duration) -> Cluster {
+  Cluster { ..saved, host_request: HostRequest { asker_id, deadline: Moment.epoch() + time_left } }
+}
+
+test "a cluster's creator is its host, until they leave or fail to answer" {
+  rule = "a cluster's creator is its host, until they leave or fail to answer"
+  expect not may_save_cluster(each("ann", "bo", ""), Cluster { ..lunch(), host_id: "bo" })
   founded = Cluster { ..lunch(), members: [person("bo")] }
-  expect broken_rule(State {}, "bo", db => db.clusters.put("new", founded))
-    == "whoever creates a cluster is its host, until they hand over"
+  expect broken_rule(State {}, "bo", db => db.clusters.put("new", founded)) == rule
+
+  (bo_hosts, cy_hosts) = (Cluster { ..trio(), host_id: "bo" }, Cluster { ..trio(), host_id: "cy" })
+  expect rule_against_saving("", asked(trio(), "cy", 0s), cy_hosts) is none
+  expect rule_against_saving("", asked(trio(), "cy", 1ms), cy_hosts) == rule
+  expect rule_against_saving("ann", asked(trio(), "cy", 0s), each(trio(), bo_hosts)) == rule
+
+  members = trio().members[1..]
+  expect rule_against_saving("ann", trio(), Cluster { ..bo_hosts, members }) is none
+  expect rule_against_saving("ann", trio(), Cluster { ..cy_hosts, members }) == rule
 }
 
 test "only the host changes the code" {

@@ -5,6 +5,7 @@ import widgets/dialog
 import widgets/toasts
 import ../../share/basics { max_players }
 import ../../src/clusters { ListedMember, Lobby }
+import ../../src/hosting
 
 pub view Roster(id: Text, lobby: Lobby) {
   <div class="card stack">
@@ -23,6 +24,9 @@ pub view Roster(id: Text, lobby: Lobby) {
       <button on.click={await Server.clusters.add_bot(id)}>
         <Icon name={icons.bot}/>"Add a bot"
       </button>
+    }
+    if not lobby.is_host {
+      <button on.click={await Server.hosting.ask(id)}>"Ask to be host"</button>
     }
     <InviteCode id={id} code={lobby.code} may_change={lobby.is_host}/>
   </div>
