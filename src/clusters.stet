@@ -15,12 +15,14 @@ pub type Activity = idle | to_move | waiting | sitting_out
 
 pub data ClusterCard { key id: Text, name: Text, members: List<Text>, activity: Activity }
 pub data ListedMember { key name: Text, is_host: Bool, is_me: Bool, is_bot: Bool }
+pub data ShownRequest { asker: Text, deadline: Moment }
 
 pub data Lobby {
   name: Text,
   code: Text,
   members: List<ListedMember>,
   is_host: Bool,
+  host_request: ShownRequest?,
   latest_term: Int,
   activity: Activity,
 }
@@ -49,11 +51,17 @@ export query lobby(user: User, db: State, id: Text) -> Lobby {
     is_bot: member.is_bot(),
   })
 
+  host_request = saved.host_request.map(request => {
+    asker = saved.members.first_where(member => member.user_id == request.asker_id) else never
+    ShownRequest { asker: asker.name, deadline: request.deadline }
+  })
+
   Lobby {
     name: saved.name,
     code: saved.code,
     members,
     is_host: access.is_host(user, saved),
+    host_request,
     latest_term: saved.latest_term,
     activity: activity_of(db, user, id, saved),
   }

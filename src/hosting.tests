@@ -1,11 +1,12 @@
 import test_tabs { css }
-import server/scenarios { wait }
+import server/scenarios { becomes_true, kill, start, wait }
 import ../share/setup { Pace }
 import ./account { joined }
 import ./clusters { code_of, gathered }
 import ./games { Party, started }
 import ./history
 import ./main { play }
+import ./playing { tab_of }
 
 with scenarios
 
@@ -162,5 +163,56 @@ test "a request ends if the asker leaves or is removed, even if they come back" 
     if comes_back { _ = cy.send(Server.clusters.join(code_of(ann, party.id))) }
     wait(5m)
     expect host_of(party) == "Ann"
+  })
+}
+
+// ## The page
+
+test "every member sees who asked and how long is left, and only the host can answer"
+    with test_tabs {
+  screen = each("", "/terms/1")
+  play(() => {
+    (party, ed) = (started(four), joined("Ed"))
+    [ann, bo, cy, _] = party.people else never
+    _ = ed.send(Server.clusters.join(code_of(ann, party.id)))
+    tabs = [ann, bo, cy, ed].map(person => person.open_tab("/clusters/{party.id}{screen}"))
+    cy.send(Server.hosting.ask(party.id))
+    wait(55500ms)
+    for tab in tabs {
+      expect tab.has_text(css(".host-request"), "Cy has asked to be host")
+      expect tab.texts(css("[role=timer]")) == ["4:05"] and not tab.is_visible("Ask to be host")
+    }
+
+    expect tabs.map(tab => tab.is_visible("I'm still here")) == [true, false, false, false]
+    tabs[0].click("I'm still here")
+    expect becomes_true(2s, () => not tabs.any(tab => tab.is_visible(css(".host-request"))))
+  })
+}
+
+test "someone who may not ask is told why" with test_tabs {
+  play(() => {
+    (party, ed) = (started(), joined("Ed"))
+    _ = ed.send(Server.clusters.join(code_of(party.people[0], party.id)))
+    tab = ed.open_tab("/clusters/{party.id}")
+    tab.click("Ask to be host")
+    expect tab.has_text(css("body"), "you had no seat in the latest game")
+  })
+}
+
+test "a request keeps its deadline through a restart of the server" with test_tabs {
+  play(() => {
+    party = started(four)
+    party.people[2].send(Server.hosting.ask(party.id))
+    wait(1m)
+    kill()
+    wait(1m)
+    start([])
+    tab = party.people[0].open_tab("/clusters/{party.id}")
+    expect becomes_true(1s, () => tab.texts(css("[role=timer]")) == ["3:00"])
+    wait(178s)
+    expect host_of(party) == "Ann" and not tab.is_visible("Ask to be host")
+    wait(3s)
+    expect tab.texts(css(".roster li")) == ["Ann you", "Bo", "Cy host", "Di"]
+    expect tab.is_visible("Ask to be host") and not tab.is_visible(css(".host-request"))
   })
 }

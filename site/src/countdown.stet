@@ -1,4 +1,4 @@
-// The time that's left in a turn.
+// The time that's left in a turn, or for the host to answer a request.
 import icons { Icon }
 import ../../src/deadlines
 

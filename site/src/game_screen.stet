@@ -5,6 +5,7 @@ import ../../src/games
 import ./layout { Shell }
 import ./play { Play }
 import ./replay_player { ReplayPlayer }
+import ./request_notice { RequestNotice }
 import ./transcript { Transcript }
 import ./verdict { Verdict }
 
@@ -20,6 +21,7 @@ view GameScreen(id: Text, term: Int) at "/clusters/{id}/terms/{term}" in Shell {
       <button class="ghost small end" on.click={call_off(id, term)}>"Call the game off"</button>
     }
   </nav>
+  <RequestNotice id={id} lobby={@lobby}/>
   match @board {
     :playing(known) => <Play id={id} term={term} known={known}/>
     :sitting_out => <p class="empty">

@@ -6,6 +6,7 @@ import ../../src/history
 import ./layout { Shell }
 import ./next_game { NextGame }
 import ./record { Record }
+import ./request_notice { RequestNotice }
 import ./roster { Roster }
 
 view LobbyScreen(id: Text) at "/clusters/{id}" in Shell {
@@ -25,6 +26,7 @@ view LobbyScreen(id: Text) at "/clusters/{id}" in Shell {
     <h1>{@lobby.name}</h1>
     <button class="ghost" on.click={leave(id)}>"Leave the cluster"</button>
   </header>
+  <RequestNotice id={id} lobby={@lobby}/>
   <div class="halves">
     <Roster id={id} lobby={@lobby}/>
     <NextGame id={id} lobby={@lobby}/>

@@ -25,7 +25,7 @@ pub view Roster(id: Text, lobby: Lobby) {
         <Icon name={icons.bot}/>"Add a bot"
       </button>
     }
-    if not lobby.is_host {
+    if not lobby.is_host and lobby.host_request is none {
       <button on.click={await Server.hosting.ask(id)}>"Ask to be host"</button>
     }
     <InviteCode id={id} code={lobby.code} may_change={lobby.is_host}/>
