@@ -76,5 +76,6 @@ cluster may read its earlier replays.
   only if the host presses "I'm still here" or leaves, or the asker leaves or is removed. A new one
   may then be made at once.
 - Every member sees who asked and how long is left, in the lobby and on the game's screen.
+- Time that the server is down counts toward the five minutes. An answer at the deadline is too late.
 - When a request is granted, the old host stays as an ordinary member, and nothing else changes.
  and counts its latest 100 games.

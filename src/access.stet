@@ -27,16 +27,21 @@ pub fn own_cluster(db: State, user: User, id: Str) -> Cluster {
   fail calls.not_found("You aren't in this cluster. Ask its host for an invitation.")
 }
 
+// The timer that grants a request to be host may run late, so a change can't rely on it.
+pub fn cluster_to_change(db: State, user: User, id: Str, now: Moment) -> Cluster {
+  own_cluster(db, user, id).as_of(now)
+}
+
 pub fn is_host(user: User, saved: Cluster) -> Bool { saved.host_id == user.id }
 
-pub fn hosted_cluster(db: State, user: User, id: Str) -> Cluster {
-  saved = own_cluster(db, user, id)
+pub fn hosted_cluster(db: State, user: User, id: Str, now: Moment) -> Cluster {
+  saved = cluster_to_change(db, user, id, now)
   if not is_host(user, saved) { fail calls.forbidden("Only the host can do that.") }
   saved
 }
 
-pub fn cluster_to_ask_for(db: State, user: User, id: Str) -> Cluster {
-  saved = own_cluster(db, user, id)
+pub fn cluster_to_ask_for(db: State, user: User, id: Str, now: Moment) -> Cluster {
+  saved = cluster_to_change(db, user, id, now)
   if is_host(user, saved) { fail calls.forbidden("You're already the host.") }
   latest = read_game(db, user.id, id, saved.latest_term)
     else fail calls.forbidden("Nobody can ask to be host before the cluster's first game.")

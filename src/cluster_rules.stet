@@ -2,16 +2,23 @@
 // `was` is none for a row that's being added, and `now` is none for one that's being deleted.
 import ./cluster { Cluster, Member }
 
-pub fn people_join_by_themselves(was: Cluster?, now: Cluster?, user_id: Str) -> Bool {
+// An asker is the host from the moment that their request's time is up, even before that's saved.
+pub fn host_at(saved: Cluster, time: Moment) -> Text {
+  if saved.host_request is some(request) and request.deadline <= time { return request.asker_id }
+  saved.host_id
+}
+
+pub fn people_join_by_themselves(was: Cluster?, now: Cluster?, user_id: Str, time: Moment) -> Bool {
   changed = now else return true
+  is_host = was is some(earlier) and host_at(earlier, time) == user_id
   changed.members.all(member => {
-    is_in(was, member) or member.user_id == user_id or (member.is_bot() and was?.host_id == user_id)
+    is_in(was, member) or member.user_id == user_id or (member.is_bot() and is_host)
   })
 }
 
-pub fn only_host_removes_others(was: Cluster?, now: Cluster?, user_id: Str) -> Bool {
+pub fn only_host_removes_others(was: Cluster?, now: Cluster?, user_id: Str, time: Moment) -> Bool {
   earlier = was else return true
-  earlier.host_id == user_id or earlier.members.all(member => {
+  host_at(earlier, time) == user_id or earlier.members.all(member => {
     is_in(now, member) or member.user_id == user_id or (member.is_bot() and now is none)
   })
 }
@@ -30,14 +37,9 @@ pub fn host_changes_fairly(was: Cluster?, now: Cluster?, user_id: Str, time: Mom
   changed.host_id == host_id or is_left_to_the_timer
 }
 
-fn host_at(saved: Cluster, time: Moment) -> Text {
-  if saved.host_request is some(request) and request.deadline <= time { return request.asker_id }
-  saved.host_id
-}
-
-pub fn only_host_changes_code(was: Cluster?, now: Cluster?, user_id: Str) -> Bool {
+pub fn only_host_changes_code(was: Cluster?, now: Cluster?, user_id: Str, time: Moment) -> Bool {
   (some(earlier), some(changed)) = (was, now) else return true
-  changed.code == earlier.code or earlier.host_id == user_id
+  changed.code == earlier.code or host_at(earlier, time) == user_id
 }
 
 // Otherwise nobody could restart it.

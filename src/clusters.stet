@@ -116,8 +116,8 @@ fn check_not_in_too_many(db: State, user: User) {
   }
 }
 
-export mutation new_code(user: User, edit db: State, id: Text) {
-  spec was = (old db).clusters.row(id)
+export mutation new_code(user: User, edit db: State, edit tx: Tx, id: Text) {
+  spec was = (old db).clusters.row(id)?.as_of(old tx.now)
   claim succeeds == (was?.host_id == user.id and (old db).is_member(id, user.id))
   claim if succeeds and was is some(earlier) {
     db.clusters.row(id) is some(later) and later == Cluster { ..earlier, code: later.code }
@@ -125,12 +125,12 @@ export mutation new_code(user: User, edit db: State, id: Text) {
 
   claim db.changes_only_cluster(old db, id)
 
-  saved = access.hosted_cluster(db, user, id)
+  saved = access.hosted_cluster(db, user, id, tx.now)
   db.clusters.put(id, Cluster { ..saved, code: invite_code.draw() })
 }
 
-export mutation add_bot(user: User, edit db: State, id: Text) {
-  var saved = access.hosted_cluster(db, user, id)
+export mutation add_bot(user: User, edit db: State, edit tx: Tx, id: Text) {
+  var saved = access.hosted_cluster(db, user, id, tx.now)
   name = bot_names.first_where(it => saved.members.all(member => member.name != it))
     else fail calls.invalid("Every bot is here already.")
   saved.add(Member { name, user_id: none })
@@ -138,12 +138,12 @@ export mutation add_bot(user: User, edit db: State, id: Text) {
 }
 
 export mutation leave(user: User, edit db: State, edit tx: Tx, id: Text) {
-  saved = access.own_cluster(db, user, id)
+  saved = access.cluster_to_change(db, user, id, tx.now)
   save_without(edit db, tx, id, saved, as_member(db, user))
 }
 
 export mutation remove(user: User, edit db: State, edit tx: Tx, id: Text, name: Text) {
-  saved = access.hosted_cluster(db, user, id)
+  saved = access.hosted_cluster(db, user, id, tx.now)
   leaver = saved.members.first_where(member => member.name == name)
     else fail calls.invalid("They have already left.")
 

@@ -1,5 +1,6 @@
 import tasks
 import test_tabs { css, open_tab }
+import server/saved_state
 import server/scenarios { TestClient, becomes_true, kill, start, wait }
 import ./account { join_by_form, joined }
 import ./main { play }
@@ -182,12 +183,12 @@ test "only the host draws a new code, which leaves a running game as it was" {
 }
 
 test "a new code has 12 characters, in place of an older one of 8" {
-  var db = State {}
+  var db = State {}, tx = saved_state.fake_tx("ann", Moment.epoch())
   members: List<Member> = [Member { name: "Ann", user_id: "ann" }]
   db.clusters.insert("old", Cluster { name: "Lunch", code: "K7QM2X9D", host_id: "ann", members })
   ann = backend.fake_user("ann")
   expect invitation(ann, db, "K7QM2X9D").name == "Lunch"
-  new_code(ann, edit db, "old")
+  new_code(ann, edit db, edit tx, "old")
   expect lobby(ann, db, "old").code.size == 12
   expect invitation(ann, db, "K7QM2X9D") fails calls.CallError(e) and e.kind is :not_found
 }

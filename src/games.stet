@@ -40,12 +40,12 @@ export mutation restart(
   damage: Damage,
   pace: Pace = :untimed,
 ) -> Int {
-  claim if user.id == old tx.user_id { succeeds == may_restart(old db, user.id, id) }
+  claim if user.id == old tx.user_id { succeeds == may_restart(old db, user.id, id, old tx.now) }
   claim if succeeds {
     db.saved_game(id, result) is some(new) and new.damage == damage and new.pace == pace
   }
 
-  saved = access.hosted_cluster(db, user, id)
+  saved = access.hosted_cluster(db, user, id, tx.now)
   if access.running_game(db, tx, id) is not none {
     fail calls.invalid("A game is already running.")
   }
@@ -72,9 +72,9 @@ export mutation restart(
   term
 }
 
-spec fn may_restart(db: State, user_id: Str, id: Str) -> Bool {
+spec fn may_restart(db: State, user_id: Str, id: Str, now: Moment) -> Bool {
   db.clusters.row(id) is some(saved)
-    and saved.host_id == user_id
+    and saved.as_of(now).host_id == user_id
     and saved.has_member(user_id)
     and saved.members.size >= 3
     and saved.latest_term < 500
@@ -132,7 +132,7 @@ fn check_in_time(played: Game, now: Moment) {
 
 // This names the term, so that a screen that's out of date can't call off a later game.
 export mutation call_off(user: User, edit db: State, edit tx: Tx, id: Text, term: Int) {
-  _ = access.hosted_cluster(db, user, id)
+  _ = access.hosted_cluster(db, user, id, tx.now)
   var played = access.game_to_change(db, tx, id, term)
   played.call_off()
   db.put_game(id, term, played)

@@ -9,14 +9,14 @@ import ./state { database, State }
 const time_to_answer = 5m
 
 export mutation ask(user: User, edit db: State, edit tx: Tx, id: Text) {
-  saved = access.cluster_to_ask_for(db, user, id)
+  saved = access.cluster_to_ask_for(db, user, id, tx.now)
   if saved.host_request is not none { fail calls.invalid("Someone has already asked to be host.") }
   host_request = HostRequest { asker_id: user.id, deadline: tx.now + time_to_answer }
   db.clusters.put(id, Cluster { ..saved, host_request })
 }
 
-export mutation answer(user: User, edit db: State, id: Text) {
-  saved = access.hosted_cluster(db, user, id)
+export mutation answer(user: User, edit db: State, edit tx: Tx, id: Text) {
+  saved = access.hosted_cluster(db, user, id, tx.now)
   if saved.host_request is none { fail calls.invalid("Nobody is asking to be host now.") }
   db.clusters.put(id, Cluster { ..saved, host_request: none })
 }

@@ -1,5 +1,5 @@
 import test_tabs { css }
-import server/scenarios { becomes_true, kill, start, wait }
+import server/scenarios { becomes_true, kill, move_clock, start, wait }
 import ../share/setup { Pace }
 import ./account { joined }
 import ./clusters { code_of, gathered }
@@ -163,6 +163,52 @@ test "a request ends if the asker leaves or is removed, even if they come back" 
     if comes_back { _ = cy.send(Server.clusters.join(code_of(ann, party.id))) }
     wait(5m)
     expect host_of(party) == "Ann"
+  })
+}
+
+// ## A late timer
+
+// Cy's five minutes are up. The clock jumps, so that the timer is still asleep.
+fn overdue() -> Party {
+  party = started(four)
+  party.people[2].send(Server.hosting.ask(party.id))
+  move_clock(5m)
+  party
+}
+
+test "once the time is up, the host's powers are the asker's, even if the timer is late" {
+  play(() => {
+    party = overdue()
+    (id, ann, cy) = (party.id, party.people[0], party.people[2])
+    power = each(
+      Server.clusters.new_code(id),
+      Server.clusters.add_bot(id),
+      Server.clusters.remove(id, "Di"),
+      Server.games.call_off(id, 1),
+    )
+    expect ann.send(Server.hosting.answer(id)) fails e and e.kind is :forbidden
+    expect ann.send(power) fails e and e.kind is :forbidden
+    cy.send(power)
+    expect becomes_true(6m, () => host_of(party) == "Cy")
+  })
+}
+
+test "once the time is up, the old host's leaving doesn't pass over the asker" {
+  play(() => {
+    party = overdue()
+    party.people[0].send(Server.clusters.leave(party.id))
+    expect host_of(party) == "Cy"
+  })
+}
+
+test "a request that falls due while the server is down is granted when it starts" {
+  play(() => {
+    party = started(four)
+    party.people[2].send(Server.hosting.ask(party.id))
+    kill()
+    wait(1h)
+    start([])
+    expect becomes_true(2s, () => host_of(party) == "Cy")
   })
 }
 

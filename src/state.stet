@@ -101,14 +101,14 @@ pub State is saved_state.Stored {
     tx.guard_rule("nobody sets someone else's name", only_own_name)
 
     joins = clusters.all_changes(before.clusters, (_, was, now) => {
-      cluster_rules.people_join_by_themselves(was, now, tx.user_id)
+      cluster_rules.people_join_by_themselves(was, now, tx.user_id, tx.now)
     })
 
     kept_joins = tx.keeps_rule("people join by themselves, and only the host adds a bot", joins)
     proved require kept_joins
 
     removals = clusters.all_changes(before.clusters, (_, was, now) => {
-      cluster_rules.only_host_removes_others(was, now, tx.user_id)
+      cluster_rules.only_host_removes_others(was, now, tx.user_id, tx.now)
     })
 
     kept_removals = tx.keeps_rule("only the host removes someone else", removals)
@@ -123,7 +123,7 @@ pub State is saved_state.Stored {
     proved require kept_hosts
 
     codes = clusters.all_changes(before.clusters, (_, was, now) => {
-      cluster_rules.only_host_changes_code(was, now, tx.user_id)
+      cluster_rules.only_host_changes_code(was, now, tx.user_id, tx.now)
     })
 
     kept_codes = tx.keeps_rule("only the host changes the code", codes)
@@ -177,7 +177,8 @@ pub State is saved_state.Stored {
     starts = games.all_changes(before.games, ((id, _), was, now) => {
       started = now else return not clusters.has(id)
       was is not none
-        or (before.clusters.get(id)?.host_id == tx.user_id
+        or (before.clusters.get(id) is some(earlier)
+          and cluster_rules.host_at(earlier, tx.now) == tx.user_id
           and game_rules.is_fresh(opened(started), tx.now))
     })
 
@@ -251,7 +252,7 @@ pub State is saved_state.Stored {
       stored = now else return true
       if opened(stored).status != :called_off { return true }
       (some(earlier), some(later)) = (before.clusters.get(id), clusters.get(id)) else return false
-      game_rules.may_call_off(opened(stored), earlier, later, tx.user_id)
+      game_rules.may_call_off(opened(stored), earlier, later, tx.user_id, tx.now)
     })
 
     kept_call_offs =

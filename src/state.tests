@@ -80,6 +80,10 @@ test "a cluster's creator is its host, until they leave or fail to answer" {
 test "only the host changes the code" {
   recoded = Cluster { ..lunch(), code: "OTHER" }
   expect may_save_cluster("ann", recoded) and not may_save_cluster(each("bo", "cy", ""), recoded)
+
+  (due, granted) = (asked(lunch(), "bo", 0s), Cluster { ..recoded, host_id: "bo" })
+  expect rule_against_saving("bo", due, granted) is none
+  expect rule_against_saving("ann", due, granted) == "only the host changes the code"
 }
 
 test "a cluster's host is one of its members" {
