@@ -1,5 +1,5 @@
 import server/access_test { Customer }
-import server/scenarios { Reply, TestClient }
+import server/scenarios { Reply, TestClient, wait }
 import server/two_worlds
 import ../share/basics { Link }
 import ./account { joined }
@@ -93,6 +93,27 @@ test "not even the host can tell what was written between others, or to whom" {
     )
     for from in [0, 2, 3] { party.write(1, from, 1, "hello") }
     vote_too_early(party, [0])
+  }, except: ending_the_game)
+}
+
+test "becoming host, and drawing a new code, show a player no more of the game" {
+  set_time_limit(5m)
+  two_worlds.run(play, worlds => {
+    party = started(["Ann", "Bo", "Cy", "Di"])
+    [ann, bo, cy, _] = party.people else never
+    _ = worlds.secretly_either(
+      owner: bo,
+      outsiders: [cy],
+      () => bo.post_call(Server.games.send(party.id, 1, 1, 0, "for Ann")),
+      () => bo.post_call(Server.games.send(party.id, 1, 1, 3, "something for Di")),
+    )
+    for from in [0, 2, 3] { party.write(1, from, 1, "hello") }
+    cy.send(Server.hosting.ask(party.id))
+    wait(301s)
+    cy.send(Server.clusters.new_code(party.id))
+    ann.send(Server.hosting.ask(party.id))
+    cy.send(Server.hosting.answer(party.id))
+    vote_too_early(party, [2])
   }, except: ending_the_game)
 }
 

@@ -135,7 +135,13 @@ pub fn is_next_game_of(new: Game, term: Int, earlier: Cluster, later: Cluster) -
     }
 }
 
-pub fn may_call_off(played: Game, earlier: Cluster, later: Cluster, user_id: Str, time: Moment) -> Bool {
+pub fn may_call_off(
+  played: Game,
+  earlier: Cluster,
+  later: Cluster,
+  user_id: Str,
+  time: Moment,
+) -> Bool {
   is_leaving = earlier.has_member(user_id) and not later.has_member(user_id)
   host_at(earlier, time) == user_id
     or (is_leaving and played.deal.players.any(player => player.user_id == user_id))

@@ -1,12 +1,15 @@
+import tasks
 import test_tabs { css }
+import server/saved_state
 import server/scenarios { becomes_true, kill, move_clock, start, wait }
 import ../share/setup { Pace }
 import ./account { joined }
+import ./cluster { Member }
 import ./clusters { code_of, gathered }
+import ./game { sample_game }
 import ./games { Party, started }
 import ./history
 import ./main { play }
-import ./playing { tab_of }
 
 with scenarios
 
@@ -163,6 +166,65 @@ test "a request ends if the asker leaves or is removed, even if they come back" 
     if comes_back { _ = cy.send(Server.clusters.join(code_of(ann, party.id))) }
     wait(5m)
     expect host_of(party) == "Ann"
+  })
+}
+
+test "for a game that an earlier release began, a seat and being a member now are enough" {
+  var db = State {}, tx = saved_state.fake_tx("bo", Moment.epoch())
+  members = sample_game().deal.players.map(it => Member { name: it.name, user_id: it.user_id })
+  saved = Cluster { name: "Lunch", code: "CODE", host_id: "ann", members, latest_term: 1 }
+  db.clusters.insert("old", saved)
+  db.add_game("old", 1, sample_game())
+  for name in ["Bo", "Ed"] { db.names.insert(name.lower_ascii(), name) }
+
+  (bo, ed) = (backend.fake_user("bo"), backend.fake_user("ed"))
+  if each(false, true) { clusters.leave(bo, edit db, edit tx, "old") }
+  _ = clusters.join(bo, edit db, "CODE")
+  _ = clusters.join(ed, edit db, "CODE")
+  expect ask(ed, edit db, edit tx, "old") fails calls.CallError(e) and e.message.contains("no seat")
+  expect ask(bo, edit db, edit tx, "old") succeeds
+}
+
+// ## Races and crashes
+
+test "of three who ask at once, one is accepted and becomes host" {
+  play(() => {
+    party = started(four)
+    replies = simulate(only: [], () => {
+      tasks.map_index(3, i => party.people[i + 1].post_call(Server.hosting.ask(party.id)))
+    })
+
+    expect replies.count(reply => reply.contains("Someone has already asked")) == 2
+    winner = replies.find_where(reply => reply.status() == 200) else panic("all were refused")
+    wait(301s)
+    expect host_of(party) == four[winner + 1]
+  })
+}
+
+test "an answer that races the timer keeps the host just if it's accepted" {
+  play(() => {
+    party = started(four)
+    party.people[2].send(Server.hosting.ask(party.id))
+    wait(299s)
+    delay = each(900ms, 995ms, 1s)
+    reply = simulate(only: [], () => {
+      wait(delay)
+      party.people[0].post_call(Server.hosting.answer(party.id))
+    })
+
+    wait(1m)
+    expect (reply.status(), host_of(party)) is (200, "Ann") | (403, "Cy")
+  })
+}
+
+test "a request is granted even if the server crashes or its disk fails at the deadline" {
+  play(() => {
+    party = started(four)
+    party.people[2].send(Server.hosting.ask(party.id))
+    wait(299s)
+    simulate(() => wait(2s))
+    wait(2m)
+    expect host_of(party) == "Cy"
   })
 }
 

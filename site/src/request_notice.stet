@@ -18,7 +18,9 @@ pub view RequestNotice(id: Text, lobby: Lobby) {
         <div class="row end">
           <Countdown deadline={request.deadline}/>
           if lobby.is_host {
-            <button class="primary" on.click={await Server.hosting.answer(id)}>"I'm still here"</button>
+            <button class="primary" on.click={await Server.hosting.answer(id)}>
+              "I'm still here"
+            </button>
           }
         </div>
       </div>
