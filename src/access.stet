@@ -88,6 +88,16 @@ pub spec fn due_sight(db: State, user_id: Str, id: Str, term: Int) -> Sight? {
   :own_seat(perspective.of(saved, seat))
 }
 
+pub spec fn show_the_same_games(one: State, other: State) -> Bool {
+  every user_id: Text {
+    every id: Text {
+      every term: Int {
+        identical(due_sight(one, user_id, id, term), due_sight(other, user_id, id, term))
+      }
+    }
+  }
+}
+
 // This is the only way for a query to get at a game.
 pub fn sight_of_game(db: State, user: User, id: Str, term: Int) -> Sight {
   claim if succeeds { identical(some(result), due_sight(db, user.id, id, term)) }

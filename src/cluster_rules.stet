@@ -37,6 +37,19 @@ pub fn host_changes_fairly(was: Cluster?, now: Cluster?, user_id: Str, time: Mom
   changed.host_id == host_id or is_left_to_the_timer
 }
 
+// `host_changes_fairly` says what becomes of a request whose time is up.
+pub fn request_ends_fairly(was: Cluster?, now: Cluster?, user_id: Str, time: Moment) -> Bool {
+  (some(earlier), some(changed)) = (was, now) else return true
+  request = earlier.host_request else return true
+  if request.deadline <= time { return true }
+  if is_going(earlier, changed, earlier.host_id) or is_going(earlier, changed, request.asker_id) {
+    return changed.host_request is none
+  }
+
+  is_answer = earlier.host_id == user_id and changed == Cluster { ..earlier, host_request: none }
+  changed.host_request == request or is_answer
+}
+
 pub fn only_host_changes_code(was: Cluster?, now: Cluster?, user_id: Str, time: Moment) -> Bool {
   (some(earlier), some(changed)) = (was, now) else return true
   changed.code == earlier.code or host_at(earlier, time) == user_id

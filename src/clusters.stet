@@ -123,7 +123,7 @@ export mutation new_code(user: User, edit db: State, edit tx: Tx, id: Text) {
     db.clusters.row(id) is some(later) and later == Cluster { ..earlier, code: later.code }
   }
 
-  claim db.changes_only_cluster(old db, id)
+  claim db.changes_only_cluster(old db, id) and access.show_the_same_games(old db, db)
 
   saved = access.hosted_cluster(db, user, id, tx.now)
   db.clusters.put(id, Cluster { ..saved, code: invite_code.draw() })

@@ -6,6 +6,7 @@ import ./access
 import ./clusters
 import ./game { Game }
 import ./games
+import ./hosting
 import ./perspective
 import ./state { State }
 
@@ -153,6 +154,35 @@ pub fn name_leader_tells_nothing(
   proof twins_give_the_same_turn(one, other, tx.user_id, id, term)
   first = reply(() => games.name_leader(edit one, edit tx, id, term, leader))
   second = reply(() => games.name_leader(edit other, edit tx, id, term, leader))
+  proof_only(identical(first, second))
+}
+
+pub fn ask_tells_nothing(
+  edit one: State,
+  edit other: State,
+  edit tx: Tx,
+  user: User,
+  id: Text,
+) -> ProofOnly<Bool> fails nothing {
+  claim if are_twins(old one, old other, user.id) { result }
+
+  proof twins_give_the_same_turn(one, other, user.id, id, one.clusters.row(id)?.latest_term else 0)
+  first = reply(() => hosting.ask(user, edit one, edit tx, id))
+  second = reply(() => hosting.ask(user, edit other, edit tx, id))
+  proof_only(identical(first, second))
+}
+
+pub fn answer_tells_nothing(
+  edit one: State,
+  edit other: State,
+  edit tx: Tx,
+  user: User,
+  id: Text,
+) -> ProofOnly<Bool> fails nothing {
+  claim if are_twins(old one, old other, user.id) { result }
+
+  first = reply(() => hosting.answer(user, edit one, edit tx, id))
+  second = reply(() => hosting.answer(user, edit other, edit tx, id))
   proof_only(identical(first, second))
 }
 

@@ -122,6 +122,32 @@ pub State is saved_state.Stored {
       tx.keeps_rule("a cluster's creator is its host, until they leave or fail to answer", hosts)
     proved require kept_hosts
 
+    requests = clusters.all_changes(before.clusters, (id, was, now) => {
+      request = now?.host_request else return true
+      earlier = was else return false
+      if earlier.host_request == request { return true }
+      latest = latest_game(before, id, earlier)
+      request.asker_id == tx.user_id
+        and request.deadline == tx.now + 5m
+        and game_rules.may_ask_to_be_host(latest, earlier, tx.user_id, tx.now)
+    })
+
+    kept_requests = tx.keeps_rule(
+      "a player who has stayed asks to be host, one at a time, and waits five minutes",
+      requests,
+    )
+    proved require kept_requests
+
+    answers = clusters.all_changes(before.clusters, (_, was, now) => {
+      cluster_rules.request_ends_fairly(was, now, tx.user_id, tx.now)
+    })
+
+    kept_answers = tx.keeps_rule(
+      "a request ends early just if the host answers, or the host or the asker goes",
+      answers,
+    )
+    proved require kept_answers
+
     codes = clusters.all_changes(before.clusters, (_, was, now) => {
       cluster_rules.only_host_changes_code(was, now, tx.user_id, tx.now)
     })

@@ -77,6 +77,34 @@ test "a cluster's creator is its host, until they leave or fail to answer" {
   expect rule_against_saving("ann", trio(), Cluster { ..cy_hosts, members }) == rule
 }
 
+test "a player who has stayed asks to be host, one at a time, and waits five minutes" {
+  rule = "a player who has stayed asks to be host, one at a time, and waits five minutes"
+  (all, bo_asks) = (in_term(trio(), 1), asked(in_term(trio(), 1), "bo", 5m))
+  expect rule_against_saving("bo", all, bo_asks) is none
+  expect rule_against_saving(each("ann", "cy", ""), all, bo_asks) == rule
+  expect rule_against_saving("bo", all, asked(all, "bo", each(299s, 301s))) == rule
+  expect rule_against_saving("bo", asked(all, each("bo", "cy"), 1m), bo_asks) == rule
+
+  bo_back = Cluster { ..all, stayer_ids: ["ann", "cy"] }
+  di_late = Cluster { ..all, members: all.members + [person("di")], stayer_ids: none }
+  for (user_id, was) in [("ann", all), ("bo", bo_back), ("di", di_late), ("bo", trio())] {
+    expect rule_against_saving(user_id, was, asked(was, user_id, 5m)) == rule
+  }
+}
+
+test "a request ends early just if the host answers, or the host or the asker goes" {
+  rule = "a request ends early just if the host answers, or the host or the asker goes"
+  open = asked(trio(), "cy", 1m)
+  expect rule_against_saving("ann", open, trio()) is none
+  expect rule_against_saving(each("bo", "cy", ""), open, trio()) == rule
+  expect rule_against_saving("ann", open, Cluster { ..trio(), code: "OTHER" }) == rule
+
+  ann_gone = Cluster { ..trio(), host_id: "bo", members: trio().members[1..] }
+  expect rule_against_saving("ann", open, ann_gone) is none
+  expect rule_against_saving("ann", open, asked(ann_gone, "cy", 1m)) == rule
+  expect rule_against_saving("cy", open, Cluster { ..trio(), members: trio().members[..2] }) is none
+}
+
 test "only the host changes the code" {
   recoded = Cluster { ..lunch(), code: "OTHER" }
   expect may_save_cluster("ann", recoded) and not may_save_cluster(each("bo", "cy", ""), recoded)
