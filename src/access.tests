@@ -34,8 +34,6 @@ fn set_up_users(name: Str) -> Customer {
 
   user.send(Server.clusters.remove(id, "ex{name}"))
   play_into_third_game(Party { id, people: [user, friend, spare] })
-  friend.send(Server.hosting.ask(id))
-  user.send(Server.hosting.answer(id))
   Customer {
     people: [user, friend],
     refused: [(signed_out, "/_calls/account/my_name"), (friend, only_for_the_host)],
@@ -53,6 +51,8 @@ fn play_into_third_game(party: Party) {
   _ = host.send(restarting)
   party.play_rounds()
   party.vote([0, 0, 0])
+  party.people[1].send(Server.hosting.ask(party.id))
+  host.send(Server.hosting.answer(party.id))
   host.send(Server.games.call_off(party.id, host.send(restarting)))
   _ = host.send(restarting)
 }
