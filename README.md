@@ -4,6 +4,8 @@ A cooperative game for three to seven friends, each in their own browser. You're
 
 A host makes a cluster and sends its link round. They choose how many links break and whether rounds have a clock, and can fill seats with bots, so one person can try it alone. NOTES.md has the rules in full.
 
+To keep out someone who has left, the host draws a new code. If the host has gone, a player of the latest game who hasn't left since can ask to be host, and takes over unless the host answers within five minutes. If nobody who may ask is left, the group needs a new cluster.
+
     stet run --watch    # then open http://127.0.0.1:8081. It needs no settings, but does need Node 22.15
     stet test           # one test needs Chromium
     stet prove
@@ -12,7 +14,10 @@ Start reading at src/game.stet. src/perspective.stet is what one player may know
 
 ## What's proved
 **No mutation or timer can break these,** and each is also checked at every save (src/state.stet). They're about changes, so they say nothing of rows that another release saved.
-- People join a cluster by themselves. Only its host adds a bot, removes another person, hands over or starts a game.
+- People join a cluster by themselves. Only its host adds a bot, removes another person, changes the code or starts a game.
+- The host changes only when they leave, to the person who has been there longest, or when a request has gone unanswered for the full five minutes, to its asker. From that deadline the old host has none of a host's powers, even if the timer is late.
+- A request is made by the asker, while no other is open. They have a seat in the latest game, and haven't left or been removed since it began. For a game from before there were requests, a seat and being a member are enough.
+- A request ends early just if the host answers or leaves, or the asker goes. An answer here is any change by the host that ends the request and leaves the rest of the cluster alone. That a note doesn't do so is only tested.
 - A cluster's host stays one of its members, and no person is in it twice. It isn't deleted while another person is in it.
 - Nobody creates or joins a 21st cluster, and no cluster starts a term after its 500th.
 - A cluster plays one game at a time, and a new game seats just its members.
@@ -25,14 +30,16 @@ Start reading at src/game.stet. src/perspective.stet is what one player may know
 
 **Valid requests work** (src/games.stet). A note, a choice or a restart is accepted exactly when it's allowed. A move is saved as it was sent, from the caller's own seat, and a new game has the pace and the damage that the host chose. When the timer handles a game whose time is up, the turn closes (src/deadlines.stet). That the timer runs on time is only tested.
 
-**A cluster's lobby, which has its code, goes only to members.** A request to join changes only the cluster whose code it gave (src/clusters.stet).
+Asking to be host, answering and drawing a new code are also accepted exactly when they're allowed, and the timer grants a request that it finds due (src/hosting.stet, src/clusters.stet). **Neither a new code nor the timer's granting a request changes a game, or how much of one anyone is shown.**
+
+**A cluster's lobby, which has its code, goes only to members.** A request to join changes only the cluster whose current code it gave, and an invitation is shown just if some cluster has that code now (src/clusters.stet).
 
 **The breaks that are drawn leave a route from every player to every other,** of six links at most, and there are just as many as the players are told (src/network.stet). That this is a sixth, a third or half of the links, and that the draw varies, are only tested.
 
 **A running game keeps its secrets:**
 - A player is sent their own seat's view, a latecomer none, and a stranger is refused. The whole game is only shown once it's over (src/access.stet, and `board` in src/games.stet).
 - A seat's inbox has exactly the notes that were sent to it, in rounds that have closed, over working links (src/perspective.stet).
-- A seat sees who has moved. Apart from its inbox, nothing in its view depends on the breaks, the others' numbers or choices, or what they wrote or to whom. So a sender isn't told whether their note arrived. The same goes for all that the board, the lobby and the list of clusters reply, and for the reply to a note or a choice, refusals included (src/secrecy.stet). That proof covers just those five routes, one request at a time.
+- A seat sees who has moved. Apart from its inbox, nothing in its view depends on the breaks, the others' numbers or choices, or what they wrote or to whom. So a sender isn't told whether their note arrived. The same goes for all that the board, the lobby and the list of clusters reply, and for the reply to a note, a choice, a request to be host or its answer, refusals included (src/secrecy.stet). That proof covers just those seven routes, one request at a time.
 - `move_bot` works out a bot's move from its own seat's view alone (src/turns.stet). No claim stops other code from moving for a bot.
 
 **The ending is told truly:**
@@ -45,13 +52,16 @@ The proofs stop at the values that a query or a mutation returns. They trust Ste
 ## What's checked in other ways
 - The compiler checks that only three functions open a saved game (src/main.stet), apart from the index that reads its deadline.
 - That a game has 3 to 7 players, no two with the same number, is checked on every deal.
+- That an asker is still a member is checked whenever a cluster changes.
 - That a note is short is checked as its request is read.
 - That nobody sets another person's name is checked at every save.
 
 ## What's only tested
 - That the other routes give away no note, choice, number or dead link during a game. The tests play a scene twice with different secrets, and compare every reply. Most leave out the four routes that can end a game, since its replay then tells all. Another test checks their replies when they don't end it.
-- That the list of clusters has only one's own, that seeing an invitation takes the code, that a code is hard to guess, that the right one is accepted, and that removing a person changes it.
+- That the list of clusters has only one's own, that an invitation describes the right cluster, that a code is hard to guess, and that joining by the right one is accepted.
+- That "New code" and removing a person give a different code, of 12 characters, and that leaving doesn't.
 - That the host's calling a game off is accepted, and that a game ends when a bot is removed.
+- That a request outlasts a restart of the server. src/hosting_model.tests compares who is host, and who has asked, with a plain model.
 - How well the bots play, signing in, and what happens in races, crashes and lost replies.
 - Everything that the page shows, including the record's counts of wins.
 
@@ -65,5 +75,7 @@ For a hosting service, run `stet release --verify --target x86_64-linux-gnu` and
 - HOST=0.0.0.0 serves other machines, and PORT is 8080 by default. HOSTS lists the names that people call it by, separated by commas, such as notes.example.com or a router's nas.lan or nas.fritz.box. The server refuses any other, apart from an address or a local name such as localhost.
 - STET_BEHIND_PROXY=https says that a proxy in front of it handles TLS. With no proxy, as on a local network, set it to `none`. Passwords and cookies then travel unencrypted.
 - DATA is the folder that it saves in, which has to be on a disk that lasts. After the first start, set DATA_THERE=1, so that it won't start empty if that disk is missing. Back it up with `out/backup --from FOLDER --to NEW_FOLDER`, and never with cp.
+
+A release from before requests to be host won't start on data in which this one has begun a game or saved a request, so back up before upgrading from one.
 
 Anyone who can reach the server can make an account. What one account can store is limited, but many could fill the server. It sends no mail and has no admin.
