@@ -78,4 +78,4 @@ cluster may read its earlier replays.
 - Every member sees who asked and how long is left, in the lobby and on the game's screen.
 - Time that the server is down counts toward the five minutes. An answer at the deadline is too late.
 - When a request is granted, the old host stays as an ordinary member, and nothing else changes.
- and counts its latest 100 games.
+- A cluster's record lists and counts its latest 100 games.
