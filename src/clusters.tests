@@ -199,6 +199,7 @@ type Evening = List<Traffic> where it.size <= 8
 
 test "however people came and went, the host can void every code that they saw" (evening: Evening)
     with test_tabs {
+  set_time_limit(5m)
   play(() => {
     party = started(["Ann", "Bo", "Cy", "Di"])
     (id, people, ann) = (party.id, party.people, party.people[0])

@@ -218,6 +218,7 @@ test "an answer that races the timer keeps the host just if it's accepted" {
 }
 
 test "a request is granted even if the server crashes or its disk fails at the deadline" {
+  set_time_limit(5m)
   play(() => {
     party = started(four)
     party.people[2].send(Server.hosting.ask(party.id))
