@@ -1,5 +1,9 @@
 # Notes
 
+## Open questions
+- Should "me" and "I" count as names in a link? The ticket says that names match as today, and today
+  they name the sender. So for now "Bo>me" is the link from Bo to the sender.
+
 ## Rules that always hold
 
 Who may do what:
@@ -24,7 +28,8 @@ The game:
 - A game has 3 to 7 players, and no two have the same freshness number.
 - The server draws the numbers and the breaks, and hides them from the host too.
 - The breaks always leave some route from every player to every other.
-- The players, the numbers, the breaks, the damage and the pace don't change once a game has begun.
+- A game is an Election or a Post-mortem. Its kind, players, numbers, breaks, damage and pace don't
+  change once it has begun.
 - In each of six rounds, a player sends at most one short note, to one other player.
 - A round or the vote closes as soon as everyone has moved or its time is up, and no sooner.
 - A turn's deadline is set by the pace when it opens, and never moves. With no clock, there's none,
@@ -34,10 +39,22 @@ The game:
   stale leader wins, but only agreeing on the freshest is perfect.
 - A game that's over never changes.
 
+A Post-mortem's reports:
+- A player who names a leader also marks which of their own links they think are dead. Leader and
+  report are one move, which is saved or refused whole, and can't be taken back.
+- Nobody marks themselves or someone who isn't playing, and an Election has no marks.
+- The score is exactly the number of links that their own senders reported rightly: marked and dead,
+  or reported unmarked and working. A player who misses the vote gets none right.
+- A Full recovery is shown just when every link is right and the election is perfect.
+- Reports never change whether the group wins, or wins perfectly.
+- A game that was called off shows no reports and has no score.
+
 Secrets, until the game is over:
 - A note appears only to its recipient, after its round closes, and only over a working link.
 - A sender sees what they wrote, and never whether it arrived.
-- Nobody sees another player's number or choice, or which links are broken. That includes the host.
+- Nobody sees another player's number, choice or report, or which links are broken. That includes
+  the host.
+- Marks, and links that are written in notes, are treated alike whether they're true or false.
 - A bot knows only what a person in its seat would.
 
 Once it's over, the replay shows the cluster's members every note of each round that closed,
@@ -56,6 +73,25 @@ cluster may read its earlier replays.
   to the sender, and keep the highest for each. A bot names the freshest player that it has heard of.
   A name or a number has to be a word of its own, so "Bo87" says nothing. A name's case doesn't
   matter, but its accents do. "I" and "me" name the sender, and a number after "round" is skipped.
+- In both kinds of game, a player is shown what will be read from their note as they type it: the
+  highest number that it gives each player, and each link.
+- In a Post-mortem's notes, "Ann>Bo" says that the link from Ann to Bo works. It takes two different
+  players, with only ">" and spaces between them, and "Ann>Bo>Cy" gives two links. Names in a link
+  are passed over in deciding whose a number is. Those in "Ann>Ann" or "Ann>Zed" aren't in a link.
+- A player has word of a link if a note came to them over it, or one that reached them says that it
+  works, truly or not. In a Post-mortem their map shows those links, with hearsay drawn differently,
+  and the note form offers them as phrases. The report form says which of their own links they have
+  word of, and starts with nothing marked. Marking a link twice is the same as marking it once.
+- In a Post-mortem, a bot writes to the others in turn round the table, beginning with the next seat.
+  Its note gives the freshest player that it knows of, with the number, and then as many as fit of the
+  links that it has word of. It leaves out those that start at itself, and begins with those that
+  start at the recipient. It marks each link from itself of which it has no word.
+- The host picks the kind at a restart, and the players see it. The default is an Election, as is
+  every game from before there were kinds. Like the damage and the clock, the host's pick stays in
+  the form until they reload the page.
+- A Post-mortem has its score whether it's won or lost. Its replay shows the score, each report, the
+  dead links that were missed and the false alarms. The links of a player who made no report are
+  neither.
 - A clock allows 2 minutes or 45 seconds for each round, and for the vote. If the server is down for
   longer than that, only the turn that was open is lost.
 - With a clock, a player who misses a round sends nothing, and a missed choice loses the game.
@@ -78,4 +114,5 @@ cluster may read its earlier replays.
 - Every member sees who asked and how long is left, in the lobby and on the game's screen.
 - Time that the server is down counts toward the five minutes. An answer at the deadline is too late.
 - When a request is granted, the old host stays as an ordinary member, and nothing else changes.
-- A cluster's record lists and counts its latest 100 games.
+- A cluster's record lists and counts its latest 100 games. It shows each one's kind and score, and
+  counts Full recoveries, each of which is also a win and a perfect election.
