@@ -1,6 +1,12 @@
 // What a host chooses when they restart a cluster.
 import ./basics { PlayerCount }
 
+// In a Post-mortem, the players also report which of their links they think are dead.
+pub table Kind | label: Str {
+  election | "Election"
+  post_mortem | "Post-mortem"
+}
+
 pub table Damage | label: Str | sixths: Size {
   flaky          | "Flaky"    | 1
   degraded       | "Degraded" | 2

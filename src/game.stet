@@ -2,7 +2,7 @@
 import calls
 import ../share/basics { Choice, Note, NoteText, Round, round_count, Seat }
 import ../share/outcome { Outcome }
-import ../share/setup { Damage, Pace }
+import ../share/setup { Damage, Kind, Pace }
 import ./deal { Deal }
 
 pub type RoundCount = Size where it <= round_count
@@ -19,6 +19,7 @@ pub data Game {
   closed_rounds: RoundCount = 0,
   notes: List<Note> = [],
   choices: List<Choice> = [],
+  kind: Kind = :election,
 }
 
 pub fn Game.is_over(self) -> Bool { @status != :running }

@@ -19,6 +19,7 @@ pub fn is_fresh(new: Game, time: Moment) -> Bool {
 pub fn keeps_its_past(was: Game, now: Game) -> Bool {
   was.status == :running
     and now.deal == was.deal
+    and now.kind == was.kind
     and (now.damage, now.pace, now.started) == (was.damage, was.pace, was.started)
     and was.notes.all(note => now.notes.has(note))
     and was.choices.all(choice => now.choices.has(choice))

@@ -2,7 +2,7 @@
 import calls
 import server/backend { Tx, User }
 import ../share/basics { Choice, min_players, Note, NoteText, Round, Seat }
-import ../share/setup { Damage, Pace }
+import ../share/setup { Damage, Kind, Pace }
 import ./access
 import ./cluster { Cluster, max_terms }
 import ./deal
@@ -39,10 +39,11 @@ export mutation restart(
   id: Text,
   damage: Damage,
   pace: Pace = :untimed,
+  kind: Kind = :election,
 ) -> Int {
   claim if user.id == old tx.user_id { succeeds == may_restart(old db, user.id, id, old tx.now) }
   claim if succeeds {
-    db.saved_game(id, result) is some(new) and new.damage == damage and new.pace == pace
+    db.saved_game(id, result) is some(new) and new.damage == damage and new.pace == pace and new.kind == kind
   }
 
   saved = access.hosted_cluster(db, user, id, tx.now)
@@ -67,6 +68,7 @@ export mutation restart(
     started: tx.now,
     pace,
     deadline: pace.deadline(tx.now),
+    kind,
   })
 
   term

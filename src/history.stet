@@ -2,6 +2,7 @@
 import fields
 import server/backend { User }
 import ../share/outcome { Outcome }
+import ../share/setup { Kind }
 import ./access
 import ./game { Game }
 import ./replay
@@ -12,6 +13,7 @@ const games_listed = 100
 
 pub data PastGame {
   term: Int,
+  kind: Kind,
   outcome: Outcome,
   leader: Text,
   players: Int,
@@ -61,6 +63,7 @@ fn summary(term: Int, played: Game) -> PastGame {
   shown = replay.of(played)
   PastGame {
     term,
+    kind: shown.kind,
     outcome: shown.outcome,
     leader: if shown.leader is some(seat) { shown.players[seat].name } else { "Nobody" },
     players: shown.players.size,
@@ -74,6 +77,7 @@ fn summary(term: Int, played: Game) -> PastGame {
 spec fn describes(listed: PastGame, played: Game) -> Bool {
   players = played.deal.players
   listed.outcome == played.outcome()
+    and listed.kind == played.kind
     and listed.players == players.size
     and listed.dead_links == played.deal.broken.size
     and listed.started == played.started

@@ -31,12 +31,12 @@ test "the record lists finished games, newest first, and counts the wins" {
     tab = party.people[1].open_tab("/clusters/{party.id}")
     expect tab.texts(css(".stats dd")) == ["4 of 6", "1", "2"]
     expect tab.texts(css("tbody tr")) == [
-      "Term 6 Stale leader {leaders[5]} now 3 3",
-      "Term 5 Stale leader {leaders[4]} now 3 3",
-      "Term 4 Called off Nobody now 3 3",
-      "Term 3 Stale leader {leaders[2]} now 3 3",
-      "Term 2 Split brain Nobody now 3 3",
-      "Term 1 Perfect election {leaders[0]} now 3 1",
+      "Term 6 Election Stale leader {leaders[5]} now 3 3",
+      "Term 5 Election Stale leader {leaders[4]} now 3 3",
+      "Term 4 Election Called off Nobody now 3 3",
+      "Term 3 Election Stale leader {leaders[2]} now 3 3",
+      "Term 2 Election Split brain Nobody now 3 3",
+      "Term 1 Election Perfect election {leaders[0]} now 3 1",
     ]
     tab.click("Term 2")
     expect tab.texts(css("h1")) == ["Split brain"]

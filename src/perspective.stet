@@ -1,5 +1,6 @@
 // All that one player may know while a game is running. It's what their page is sent.
 import ../share/basics { Choice, Freshness, Link, Note, Round, Seat }
+import ../share/setup { Kind }
 import ./deal { Deal }
 import ./game { Game }
 
@@ -7,6 +8,7 @@ pub data Peer { name: Text, is_bot: Bool, has_moved: Bool }
 
 // `peers` has every player by seat, including this one. `round` is none during the vote.
 pub data Perspective {
+  kind: Kind,
   seat: Seat,
   freshness: Freshness,
   peers: List<Peer>,
@@ -23,7 +25,7 @@ pub fn of(played: Game, seat: Seat) -> Perspective {
 
   claim result.seat == seat and result.freshness == played.deal.players[seat].freshness
   claim result.choice == played.choice_of(seat) and result.deadline == played.deadline
-  claim result.round == played.round()
+  claim result.kind == played.kind and result.round == played.round()
   claim result.break_count == played.damage.break_count(played.deal.players.size)
   claim result.peers.size == played.deal.players.size and every at, shown in result.peers {
     shown.name == played.deal.players[at].name and shown.has_moved == played.has_moved(at)
@@ -45,6 +47,7 @@ pub fn of(played: Game, seat: Seat) -> Perspective {
 
   players = played.deal.players
   Perspective {
+    kind: played.kind,
     seat,
     freshness: players[seat].freshness,
     peers: List.filled_by(players.size, other => peer(played, other)),

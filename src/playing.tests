@@ -198,7 +198,7 @@ test "a restart takes everyone in the lobby to the game, and they can still go b
     expect host.is_visible("You need 1 more server") and not host.is_visible("Restart the cluster")
     for _ in 0..2 { people[0].send(Server.clusters.add_bot(id)) }
     wait(2s)
-    expect host.texts(css(".choices small"))[..3] == ["2 dead", "4 dead", "6 dead"]
+    expect host.texts(css("[name=damage] ~ small")) == ["2 dead", "4 dead", "6 dead"]
     expect bo.is_visible("Waiting for the host to restart it")
 
     host.click("Meltdown")

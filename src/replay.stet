@@ -1,6 +1,7 @@
 // A game that's over, with all of its secrets told.
 import ../share/basics { Freshness, Link, Note, Seat }
 import ../share/outcome { Outcome }
+import ../share/setup { Kind }
 import ./game { Game }
 
 pub data RevealedPlayer { name: Text, freshness: Freshness, choice: Seat? }
@@ -8,6 +9,7 @@ pub data TracedNote { note: Note, has_arrived: Bool }
 
 // `leader` is whom they all agreed on, if they did.
 pub data Replay {
+  kind: Kind,
   outcome: Outcome,
   players: List<RevealedPlayer>,
   freshest: Seat,
@@ -19,7 +21,7 @@ pub data Replay {
 
 pub fn of(played: Game) -> Replay {
   claim result.outcome == played.outcome() and result.closed_rounds == played.closed_rounds
-  claim played.deal.is_freshest(result.freshest)
+  claim result.kind == played.kind and played.deal.is_freshest(result.freshest)
   claim is_permutation(result.broken, played.deal.broken)
 
   // It has each player's true number, and their true choice if the vote closed.
@@ -49,6 +51,7 @@ pub fn of(played: Game) -> Replay {
   // A turn that never closed stays secret, whether it was a round or the vote.
   has_voted = played.status is :decided
   Replay {
+    kind: played.kind,
     outcome: played.outcome() else panic("only a game that's over has a replay"),
     players: List.filled_by(players.size, seat => RevealedPlayer {
       name: players[seat].name,

@@ -17,6 +17,7 @@ import ./state { State }
 spec fn are_alike_in_public(one: Game, other: Game) -> Bool {
   one.status == :running
     and other.status == :running
+    and one.kind == other.kind
     and one.damage == other.damage
     and one.deadline == other.deadline
     and one.closed_rounds == other.closed_rounds

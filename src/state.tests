@@ -245,6 +245,7 @@ test "a deal, a setting, a move and a finished game never change" {
   expect rule_against("ann", sample_game(), it => it.deal = mended) == rule
   expect rule_against("ann", sample_game(), it => it.damage = :meltdown) == rule
   expect rule_against("ann", sample_game(), it => it.pace = :brisk) == rule
+  expect rule_against("ann", sample_game(), it => it.kind = :post_mortem) == rule
   expect rule_against("ann", sample_game(), it => it.started = it.started + 1s) == rule
   expect rule_against("ann", after_anns_note(), it => it.notes.clear()) == rule
   expect rule_against("ann", after_anns_choice(), it => it.choices.clear()) == rule

@@ -17,6 +17,11 @@ view GameScreen(id: Text, term: Int) at "/clusters/{id}/terms/{term}" in Shell {
   <nav class="row" aria-label="This game">
     <a href="/clusters/{id}">"← {@lobby.name}"</a>
     <span class="muted">"Term {term}"</span>
+    match @board {
+      :playing(known) => <span class="badge">{known.kind.label}</span>
+      :over(shown) => <span class="badge">{shown.kind.label}</span>
+      :sitting_out => {}
+    }
     if @lobby.is_host and @board is :playing(_) {
       <button class="ghost small end" on.click={call_off(id, term)}>"Call the game off"</button>
     }

@@ -1,7 +1,7 @@
 // The lobby's way into a game. The host restarts the cluster here, and the others wait for that.
 import icons { Icon }
 import ../../share/basics { min_players, PlayerCount }
-import ../../share/setup { Damage, Pace }
+import ../../share/setup { Damage, Kind, Pace }
 import ../../src/clusters { Lobby }
 import ../../src/games
 
@@ -33,13 +33,35 @@ pub view NextGame(id: Text, lobby: Lobby) {
   </div>
 }
 
+table aim(chosen: Kind) -> Str {
+  :election => "Agree on a leader"
+  :post_mortem => "Find the dead links too"
+}
+
 // These outlast the form, so that the next game starts out like the last.
+var kind = Kind.election
 var damage = Damage.degraded
 var pace = Pace.untimed
 
 view RestartForm(id: Text, players: PlayerCount) {
-  <form on.submit={_ = await Server.games.restart(id, @damage, @pace)}>
+  <form on.submit={_ = await Server.games.restart(id, @damage, @pace, @kind)}>
     <h2>"The cluster is down"</h2>
+    <fieldset class="choices">
+      <legend>"Which game?"</legend>
+      for choice in Kind.all {
+        <label>
+          <input
+            type="radio"
+            name="kind"
+            aria-label={choice.label}
+            checked={@kind == choice}
+            on.change={@kind = choice}
+          />
+          {choice.label}
+          <small>{aim(choice)}</small>
+        </label>
+      }
+    </fieldset>
     <fieldset class="choices">
       <legend>"How many of its {setup.link_count(players)} links will break?"</legend>
       for choice in Damage.all {

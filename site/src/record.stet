@@ -26,6 +26,7 @@ pub view Record(id: Text, past: List<PastGame>) {
 view PastGames(id: Text, past: List<PastGame>) {
   live columns = [
     data_table.column("replay", "Replay", has_data: false),
+    data_table.column("kind", "Game"),
     data_table.column("outcome", "Outcome"),
     data_table.column("leader", "Leader"),
     data_table.column("started", "Played"),
@@ -40,6 +41,7 @@ view PastGames(id: Text, past: List<PastGame>) {
         "replay" => <a class="row-link" href="/clusters/{id}/terms/{played.term}">
           "Term {played.term}"
         </a>
+        "kind" => "{played.kind.label}"
         "outcome" => <span class="status {verdict.tone(played.outcome)}">
           {played.outcome.label}
         </span>
