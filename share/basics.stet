@@ -31,4 +31,5 @@ pub data Note { round: Round, from: Seat, to: Seat, text: NoteText } where from 
 
 pub fn Note.link(self) -> Link { Link { from: @from, to: @to } }
 
-pub data Choice { voter: Seat, leader: Seat }
+// `marked` is the voter's report in a Post-mortem: those whom they think their notes can't reach.
+pub data Choice { voter: Seat, leader: Seat, marked: List<Seat> = [] }

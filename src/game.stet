@@ -4,6 +4,7 @@ import ../share/basics { Choice, Note, NoteText, Round, round_count, Seat }
 import ../share/outcome { Outcome }
 import ../share/setup { Damage, Kind, Pace }
 import ./deal { Deal }
+import ./network
 
 pub type RoundCount = Size where it <= round_count
 pub type Status = running | decided | called_off
@@ -59,10 +60,25 @@ pub fn Game.has_arrived(self, note: Note) -> Bool {
 }
 
 pub fn Game.choice_of(self, voter: Seat) -> Seat? {
-  claim if result is some(leader) { @choices.has(Choice { voter, leader }) }
+  claim if result is some(leader) {
+    any choice in @choices { choice.voter == voter and choice.leader == leader }
+  }
+
   claim (result is none) == every choice in @choices { choice.voter != voter }
 
   @choices.first_where(choice => choice.voter == voter)?.leader
+}
+
+// Whom a player marked. It's none if they've made no report, as in an Election.
+pub fn Game.report_of(self, voter: Seat) -> List<Seat>? {
+  claim if result is some(marked) {
+    any choice in @choices { choice.voter == voter and choice.marked == marked }
+  }
+
+  claim (result is none) == (@kind == :election or @choice_of(voter) is none)
+
+  if @kind is :election { return none }
+  @choices.first_where(choice => choice.voter == voter)?.marked
 }
 
 // The breaks play no part in this, so a sender learns nothing from being accepted.
@@ -74,11 +90,15 @@ pub spec fn Game.may_send(self, round: Round, from: Seat, to: Seat) -> Bool {
     and to < @deal.players.size
 }
 
-pub spec fn Game.may_name(self, voter: Seat, leader: Seat) -> Bool {
+// Nor do they here, so a false mark is accepted just as a true one is.
+pub spec fn Game.may_name(self, voter: Seat, leader: Seat, marked: [Seat]) -> Bool {
   @status == :running
     and @closed_rounds == round_count
     and not @has_moved(voter)
     and leader < @deal.players.size
+    and every seat in marked {
+      @kind == :post_mortem and seat != voter and seat < @deal.players.size
+    }
 }
 
 // The sender says which round they wrote for, so that a late note can't use up their next turn.
@@ -103,10 +123,11 @@ pub fn Game.send(edit self, round: Round, from: Seat, to: Seat, text: NoteText) 
   @notes.push(Note { round, from, to, text })
 }
 
-pub fn Game.name_leader(edit self, voter: Seat, leader: Seat) {
-  claim succeeds == old @may_name(voter, leader)
+pub fn Game.name_leader(edit self, voter: Seat, leader: Seat, marked: [Seat] = []) {
+  spec choice = Choice { voter, leader, marked: once_each(marked, (old @deal).players.size) }
+  claim succeeds == old @may_name(voter, leader, marked)
   claim identical(self, Game { ..old self, choices: @choices })
-  claim @choices == if succeeds { old @choices + [Choice { voter, leader }] } else { old @choices }
+  claim @choices == if succeeds { old @choices + [choice] } else { old @choices }
 
   @check_running()
   if @round() is not none {
@@ -115,7 +136,22 @@ pub fn Game.name_leader(edit self, voter: Seat, leader: Seat) {
 
   if @has_moved(voter) { fail calls.invalid("You've already named a leader.") }
   if leader >= @deal.players.size { fail calls.invalid("Choose one of the players.") }
-  @choices.push(Choice { voter, leader })
+  if @kind is :election and not marked.is_empty() {
+    fail calls.invalid("Links are only marked in a Post-mortem.")
+  }
+
+  if marked.any(seat => seat == voter or seat >= @deal.players.size) {
+    fail calls.invalid("Mark only your links to the other players.")
+  }
+
+  @choices.push(Choice { voter, leader, marked: once_each(marked, @deal.players.size) })
+}
+
+// A caller can repeat a mark any number of times, and that mustn't all be saved.
+fn once_each(marked: [Seat], size: Size) -> List<Seat> {
+  claim every seat: Seat { result.has(seat) == (seat < size and marked.has(seat)) }
+
+  network.seats(size).filter(seat => marked.has(seat))
 }
 
 pub fn Game.call_off(edit self) {

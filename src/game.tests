@@ -50,6 +50,17 @@ test "a player names a leader once, after the sixth round" {
   expect played.name_leader(0, 1) fails e and e.message.contains("already named")
 }
 
+test "a report marks none, some or all of the others, and a refusal saves neither part" {
+  var played = Game { ..sample_game(), closed_rounds: 6, kind: :post_mortem }
+  expect played.name_leader(0, 1, [1, each(0, 3)]) fails e and e.message.contains("other players")
+  expect played.name_leader(0, 3, [1]) fails e and e.message.contains("one of the players")
+  expect played.choices.is_empty() and played.report_of(0) is none
+
+  played.name_leader(0, 1, [2, 1, 2, 2])
+  played.name_leader(1, 1, [])
+  expect played.report_of(0) == some([1, 2]) and played.report_of(1) == some([])
+}
+
 test "nobody moves in a game that has been called off" {
   var played = Game { ..sample_game(), status: :called_off }
   expect played.send(1, 0, 1, "hi") fails e and e.message.contains("already over")

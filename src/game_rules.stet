@@ -72,6 +72,14 @@ pub fn moves_name_players(was: Game, now: Game) -> Bool {
     and now.choices.all(choice => was.choices.has(choice) or choice.leader < size)
 }
 
+pub fn marks_are_own_links(was: Game, now: Game) -> Bool {
+  now.choices.all(choice => {
+    was.choices.has(choice) or choice.marked.all(seat => {
+      was.kind == :post_mortem and seat != choice.voter and seat < was.deal.players.size
+    })
+  })
+}
+
 // A deadline is set when its turn opens, and never moves.
 pub fn keeps_to_its_pace(was: Game, now: Game, time: Moment) -> Bool {
   if now.status != :running { return now.deadline is none }

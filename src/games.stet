@@ -1,7 +1,7 @@
 // Restarting a cluster, and playing. As in Raft, each of a cluster's games is a numbered term.
 import calls
 import server/backend { Tx, User }
-import ../share/basics { Choice, min_players, Note, NoteText, Round, Seat }
+import ../share/basics { min_players, Note, NoteText, Round, Seat }
 import ../share/setup { Damage, Kind, Pace }
 import ./access
 import ./cluster { Cluster, max_terms }
@@ -105,16 +105,20 @@ export mutation send(
   db.put_game(id, term, played)
 }
 
-export mutation name_leader(edit db: State, edit tx: Tx, id: Text, term: Int, leader: Seat) {
+export mutation name_leader(edit db: State, edit tx: Tx, id: Text, term: Int, leader: Seat, marked: List<Seat> = []) {
   spec turn = turn_of(old db, old tx, id, term)
-  claim succeeds == (turn is some((was, voter)) and was.may_name(voter, leader))
+  claim succeeds == (turn is some((was, voter)) and was.may_name(voter, leader, marked))
   claim if succeeds and turn is some((_, voter)) {
-    db.saved_game(id, term) is some(now) and now.choices.has(Choice { voter, leader })
+    db.saved_game(id, term) is some(now) and any choice in now.choices {
+      choice.voter == voter
+        and choice.leader == leader
+        and every seat: Seat { choice.marked.has(seat) == marked.has(seat) }
+    }
   }
 
   var (played, seat) = access.seat_in_game(db, tx, id, term)
   check_in_time(played, tx.now)
-  played.name_leader(seat, leader)
+  played.name_leader(seat, leader, marked)
   turns.close_if_ready(edit played, tx.now)
   db.put_game(id, term, played)
 }

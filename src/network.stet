@@ -46,7 +46,7 @@ fn can_hear(has_news: [Bool], broken: [Link], to: Seat) -> Bool {
   false
 }
 
-fn seats(size: Size) -> List<Seat> { List.filled_by(size, seat => seat) }
+pub fn seats(size: Size) -> List<Seat> { List.filled_by(size, seat => seat) }
 
 // Puts the players in a secret ring, and breaks only links that aren't part of it.
 pub fn draw_breaks(size: PlayerCount, damage: Damage) -> List<Link> {

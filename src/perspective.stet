@@ -18,6 +18,7 @@ pub data Perspective {
   inbox: List<Note>,
   outbox: List<Note>,
   choice: Seat?,
+  report: List<Seat>?,
 }
 
 pub fn of(played: Game, seat: Seat) -> Perspective {
@@ -25,6 +26,7 @@ pub fn of(played: Game, seat: Seat) -> Perspective {
 
   claim result.seat == seat and result.freshness == played.deal.players[seat].freshness
   claim result.choice == played.choice_of(seat) and result.deadline == played.deadline
+  claim result.report == played.report_of(seat)
   claim result.kind == played.kind and result.round == played.round()
   claim result.break_count == played.damage.break_count(played.deal.players.size)
   claim result.peers.size == played.deal.players.size and every at, shown in result.peers {
@@ -57,6 +59,7 @@ pub fn of(played: Game, seat: Seat) -> Perspective {
     inbox: played.notes.filter(note => note.to == seat and played.has_arrived(note)),
     outbox: played.notes.filter(note => note.from == seat),
     choice: played.choice_of(seat),
+    report: played.report_of(seat),
   }
 }
 

@@ -1,33 +1,125 @@
 // Post-mortems, played against the server and through the page.
+import tasks
 import test_tabs { css }
-import server/scenarios { becomes_true }
+import server/scenarios { becomes_true, kill, start, wait }
+import ../share/basics { Seat }
+import ../share/setup { Pace }
 import ./clusters { gathered }
-import ./games { Party }
+import ./games { Party, started }
 import ./main { play }
-import ./playing { names }
+import ./playing { names, tab_of }
 
 with scenarios, test_tabs
+
+pub const ann: Seat = 0
+pub const bo: Seat = 1
+pub const cy: Seat = 2
+
+// Ann (40), Bo (87) and Cy (12) play on Degraded. The dead links are Ann to Cy, and Bo to Ann.
+pub fn post_mortem(pace: Pace = :untimed) -> Party {
+  (id, people) = gathered(names)
+
+  // These draw the numbers, then the ring, and then the breaks.
+  for roll in [39, 85, 11, 0, 0, 0, 0, 0] { Random.below.answer_next(roll) }
+  _ = people[ann].send(Server.games.restart(id, :degraded, pace, :post_mortem))
+  Party { id, people }
+}
+
+pub fn report(party: Party, voter: Seat, leader: Seat, marked: List<Seat>) {
+  party.people[voter].send(Server.games.name_leader(party.id, party.term, leader, marked))
+}
 
 test "the host picks the kind, which is an Election unless they say, and everyone sees it" {
   (picked, label) = each((false, "Election"), (true, "Post-mortem"))
   play(() => {
     (id, people) = gathered(names)
-    (host, bo) = (people[0].open_tab("/clusters/{id}"), people[1].open_tab("/clusters/{id}"))
+    (host, guest) = (people[0].open_tab("/clusters/{id}"), people[1].open_tab("/clusters/{id}"))
     expect host.is_checked("Election")
     if picked { host.click("Post-mortem") }
     host.click("Meltdown")
     host.click("2 min")
     host.click("Restart the cluster")
-    for tab in [host, bo] {
+    for tab in [host, guest] {
       expect becomes_true(2s, () => tab.is_visible("Round 1 of 6"))
       expect tab.texts(css("nav .badge")) == [label] and tab.is_visible("3 of 6")
     }
 
     expect Party { id, people }.known_to(1).deadline is not none
     people[0].send(Server.games.call_off(id, 1))
-    expect becomes_true(2s, () => bo.is_visible("Called off"))
-    expect bo.texts(css("nav .badge")) == [label]
-    bo.visit("/clusters/{id}")
-    expect bo.texts(css("tbody td"))[..3] == ["Term 1", label, "Called off"]
+    expect becomes_true(2s, () => guest.is_visible("Called off"))
+    expect guest.texts(css("nav .badge")) == [label]
+    guest.visit("/clusters/{id}")
+    expect guest.texts(css("tbody td"))[..3] == ["Term 1", label, "Called off"]
+  })
+}
+
+// ## Reports
+
+test "a leader and a report are one move, which only its maker sees, even after a restart" {
+  play(() => {
+    party = post_mortem()
+    party.play_rounds()
+    var seen_by_bo = party.known_to(bo)
+    expect report(party, ann, bo, [ann]) fails e and e.kind is :invalid
+    expect party.known_to(ann).choice is none and party.known_to(ann).report is none
+    expect party.known_to(bo) == seen_by_bo
+
+    report(party, ann, bo, [bo, cy])
+    expect report(party, ann, bo, [cy]) fails e and e.message.contains("already named")
+    kill()
+    start([])
+    expect party.known_to(ann).choice == bo and party.known_to(ann).report == some([bo, cy])
+    expect tab_of(party, ann)
+      .has_text(css(".card[role=status]"), "You marked the links to Bo and Cy as dead.")
+    seen_by_bo.peers[ann].has_moved = true
+    expect party.known_to(bo) == seen_by_bo
+  })
+}
+
+test "the report form starts with nothing marked, and sends what's marked at the end" {
+  play(() => {
+    party = post_mortem()
+    party.play_rounds()
+    tab = tab_of(party, bo)
+    expect tab.texts(css(".report label")) == ["To Ann", "To Cy"]
+    expect tab.count(css(".report :checked")) == 0
+    for seat in [cy, ann, cy] { tab.click(css(".report .seat-{seat} input")) }
+    tab.click("Lock it in")
+    expect tab.has_text(css("body"), "Choose a leader first.") and party.known_to(bo).report is none
+
+    wait(1s)
+    tab.click("Cy")
+    tab.click("Lock it in")
+    expect tab.is_visible("You named Cy.") and tab.is_visible("You marked the link to Ann as dead.")
+    expect party.known_to(bo).report == some([ann])
+  })
+}
+
+test "an Election has no report form, and refuses a mark" {
+  play(() => {
+    party = started()
+    party.play_rounds()
+    tab = tab_of(party, ann)
+    expect tab.is_visible("Lock it in") and tab.count(css(".report")) == 0
+    expect report(party, ann, bo, [cy]) fails e
+      and e.message.contains("only marked in a Post-mortem")
+    report(party, ann, bo, [])
+    expect party.known_to(ann).choice == bo and party.known_to(ann).report is none
+  })
+}
+
+test "of two moves that a player sends at once, one is saved whole" {
+  play(() => {
+    party = post_mortem()
+    party.play_rounds()
+    replies = simulate(only: [], () => {
+      tasks.map([bo, cy], seat => {
+        party.people[ann].post_call(Server.games.name_leader(party.id, 1, seat, [seat]))
+      })
+    })
+
+    expect replies.count(reply => reply.status() == 200) == 1
+    saved = if replies[0].status() == 200 { bo } else { cy }
+    expect party.known_to(ann).choice == saved and party.known_to(ann).report == some([saved])
   })
 }

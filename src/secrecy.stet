@@ -11,8 +11,8 @@ import ./perspective
 import ./state { State }
 
 // ## What isn't secret
-// Two games that are alike may differ in anything else: the others' numbers and choices, the
-// breaks, and the text and recipient of each note that the seat didn't write and hasn't received.
+// Two games that are alike may differ in anything else: the others' numbers, choices and
+// reports, the breaks, and the text and recipient of each note that the seat didn't write and hasn't received.
 
 spec fn are_alike_in_public(one: Game, other: Game) -> Bool {
   one.status == :running
@@ -33,6 +33,7 @@ spec fn are_alike_to_seat(one: Game, other: Game, seat: Seat) -> Bool {
   opaque
   one.deal.players.get(seat)?.freshness == other.deal.players.get(seat)?.freshness
     and one.choice_of(seat) == other.choice_of(seat)
+    and one.report_of(seat) == other.report_of(seat)
     and one.notes.filter(note => note.from == seat) == other.notes.filter(note => note.from == seat)
     and received(one, seat) == received(other, seat)
 }
@@ -149,12 +150,13 @@ pub fn name_leader_tells_nothing(
   id: Text,
   term: Int,
   leader: Seat,
+  marked: List<Seat>,
 ) -> ProofOnly<Bool> fails nothing {
   claim if are_twins(old one, old other, old tx.user_id) { result }
 
   proof twins_give_the_same_turn(one, other, tx.user_id, id, term)
-  first = reply(() => games.name_leader(edit one, edit tx, id, term, leader))
-  second = reply(() => games.name_leader(edit other, edit tx, id, term, leader))
+  first = reply(() => games.name_leader(edit one, edit tx, id, term, leader, marked))
+  second = reply(() => games.name_leader(edit other, edit tx, id, term, leader, marked))
   proof_only(identical(first, second))
 }
 
@@ -222,6 +224,7 @@ proof fn twins_give_the_same_turn(one: State, other: State, user_id: Str, id: Te
 
 spec fn are_at_the_same_turn(one: Game, other: Game, user_id: Str) -> Bool {
   one.status == other.status
+    and one.kind == other.kind
     and one.deadline == other.deadline
     and one.closed_rounds == other.closed_rounds
     and one.deal.players.size == other.deal.players.size

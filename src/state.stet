@@ -256,6 +256,10 @@ pub State is saved_state.Stored {
     kept_named = tx.keeps_rule("only a player is written to, or named as the leader", named)
     proved require kept_named
 
+    marks = all_game_edits(before, after, game_rules.marks_are_own_links)
+    kept_marks = tx.keeps_rule("a mark is for a link to another player, in a Post-mortem", marks)
+    proved require kept_marks
+
     waits = all_game_edits(before, after, (was, now) => {
       game_rules.turn_waits_for_everyone(was, now, tx.now)
     })

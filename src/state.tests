@@ -283,6 +283,21 @@ test "only a player is written to, or named as the leader" {
   expect rule_against("ann", at_the_vote(), it => it.choices.push(choice)) == rule
 }
 
+test "a mark is for a link to another player, in a Post-mortem" {
+  rule = "a mark is for a link to another player, in a Post-mortem"
+  (voting, report) =
+    (Game { ..at_the_vote(), kind: :post_mortem }, Choice { ..anns_choice(), marked: [1, 2] })
+  expect rule_against("ann", voting, it => it.choices.push(report)) is none
+  expect rule_against("ann", at_the_vote(), it => it.choices.push(report)) == rule
+  wrong = Choice { ..report, marked: [1, each(0, 3)] }
+  expect rule_against("ann", voting, it => it.choices.push(wrong)) == rule
+  expect rule_against(
+    "ann",
+    Game { ..voting, choices: [report] },
+    it => it.choices[0].marked.clear(),
+  ) == "a deal, a setting, a move and a finished game never change"
+}
+
 test "a turn waits for everyone, until its time is up" {
   rule = "a turn waits for everyone, until its time is up"
   expect rule_against("ann", after_anns_note(), it => it.close_turn(Moment.epoch())) == rule

@@ -75,6 +75,7 @@ spec fn only_bots_moved(was: Game, now: Game) -> Bool {
     and game_rules.moves_are_in_turn(was, now)
     and game_rules.repeats_no_move(was, now)
     and game_rules.moves_name_players(was, now)
+    and game_rules.marks_are_own_links(was, now)
 }
 
 spec fn is_bot(played: Game, seat: Seat) -> Bool {

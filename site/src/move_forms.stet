@@ -65,21 +65,40 @@ pub view NoteForm(
   </form>
 }
 
-pub view LeaderForm(id: Text, term: Int, peers: List<Peer>, edit picked: Seat?) {
+pub view LeaderForm(id: Text, term: Int, known: Perspective, edit picked: Seat?) {
+  var marked: List<Seat> = []
+
   action name_leader() {
     skip if running
 
     leader = @picked else fail calls.invalid("Choose a leader first.")
-    await Server.games.name_leader(id, term, leader)
+    await Server.games.name_leader(id, term, leader, @marked)
   }
 
   <form class="card move" on.submit={name_leader()}>
-    <SeatPicker legend="Name the leader" peers={peers} picked={edit @picked}/>
+    <SeatPicker legend="Name the leader" peers={known.peers} picked={edit @picked}/>
+    if known.kind is :post_mortem { <ReportFields known={known} marked={edit @marked}/> }
     <div class="row">
       <small class="muted">"You win only if everyone names the same one."</small>
       <button class="primary end"><Icon name={icons.crown}/>"Lock it in"</button>
     </div>
   </form>
+}
+
+view ReportFields(known: Perspective, edit marked: List<Seat>) {
+  <fieldset class="choices report">
+    <legend>"Mark each of your links that you think is dead"</legend>
+    for seat, peer in known.peers if seat != known.seat key seat {
+      <label class="seat-{seat}">
+        <input
+          type="checkbox"
+          checked={@marked.has(seat)}
+          on.change={if checked { @marked.push(seat) } else { @marked.retain(it => it != seat) }}
+        />
+        "To {peer.name}"
+      </label>
+    }
+  </fieldset>
 }
 
 view SeatPicker(legend: Str, peers: List<Peer>, except: Seat? = none, edit picked: Seat?) {

@@ -39,6 +39,20 @@ pub view NoteCard(note: Note, names: List<Text>, remark: Str = "", ...li) {
   </li>
 }
 
+// What a report says, to follow the name of whoever made it.
+pub view Marks(marked: List<Seat>, names: List<Text>) {
+  if marked.is_empty() {
+    "marked no link"
+  } else {
+    if marked.size == 1 { "marked the link to " } else { "marked the links to " }
+    for i, seat in marked key seat {
+      if i > 0 { if i == marked.size - 1 { " and " } else { ", " } }
+      <PlayerName seat={seat} names={names}/>
+    }
+  }
+  " as dead"
+}
+
 // Without the bdi, two names that are written right to left would swap places.
 pub view PlayerName(seat: Seat, names: List<Text>) {
   <strong class="player-name seat-{seat}"><bdi>{names[seat]}</bdi></strong>

@@ -4,7 +4,7 @@ import ../../share/hearsay
 import ../../src/perspective { Perspective }
 import ./countdown { Countdown }
 import ./move_forms { LeaderForm, NoteForm }
-import ./note_log { NoteLog }
+import ./note_log { Marks, NoteLog }
 import ./own_map { OwnMap }
 
 pub view Play(id: Text, term: Int, known: Perspective) {
@@ -47,7 +47,7 @@ pub view Play(id: Text, term: Int, known: Perspective) {
           picked={edit @recipient}
         />
       } else {
-        <LeaderForm id={id} term={term} peers={known.peers} picked={edit @leader}/>
+        <LeaderForm id={id} term={term} known={known} picked={edit @leader}/>
       }
       <NoteLog known={known} names={@names}/>
     </div>
@@ -75,6 +75,9 @@ view Waiting(known: Perspective) {
   <div class="card stack" role="status">
     if known.choice is some(leader) {
       <h2>"You named {known.peers[leader].name}."</h2>
+      if known.report is some(marked) {
+        <p>"You " <Marks marked={marked} names={known.peers.map(peer => peer.name)}/> "."</p>
+      }
     } else {
       <h2>"Your note is on its way. Or is it?"</h2>
     }
