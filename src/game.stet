@@ -188,6 +188,16 @@ pub fn Game.outcome(self) -> Outcome? {
   }
 }
 
+// A game would end the same way whatever its reports said, and as an Election too.
+pub proof fn reports_change_no_outcome(played: Game, kind: Kind, choices: List<Choice>) {
+  require choices.size == played.choices.size
+  require every at, choice in played.choices {
+    choices[at].voter == choice.voter and choices[at].leader == choice.leader
+  }
+
+  claim Game { ..played, kind, choices }.outcome() == played.outcome()
+}
+
 spec fn Game.all_agree(self) -> Bool {
   every seat in 0..@deal.players.size {
     any choice in @choices { choice.voter == seat }

@@ -63,8 +63,9 @@ pub fn draw_breaks(size: PlayerCount, damage: Damage) -> List<Link> {
   broken
 }
 
-fn all_links(size: Size) -> List<Link> {
+pub fn all_links(size: Size) -> List<Link> {
   claim are_different_links(size, result)
+  claim every link: Link { result.has(link) == (link.from < size and link.to < size and link.from != link.to) }
 
   var found = List<Link>()
   for from in 0..size {

@@ -1,6 +1,6 @@
 // Post-mortems, played against the server and through the page.
 import tasks
-import test_tabs { css }
+import test_tabs { BrowserTab, css }
 import server/scenarios { becomes_true, kill, start, wait }
 import ../share/basics { Seat }
 import ../share/setup { Pace }
@@ -121,5 +121,83 @@ test "of two moves that a player sends at once, one is saved whole" {
     expect replies.count(reply => reply.status() == 200) == 1
     saved = if replies[0].status() == 200 { bo } else { cy }
     expect party.known_to(ann).choice == saved and party.known_to(ann).report == some([saved])
+  })
+}
+
+// ## The score
+
+// Plays the six rounds and has each player in turn name a leader and report. Opens Bo's screen.
+fn ended(party: Party, leaders: [Seat], reports: [List<Seat>]) -> BrowserTab {
+  party.play_rounds()
+  for voter, leader in leaders { report(party, voter, leader, reports[voter]) }
+  tab_of(party, bo)
+}
+
+const true_reports: List<List<Seat>> = [[cy], [ann], []]
+
+test "every link right is a Full recovery only in a perfect election" {
+  (leaders, outcome, cheer) = each(
+    ([bo, bo, bo], "Perfect election", "Full recovery! "),
+    ([ann, ann, ann], "Stale leader", ""),
+    ([bo, bo, ann], "Split brain", ""),
+  )
+  play(() => {
+    tab = ended(post_mortem(), leaders, true_reports)
+    expect tab.texts(css("h1")) == [outcome]
+    expect tab.texts(css(".score")) == ["{cheer}You got 6 of 6 links right."]
+    tab.click("Reports")
+    expect tab.texts(css(".step li")) == [
+      "Ann marked the link to Cy as dead",
+      "Bo marked the link to Ann as dead",
+      "Cy marked no link as dead",
+    ]
+  })
+}
+
+test "the replay shows which links were missed, and which were false alarms" {
+  play(() => {
+    tab = ended(post_mortem(), [bo, bo, bo], [[bo], [ann, cy], []])
+    expect tab.texts(css("h1")) == ["Perfect election"]
+    expect tab.texts(css(".score")) == ["You got 3 of 6 links right."]
+    tab.click("Reports")
+    expect tab.texts(css(".step h2")) == ["The reports: 3 of 6 links right"]
+    expect tab.texts(css(".step li")) == [
+      "Ann marked the link to Bo as dead Missed: Ann → Cy False alarm: Ann → Bo",
+      "Bo marked the links to Ann and Cy as dead False alarm: Bo → Cy",
+      "Cy marked no link as dead",
+    ]
+  })
+}
+
+test "a player who misses the vote gets no link right" {
+  play(() => {
+    tab = ended(post_mortem(pace: :brisk), [bo, bo], true_reports)
+    expect tab.count(css(".score")) == 0
+    expect becomes_true(50s, () => tab.texts(css("h1")) == ["Split brain"])
+    expect tab.texts(css(".score")) == ["You got 4 of 6 links right."]
+    wait(1s)
+    tab.click("Reports")
+    expect tab.texts(css(".step li"))[cy] == "Cy made no report" and tab.count(css(".mistake")) == 0
+  })
+}
+
+test "a game that's called off at its vote shows no report and has no score" {
+  play(() => {
+    party = post_mortem(pace: :brisk)
+    tab = ended(party, [bo, bo], true_reports)
+    party.people[ann].send(Server.games.call_off(party.id, 1))
+    :over(shown) = party.board_of(cy) else panic("it was called off")
+    expect shown.score is none and shown.players.all(player => player.report is none)
+    expect becomes_true(2s, () => tab.is_visible("Called off"))
+    expect tab.count(css(".score")) == 0 and not tab.is_visible("Reports")
+  })
+}
+
+test "an Election's replay has no reports and no score" {
+  play(() => {
+    tab = ended(started(), [bo, bo, bo], [[], [], []])
+    expect tab.is_visible("Vote")
+      and not tab.is_visible("Reports")
+      and tab.count(css(".score")) == 0
   })
 }

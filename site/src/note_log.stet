@@ -1,5 +1,5 @@
 // The notes that a player has sent and received, and how any note is drawn.
-import ../../share/basics { Note, round_count, Seat }
+import ../../share/basics { Link, Note, round_count, Seat }
 import ../../src/perspective { Perspective }
 
 // The newest round comes first.
@@ -29,14 +29,16 @@ pub view NoteLog(known: Perspective, names: List<Text>) {
 
 pub view NoteCard(note: Note, names: List<Text>, remark: Str = "", ...li) {
   <li class="note seat-{note.from}" ...>
-    <p class="route">
-      <PlayerName seat={note.from} names={names}/>
-      " → "
-      <PlayerName seat={note.to} names={names}/>
-    </p>
+    <p class="route"><Route link={note.link()} names={names}/></p>
     if not remark.is_empty() { <p class="remark">{remark}</p> }
     <p class="words">{note.text}</p>
   </li>
+}
+
+pub view Route(link: Link, names: List<Text>) {
+  <PlayerName seat={link.from} names={names}/>
+  " → "
+  <PlayerName seat={link.to} names={names}/>
 }
 
 // What a report says, to follow the name of whoever made it.

@@ -2,3 +2,5 @@
 .controls > button { min-width: 10.5rem }
 .controls :global([role=tablist]) { flex: 1 1 20rem; gap: 0 }
 .controls :global([role=tab]) { flex: 1 1 auto; justify-content: center; padding-inline: .25rem; font-family: var(--font-heading) }
+.report { grid-template-columns: 1fr }
+.mistake { font-size: .9rem }

@@ -1,13 +1,14 @@
-// Steps through a game that's over: its breaks, each round's notes, and then the vote.
+// Steps through a game that's over: its breaks, each round's notes, the vote and any reports.
 import icons { Icon }
 import widgets/tabs
 import ../../share/basics { Link, Seat }
 import ../../share/hearsay
 import ../../src/replay { Replay, TracedNote }
+import ../../src/score { Score }
 import ./network_map { NetworkMap, Node, Wire, WireKind }
-import ./note_log { NoteCard, PlayerName }
+import ./note_log { Marks, NoteCard, PlayerName, Route }
 
-type Step = breaks | round(Size) | vote
+type Step = breaks | round(Size) | vote | reports
 
 const time_per_step = 4s
 
@@ -15,6 +16,7 @@ fn steps_of(shown: Replay) -> List<Step> {
   var steps: List<Step> = [:breaks]
   for round in 1..=shown.closed_rounds { steps.push(:round(round)) }
   if shown.outcome is not :called_off { steps.push(:vote) }
+  if shown.score is not none { steps.push(:reports) }
   steps
 }
 
@@ -59,6 +61,7 @@ pub view ReplayPlayer(shown: Replay) {
           :breaks => "Breaks"
           :round(round) => "R{round}"
           :vote => "Vote"
+          :reports => "Reports"
         }
       }
     </tabs.Tabs>
@@ -70,6 +73,7 @@ pub view ReplayPlayer(shown: Replay) {
         :breaks => <Breaks shown={shown}/>
         :round(round) => <RoundNotes shown={shown} round={round}/>
         :vote => <Votes shown={shown}/>
+        :reports => if shown.score is some(score) { <Reports shown={shown} score={score}/> }
       }
     </div>
   </tabs.Panel>
@@ -111,7 +115,7 @@ fn has_the_news(shown: Replay, seat: Seat, step: Step) -> Bool {
   rounds = match step {
     :breaks => 0
     :round(round) => round
-    :vote => shown.closed_rounds
+    :vote | :reports => shown.closed_rounds
   }
 
   news = hearsay.Rumor { seat: shown.freshest, freshness: shown.players[shown.freshest].freshness }
@@ -178,6 +182,33 @@ view Votes(shown: Replay) {
             "nobody"
           }
         </p>
+      </li>
+    }
+  </ul>
+}
+
+view Reports(shown: Replay, score: Score) {
+  live names = names_in(shown)
+
+  <h2>"The reports: {score.right} of {score.links} links right"</h2>
+  <ul class="notes">
+    for seat, player in shown.players key seat {
+      <li class="note report">
+        <p>
+          <PlayerName seat={seat} names={@names}/>
+          " "
+          if player.report is some(marked) {
+            <Marks marked={marked} names={@names}/>
+          } else {
+            "made no report"
+          }
+        </p>
+        for link in score.missed if link.from == seat key link.to {
+          <p class="mistake"><span class="status danger">"Missed:"</span>" "<Route link={link} names={@names}/></p>
+        }
+        for link in score.false_alarms if link.from == seat key link.to {
+          <p class="mistake"><span class="status warning">"False alarm:"</span>" "<Route link={link} names={@names}/></p>
+        }
       </li>
     }
   </ul>

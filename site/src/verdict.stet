@@ -19,6 +19,12 @@ pub view Verdict(shown: Replay, children: view()) {
     <div role="status">
       <h1 class={tone(shown.outcome)}>{shown.outcome.label}</h1>
       <p>{explanation(shown)}</p>
+      if shown.score is some(score) {
+        <p class="score">
+          if score.is_full_recovery { <strong class="success">"Full recovery! "</strong> }
+          "You got {score.right} of {score.links} links right."
+        </p>
+      }
     </div>
     children()
   </div>
