@@ -6,17 +6,22 @@ import ../share/setup { Kind }
 import ./access
 import ./game { Game }
 import ./replay
+import ./score
 import ./state { State }
 
 // This keeps the query's work from growing with a cluster's age.
 const games_listed = 100
 
+// `score` is how many of the `links` were reported rightly, in a game that has a score.
 pub data PastGame {
   term: Int,
   kind: Kind,
   outcome: Outcome,
+  score: Int?,
+  is_full_recovery: Bool,
   leader: Text,
   players: Int,
+  links: Int,
   dead_links: Int,
   started: Moment,
 }
@@ -65,8 +70,11 @@ fn summary(term: Int, played: Game) -> PastGame {
     term,
     kind: shown.kind,
     outcome: shown.outcome,
+    score: shown.score?.right,
+    is_full_recovery: shown.score?.is_full_recovery == true,
     leader: if shown.leader is some(seat) { shown.players[seat].name } else { "Nobody" },
     players: shown.players.size,
+    links: setup.link_count(played.deal.players.size),
     dead_links: shown.broken.size,
     started: played.started,
   }
@@ -78,7 +86,10 @@ spec fn describes(listed: PastGame, played: Game) -> Bool {
   players = played.deal.players
   listed.outcome == played.outcome()
     and listed.kind == played.kind
+    and listed.score == score.of(played)?.right
+    and listed.is_full_recovery == (score.of(played)?.is_full_recovery == true)
     and listed.players == players.size
+    and listed.links == players.size * (players.size - 1)
     and listed.dead_links == played.deal.broken.size
     and listed.started == played.started
     and if listed.outcome.is_win {

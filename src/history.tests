@@ -1,5 +1,10 @@
+import calls
 import test_tabs { css }
+import server/saved_state
 import server/scenarios
+import ../share/basics { Choice }
+import ./cluster { Cluster, Member }
+import ./game { sample_game }
 import ./games { Party, started }
 import ./main { play }
 
@@ -29,7 +34,7 @@ test "the record lists finished games, newest first, and counts the wins" {
     }
 
     tab = party.people[1].open_tab("/clusters/{party.id}")
-    expect tab.texts(css(".stats dd")) == ["4 of 6", "1", "2"]
+    expect tab.texts(css(".stats dd")) == ["4 of 6", "1", "0", "2"]
     expect tab.texts(css("tbody tr")) == [
       "Term 6 Election Stale leader {leaders[5]} now 3 3",
       "Term 5 Election Stale leader {leaders[4]} now 3 3",
@@ -56,4 +61,29 @@ test "the record has the latest 100 games" {
     past = party.people[0].send(Server.history.recent(party.id))
     expect past.size == 100 and past[0].term == 101 and past[99].term == 2
   })
+}
+
+test "a game that an earlier release saved at its vote goes on as an Election, with no score" {
+  // These give no kind and no marks, so they have the defaults that older rows are read with.
+  choices = [0, 1, 2].map(voter => Choice { voter, leader: 1 })
+  voting = Game { ..sample_game(), closed_rounds: 6, choices: choices[1..] }
+  members = voting.deal.players.map(it => Member { name: it.name, user_id: it.user_id })
+  var db = State {}, tx = saved_state.fake_tx("ann", Moment.epoch())
+  db.clusters.insert("old", Cluster {
+    name: "Lunch",
+    code: "CODE",
+    host_id: "ann",
+    members,
+    latest_term: 2,
+  })
+
+  db.add_game("old", 1, Game { ..voting, status: :decided, choices })
+  db.add_game("old", 2, voting)
+
+  expect games.name_leader(edit db, edit tx, "old", 2, 0, [1]) fails calls.CallError(e)
+    and e.message.contains("only marked in a Post-mortem")
+  games.name_leader(edit db, edit tx, "old", 2, 0)
+  past = recent(backend.fake_user("ann"), db, "old")
+  expect past.map(played => played.outcome) == [:split, :perfect]
+  expect past.all(it => it.kind is :election and it.score is none and not it.is_full_recovery)
 }

@@ -135,21 +135,38 @@ fn ended(party: Party, leaders: [Seat], reports: [List<Seat>]) -> BrowserTab {
 
 const true_reports: List<List<Seat>> = [[cy], [ann], []]
 
+// Goes to the lobby. Returns the game's kind, outcome and score, and then the record's counts.
+fn record_in(tab: BrowserTab) -> List<Text> {
+  tab.click("← Game night")
+  tab.texts(css("tbody td"))[1..4] + tab.texts(css(".stats > div"))[..3]
+}
+
 test "every link right is a Full recovery only in a perfect election" {
-  (leaders, outcome, cheer) = each(
-    ([bo, bo, bo], "Perfect election", "Full recovery! "),
-    ([ann, ann, ann], "Stale leader", ""),
-    ([bo, bo, ann], "Split brain", ""),
+  (leaders, outcome, wins, recoveries) = each(
+    ([bo, bo, bo], "Perfect election", 1, 1),
+    ([ann, ann, ann], "Stale leader", 1, 0),
+    ([bo, bo, ann], "Split brain", 0, 0),
   )
   play(() => {
     tab = ended(post_mortem(), leaders, true_reports)
     expect tab.texts(css("h1")) == [outcome]
+    cheer = if recoveries == 1 { "Full recovery! " } else { "" }
     expect tab.texts(css(".score")) == ["{cheer}You got 6 of 6 links right."]
     tab.click("Reports")
     expect tab.texts(css(".step li")) == [
       "Ann marked the link to Cy as dead",
       "Bo marked the link to Ann as dead",
       "Cy marked no link as dead",
+    ]
+
+    score = if recoveries == 1 { "Full recovery 6 of 6" } else { "6 of 6" }
+    expect record_in(tab) == [
+      "Post-mortem",
+      outcome,
+      score,
+      "Won {wins} of 1",
+      "Perfect {recoveries}",
+      "Full recoveries {recoveries}",
     ]
   })
 }
@@ -166,6 +183,9 @@ test "the replay shows which links were missed, and which were false alarms" {
       "Bo marked the links to Ann and Cy as dead False alarm: Bo → Cy",
       "Cy marked no link as dead",
     ]
+    expect record_in(tab) == [
+      "Post-mortem", "Perfect election", "3 of 6", "Won 1 of 1", "Perfect 1", "Full recoveries 0",
+    ]
   })
 }
 
@@ -178,6 +198,7 @@ test "a player who misses the vote gets no link right" {
     wait(1s)
     tab.click("Reports")
     expect tab.texts(css(".step li"))[cy] == "Cy made no report" and tab.count(css(".mistake")) == 0
+    expect record_in(tab)[..4] == ["Post-mortem", "Split brain", "4 of 6", "Won 0 of 1"]
   })
 }
 
@@ -190,6 +211,8 @@ test "a game that's called off at its vote shows no report and has no score" {
     expect shown.score is none and shown.players.all(player => player.report is none)
     expect becomes_true(2s, () => tab.is_visible("Called off"))
     expect tab.count(css(".score")) == 0 and not tab.is_visible("Reports")
+    wait(1s)
+    expect record_in(tab)[..3] == ["Post-mortem", "Called off", ""]
   })
 }
 

@@ -16,6 +16,7 @@ pub view Record(id: Text, past: List<PastGame>) {
       <dl class="stats">
         <div><dt>"Won"</dt><dd>"{@wins} of {past.size}"</dd></div>
         <div><dt>"Perfect"</dt><dd>"{past.count(played => played.outcome is :perfect)}"</dd></div>
+        <div><dt>"Full recoveries"</dt><dd>"{past.count(played => played.is_full_recovery)}"</dd></div>
         <div><dt>"Streak"</dt><dd>"{@streak}"</dd></div>
       </dl>
       <PastGames id={id} past={past}/>
@@ -28,6 +29,7 @@ view PastGames(id: Text, past: List<PastGame>) {
     data_table.column("replay", "Replay", has_data: false),
     data_table.column("kind", "Game"),
     data_table.column("outcome", "Outcome"),
+    data_table.column("score", "Score"),
     data_table.column("leader", "Leader"),
     data_table.column("started", "Played"),
     data_table.column("players", "Players", cell_class: "wide-only"),
@@ -45,6 +47,10 @@ view PastGames(id: Text, past: List<PastGame>) {
         "outcome" => <span class="status {verdict.tone(played.outcome)}">
           {played.outcome.label}
         </span>
+        "score" => if played.score is some(right) {
+          if played.is_full_recovery { <span class="badge success">"Full recovery"</span> " " }
+          "{right} of {played.links}"
+        }
         "started" => <RelativeTime at={played.started} is_past={true}/>
         else => "{@table.cell_text(played, field)}"
       }
