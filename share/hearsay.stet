@@ -1,45 +1,86 @@
-// Picks the freshness numbers out of notes, which are free text. Bots rely on this, and the page
-// uses it to jot down what a player has been told.
+// Picks the freshness numbers and the links out of notes, which are free text. Bots rely on this,
+// and the page uses it to jot down what a player has been told. It's never given the deal, so it
+// reads what's false just as it reads what's true.
 import unicode
-import ./basics { Freshness, Note, Seat }
+import ./basics { Freshness, Link, Note, Seat }
 import ./names
+import ./setup { Kind }
 
 pub data Rumor { seat: Seat, freshness: Freshness }
 
-// A number belongs to the last player who was named before it, or else to the note's sender.
-// `players` has everyone's name, by seat.
-pub fn rumors_in(note: Note, players: [Text]) -> List<Rumor> {
-  var rumors = List<Rumor>(), subject = note.from, previous = ""
-  for word in words_of(note.text) {
-    if names.words_for_oneself.has(word) {
-      subject = note.from
-    } else if players.find_where(name => names.key(name) == word) is some(seat) {
-      subject = seat
-    } else if previous != "round" and read_freshness(word) is some(freshness) {
-      rumors.push(Rumor { seat: subject, freshness })
+// What a note says. Each of the `links` is said to work.
+pub data Reading { rumors: List<Rumor>, links: List<Link> }
+
+// A number belongs to the last player who was named before it, outside a link, or else to the
+// sender. `players` has everyone's name, by seat.
+pub fn reading_of(text: Str, sender: Seat, players: [Text], kind: Kind) -> Reading {
+  words = words_of(text)
+  named = words.map(word => seat_named(word.key, sender, players))
+  var reading = Reading { rumors: [], links: [] }, subject = sender, previous = ""
+  for at, word in words {
+    if kind is :post_mortem and link_ending_at(at, words, named) is some(link) {
+      if not reading.links.has(link) { reading.links.push(link) }
+    } else if named[at] is some(seat) {
+      starts_link = kind is :post_mortem and link_ending_at(at + 1, words, named) is not none
+      if not starts_link { subject = seat }
+    } else if previous != "round" and read_freshness(word.key) is some(freshness) {
+      reading.rumors.push(Rumor { seat: subject, freshness })
     }
 
-    previous = word
+    previous = word.key
   }
 
-  rumors
+  reading
+}
+
+pub fn rumors_in(note: Note, players: [Text], kind: Kind) -> List<Rumor> {
+  reading_of(note.text, note.from, players, kind).rumors
 }
 
 // The highest number that the notes give to each player, by seat.
-pub fn numbers_in(notes: [Note], players: [Text]) -> List<Freshness?> {
-  rumors = notes.flat_map(note => rumors_in(note, players))
-  List.filled_by(players.size, seat => {
+pub fn numbers_in(notes: [Note], players: [Text], kind: Kind) -> List<Freshness?> {
+  highest(notes.flat_map(note => rumors_in(note, players, kind)), players.size)
+}
+
+pub fn highest(rumors: [Rumor], size: Size) -> List<Freshness?> {
+  List.filled_by(size, seat => {
     rumors.filter(rumor => rumor.seat == seat).map(rumor => rumor.freshness).max()
   })
 }
 
+fn seat_named(word: Str, sender: Seat, players: [Text]) -> Seat? {
+  if names.words_for_oneself.has(word) { return sender }
+  players.find_where(name => names.key(name) == word)
+}
+
+// `named` has the player that each word names, if any.
+fn link_ending_at(at: Size, words: [Word], named: [Seat?]) -> Link? {
+  if at == 0 or not (try words.get(at)).follows_arrow { return none }
+  (from, to) = (try named[at - 1], try named[at])
+  if from == to { none } else { Link { from, to } }
+}
+
 fn read_freshness(word: Str) -> Freshness? { Freshness.of(try word.to_int()) }
 
-fn words_of(text: Str) -> List<Text> {
-  var spaced = ""
-  for character in text.chars {
-    spaced.push_char(if unicode.is_word_char(character) { character } else { ' ' })
+// A word follows an arrow if there's just one ">" before it, with any spaces.
+data Word { key: Text, follows_arrow: Bool }
+
+fn words_of(text: Str) -> List<Word> {
+  var words = List<Word>(), gap = "", word = ""
+  padded = "{text} "  // so that the last word ends as the others do
+  for character in padded.chars {
+    if unicode.is_word_char(character) {
+      word.push_char(character)
+      continue
+    }
+
+    if not word.is_empty() {
+      words.push(Word { key: names.key(word), follows_arrow: unicode.trim(gap) == ">" })
+      (gap, word) = ("", "")
+    }
+
+    gap.push_char(character)
   }
 
-  spaced.words().list().map(word => names.key(word))
+  words
 }

@@ -5,7 +5,9 @@ const players: List<Text> = ["Ann", "Zoë", "R2D2"]
 fn from_ann(text: NoteText) -> Note { Note { round: 1, from: 0, to: 1, text } }
 
 fn gist(text: NoteText) -> Text {
-  rumors_in(from_ann(text), players).map(it => "{players[it.seat]} {it.freshness}").join(", ")
+  rumors_in(from_ann(text), players, :election)
+    .map(it => "{players[it.seat]} {it.freshness}")
+    .join(", ")
 }
 
 expect gist("42") == "Ann 42"
@@ -16,7 +18,7 @@ expect gist("got your round 2 note") == ""
 expect gist("0 or 100 or 99999999999999999999999") == ""
 
 test "of two numbers for one player, the higher is kept" {
-  heard = numbers_in([from_ann("Zoë 87"), from_ann("Zoë 78, me 5")], players)
+  heard = numbers_in([from_ann("Zoë 87"), from_ann("Zoë 78, me 5")], players, :election)
   expect heard[0] == 5 and heard[1] == 87 and heard[2] is none
 }
 
@@ -24,6 +26,62 @@ test "a name is the same whether its accent is typed with its letter or after it
   expect gist("Zoe\u{308} 87") == "Zoë 87"
 }
 
-test "any note can be read" (text: NoteText) {
-  expect rumors_in(from_ann(text), players).all(rumor => rumor.seat < players.size)
+test "any note can be read" (text: NoteText, kind: Kind) {
+  expect rumors_in(from_ann(text), players, kind).all(rumor => rumor.seat < players.size)
+}
+
+// ## Links
+
+const trio: List<Text> = ["Ann", "Bo", "Cy"]
+
+fn from_cy(text: Str, kind: Kind) -> Text {
+  reading = reading_of(text, 2, trio, kind)
+  numbers = reading.rumors.map(it => "{trio[it.seat]} {it.freshness}")
+  (numbers + reading.links.map(it => "{trio[it.from]}>{trio[it.to]}")).join(", ")
+}
+
+test from_cy {
+  "bo 87, Ann > Bo>Cy", :post_mortem    => "Bo 87, Ann>Bo, Bo>Cy"
+  "Ann>Bo 12", :post_mortem             => "Cy 12, Ann>Bo"
+  "Ann>Bo 12", :election                => "Bo 12"
+  "87 is Bo's", :post_mortem            => "Cy 87"
+  "87 is Bo's", :election               => "Cy 87"
+  "Bo Ann>Cy 87", :post_mortem          => "Bo 87, Ann>Cy"
+  "ANN\u{a0}>  bo>ann>bo", :post_mortem => "Ann>Bo, Bo>Ann"
+  "Bo>me, I>Ann", :post_mortem          => "Bo>Cy, Cy>Ann"
+  "Ann>Ann 40", :post_mortem            => "Ann 40"
+  "Ann>Zed 40", :post_mortem            => "Ann 40"
+  "Ann>Ann>Bo 40", :post_mortem         => "Ann 40, Ann>Bo"
+  "Ann 40>Bo 87", :post_mortem          => "Ann 40, Bo 87"
+}
+
+expect from_cy(
+  each("Ann>Ann", "Ann>Zed", "Ann>Zed>Bo", "Cy>me", "Ann>Bo87", "Ann>Bö"),
+  :post_mortem,
+) == ""
+
+expect from_cy(each("Ann>>Bo", "Ann->Bo", "Ann,>Bo", "Ann<Bo", ">Ann Bo>", ""), :post_mortem) == ""
+
+type Place = Seat where it < 3
+type Phrase = number(Place, Freshness) | link(Place, Place)
+
+test "any run of the form's phrases is read back as it was meant" (phrases: List<Phrase>) {
+  var parts = List<Text>(), meant = Reading { rumors: [], links: [] }
+  for phrase in phrases {
+    match phrase {
+      :number(seat, freshness) => {
+        parts.push("{players[seat]} {freshness}")
+        meant.rumors.push(Rumor { seat, freshness })
+      }
+      :link(from, to) => {
+        parts.push("{players[from]}>{players[to]}")
+        link = Link { from, to }
+        if from != to and not meant.links.has(link) { meant.links.push(link) }
+      }
+    }
+  }
+
+  text = parts.join(each(" ", ", "))
+  expect reading_of(text, 0, players, :post_mortem) == meant
+  expect reading_of(text, 0, players, :election) == Reading { ..meant, links: [] }
 }

@@ -72,7 +72,7 @@ test "a note means a player by just the spellings that nobody else can join with
     var players = copy names.bot_names
     for spelling in alike {
       note = Note { round: 1, from: 0, to: 1, text: NoteText.of("{spelling} 87") else never }
-      means_someone = hearsay.rumors_in(note, players)[0].seat != note.from
+      means_someone = hearsay.rumors_in(note, players, :election)[0].seat != note.from
       joining = Server.account.join(PlayerName.of(spelling) else never, "a-password")
       expect anonymous().post_call(joining).status() == if means_someone { 400 } else { 200 }
       if not means_someone { players.push(spelling) }

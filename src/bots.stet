@@ -38,13 +38,13 @@ fn times_told(known: Perspective, seat: Seat, news: Rumor) -> Int {
 }
 
 fn tells(known: Perspective, note: Note, news: Rumor) -> Bool {
-  hearsay.rumors_in(note, names_of(known)).has(news)
+  hearsay.rumors_in(note, names_of(known), known.kind).has(news)
 }
 
 // Two players can only tie if a note was wrong. Every bot then picks the same one.
 fn freshest(known: Perspective) -> Rumor {
   own = Rumor { seat: known.seat, freshness: known.freshness }
-  var rumors = known.inbox.flat_map(note => hearsay.rumors_in(note, names_of(known)))
+  var rumors = known.inbox.flat_map(note => hearsay.rumors_in(note, names_of(known), known.kind))
   rumors.retain(rumor => rumor.seat != known.seat)
   rumors.push(own)
   rumors.max_by(rumor => (rumor.freshness, rumor.seat)) else never

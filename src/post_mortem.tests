@@ -224,3 +224,39 @@ test "an Election's replay has no reports and no score" {
       and tab.count(css(".score")) == 0
   })
 }
+
+// ## Links in notes
+
+test "a player is shown what will be read from their note, as they type it" {
+  is_post_mortem = each(true, false)
+  play(() => {
+    tab = tab_of(if is_post_mortem { post_mortem() } else { started() }, cy)
+    expect tab.count(css(".preview li")) == 0
+    for (typed, in_post_mortem, in_election) in [
+      ("bo 87, Ann > Bo>Cy", "Bo 87; Ann → Bo; Bo → Cy", "Bo 87"),
+      ("Ann>Bo 12", "Cy 12; Ann → Bo", "Bo 12"),
+      ("Ann>Ann", "no number or link", "no number"),
+      ("Ann>Zed", "no number or link", "no number"),
+      ("87 is Bo's", "Cy 87", "Cy 87"),
+      ("Bo 78, no Bo 87, me 12", "Bo 87; Cy 12", "Bo 87; Cy 12"),
+    ] {
+      tab.type("Your note", typed)
+      expect tab.texts(css(".preview li")).join("; ")
+        == if is_post_mortem { in_post_mortem } else { in_election }
+    }
+  })
+}
+
+test "the map and the replay pass over a link's names, as the preview does" {
+  play(() => {
+    party = post_mortem()
+    party.write(1, bo, cy, "Ann>Cy 87")
+    for from in [ann, cy] { party.write(1, from, bo, "hello") }
+    tab = tab_of(party, cy)
+    expect tab.texts(css(".node")) == ["Ann ?", "Bo 87", "Cy 12"]
+    party.people[ann].send(Server.games.call_off(party.id, 1))
+    wait(2s)
+    tab.click("R1")
+    expect tab.texts(css(".lit .name")) == ["Bo", "Cy"]
+  })
+}

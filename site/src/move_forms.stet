@@ -2,8 +2,10 @@
 import calls
 import icons { Icon }
 import ../../share/basics { Freshness, max_note_length, NoteText, Round, Seat }
+import ../../share/hearsay
 import ../../src/games
 import ../../src/perspective { Peer, Perspective }
+import ./note_log { PlayerName, Route }
 
 pub view NoteForm(
   id: Text,
@@ -48,6 +50,7 @@ pub view NoteForm(
         "{length}/{max_note_length}"
       </span>
     </div>
+    <Preview text={@typed} known={known}/>
     <div class="row phrases">
       for seat, number in numbers key seat {
         phrase = "{known.peers[seat].name} {number else continue}"
@@ -63,6 +66,28 @@ pub view NoteForm(
       </small>
     }
   </form>
+}
+
+// What a bot, or the recipient's map, would take from a note.
+view Preview(text: Str, known: Perspective) {
+  live names = known.peers.map(peer => peer.name)
+  live reading = hearsay.reading_of(text, known.seat, @names, known.kind)
+
+  <div class="preview" role="status">
+    if not text.is_blank() {
+      <span class="muted">"Reads as"</span>
+      <ul>
+        for seat, highest in hearsay.highest(@reading.rumors, @names.size) key seat {
+          number = highest else continue
+          <li><PlayerName seat={seat} names={@names}/>" {number}"</li>
+        }
+        for i, link in @reading.links key i { <li><Route link={link} names={@names}/></li> }
+        if @reading.rumors.is_empty() and @reading.links.is_empty() {
+          <li>if known.kind is :post_mortem { "no number or link" } else { "no number" }</li>
+        }
+      </ul>
+    }
+  </div>
 }
 
 pub view LeaderForm(id: Text, term: Int, known: Perspective, edit picked: Seat?) {

@@ -56,7 +56,7 @@ pub view Play(id: Text, term: Int, known: Perspective) {
 
 // By seat, the player's own number and those that they've been told.
 fn numbers_known(known: Perspective) -> List<Freshness?> {
-  var numbers = hearsay.numbers_in(known.inbox, known.peers.map(peer => peer.name))
+  var numbers = hearsay.numbers_in(known.inbox, known.peers.map(peer => peer.name), known.kind)
   numbers[known.seat] = known.freshness
   numbers
 }

@@ -124,7 +124,7 @@ fn has_the_news(shown: Replay, seat: Seat, step: Step) -> Bool {
     traced.has_arrived
       and note.to == seat
       and note.round <= rounds
-      and hearsay.rumors_in(note, names_in(shown)).has(news)
+      and hearsay.rumors_in(note, names_in(shown), shown.kind).has(news)
   })
 }
 
