@@ -48,6 +48,20 @@ pub fn highest(rumors: [Rumor], size: Size) -> List<Freshness?> {
   })
 }
 
+// The links that a player has word of: those that their notes came over, and those that the notes
+// say work. They're in order of their senders, and then their recipients.
+pub fn links_in(inbox: [Note], players: [Text], kind: Kind) -> List<Link> {
+  var links = Set.of(inbox.map(note => note.link()))
+  for note in inbox {
+    for link in reading_of(note.text, note.from, players, kind).links { links.add(link) }
+  }
+
+  links.into_list().sorted_by(link => (link.from, link.to))
+}
+
+// How a note says that a link works.
+pub fn phrase(link: Link, players: [Text]) -> Text { "{players[link.from]}>{players[link.to]}" }
+
 fn seat_named(word: Str, sender: Seat, players: [Text]) -> Seat? {
   if names.words_for_oneself.has(word) { return sender }
   players.find_where(name => names.key(name) == word)

@@ -1,30 +1,74 @@
 // How a bot plays. It's given only a Perspective, so it knows no more than a person would.
-import ../share/basics { Note, NoteText, Seat }
+import ../share/basics { Link, max_note_length, Note, NoteText, Seat }
 import ../share/hearsay { Rumor }
+import ./network
 import ./perspective { Perspective }
 
 // A bot believes what it's told, and names the freshest player that it has heard of.
 pub fn leader(known: Perspective) -> Seat { freshest(known).seat }
 
+// In a Post-mortem, it marks each of its own links of which it has no word.
+pub fn marked(known: Perspective) -> List<Seat> {
+  if known.kind is :election { return [] }
+  heard = links_heard(known)
+  network.seats(known.peers.size).filter(to => {
+    to != known.seat and not heard.has(Link { from: known.seat, to })
+  })
+}
+
 pub fn note_text(known: Perspective) -> NoteText {
-  (names, best) = (names_of(known), freshest(known))
-  text = if best.seat == known.seat {
-    "I have {best.freshness}, the highest so far."
-  } else {
-    "I have {known.freshness}. Highest so far: {names[best.seat]} {best.freshness}."
+  text = match known.kind {
+    :election => election_note(known)
+    :post_mortem => post_mortem_note(known)
   }
 
   NoteText.of(text) else panic("a name is short enough to fit")
 }
 
-// Writes to whoever is least likely to have the news. Ties go round the table, from a seat that
-// moves on in each round, so that the bots don't all pick the same one.
 pub fn recipient(known: Perspective) -> Seat {
-  (size, best) = (known.peers.size, freshest(known))
-  others = List.filled_by(size - 1, i => {
-    (known.seat + 1 + (known.outbox.size + i) % (size - 1)) % size
+  match known.kind {
+    :election => least_informed(known)
+    :post_mortem => next_in_turn(known, 0)
+  }
+}
+
+fn election_note(known: Perspective) -> Text {
+  (names, best) = (names_of(known), freshest(known))
+  if best.seat == known.seat {
+    "I have {best.freshness}, the highest so far."
+  } else {
+    "I have {known.freshness}. Highest so far: {names[best.seat]} {best.freshness}."
+  }
+}
+
+// The recipient's own links come first, since those are what they have to report on. After that
+// the shorter come first, so that the most fit.
+fn post_mortem_note(known: Perspective) -> Text {
+  (names, best, reader) = (names_of(known), freshest(known), recipient(known))
+  links = links_heard(known).filter(link => link.from != known.seat).sorted_by(link => {
+    (link.from != reader, hearsay.phrase(link, names).char_count())
   })
 
+  var text = "{names[best.seat]} {best.freshness}"
+  for link in links {
+    longer = "{text} {hearsay.phrase(link, names)}"
+    if longer.char_count() <= max_note_length { text = longer }
+  }
+
+  text
+}
+
+// The others take turns round the table, one for each note. This looks `ahead` that many turns.
+fn next_in_turn(known: Perspective, ahead: Size) -> Seat {
+  size = known.peers.size
+  (known.seat + 1 + (known.outbox.size + ahead) % (size - 1)) % size
+}
+
+// Whoever is least likely to have the news. Ties go round the table, from a seat that moves on in
+// each round, so that the bots don't all pick the same one.
+fn least_informed(known: Perspective) -> Seat {
+  best = freshest(known)
+  others = List.filled_by(known.peers.size - 1, ahead => next_in_turn(known, ahead))
   others.min_by(seat => (surely_knows(known, seat, best), times_told(known, seat, best)))
     else panic("a game has other players")
 }
@@ -48,6 +92,10 @@ fn freshest(known: Perspective) -> Rumor {
   rumors.retain(rumor => rumor.seat != known.seat)
   rumors.push(own)
   rumors.max_by(rumor => (rumor.freshness, rumor.seat)) else never
+}
+
+fn links_heard(known: Perspective) -> List<Link> {
+  hearsay.links_in(known.inbox, names_of(known), known.kind)
 }
 
 fn names_of(known: Perspective) -> List<Text> { known.peers.map(peer => peer.name) }

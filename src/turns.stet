@@ -56,13 +56,13 @@ fn move_bot(edit played: Game, seat: Seat) {
   }
 
   claim every choice in played.choices {
-    (old played).choices.has(choice) or choice.leader == bots.leader(shown)
+    (old played).choices.has(choice) or (choice.leader == bots.leader(shown) and every marked in choice.marked { bots.marked(shown).has(marked) } and every marked in bots.marked(shown) { choice.marked.has(marked) })
   }
 
   known = perspective.of(played, seat)
   match played.round() {
     some(round) => played.send(round, seat, bots.recipient(known), bots.note_text(known))
-    none => played.name_leader(seat, bots.leader(known))
+    none => played.name_leader(seat, bots.leader(known), bots.marked(known))
   }
 }
 

@@ -62,7 +62,10 @@ pub view NoteForm(
     </div>
     if known.peers.any(peer => peer.is_bot) {
       <small class="muted">
-        "Bots only understand numbers: your own, or one that follows a name."
+        match known.kind {
+          :election => "Bots only understand numbers: your own, or one that follows a name."
+          :post_mortem => "Bots only understand links, and numbers: your own, or one that follows a name."
+        }
       </small>
     }
   </form>
