@@ -51,6 +51,7 @@ h1 { overflow-wrap: anywhere }
 .legend { display: flex; flex-wrap: wrap; justify-content: center; gap: .25rem 1rem; font-size: .85rem; color: var(--muted-foreground) }
 .legend span::before { margin-inline-end: .35rem; font-weight: 700 }
 .legend .arrived::before { content: "→"; color: var(--arrived) }
+.legend .hearsay::before { content: "─▷" }
 .legend .unknown::before { content: "⇢"; color: var(--primary) }
 .legend .vanished::before { content: "✕"; color: var(--vanished) }
 

@@ -81,7 +81,7 @@ test "the report form starts with nothing marked, and sends what's marked at the
     party = post_mortem()
     party.play_rounds()
     tab = tab_of(party, bo)
-    expect tab.texts(css(".report label")) == ["To Ann", "To Cy"]
+    expect tab.texts(css(".report label")) == ["To Ann No word", "To Cy No word"]
     expect tab.count(css(".report :checked")) == 0
     for seat in [cy, ann, cy] { tab.click(css(".report .seat-{seat} input")) }
     tab.click("Lock it in")
@@ -231,8 +231,8 @@ test "a player is shown what will be read from their note, as they type it" {
   is_post_mortem = each(true, false)
   play(() => {
     tab = tab_of(if is_post_mortem { post_mortem() } else { started() }, cy)
-    expect tab.count(css(".preview li")) == 0
     for (typed, in_post_mortem, in_election) in [
+      ("", "no number or link", "no number"),
       ("bo 87, Ann > Bo>Cy", "Bo 87; Ann → Bo; Bo → Cy", "Bo 87"),
       ("Ann>Bo 12", "Cy 12; Ann → Bo", "Bo 12"),
       ("Ann>Ann", "no number or link", "no number"),
@@ -258,5 +258,84 @@ test "the map and the replay pass over a link's names, as the preview does" {
     wait(2s)
     tab.click("R1")
     expect tab.texts(css(".lit .name")) == ["Bo", "Cy"]
+  })
+}
+
+test "a player has word of a link that a note came over, or that one which arrived says works" {
+  play(() => {
+    party = post_mortem()
+    party.write(1, cy, ann, "Ann>Cy")
+    party.write(1, bo, ann, "Ann>Bo")
+    tab = tab_of(party, ann)
+    expect tab.count(css(".wire")) == 0 and tab.texts(css(".phrases .small")) == ["+ Ann 40"]
+
+    party.write(1, ann, cy, "Bo>Cy")
+    expect becomes_true(2s, () => tab.is_visible("Round 2 of 6"))
+    expect tab.count(css(".wire")) == 2
+    expect tab.count(css(".wire.working.from-{cy}.to-{ann}")) == 1
+    expect tab.count(css(".wire.hearsay.from-{ann}.to-{cy}")) == 1
+    expect tab.texts(css(".phrases .small")) == ["+ Ann 40", "+ Ann>Cy", "+ Cy>Ann"]
+    wait(1s)
+    for phrase in ["Cy>Ann", "Ann 40"] { tab.click("Add {phrase}") }
+    expect tab.value("Your note") == "Cy>Ann, Ann 40"
+
+    for round in 2..=6 {
+      for from in [ann, bo, cy] { party.write(round, from, (from + 1) % 3, "Cy>Ann") }
+    }
+
+    expect becomes_true(2s, () => tab.is_visible("Lock it in"))
+    expect tab.texts(css(".report label")) == ["To Bo No word", "To Cy Said to work"]
+    expect tab.count(css(".report :checked")) == 0 and tab.count(css(".wire.hearsay")) == 1
+  })
+}
+
+test "an Election's map and form take no links from notes" {
+  play(() => {
+    party = started()
+    party.write(1, ann, bo, "hello")
+    for from in [bo, cy] { party.write(1, from, ann, "Bo>Cy") }
+    tab = tab_of(party, ann)
+    expect tab.count(css(".wire.working")) > 0
+    expect tab.count(css(".hearsay")) == 0 and tab.count(css(".links")) == 0
+  })
+}
+
+const seven: [Str] = [
+  "Ann", "Bartholomews", "Christabella", "Di", "Maximilianus", "Wilhelminaaa", "Jo",
+]
+
+// In five rounds, each of the others tries to tell Ann that all of their links work.
+fn crowded_table() -> Party {
+  (id, people) = gathered(seven)
+  _ = people[ann].send(Server.games.restart(id, :flaky, :untimed, :post_mortem))
+  party = Party { id, people }
+  for round in 1..=5 {
+    party.write(round, ann, round, "hello")
+    for from in 1..7 {
+      party.write(round, from, ann, "Ann>me>{seven[1 + (from + round - 1) % 6]} {10 * from}")
+    }
+  }
+
+  party
+}
+
+test "a crowded map can be thinned to one sender's hearsay, and fits a phone" {
+  set_time_limit(2m)
+  play(() => {
+    party = crowded_table()
+    heard = Set.of(party.known_to(ann).inbox.map(note => note.from)).size
+    tab = tab_of(party, ann)
+    tab.resize(360, 800)
+    expect tab.count(css(".wire.working")) == heard and tab.count(css(".wire.hearsay")) == 6 * heard
+    expect tab.count(css(".links button")) == 7 * heard
+    expect tab.bounding_boxes(css(".network-map .name"))
+      .all(box => box.x >= 0.0 and box.x + box.width <= 360.0)
+
+    tab.type("Show hearsay about links from", "Ann")
+    expect tab.count(css(".wire.hearsay")) == heard
+      and tab.count(css(".wire.hearsay.from-0")) == heard
+    expect tab.count(css(".wire.working")) == heard
+    tab.type("Show hearsay about links from", "Everyone")
+    expect tab.count(css(".wire.hearsay")) == 6 * heard
   })
 }

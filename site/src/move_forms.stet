@@ -1,7 +1,7 @@
 // The two moves that a player makes: sending a note, and naming a leader.
 import calls
 import icons { Icon }
-import ../../share/basics { Freshness, max_note_length, NoteText, Round, Seat }
+import ../../share/basics { Freshness, Link, max_note_length, NoteText, Round, Seat }
 import ../../share/hearsay
 import ../../src/games
 import ../../src/perspective { Peer, Perspective }
@@ -13,8 +13,10 @@ pub view NoteForm(
   round: Round,
   known: Perspective,
   numbers: List<Freshness?>,
+  links: List<Link>,
   edit picked: Seat?,
 ) {
+  live names = known.peers.map(peer => peer.name)
   var typed = ""
 
   action send() {
@@ -53,13 +55,19 @@ pub view NoteForm(
     <Preview text={@typed} known={known}/>
     <div class="row phrases">
       for seat, number in numbers key seat {
-        phrase = "{known.peers[seat].name} {number else continue}"
-        <button type="button" class="small" aria-label="Add {phrase}" on.click={add(phrase)}>
-          "+ {phrase}"
-        </button>
+        phrase = "{@names[seat]} {number else continue}"
+        <Phrase phrase={phrase} on.add={add(phrase)}/>
       }
       <button class="primary end"><Icon name={icons.send}/>"Send"</button>
     </div>
+    if not links.is_empty() {
+      <div class="row phrases links">
+        for link in links key "{link.from} {link.to}" {
+          phrase = hearsay.phrase(link, @names)
+          <Phrase phrase={phrase} on.add={add(phrase)}/>
+        }
+      </div>
+    }
     if known.peers.any(peer => peer.is_bot) {
       <small class="muted">
         match known.kind {
@@ -71,29 +79,31 @@ pub view NoteForm(
   </form>
 }
 
+view Phrase(phrase: Str, on.add) {
+  <button type="button" class="small" aria-label="Add {phrase}" on.click={on.add()}>"+ {phrase}"</button>
+}
+
 // What a bot, or the recipient's map, would take from a note.
 view Preview(text: Str, known: Perspective) {
   live names = known.peers.map(peer => peer.name)
   live reading = hearsay.reading_of(text, known.seat, @names, known.kind)
 
   <div class="preview" role="status">
-    if not text.is_blank() {
-      <span class="muted">"Reads as"</span>
-      <ul>
-        for seat, highest in hearsay.highest(@reading.rumors, @names.size) key seat {
-          number = highest else continue
-          <li><PlayerName seat={seat} names={@names}/>" {number}"</li>
-        }
-        for i, link in @reading.links key i { <li><Route link={link} names={@names}/></li> }
-        if @reading.rumors.is_empty() and @reading.links.is_empty() {
-          <li>if known.kind is :post_mortem { "no number or link" } else { "no number" }</li>
-        }
-      </ul>
-    }
+    <span class="muted">"Reads as"</span>
+    <ul>
+      for seat, highest in hearsay.highest(@reading.rumors, @names.size) key seat {
+        number = highest else continue
+        <li><PlayerName seat={seat} names={@names}/>" {number}"</li>
+      }
+      for i, link in @reading.links key i { <li><Route link={link} names={@names}/></li> }
+      if @reading.rumors.is_empty() and @reading.links.is_empty() {
+        <li>if known.kind is :post_mortem { "no number or link" } else { "no number" }</li>
+      }
+    </ul>
   </div>
 }
 
-pub view LeaderForm(id: Text, term: Int, known: Perspective, edit picked: Seat?) {
+pub view LeaderForm(id: Text, term: Int, known: Perspective, links: List<Link>, edit picked: Seat?) {
   var marked: List<Seat> = []
 
   action name_leader() {
@@ -105,7 +115,7 @@ pub view LeaderForm(id: Text, term: Int, known: Perspective, edit picked: Seat?)
 
   <form class="card move" on.submit={name_leader()}>
     <SeatPicker legend="Name the leader" peers={known.peers} picked={edit @picked}/>
-    if known.kind is :post_mortem { <ReportFields known={known} marked={edit @marked}/> }
+    if known.kind is :post_mortem { <ReportFields known={known} links={links} marked={edit @marked}/> }
     <div class="row">
       <small class="muted">"You win only if everyone names the same one."</small>
       <button class="primary end"><Icon name={icons.crown}/>"Lock it in"</button>
@@ -113,7 +123,7 @@ pub view LeaderForm(id: Text, term: Int, known: Perspective, edit picked: Seat?)
   </form>
 }
 
-view ReportFields(known: Perspective, edit marked: List<Seat>) {
+view ReportFields(known: Perspective, links: List<Link>, edit marked: List<Seat>) {
   <fieldset class="choices report">
     <legend>"Mark each of your links that you think is dead"</legend>
     for seat, peer in known.peers if seat != known.seat key seat {
@@ -123,7 +133,8 @@ view ReportFields(known: Perspective, edit marked: List<Seat>) {
           checked={@marked.has(seat)}
           on.change={if checked { @marked.push(seat) } else { @marked.retain(it => it != seat) }}
         />
-        "To {peer.name}"
+        "To {peer.name} "
+        <small>if links.has(Link { from: known.seat, to: seat }) { "Said to work" } else { "No word" }</small>
       </label>
     }
   </fieldset>

@@ -16,6 +16,8 @@
 .wire .head { fill: currentColor; stroke: none }
 .wire .rest { stroke-dasharray: 2 6; opacity: .45 }
 .wire.working { color: var(--arrived); stroke-width: 1.5; opacity: .7 }
+.wire.hearsay { color: color-mix(in srgb, var(--muted-foreground) 65%, var(--card)); stroke-width: 1 }
+.wire.hearsay .head { fill: var(--card); stroke: var(--seat); stroke-width: 2; stroke-linejoin: round }
 .wire.arrived { color: var(--arrived) }
 .wire.unknown { color: var(--primary); stroke-dasharray: 5 7 }
 .wire.broken { color: var(--vanished); stroke-width: 1.5 }

@@ -55,10 +55,10 @@ pub view Node(seat: Seat, size: Size, name: Str, number: Str, has_crown: Bool = 
   </g>
 }
 
-// - `working` and `broken` are what's known about a link.
+// - `working` and `broken` are what's known about a link, and `hearsay` is one that's said to work.
 // - `unknown` is a note whose fate hasn't been revealed, and `arrived` and `vanished` are the
 //   others.
-pub type WireKind = working | broken | unknown | arrived | vanished
+pub type WireKind = working | broken | hearsay | unknown | arrived | vanished
 
 // This is drawn along the x axis and then turned into place. It's set a little to one side, which
 // leaves room for the link that runs the other way.
@@ -68,17 +68,20 @@ pub view Wire(link: Link, size: Size, kind: WireKind) {
   live degrees = (@to.y - @from.y).atan2(@to.x - @from.x) * 180.0 / half_turn
   live margin = node_radius + 7.0
   live length = ((@to.x - @from.x).hypot(@to.y - @from.y) - 2.0 * @margin).round()
+
+  // Every link may be hearsay at once. So both ways share a line, and only the heads differ.
+  live aside = if kind is :hearsay { 0 } else { 7 }
   live is_cut = kind is :broken | :vanished
 
   // A cut is short of the middle, where several wires may cross.
   live reach = if @is_cut { (@length * 0.4).round() } else { @length - 8.0 }
 
   <g
-    class="wire {kind.name} from-{link.from} to-{link.to}"
-    transform="translate({@from.x.round()} {@from.y.round()}) rotate({@degrees.round()}) translate({@margin} 7)"
+    class="wire {kind.name} seat-{link.from} from-{link.from} to-{link.to}"
+    transform="translate({@from.x.round()} {@from.y.round()}) rotate({(@degrees * 10.0).round() / 10.0}) translate({@margin} {@aside})"
   >
     <line class="rest" x1={@reach} x2={@length - 8.0}/>
-    <line x2={@reach}/>
+    <line x1={if kind is :hearsay { 8 }} x2={@reach}/>
     <path class="head" d="M{@length} 0 l-10 -5 v10 z"/>
     if @is_cut {
       <path class="cut" d="M{@reach} 0 m-5 -5 l10 10 m0 -10 l-10 10"/>

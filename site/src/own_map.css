@@ -11,3 +11,6 @@
   .own-map { display: contents }
   .own-map > :global(:not(dl)) { order: 1 }
 }
+
+.sender { display: flex; flex-wrap: wrap; justify-content: center; align-items: center; gap: .25rem .5rem; font-size: .85rem; font-weight: 400; color: var(--muted-foreground) }
+.sender select { width: auto }

@@ -5,8 +5,13 @@ import ../../share/setup
 import ../../src/perspective { Perspective }
 import ./network_map { NetworkMap, Node, Wire }
 
-pub view OwnMap(known: Perspective, numbers: List<Freshness?>, edit picked: Seat?) {
+// `links` are those that the player has word of, in a Post-mortem.
+pub view OwnMap(known: Perspective, numbers: List<Freshness?>, links: List<Link>, edit picked: Seat?) {
   live size = known.peers.size
+  live hearsay = links.filter(link => not known.inbox.any(note => note.link() == link))
+
+  // A crowded map can be thinned to one sender's hearsay.
+  var sender: Seat? = none
 
   fn may_pick(seat: Seat) -> Bool {
     not known.peers[known.seat].has_moved and (seat != known.seat or known.round is none)
@@ -24,11 +29,14 @@ pub view OwnMap(known: Perspective, numbers: List<Freshness?>, edit picked: Seat
       </div>
     </dl>
     <NetworkMap label="What you know of the network">
+      for link in @hearsay if @sender is none or @sender == link.from key "{link.from} {link.to}" {
+        <Wire link={link} size={@size} kind={:hearsay}/>
+      }
       for seat in 0..@size {
         if known.inbox.any(note => note.from == seat) {
           <Wire link={Link { from: seat, to: known.seat }} size={@size} kind={:working}/>
         }
-        if known.outbox.any(note => note.to == seat) {
+        if known.outbox.any(note => note.to == seat) and not links.has(Link { from: known.seat, to: seat }) {
           <Wire link={Link { from: known.seat, to: seat }} size={@size} kind={:unknown}/>
         }
       }
@@ -47,8 +55,18 @@ pub view OwnMap(known: Perspective, numbers: List<Freshness?>, edit picked: Seat
     </NetworkMap>
     <p class="legend">
       <span class="arrived">"Has reached you"</span>
+      if known.kind is :post_mortem { <span class="hearsay">"Said to work"</span> }
       <span class="unknown">"Sent, fate unknown"</span>
       "Others' numbers are hearsay."
     </p>
+    if not @hearsay.is_empty() {
+      <label class="sender">
+        "Show hearsay about links from"
+        <select value={edit @sender}>
+          <option value="">"Everyone"</option>
+          for seat, peer in known.peers key seat { <option value="{seat}">{peer.name}</option> }
+        </select>
+      </label>
+    }
   </div>
 }

@@ -11,6 +11,7 @@ pub view Play(id: Text, term: Int, known: Perspective) {
   live names = known.peers.map(peer => peer.name)
   live has_moved = known.peers[known.seat].has_moved
   live numbers = numbers_known(known)
+  live links = if known.kind is :post_mortem { hearsay.links_in(known.inbox, @names, known.kind) } else { [] }
 
   // Each of these is chosen on the map, or in its form.
   var recipient: Seat? = none
@@ -30,9 +31,9 @@ pub view Play(id: Text, term: Int, known: Perspective) {
   </header>
   <div class="halves play">
     if known.round is none {
-      <OwnMap known={known} numbers={@numbers} picked={edit @leader}/>
+      <OwnMap known={known} numbers={@numbers} links={@links} picked={edit @leader}/>
     } else {
-      <OwnMap known={known} numbers={@numbers} picked={edit @recipient}/>
+      <OwnMap known={known} numbers={@numbers} links={@links} picked={edit @recipient}/>
     }
     <div class="stack">
       if @has_moved {
@@ -44,10 +45,11 @@ pub view Play(id: Text, term: Int, known: Perspective) {
           round={round}
           known={known}
           numbers={@numbers}
+          links={@links}
           picked={edit @recipient}
         />
       } else {
-        <LeaderForm id={id} term={term} known={known} picked={edit @leader}/>
+        <LeaderForm id={id} term={term} known={known} links={@links} picked={edit @leader}/>
       }
       <NoteLog known={known} names={@names}/>
     </div>
