@@ -1,7 +1,7 @@
 // Post-mortems, played against the server and through the page.
 import tasks
 import test_tabs { BrowserTab, css }
-import server/scenarios { becomes_true, kill, start, wait }
+import server/scenarios { anonymous, becomes_true, kill, start, wait }
 import ../share/basics { Seat }
 import ../share/setup { Pace }
 import ./clusters { gathered }
@@ -337,5 +337,16 @@ test "a crowded map can be thinned to one sender's hearsay, and fits a phone" {
     expect tab.count(css(".wire.working")) == heard
     tab.type("Show hearsay about links from", "Everyone")
     expect tab.count(css(".wire.hearsay")) == 6 * heard
+  })
+}
+
+test "how to play explains both games, to a visitor and to a player" {
+  play(() => {
+    player = tab_of(started(), ann)
+    player.click("How to play")
+    for tab in [anonymous().open_tab("/"), player] {
+      expect tab.texts(css(".kinds h3")) == ["Election", "Post-mortem"]
+      expect tab.has_text(css(".kinds"), "Ann>Bo") and tab.has_text(css(".kinds"), "Full recovery")
+    }
   })
 }

@@ -73,4 +73,19 @@ pub view HowToPlay() {
       <p>"See every note, and find out who spent the whole game shouting down a dead link."</p>
     </li>
   </ol>
+  <div class="how-to-play kinds">
+    <div>
+      <h3>"Election"</h3>
+      <p>"The host picks one of two games. An Election is just those four steps, and is the one to learn on."</p>
+    </div>
+    <div>
+      <h3>"Post-mortem"</h3>
+      <p>
+        "Find the dead links too. Write “Ann>Bo” in a note to say that the link from Ann to Bo works. When you name a leader, also mark which of your own links you think are dead."
+      </p>
+      <p>
+        "Win or lose, the group scores a point for each link that its sender gets right. A perfect election with every link right is a Full recovery."
+      </p>
+    </div>
+  </div>
 }
