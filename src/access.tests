@@ -2,11 +2,13 @@ import server/access_test { Customer }
 import server/scenarios { Reply, TestClient, wait }
 import server/two_worlds
 import ../share/basics { Link }
+import ../share/setup { Kind }
 import ./account { joined }
 import ./clusters { code_of, gathered }
 import ./games { Party, started }
 import ./hosting
 import ./main { play }
+import ./post_mortem { post_mortem }
 
 with scenarios
 
@@ -164,11 +166,26 @@ test "nobody can tell whom another player has named" {
   })
 }
 
+test "nobody can tell what another player has marked" {
+  set_time_limit(5m)
+  two_worlds.run(play, worlds => {
+    party = post_mortem()
+    party.play_rounds()
+    bo = party.people[1]
+    _ = worlds.secretly_either(
+      owner: bo,
+      outsiders: [party.people[0], party.people[2]],
+      () => bo.post_call(Server.games.name_leader(party.id, 1, 1, [])),
+      () => bo.post_call(Server.games.name_leader(party.id, 1, 1, [0, 2])),
+    )
+  })
+}
+
 // ## Secrets of the deal
 // The server draws these, so the tests load its dice.
 
 // Has the host start a game for three, with these numbers and this dead link.
-fn restart_with(party: Party, numbers: [Int], dead: Link) -> Reply {
+fn restart_with(party: Party, numbers: [Int], dead: Link, kind: Kind = :election) -> Reply {
   for seat, number in numbers {
     Random.below.answer_next(number - 1 - numbers[..seat].count(drawn => drawn < number))
   }
@@ -176,7 +193,7 @@ fn restart_with(party: Party, numbers: [Int], dead: Link) -> Reply {
   // The ring has to run against the dead link. Each seat then has one spare link.
   second_in_ring = if dead.to == (dead.from + 1) % 3 { 1 } else { 0 }
   for roll in [0, second_in_ring, 0, dead.from] { Random.below.answer_next(roll) }
-  party.people[0].post_call(Server.games.restart(party.id, :flaky))
+  party.people[0].post_call(Server.games.restart(party.id, :flaky, :untimed, kind))
 }
 
 fn party_of_three() -> Party {
@@ -242,6 +259,22 @@ test "nobody can tell another player's number, or whether their own is the highe
       () => restart_with(party, [40, 5, 12], Link { from: 1, to: 2 }),
     )
     play_until(party, di, stage)
+  }, except: ending_the_game)
+}
+
+test "a player can't tell whether a link that they read, write or mark is dead" {
+  set_time_limit(5m)
+  two_worlds.run(play, worlds => {
+    party = party_of_three()
+    _ = worlds.secretly_either(
+      owner: party.people[1],
+      outsiders: [party.people[0]],
+      () => restart_with(party, [40, 87, 12], Link { from: 0, to: 1 }, kind: :post_mortem),
+      () => restart_with(party, [40, 87, 12], Link { from: 1, to: 2 }, kind: :post_mortem),
+    )
+    for from in 0..3 { party.write(1, from, (from + 1) % 3, "Ann>Bo>Cy") }
+    party.play_rounds(first: 2)
+    party.people[0].send(Server.games.name_leader(party.id, 1, 1, [1]))
   }, except: ending_the_game)
 }
 

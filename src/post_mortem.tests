@@ -7,7 +7,7 @@ import ../share/setup { Pace }
 import ./clusters { gathered }
 import ./games { Party, started }
 import ./main { play }
-import ./playing { names, tab_of }
+import ./playing { names, send_note, tab_of }
 
 with scenarios, test_tabs
 
@@ -349,4 +349,39 @@ test "how to play explains both games, to a visitor and to a player" {
       expect tab.has_text(css(".kinds"), "Ann>Bo") and tab.has_text(css(".kinds"), "Full recovery")
     }
   })
+}
+
+// ## With bots
+
+test "a person who passes on all that the form offers makes a Full recovery with two bots" {
+  damage = each("Flaky", "Degraded", "Meltdown")
+  play(() => {
+    (id, people) = gathered(["Ann"])
+    for _ in 0..2 { people[ann].send(Server.clusters.add_bot(id)) }
+    tab = people[ann].open_tab("/clusters/{id}")
+    for label in ["Post-mortem", damage, "Restart the cluster"] { tab.click(label) }
+    for round in 1..=6 {
+      expect becomes_true(2s, () => tab.is_visible("Round {round} of 6"))
+      offered = tab.texts(css(".phrases .small")).map(it => it.replace("+ ", ""))
+      links = offered.filter(it => it.contains(">") and not it.starts_with("Ann>"))
+      send_note(
+        tab,
+        if round % 2 == 1 { "Raft" } else { "Paxos" },
+        ([freshest_on_map(tab)] + links).join(" "),
+      )
+    }
+
+    wait(1s)
+    tab.click(freshest_on_map(tab).cut(' ').0)
+    for at, label in tab.texts(css(".report label")) {
+      if label.ends_with("No word") { tab.click(css(".report .seat-{at + 1} input")) }
+    }
+
+    tab.click("Lock it in")
+    expect tab.texts(css(".score")) == ["Full recovery! You got 6 of 6 links right."]
+  })
+}
+
+fn freshest_on_map(tab: BrowserTab) -> Text {
+  tab.texts(css(".node")).max_by(node => node.cut(' ').1?.to_int() else 0) else never
 }
