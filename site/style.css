@@ -23,6 +23,7 @@
 .eyebrow { font: 600 .78rem var(--font-heading); letter-spacing: .08em; text-transform: uppercase; color: var(--muted-foreground) }
 .brand { font-family: var(--font-heading); font-size: min(1rem, 3.3vw); white-space: nowrap }
 .account-link { color: inherit; text-decoration: none }
+.rules { outline: none }
 h1 { overflow-wrap: anywhere }
 
 /* Radio buttons that look like a row of keys. */

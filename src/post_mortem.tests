@@ -95,6 +95,23 @@ test "the report form starts with nothing marked, and sends what's marked at the
   })
 }
 
+test "what's sent is what's shown as marked, after a reload or another player's move" {
+  play(() => {
+    party = post_mortem()
+    party.play_rounds()
+    tab = tab_of(party, bo)
+    tab.click(css(".report .seat-{cy} input"))
+    report(party, ann, bo, [])
+    wait(2s)
+    expect tab.count(css(".report :checked")) == 1
+    if each(true, false) { tab.reload() }
+    shown = [ann, cy].filter(seat => tab.is_checked(css(".report .seat-{seat} input")))
+    tab.click("Bo")
+    tab.click("Lock it in")
+    expect party.known_to(bo).report == shown
+  })
+}
+
 test "an Election has no report form, and refuses a mark" {
   play(() => {
     party = started()
@@ -343,7 +360,9 @@ test "a crowded map can be thinned to one sender's hearsay, and fits a phone" {
 test "how to play explains both games, to a visitor and to a player" {
   play(() => {
     player = tab_of(started(), ann)
+    player.resize(360, 700)
     player.click("How to play")
+    expect player.bounding_boxes(css("dialog h3"))[0].y > 0.0
     for tab in [anonymous().open_tab("/"), player] {
       expect tab.texts(css(".kinds h3")) == ["Election", "Post-mortem"]
       expect tab.has_text(css(".kinds"), "Ann>Bo") and tab.has_text(css(".kinds"), "Full recovery")

@@ -62,7 +62,8 @@ view Help() {
   </button>
   if @is_open {
     <dialog.Dialog aria-label="The rules" on.close={@is_open = false}>
-      <div class="stack">
+      // If the button had the focus, a phone would open the rules at their end.
+      <div class="stack rules" tabindex="-1" autofocus>
         <HowToPlay/>
         <button on.click={@is_open = false}>"Got it"</button>
       </div>

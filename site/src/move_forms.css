@@ -3,8 +3,9 @@
 .phrases { --gap: .4rem }
 .links { max-height: 9.5rem; overflow-y: auto }
 .choices { --choice-width: 8.75rem }
+.report label { text-align: center }
 .report label:has(:checked) { border-color: var(--vanished); background: color-mix(in srgb, var(--vanished) 14%, transparent) }
-.report label:has(:checked)::before { content: "✕" / ""; color: var(--vanished) }
+.report label:has(:checked)::before { content: "✕"; position: absolute; inset: .1rem .4rem auto auto; color: var(--vanished) }
 
 .preview { display: flex; align-items: baseline; gap: .6rem; font-size: .9rem }
 .preview > span { flex: none }

@@ -8,4 +8,5 @@ h1 { font-size: clamp(1.9rem, 4vw, 2.8rem); color: var(--primary) }
 .how-to-play { display: grid; grid-template-columns: repeat(auto-fit, minmax(13rem, 1fr)); gap: 1.5rem; padding: 0; list-style: none; counter-reset: step }
 .how-to-play li { margin: 0; counter-increment: step }
 .how-to-play li h3::before { content: counter(step) " "; color: var(--primary) }
+.kinds { margin-top: 1.5rem }
 .how-to-play p { margin-top: .35rem; color: var(--muted-foreground) }
