@@ -3,8 +3,8 @@ import ./basics { PlayerCount }
 
 // In a Post-mortem, the players also report which of their links they think are dead.
 pub table Kind | label: Str {
-  election | "Election"
-  post_mortem | "Post-mortem"
+  election     | "Election"
+  post_mortem  | "Post-mortem"
 }
 
 pub table Damage | label: Str | sixths: Size {

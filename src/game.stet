@@ -96,9 +96,13 @@ pub spec fn Game.may_name(self, voter: Seat, leader: Seat, marked: [Seat]) -> Bo
     and @closed_rounds == round_count
     and not @has_moved(voter)
     and leader < @deal.players.size
-    and every seat in marked {
-      @kind == :post_mortem and seat != voter and seat < @deal.players.size
-    }
+    and @may_mark(voter, marked)
+}
+
+spec fn Game.may_mark(self, voter: Seat, marked: [Seat]) -> Bool {
+  every seat in marked {
+    @kind == :post_mortem and seat != voter and seat < @deal.players.size
+  }
 }
 
 // The sender says which round they wrote for, so that a late note can't use up their next turn.
@@ -126,6 +130,7 @@ pub fn Game.send(edit self, round: Round, from: Seat, to: Seat, text: NoteText) 
 pub fn Game.name_leader(edit self, voter: Seat, leader: Seat, marked: [Seat] = []) {
   spec choice = Choice { voter, leader, marked: once_each(marked, (old @deal).players.size) }
   claim succeeds == old @may_name(voter, leader, marked)
+  claim if succeeds { @may_mark(voter, choice.marked) }
   claim identical(self, Game { ..old self, choices: @choices })
   claim @choices == if succeeds { old @choices + [choice] } else { old @choices }
 

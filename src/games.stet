@@ -43,7 +43,10 @@ export mutation restart(
 ) -> Int {
   claim if user.id == old tx.user_id { succeeds == may_restart(old db, user.id, id, old tx.now) }
   claim if succeeds {
-    db.saved_game(id, result) is some(new) and new.damage == damage and new.pace == pace and new.kind == kind
+    db.saved_game(id, result) is some(new)
+      and new.damage == damage
+      and new.pace == pace
+      and new.kind == kind
   }
 
   saved = access.hosted_cluster(db, user, id, tx.now)
@@ -105,7 +108,14 @@ export mutation send(
   db.put_game(id, term, played)
 }
 
-export mutation name_leader(edit db: State, edit tx: Tx, id: Text, term: Int, leader: Seat, marked: List<Seat> = []) {
+export mutation name_leader(
+  edit db: State,
+  edit tx: Tx,
+  id: Text,
+  term: Int,
+  leader: Seat,
+  marked: List<Seat> = [],
+) {
   spec turn = turn_of(old db, old tx, id, term)
   claim succeeds == (turn is some((was, voter)) and was.may_name(voter, leader, marked))
   claim if succeeds and turn is some((_, voter)) {

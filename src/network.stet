@@ -64,16 +64,29 @@ pub fn draw_breaks(size: PlayerCount, damage: Damage) -> List<Link> {
 }
 
 pub fn all_links(size: Size) -> List<Link> {
-  claim are_different_links(size, result)
-  claim every link: Link { result.has(link) == (link.from < size and link.to < size and link.from != link.to) }
+  claim are_different_links(size, result) and result.size == size * (size - 1)
+  claim every link: Link {
+    result.has(link) == (link.from < size and link.to < size and link.from != link.to)
+  }
 
   var found = List<Link>()
   for from in 0..size {
     invariant are_different_links(size, found) and every link in found { link.from < from }
+    invariant found.size == from * (size - 1)
+    invariant every link: Link {
+      if link.from < from and link.to < size and link.from != link.to { found.has(link) }
+    }
 
     for to in 0..size {
       invariant are_different_links(size, found)
       invariant every link in found { link.from < from or (link.from == from and link.to < to) }
+      invariant found.size == from * (size - 1) + if to > from { to - 1 } else { to }
+      invariant every link: Link {
+        if link.from != link.to
+            and ((link.from < from and link.to < size) or (link.from == from and link.to < to)) {
+          found.has(link)
+        }
+      }
 
       if to != from { found.push(Link { from, to }) }
     }

@@ -23,6 +23,11 @@ table finding(is_dead: Bool, is_marked: Bool) -> Finding {
 }
 
 fn judge(played: Game, link: Link) -> Finding {
+  spec is_wrong = played.report_of(link.from) is not none and not is_reported_rightly(played, link)
+  claim (result == :right) == is_reported_rightly(played, link)
+  claim (result == :missed) == (is_wrong and played.deal.broken.has(link))
+  claim (result == :false_alarm) == (is_wrong and not played.deal.broken.has(link))
+
   marked = played.report_of(link.from) else return :unreported
   finding(played.deal.broken.has(link), marked.has(link.to))
 }
@@ -46,7 +51,7 @@ pub fn of(played: Game) -> Score? {
   claim if result is some(score) {
     every link: Link {
       spec is_wrong = is_in_game(played, link)
-        and played.choice_of(link.from) is not none
+        and played.report_of(link.from) is not none
         and not is_reported_rightly(played, link)
       score.missed.has(link) == (is_wrong and played.deal.broken.has(link))
         and score.false_alarms.has(link) == (is_wrong and not played.deal.broken.has(link))

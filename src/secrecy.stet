@@ -12,7 +12,8 @@ import ./state { State }
 
 // ## What isn't secret
 // Two games that are alike may differ in anything else: the others' numbers, choices and
-// reports, the breaks, and the text and recipient of each note that the seat didn't write and hasn't received.
+// reports, the breaks, and the text and recipient of each note that the seat didn't write and
+// hasn't received.
 
 spec fn are_alike_in_public(one: Game, other: Game) -> Bool {
   one.status == :running

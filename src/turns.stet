@@ -56,7 +56,10 @@ fn move_bot(edit played: Game, seat: Seat) {
   }
 
   claim every choice in played.choices {
-    (old played).choices.has(choice) or (choice.leader == bots.leader(shown) and every marked in choice.marked { bots.marked(shown).has(marked) } and every marked in bots.marked(shown) { choice.marked.has(marked) })
+    (old played).choices.has(choice)
+      or (choice.leader == bots.leader(shown)
+        and every marked in choice.marked { bots.marked(shown).has(marked) }
+        and every marked in bots.marked(shown) { choice.marked.has(marked) })
   }
 
   known = perspective.of(played, seat)

@@ -80,7 +80,9 @@ pub view NoteForm(
 }
 
 view Phrase(phrase: Str, on.add) {
-  <button type="button" class="small" aria-label="Add {phrase}" on.click={on.add()}>"+ {phrase}"</button>
+  <button type="button" class="small" aria-label="Add {phrase}" on.click={on.add()}>
+    "+ {phrase}"
+  </button>
 }
 
 // What a bot, or the recipient's map, would take from a note.
@@ -97,13 +99,21 @@ view Preview(text: Str, known: Perspective) {
       }
       for i, link in @reading.links key i { <li><Route link={link} names={@names}/></li> }
       if @reading.rumors.is_empty() and @reading.links.is_empty() {
-        <li>if known.kind is :post_mortem { "no number or link" } else { "no number" }</li>
+        <li>
+          if known.kind is :post_mortem { "no number or link" } else { "no number" }
+        </li>
       }
     </ul>
   </div>
 }
 
-pub view LeaderForm(id: Text, term: Int, known: Perspective, links: List<Link>, edit picked: Seat?) {
+pub view LeaderForm(
+  id: Text,
+  term: Int,
+  known: Perspective,
+  links: List<Link>,
+  edit picked: Seat?,
+) {
   var marked: List<Seat> = []
 
   action name_leader() {
@@ -115,7 +125,9 @@ pub view LeaderForm(id: Text, term: Int, known: Perspective, links: List<Link>, 
 
   <form class="card move" on.submit={name_leader()}>
     <SeatPicker legend="Name the leader" peers={known.peers} picked={edit @picked}/>
-    if known.kind is :post_mortem { <ReportFields known={known} links={links} marked={edit @marked}/> }
+    if known.kind is :post_mortem {
+      <ReportFields known={known} links={links} marked={edit @marked}/>
+    }
     <div class="row">
       <small class="muted">"You win only if everyone names the same one."</small>
       <button class="primary end"><Icon name={icons.crown}/>"Lock it in"</button>
@@ -126,7 +138,8 @@ pub view LeaderForm(id: Text, term: Int, known: Perspective, links: List<Link>, 
 view ReportFields(known: Perspective, links: List<Link>, edit marked: List<Seat>) {
   <fieldset class="choices report">
     <legend>"Mark each of your links that you think is dead"</legend>
-    for seat, peer in known.peers if seat != known.seat key seat {
+    for at, peer in known.peers if at != known.seat key at {
+      seat = Seat(at)
       <label class="seat-{seat}">
         <input
           type="checkbox"
@@ -134,7 +147,9 @@ view ReportFields(known: Perspective, links: List<Link>, edit marked: List<Seat>
           on.change={if checked { @marked.push(seat) } else { @marked.retain(it => it != seat) }}
         />
         "To {peer.name} "
-        <small>if links.has(Link { from: known.seat, to: seat }) { "Said to work" } else { "No word" }</small>
+        <small>
+          if links.has(Link { from: known.seat, to: seat }) { "Said to work" } else { "No word" }
+        </small>
       </label>
     }
   </fieldset>

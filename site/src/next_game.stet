@@ -34,7 +34,7 @@ pub view NextGame(id: Text, lobby: Lobby) {
 }
 
 table aim(chosen: Kind) -> Str {
-  :election => "Agree on a leader"
+  :election    => "Agree on a leader"
   :post_mortem => "Find the dead links too"
 }
 

@@ -48,7 +48,9 @@ pub view Marks(marked: List<Seat>, names: List<Text>) {
   } else {
     if marked.size == 1 { "marked the link to " } else { "marked the links to " }
     for i, seat in marked key seat {
-      if i > 0 { if i == marked.size - 1 { " and " } else { ", " } }
+      if i > 0 {
+        if i == marked.size - 1 { " and " } else { ", " }
+      }
       <PlayerName seat={seat} names={names}/>
     }
   }

@@ -6,7 +6,12 @@ import ../../src/perspective { Perspective }
 import ./network_map { NetworkMap, Node, Wire }
 
 // `links` are those that the player has word of, in a Post-mortem.
-pub view OwnMap(known: Perspective, numbers: List<Freshness?>, links: List<Link>, edit picked: Seat?) {
+pub view OwnMap(
+  known: Perspective,
+  numbers: List<Freshness?>,
+  links: List<Link>,
+  edit picked: Seat?,
+) {
   live size = known.peers.size
   live hearsay = links.filter(link => not known.inbox.any(note => note.link() == link))
 
@@ -36,7 +41,8 @@ pub view OwnMap(known: Perspective, numbers: List<Freshness?>, links: List<Link>
         if known.inbox.any(note => note.from == seat) {
           <Wire link={Link { from: seat, to: known.seat }} size={@size} kind={:working}/>
         }
-        if known.outbox.any(note => note.to == seat) and not links.has(Link { from: known.seat, to: seat }) {
+        if known.outbox.any(note => note.to == seat)
+            and not links.has(Link { from: known.seat, to: seat }) {
           <Wire link={Link { from: known.seat, to: seat }} size={@size} kind={:unknown}/>
         }
       }

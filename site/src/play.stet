@@ -11,7 +11,11 @@ pub view Play(id: Text, term: Int, known: Perspective) {
   live names = known.peers.map(peer => peer.name)
   live has_moved = known.peers[known.seat].has_moved
   live numbers = numbers_known(known)
-  live links = if known.kind is :post_mortem { hearsay.links_in(known.inbox, @names, known.kind) } else { [] }
+  live links = if known.kind is :post_mortem {
+    hearsay.links_in(known.inbox, @names, known.kind)
+  } else {
+    []
+  }
 
   // Each of these is chosen on the map, or in its form.
   var recipient: Seat? = none

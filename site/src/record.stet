@@ -16,7 +16,9 @@ pub view Record(id: Text, past: List<PastGame>) {
       <dl class="stats">
         <div><dt>"Won"</dt><dd>"{@wins} of {past.size}"</dd></div>
         <div><dt>"Perfect"</dt><dd>"{past.count(played => played.outcome is :perfect)}"</dd></div>
-        <div><dt>"Full recoveries"</dt><dd>"{past.count(played => played.is_full_recovery)}"</dd></div>
+        <div>
+          <dt>"Full recoveries"</dt><dd>"{past.count(played => played.is_full_recovery)}"</dd>
+        </div>
         <div><dt>"Streak"</dt><dd>"{@streak}"</dd></div>
       </dl>
       <PastGames id={id} past={past}/>

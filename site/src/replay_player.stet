@@ -204,10 +204,14 @@ view Reports(shown: Replay, score: Score) {
           }
         </p>
         for link in score.missed if link.from == seat key link.to {
-          <p class="mistake"><span class="status danger">"Missed:"</span>" "<Route link={link} names={@names}/></p>
+          <p class="mistake">
+            <span class="status danger">"Missed:"</span>" "<Route link={link} names={@names}/>
+          </p>
         }
         for link in score.false_alarms if link.from == seat key link.to {
-          <p class="mistake"><span class="status warning">"False alarm:"</span>" "<Route link={link} names={@names}/></p>
+          <p class="mistake">
+            <span class="status warning">"False alarm:"</span>" "<Route link={link} names={@names}/>
+          </p>
         }
       </li>
     }

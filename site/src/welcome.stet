@@ -76,7 +76,9 @@ pub view HowToPlay() {
   <div class="how-to-play kinds">
     <div>
       <h3>"Election"</h3>
-      <p>"The host picks one of two games. An Election is just those four steps, and is the one to learn on."</p>
+      <p>
+        "The host picks one of two games. An Election is just those four steps, and is the one to learn on."
+      </p>
     </div>
     <div>
       <h3>"Post-mortem"</h3>
