@@ -80,12 +80,14 @@ cluster may read its earlier replays.
   are passed over in deciding whose a number is. Those in "Ann>Ann" or "Ann>Zed" aren't in a link.
 - A player has word of a link if a note came to them over it, or one that reached them says that it
   works, truly or not. In a Post-mortem their map shows those links, with hearsay drawn differently,
-  and the note form offers them as phrases. The report form says which of their own links they have
-  word of, and starts with nothing marked. Marking a link twice is the same as marking it once.
+  and the note form offers them as phrases. The map's hearsay can be thinned to one sender's links.
+- The report form says which of a player's own links they have word of, and starts with nothing
+  marked. Marking a link twice is the same as marking it once.
 - In a Post-mortem, a bot writes to the others in turn round the table, beginning with the next seat.
   Its note gives the freshest player that it knows of, with the number, and then as many as fit of the
   links that it has word of. It leaves out those that start at itself, and begins with those that
-  start at the recipient. It marks each link from itself of which it has no word.
+  start at the recipient. Otherwise the shorter come first. It names a leader as in an Election,
+  and marks each link from itself of which it has no word.
 - The host picks the kind at a restart, and the players see it. The default is an Election, as is
   every game from before there were kinds. Like the damage and the clock, the host's pick stays in
   the form until they reload the page.

@@ -2,15 +2,17 @@
 
 A cooperative game for three to seven friends, each in their own browser. You're servers that have just crashed. Each of you wakes with a private freshness number, and some of the one-way links between you are silently dead. You have six rounds, of one short note each, to agree on a leader. A replay then shows every note, including those that vanished.
 
-A host makes a cluster and sends its link round. They choose how many links break and whether rounds have a clock, and can fill seats with bots, so one person can try it alone. NOTES.md has the rules in full.
+That's an Election. In a Post-mortem, which is harder, each of you also reports which of your own links are dead, and the group scores the links that it got right. A note such as "Ann>Bo" passes on word that a link works.
+
+A host makes a cluster and sends its link round. They choose the kind of game, how many links break and whether rounds have a clock, and can fill seats with bots, so one person can try it alone. NOTES.md has the rules in full.
 
 To keep out someone who has left, the host draws a new code. If the host has gone, a player of the latest game who hasn't left since can ask to be host, and takes over unless the host answers within five minutes. If nobody who may ask is left, the group needs a new cluster.
 
     stet run --watch    # then open http://127.0.0.1:8081. It needs no settings, but does need Node 22.15
-    stet test           # one test needs Chromium
+    stet test           # a few tests need Chromium
     stet prove
 
-Start reading at src/game.stet. src/perspective.stet is what one player may know, src/access.stet says who may see and do what, src/state.stet has the saved data and its rules, and src/secrecy.stet proves that secrets are kept. The page is in site/, and share/ has what both sides use.
+Start reading at src/game.stet. src/score.stet scores a Post-mortem, src/perspective.stet is what one player may know, src/access.stet says who may see and do what, src/state.stet has the saved data and its rules, and src/secrecy.stet proves that secrets are kept. The page is in site/, and share/ has what both sides use.
 
 ## What's proved
 **No mutation or timer can break these,** and each is also checked at every save (src/state.stet). They're about changes, so they say nothing of rows that another release saved.
@@ -22,13 +24,13 @@ Start reading at src/game.stet. src/perspective.stet is what one player may know
 - Nobody creates or joins a 21st cluster, and no cluster starts a term after its 500th.
 - A cluster plays one game at a time, and a new game seats just its members.
 - Nobody sends a note or names a leader for another person.
-- A player has at most one note in a round, and one choice. A note is for the open round and goes to a player. A choice comes after the sixth round and names a player.
+- A player has at most one note in a round, and one choice. A note is for the open round and goes to a player. A choice comes after the sixth round and names a player. It marks links only in a Post-mortem, and only those to other players.
 - A round or the vote closes only when everyone has moved, or its deadline has passed. It does close once every person has moved.
 - Each turn's deadline is the time that the game's pace allows, counted from when the turn opened, and never moves. With no clock, there's none.
 - Only the host, or a player who is leaving, calls a game off. A game does end when a person who is playing leaves or is removed.
-- The numbers, the breaks, the pace, the damage, a move that's been made and a game that's over never change.
+- The kind, the numbers, the breaks, the pace, the damage, a move that's been made, with its report, and a game that's over never change.
 
-**Valid requests work** (src/games.stet). A note, a choice or a restart is accepted exactly when it's allowed. A move is saved as it was sent, from the caller's own seat, and a new game has the pace and the damage that the host chose. When the timer handles a game whose time is up, the turn closes (src/deadlines.stet). That the timer runs on time is only tested.
+**Valid requests work** (src/games.stet). A note, a choice with its report, or a restart is accepted exactly when it's allowed. A move is saved as it was sent, apart from the order of its marks and any repeats, from the caller's own seat. A new game has the kind, the pace and the damage that the host chose. When the timer handles a game whose time is up, the turn closes (src/deadlines.stet). That the timer runs on time is only tested.
 
 Asking to be host, answering and drawing a new code are also accepted exactly when they're allowed, and the timer grants a request that it finds due (src/hosting.stet, src/clusters.stet). **Neither a new code nor the timer's granting a request changes a game, or how much of one anyone is shown.**
 
@@ -39,13 +41,14 @@ Asking to be host, answering and drawing a new code are also accepted exactly wh
 **A running game keeps its secrets:**
 - A player is sent their own seat's view, a latecomer none, and a stranger is refused. The whole game is only shown once it's over (src/access.stet, and `board` in src/games.stet).
 - A seat's inbox has exactly the notes that were sent to it, in rounds that have closed, over working links (src/perspective.stet).
-- A seat sees who has moved. Apart from its inbox, nothing in its view depends on the breaks, the others' numbers or choices, or what they wrote or to whom. So a sender isn't told whether their note arrived. The same goes for all that the board, the lobby and the list of clusters reply, and for the reply to a note, a choice, a request to be host or its answer, refusals included (src/secrecy.stet). That proof covers just those seven routes, one request at a time.
+- A seat sees who has moved. Apart from its inbox, nothing in its view depends on the breaks, the others' numbers, choices or reports, or what they wrote or to whom. So a sender isn't told whether their note arrived, or whether a mark or a link that they wrote is true. The same goes for all that the board, the lobby and the list of clusters reply, and for the reply to a note, a choice, a request to be host or its answer, refusals included (src/secrecy.stet). That proof covers just those seven routes, one request at a time.
 - `move_bot` works out a bot's move from its own seat's view alone (src/turns.stet). No claim stops other code from moving for a bot.
 
 **The ending is told truly:**
-- The group wins exactly when the vote has closed, and everyone has named the same leader. The win is perfect just if that's the freshest player (src/game.stet).
-- A replay has that outcome, and the true numbers and breaks. It has the true choices if the vote closed, and otherwise none. It has just the notes of the rounds that closed, and marks as vanished just those that were sent over broken links (src/replay.stet).
-- The record goes only to members. It lists the latest 100 finished games, newest first, each with its true outcome, leader, and numbers of players and dead links (src/history.stet).
+- The group wins exactly when the vote has closed, and everyone has named the same leader. The win is perfect just if that's the freshest player. No report makes any difference to either (src/game.stet).
+- Just a Post-mortem whose vote has closed has a score. It's exactly the number of links that their own senders reported rightly, out of all links. It's a Full recovery just if that's every link, and the election is perfect. The links that it lists as missed or as false alarms are just those that were reported wrongly, each under the right name (src/score.stet).
+- A replay has that outcome and that score, and the true kind, numbers and breaks. It has the true choices and reports if the vote closed, and otherwise none. It has just the notes of the rounds that closed, and marks as vanished just those that were sent over broken links (src/replay.stet).
+- The record goes only to members. It lists the latest 100 finished games, newest first, each with its true kind, outcome, score and leader, whether it was a Full recovery, and its numbers of players, links and dead links (src/history.stet).
 
 The proofs stop at the values that a query or a mutation returns. They trust Stet's store, and that sign-in found the right person. They say nothing of a request that panics, or of how long a reply takes.
 
@@ -57,18 +60,21 @@ The proofs stop at the values that a query or a mutation returns. They trust Ste
 - That nobody sets another person's name is checked at every save.
 
 ## What's only tested
-- That the other routes give away no note, choice, number or dead link during a game. The tests play a scene twice with different secrets, and compare every reply. Most leave out the four routes that can end a game, since its replay then tells all. Another test checks their replies when they don't end it.
+- That the other routes give away no note, choice, report, number or dead link during a game. The tests play a scene twice with different secrets, and compare every reply. Most leave out the four routes that can end a game, since its replay then tells all. Another test checks their replies when they don't end it.
 - That the list of clusters has only one's own, that an invitation describes the right cluster, that a code is hard to guess, and that joining by the right one is accepted.
 - That "New code" and removing a person give a different code, of 12 characters, and that leaving doesn't.
 - That the host's calling a game off is accepted, and that a game ends when a bot is removed.
 - That a request outlasts a restart of the server. src/hosting_model.tests compares who is host, and who has asked, with a plain model.
+- How numbers and links are read from a note, and so which links a player has word of (share/hearsay.stet).
+- What a bot writes and marks in a Post-mortem, and that its note fits. That three who play as bots make a Full recovery is tried for every set of breaks and every order of their numbers.
+- That a game which was saved with no kind goes on as an Election. The test builds such a game from the defaults, and doesn't read an older release's files.
 - How well the bots play, signing in, and what happens in races, crashes and lost replies.
-- Everything that the page shows, including the record's counts of wins.
+- Everything that the page shows, including the record's counts of wins and Full recoveries.
 
 Nothing stops friends from talking outside the game, or one person from taking two seats with two accounts.
 
 ## Stet's parts
-The page uses Stet's look, data_table, tabs, dialog, toasts, relative_time, avatar and icons. A recipient is picked with radio buttons and not a menu, since there are at most six and they should all be in view.
+The page uses Stet's look, data_table, tabs, dialog, toasts, relative_time, avatar and icons. A recipient is picked with radio buttons and not a menu, since there are at most six and they should all be in view. A report's links are checkboxes and not a MultiSelect for the same reason. The map's choice of sender is a plain select, since its options are only names.
 
 ## Putting it online
 For a hosting service, run `stet release --verify --target x86_64-linux-gnu` and then `stet deploy docker`, which adds a Dockerfile and out/backup. Ship everything in out/, and give it these settings. `stet doc DEPLOY BACKUPS` has the rest.
@@ -76,6 +82,6 @@ For a hosting service, run `stet release --verify --target x86_64-linux-gnu` and
 - STET_BEHIND_PROXY=https says that a proxy in front of it handles TLS. With no proxy, as on a local network, set it to `none`. Passwords and cookies then travel unencrypted.
 - DATA is the folder that it saves in, which has to be on a disk that lasts. After the first start, set DATA_THERE=1, so that it won't start empty if that disk is missing. Back it up with `out/backup --from FOLDER --to NEW_FOLDER`, and never with cp.
 
-A release from before requests to be host won't start on data in which this one has begun a game or saved a request, so back up before upgrading from one.
+An earlier release may refuse to start on data that this one has changed, so back up before upgrading. After an upgrade, have players reload their tabs before a Post-mortem. An old page shows it as an Election, and reports no marks.
 
 Anyone who can reach the server can make an account. What one account can store is limited, but many could fill the server. It sends no mail and has no admin.
