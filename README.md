@@ -46,7 +46,7 @@ Asking to be host, answering and drawing a new code are also accepted exactly wh
 
 **The ending is told truly:**
 - The group wins exactly when the vote has closed, and everyone has named the same leader. The win is perfect just if that's the freshest player. No report makes any difference to either (src/game.stet).
-- Just a Post-mortem whose vote has closed has a score. It's exactly the number of links that their own senders reported rightly, out of all links. It's a Full recovery just if that's every link, and the election is perfect. The links that it lists as missed or as false alarms are just those that were reported wrongly, each under the right name (src/score.stet).
+- Just a Post-mortem whose vote has closed has a score. It's exactly the number of links that their own senders reported rightly, out of all links. It's a Full recovery just if that's every link, and the election is perfect. It lists as missed just the dead links that a report left unmarked, and as false alarms just the working ones that were marked (src/score.stet).
 - A replay has that outcome and that score, and the true kind, numbers and breaks. It has the true choices and reports if the vote closed, and otherwise none. It has just the notes of the rounds that closed, and marks as vanished just those that were sent over broken links (src/replay.stet).
 - The record goes only to members. It lists the latest 100 finished games, newest first, each with its true kind, outcome, score and leader, whether it was a Full recovery, and its numbers of players, links and dead links (src/history.stet).
 
