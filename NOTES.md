@@ -1,8 +1,11 @@
 # Notes
 
 ## Open questions
-- Should "me" and "I" count as names in a link? The ticket says that names match as today, and today
-  they name the sender. So for now "Bo>me" is the link from Bo to the sender.
+- Should Luck count a game that's still running? The ticket says to count every round that has closed,
+  and to keep up to date. But Vanished and Share would then tell a sender after each round whether
+  their note arrived, and Freshest would give away whom to name. The rules about secrets outrank the
+  ticket, so a game is counted only once it's over, and the table first appears when the first game
+  ends. Sent waits too, since it would skew Share.
 
 ## Rules that always hold
 
@@ -61,6 +64,12 @@ Once it's over, the replay shows the cluster's members every note of each round 
 including those that vanished. That goes for a game that was called off too, and whoever joins a
 cluster may read its earlier replays.
 
+The Luck table:
+- A note that's counted is counted once, for its sender, and as vanished just if its link was dead
+  in that game.
+- Only a cluster's members see its table, and nothing from another cluster is in it.
+- A running game makes no difference to it.
+
 ## Other rules that a player would notice
 - An account is a name and a password. A name has 2 to 12 letters or digits and starts with a letter.
   Nobody else may have it, and the bots' names and a few words such as "me" are reserved.
@@ -78,6 +87,7 @@ cluster may read its earlier replays.
 - In a Post-mortem's notes, "Ann>Bo" says that the link from Ann to Bo works. It takes two different
   players, with only ">" and spaces between them, and "Ann>Bo>Cy" gives two links. Names in a link
   are passed over in deciding whose a number is. Those in "Ann>Ann" or "Ann>Zed" aren't in a link.
+  "I" and "me" name the sender here too, so "Bo>me" is the link from Bo to the sender.
 - A player has word of a link if a note came to them over it, or one that reached them says that it
   works, truly or not. In a Post-mortem their map shows those links, with hearsay drawn differently,
   and the note form offers them as phrases. The map's hearsay can be thinned to one sender's links.
@@ -97,6 +107,8 @@ cluster may read its earlier replays.
 - A clock allows 2 minutes or 45 seconds for each round, and for the vote. If the server is down for
   longer than that, only the turn that was open is lost.
 - With a clock, a player who misses a round sends nothing, and a missed choice loses the game.
+- On a phone, the map comes after the notes. One tap goes to it from the note form or the vote, and
+  one comes back, with what was typed, picked or marked still there.
 - A tab's title says when it's the player's move. In the background that takes up to 5 seconds,
   or longer if the browser slows the tab down.
 - Someone who joins during a game waits for the next one.
@@ -118,3 +130,11 @@ cluster may read its earlier replays.
 - When a request is granted, the old host stays as an ordinary member, and nothing else changes.
 - A cluster's record lists and counts its latest 100 games. It shows each one's kind and score, and
   counts Full recoveries, each of which is also a win and a perfect election.
+- Luck is above the record, and covers the same games: the latest 100 that are over, of both kinds,
+  even if they were called off. It counts the notes of the rounds that closed. A game counts toward
+  Freshest even if none did.
+- Luck is the same for every member, and has a row for each current one. A person's figures go with
+  their account and a bot's with its name, so whoever returns has them back.
+- Share is Vanished out of Sent, as a whole percentage with halves rounded up, or a dash if none were
+  sent. The largest exact share comes first, and those who sent nothing last. Ties keep the order
+  of the lobby's list of servers.
