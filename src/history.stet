@@ -44,22 +44,21 @@ export query recent(user: User, db: State, id: Text) -> List<PastGame> {
     }
   }
 
-  latest = access.own_cluster(db, user, id).latest_term
-  var past = List<PastGame>()
-  for term in reverse 1..=latest {
-    invariant is_true_record(db, id, past) and every listed in past { listed.term > term }
-    invariant past.size <= games_listed
-    invariant every later in term + 1..=latest {
-      if is_finished(db, id, later) { is_listed(past, later) }
-    }
+  latest_games(db, user, id).map(((term, played)) => summary(term, played))
+}
 
-    if past.size == games_listed { break }
+// The games that the record covers, each with its term. The newest comes first.
+pub fn latest_games(db: State, user: User, id: Str) -> List<(Int, Game)> {
+  latest = access.own_cluster(db, user, id).latest_term
+  var found = List<(Int, Game)>()
+  for term in reverse 1..=latest {
+    if found.size == games_listed { break }
     if access.sight_of_game(db, user, id, term) is :everything(played) {
-      past.push(summary(term, played))
+      found.push((term, played))
     }
   }
 
-  past
+  found
 }
 
 fn summary(term: Int, played: Game) -> PastGame {

@@ -7,6 +7,7 @@ import ./deadlines
 import ./games
 import ./history
 import ./hosting
+import ./luck
 import ./state { database }
 
 pub fn config() -> http.Config {
@@ -23,6 +24,7 @@ pub fn add(edit router: backend.Router) {
   games.add_routes(edit router)
   history.add_routes(edit router)
   hosting.add_routes(edit router)
+  luck.add_routes(edit router)
   backend.add_sign_out(edit router, database)
   router.background(() => deadlines.close_late_turns())
   router.background(() => hosting.grant_unanswered_requests())

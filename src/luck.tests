@@ -1,0 +1,272 @@
+import tasks
+import server/saved_state
+import server/scenarios { TestClient, anonymous, kill, start, wait }
+import ../share/basics { Link, Note }
+import ../share/setup { Kind, Pace }
+import ./account { joined }
+import ./cluster { Cluster }
+import ./clusters { code_of, gathered }
+import ./deal { Deal }
+import ./game { sample_game }
+import ./games { Party }
+import ./main { play }
+import ./playing { names }
+import ./post_mortem { ann, bo, cy }
+
+with scenarios
+
+// Ann (40), Bo (87) and Cy (12) play on Degraded. The dead links are Ann to Cy, and Bo to Ann.
+fn restarted(id: Text, people: List<TestClient>, kind: Kind, pace: Pace = :untimed) -> Party {
+  for roll in [39, 85, 11, 0, 0, 0, 0, 0] { Random.below.answer_next(roll) }
+  Party { id, people, term: people[ann].send(Server.games.restart(id, :degraded, pace, kind)) }
+}
+
+// Has Ann, Bo and Cy write to these seats.
+fn write_to(party: Party, round: Int, recipients: [Seat]) {
+  for from, to in recipients { party.write(round, from, to, "hello") }
+}
+
+fn play_election(id: Text, people: List<TestClient>) {
+  party = restarted(id, people, :election)
+  for round in 1..=6 {
+    write_to(party, round, [
+      if round <= 4 { cy } else { bo },
+      if round == 1 { ann } else { cy },
+      ann,
+    ])
+  }
+
+  party.vote([bo, bo, bo])
+}
+
+// This stops in round 3, when only Ann has written.
+fn begin_post_mortem(id: Text, people: List<TestClient>) -> Party {
+  party = restarted(id, people, :post_mortem)
+  for round in 1..=2 { write_to(party, round, [bo, ann, bo]) }
+  party.write(3, ann, cy, "never counted")
+  party
+}
+
+fn call_off(party: Party) {
+  party.people[ann].send(Server.games.call_off(party.id, party.term))
+}
+
+fn after_both_games() -> (Text, List<TestClient>) {
+  (id, people) = gathered(names)
+  play_election(id, people)
+  call_off(begin_post_mortem(id, people))
+  (id, people)
+}
+
+const after_election: List<Text> = ["Ann 6 4 67% 0", "Bo 6 1 17% 1", "Cy 6 0 0% 0"]
+const after_both: List<Text> = ["Ann 8 4 50% 0", "Bo 8 3 38% 2", "Cy 8 0 0% 0"]
+
+fn as_text(rows: List<LuckRow>?) -> List<Text> {
+  (rows else []).map(row => {
+    share = if row.share is some(percent) { "{percent}%" } else { "–" }
+    "{row.name} {row.sent} {row.vanished} {share} {row.freshest}"
+  })
+}
+
+fn sent_to(member: TestClient, id: Str) -> List<Text> {
+  as_text(member.send(Server.luck.standings(id)))
+}
+
+test "games of both kinds are counted once they're over, and still after a restart" {
+  play(() => {
+    (id, people) = gathered(names)
+    expect people[ann].send(Server.luck.standings(id)) is none
+    play_election(id, people)
+    for member in people { expect sent_to(member, id) == after_election }
+
+    party = begin_post_mortem(id, people)
+    for member in people { expect sent_to(member, id) == after_election }
+    call_off(party)
+    for member in people { expect sent_to(member, id) == after_both }
+    kill()
+    start([])
+    expect sent_to(people[cy], id) == after_both
+  })
+}
+
+test "the first game shows nothing while it runs, even at its vote" {
+  play(() => {
+    (id, people) = gathered(names)
+    party = restarted(id, people, :election)
+    party.play_rounds()
+    party.vote([bo, bo])
+    for member in people { expect member.send(Server.luck.standings(id)) is none }
+  })
+}
+
+test "only members see the table, and whoever returns has their figures back, in any seat" {
+  play(() => {
+    ((id, people), di) = (after_both_games(), joined("Di"))
+    (looking, joining) = (Server.luck.standings(id), Server.clusters.join(code_of(people[ann], id)))
+    expect anonymous().send(looking) fails e and e.kind is :signed_out
+    expect di.send(looking) fails e and e.kind is :not_found
+    _ = di.send(joining)
+    expect sent_to(di, id) == after_both + ["Di 0 0 – 0"]
+
+    people[bo].send(Server.clusters.leave(id))
+    expect people[bo].send(looking) fails e and e.kind is :not_found
+    expect sent_to(di, id) == ["Ann 8 4 50% 0", "Cy 8 0 0% 0", "Di 0 0 – 0"]
+
+    // Cy now has Bo's seat, and Di has Cy's.
+    party = restarted(id, [people[ann], people[cy], di], :election)
+    write_to(party, 1, [1, 0, 0])
+    call_off(party)
+    _ = people[bo].send(joining)
+    expect sent_to(people[bo], id)
+      == ["Ann 9 4 44% 0", "Bo 8 3 38% 2", "Cy 9 1 11% 1", "Di 1 0 0% 0"]
+  })
+}
+
+test "missed rounds aren't counted, ties keep the lobby's order, and clusters are kept apart" {
+  (bo_writes_to, expected) = each(
+    (ann, ["Bo 6 6 100% 1", "Ann 6 0 0% 0", "Cy 0 0 – 0"]),
+    (cy, ["Ann 6 0 0% 0", "Bo 6 0 0% 1", "Cy 0 0 – 0"]),
+  )
+  play(() => {
+    (first_id, people) = after_both_games()
+    id = people[ann].send(Server.clusters.create("Lunch"))
+    for guest in people[1..] {
+      _ = guest.send(Server.clusters.join(code_of(people[ann], id)))
+    }
+
+    party = restarted(id, people, :election, pace: :brisk)
+    for round in 1..=6 {
+      write_to(party, round, [bo, bo_writes_to])
+      wait(46s)
+    }
+
+    party.vote([bo, bo])
+    wait(46s)
+    expect sent_to(people[cy], id) == expected.map(row => "{row}")
+    expect sent_to(people[cy], first_id) == after_both
+  })
+}
+
+test "whoever looks as a game ends sees all of it or none of it" {
+  play(() => {
+    (id, people) = gathered(names)
+    play_election(id, people)
+    party = begin_post_mortem(id, people)
+    simulate(only: [], () => {
+      _ = tasks.map_index(3, seat => {
+        if seat == ann { call_off(party) }
+        expect [after_election, after_both].has(sent_to(people[seat], id))
+      })
+    })
+
+    expect sent_to(people[bo], id) == after_both
+  })
+}
+
+// ## With bots
+
+fn with_two_bots() -> Party {
+  (id, people) = gathered(["Ann"])
+  for _ in 0..2 { people[ann].send(Server.clusters.add_bot(id)) }
+  Party { id, people, term: 0 }
+}
+
+fn play_next_game(edit party: Party) {
+  party.term = party.people[ann].send(Server.games.restart(party.id, :meltdown))
+  for round in 1..=6 { party.write(round, ann, 1, "hello") }
+  party.vote([ann])
+}
+
+fn rows_of(party: Party) -> List<LuckRow> {
+  party.people[ann].send(Server.luck.standings(party.id)) else panic("a game is over")
+}
+
+test "a bot's figures go with its name" {
+  play(() => {
+    var party = with_two_bots()
+    play_next_game(edit party)
+    party.people[ann].send(Server.clusters.remove(party.id, "Raft"))
+    expect rows_of(party).map(row => row.name).sorted() == ["Ann", "Paxos"]
+    for _ in 0..2 { party.people[ann].send(Server.clusters.add_bot(party.id)) }
+
+    :over(shown) = party.board_of(ann) else panic("it was played to its end")
+    rows = rows_of(party)
+    for seat, player in shown.players {
+      row = rows.first_where(it => it.name == player.name) else never
+      expect row.sent == 6 and row.freshest == if seat == shown.freshest { 1 } else { 0 }
+      expect row.vanished == shown.notes.count(it => it.note.from == seat and not it.has_arrived)
+    }
+
+    expect as_text(rows)[3] == "Zab 0 0 – 0"
+  })
+}
+
+test "the table covers the latest 100 games, and a running one doesn't push any out" {
+  set_time_limit(2m)
+  play(() => {
+    var party = with_two_bots()
+    for _ in 0..101 { play_next_game(edit party) }
+    rows = rows_of(party)
+    expect rows.map(row => row.sent) == [600, 600, 600] and rows.sum(row => row.freshest) == 100
+
+    // Only the first game has been left out.
+    var vanished = 0
+    for term in 2..=101 {
+      :over(shown) = Party { ..party, term }.board_of(ann) else panic("it was played to its end")
+      vanished += shown.notes.count(traced => not traced.has_arrived)
+    }
+
+    expect rows.sum(row => row.vanished) == vanished
+    _ = party.people[ann].send(Server.games.restart(party.id, :flaky))
+    expect rows_of(party) == rows
+  })
+}
+
+// ## Without a server
+
+// A cluster's table after these games, for which the members are in the order Cy, Bo, Ann.
+fn table_after(finished: [Game]) -> List<Text> {
+  members = sample_game().deal.players.map(it => Member { name: it.name, user_id: it.user_id })
+  var db = State {}
+  db.clusters.insert("old", Cluster {
+    name: "Lunch",
+    code: "CODE",
+    host_id: "ann",
+    members: members.reversed(),
+    latest_term: finished.size,
+  })
+
+  for at, played in finished { db.add_game("old", at + 1, played) }
+  as_text(standings(backend.fake_user("ann"), db, "old"))
+}
+
+// A game of one round, in which only these links were tried. The one from Ann to Bo is dead.
+fn short_game(tried: [Link]) -> Game {
+  notes = tried.map(link => Note { round: 1, from: link.from, to: link.to, text: "hello" })
+  Game { ..sample_game(), status: :called_off, closed_rounds: 1, notes }
+}
+
+test "a game that's called off before any round closes counts only toward Freshest" {
+  unplayed = Game { ..short_game([Link { from: ann, to: bo }]), closed_rounds: 0 }
+  expect table_after([unplayed]) == ["Cy 0 0 – 0", "Bo 0 0 – 1", "Ann 0 0 – 0"]
+}
+
+test "someone who sent nothing comes after someone who lost nothing" {
+  expect table_after([short_game([Link { from: ann, to: cy }])])
+    == ["Ann 1 0 0% 0", "Cy 0 0 – 0", "Bo 0 0 – 1"]
+}
+
+test "the exact share decides the order where the percentages are the same" {
+  (from_ann, from_bo) = (Link { from: ann, to: cy }, Link { from: bo, to: cy })
+  var bo_loses = short_game([from_bo])
+  bo_loses.deal = Deal { ..bo_loses.deal, broken: [from_bo] }
+  ann_loses = short_game([Link { from: ann, to: bo }, from_bo])
+  finished = [ann_loses, bo_loses] + List.filled(13, short_game([from_ann, from_bo]))
+  expect table_after(finished) == ["Ann 14 1 7% 0", "Bo 15 1 7% 15", "Cy 0 0 – 0"]
+}
+
+test "halves are rounded up" {
+  expect [(1, 8), (3, 8), (1, 3), (1, 200), (1, 201), (599, 600)].map(
+    ((part, whole)) => percentage(part, whole)
+  ) == [13, 38, 33, 1, 0, 100]
+}
