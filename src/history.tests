@@ -35,7 +35,7 @@ test "the record lists finished games, newest first, and counts the wins" {
 
     tab = party.people[1].open_tab("/clusters/{party.id}")
     expect tab.texts(css(".stats dd")) == ["4 of 6", "1", "0", "2"]
-    expect tab.texts(css("tbody tr")) == [
+    expect tab.texts(css(".record tbody tr")) == [
       "Term 6 Election Stale leader {leaders[5]} now 3 3",
       "Term 5 Election Stale leader {leaders[4]} now 3 3",
       "Term 4 Election Called off Nobody now 3 3",

@@ -1,6 +1,7 @@
 import tasks
+import test_tabs { BrowserTab, css }
 import server/saved_state
-import server/scenarios { TestClient, anonymous, kill, start, wait }
+import server/scenarios { TestClient, anonymous, becomes_true, kill, start, wait }
 import ../share/basics { Link, Note }
 import ../share/setup { Kind, Pace }
 import ./account { joined }
@@ -13,7 +14,7 @@ import ./main { play }
 import ./playing { names }
 import ./post_mortem { ann, bo, cy }
 
-with scenarios
+with scenarios, test_tabs
 
 // Ann (40), Bo (87) and Cy (12) play on Degraded. The dead links are Ann to Cy, and Bo to Ann.
 fn restarted(id: Text, people: List<TestClient>, kind: Kind, pace: Pace = :untimed) -> Party {
@@ -160,6 +161,70 @@ test "whoever looks as a game ends sees all of it or none of it" {
     })
 
     expect sent_to(people[bo], id) == after_both
+  })
+}
+
+// ## In the lobby
+
+fn shown_in(tab: BrowserTab) -> List<Text> { tab.texts(css(".luck tbody tr")) }
+
+test "an open lobby gets its table when the first game ends, and not before" {
+  play(() => {
+    ((id, people), di) = (gathered(names), joined("Di"))
+    tab = people[ann].open_tab("/clusters/{id}")
+    expect tab.is_visible("Your record") and not tab.is_visible("Luck")
+
+    // A player's lobby would take them to the game, so Di watches as a latecomer.
+    joining = Server.clusters.join(code_of(people[ann], id))
+    party = restarted(id, people, :election)
+    _ = di.send(joining)
+    watching = di.open_tab("/clusters/{id}")
+    write_to(party, 1, [cy, ann, ann])
+    wait(2s)
+    expect watching.is_visible("Term 1 is under way") and not watching.is_visible("Luck")
+    call_off(party)
+    expect becomes_true(2s, () => watching.is_visible("Luck"))
+    expect shown_in(watching) == ["Ann 1 1 100% 0", "Bo 1 1 100% 1", "Cy 1 0 0% 0", "Di 0 0 – 0"]
+    expect watching.texts(css(".luck thead th"))
+      == ["Server", "Sent", "Vanished", "Share", "Freshest"]
+    expect watching.texts(css("section > h2")) == ["Luck", "Your record"]
+  })
+}
+
+test "a row comes and goes with its member, without a reload" {
+  play(() => {
+    (id, people) = after_both_games()
+    (tab, bos_tab) = (people[ann].open_tab("/clusters/{id}"), people[bo].open_tab("/clusters/{id}"))
+    expect shown_in(tab) == after_both and shown_in(bos_tab) == after_both
+    joining = Server.clusters.join(code_of(people[ann], id))
+    _ = joined("Di").send(joining)
+    expect becomes_true(2s, () => shown_in(tab) == after_both + ["Di 0 0 – 0"])
+
+    people[bo].send(Server.clusters.leave(id))
+    expect becomes_true(2s, () => shown_in(tab) == ["Ann 8 4 50% 0", "Cy 8 0 0% 0", "Di 0 0 – 0"])
+    expect becomes_true(2s, () => not bos_tab.is_visible("Luck"))
+    _ = people[bo].send(joining)
+    expect becomes_true(2s, () => shown_in(tab) == after_both + ["Di 0 0 – 0"])
+  })
+}
+
+const long_names: [Str] = [
+  "Bartholomews", "Christabella", "Maximilianus", "Wilhelminaaa", "WWWWWWWWWWWW",
+  "一二三四五六七八九十百千", "Alessandrina",
+]
+
+test "the table fits a phone, with seven members and names of 12 letters" {
+  set_time_limit(2m)
+  play(() => {
+    (id, people) = gathered(long_names)
+    party = Party { id, people, term: people[ann].send(Server.games.restart(id, :meltdown)) }
+    party.play_rounds()
+    call_off(party)
+    tab = people[ann].open_tab("/clusters/{id}")
+    tab.resize(360, 800)
+    cells = tab.bounding_boxes(css(".luck th, .luck td"))
+    expect cells.size == 40 and cells.all(box => box.x >= 0.0 and box.x + box.width <= 360.0)
+    expect not tab.overflows_horizontally(css("html, .luck div, .luck th, .luck td"))
   })
 }
 

@@ -49,7 +49,7 @@ test "the host picks the kind, which is an Election unless they say, and everyon
     expect becomes_true(2s, () => guest.is_visible("Called off"))
     expect guest.texts(css("nav .badge")) == [label]
     guest.visit("/clusters/{id}")
-    expect guest.texts(css("tbody td"))[..3] == ["Term 1", label, "Called off"]
+    expect guest.texts(css(".record tbody td"))[..3] == ["Term 1", label, "Called off"]
   })
 }
 
@@ -155,7 +155,7 @@ const true_reports: List<List<Seat>> = [[cy], [ann], []]
 // Goes to the lobby. Returns the game's kind, outcome and score, and then the record's counts.
 fn record_in(tab: BrowserTab) -> List<Text> {
   tab.click("← Game night")
-  tab.texts(css("tbody td"))[1..4] + tab.texts(css(".stats > div"))[..3]
+  tab.texts(css(".record tbody td"))[1..4] + tab.texts(css(".stats > div"))[..3]
 }
 
 test "every link right is a Full recovery only in a perfect election" {

@@ -3,7 +3,9 @@ import router
 import widgets/dialog
 import ../../src/clusters
 import ../../src/history
+import ../../src/luck
 import ./layout { Shell }
+import ./luck_table { LuckTable }
 import ./next_game { NextGame }
 import ./record { Record }
 import ./request_notice { RequestNotice }
@@ -12,6 +14,7 @@ import ./roster { Roster }
 view LobbyScreen(id: Text) at "/clusters/{id}" in Shell {
   live lobby = await Server.clusters.lobby(id)
   live past = await Server.history.recent(id)
+  live standings = await Server.luck.standings(id)
   var term_on_arrival = @lobby.latest_term
 
   // Whoever is waiting here when a game begins is taken straight to it.
@@ -31,6 +34,7 @@ view LobbyScreen(id: Text) at "/clusters/{id}" in Shell {
     <Roster id={id} lobby={@lobby}/>
     <NextGame id={id} lobby={@lobby}/>
   </div>
+  if @standings is some(rows) { <LuckTable rows={rows}/> }
   <Record id={id} past={@past}/>
 }
 

@@ -8,7 +8,7 @@ pub view Record(id: Text, past: List<PastGame>) {
   live wins = past.count(played => played.outcome.is_win)
   live streak = past.find_where(played => not played.outcome.is_win) else past.size
 
-  <section>
+  <section class="record">
     <h2>"Your record"</h2>
     if past.is_empty() {
       <p class="empty">"Each game that you finish will be here, with its replay."</p>
