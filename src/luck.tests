@@ -1,6 +1,5 @@
 import tasks
 import test_tabs { BrowserTab, css }
-import server/saved_state
 import server/scenarios { TestClient, anonymous, becomes_true, kill, start, wait }
 import ../share/basics { Link, Note }
 import ../share/setup { Kind, Pace }

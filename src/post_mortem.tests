@@ -357,6 +357,65 @@ test "a crowded map can be thinned to one sender's hearsay, and fits a phone" {
   })
 }
 
+// Whether all of the target is on a screen of that height, below the bar at its top.
+fn is_in_view(tab: BrowserTab, target: Str, height: Int) -> Bool {
+  (box, bar) = (tab.bounding_box(target), tab.bounding_box(css(".shell > header")))
+  box.y >= bar.y + bar.height and box.y + box.height <= F64(height)
+}
+
+// Goes to the map and back, with one tap each way, and finds each of the fields in view again.
+fn visit_map(tab: BrowserTab, way_back: Str, fields: [Str], height: Int) {
+  map = css(".network-map")
+  expect is_in_view(tab, "See the map", height) and not is_in_view(tab, map, height)
+  tab.tap("See the map")
+  expect is_in_view(tab, map, height) and is_in_view(tab, way_back, height)
+  expect tab.is_focused(css("#own-map")) and not is_in_view(tab, "See the map", height)
+  wait(1s)
+  tab.tap(way_back)
+  expect tab.is_focused(css("#own-move")) and is_in_view(tab, "See the map", height)
+  for field in fields { expect is_in_view(tab, field, height) }
+  wait(1s)
+}
+
+test "on a phone, the map is one tap from either form, which keeps what was typed and picked" {
+  set_time_limit(2m)
+  height = each(640, 800)
+  play(() => {
+    (id, people) = gathered(seven[..4])
+    for _ in 0..3 { people[ann].send(Server.clusters.add_bot(id)) }
+    _ = people[ann].send(Server.games.restart(id, :flaky, :untimed, :post_mortem))
+    party = Party { id, people }
+    for round in 1..=6 {
+      for from in 1..4 {
+        party.write(round, from, ann, "Ann>me>Raft>Zab>Paxos>me {from}")
+      }
+
+      if round < 6 { party.write(round, ann, 1, "hello") }
+    }
+
+    tab = tab_of(party, ann)
+    tab.resize(1280, 800)
+    expect not tab.is_visible("See the map") and not tab.is_visible("Back to your note")
+    tab.resize(360, height)
+    tab.click("Raft")
+    tab.type("Your note", "Zab 86")
+    visit_map(tab, "Back to your note", ["Raft", "Your note"], height)
+    expect tab.is_checked("Raft") and tab.value("Your note") == "Zab 86"
+    tab.click("Send")
+    expect party.known_to(ann).outbox.last() is some(sent)
+      and sent.to == 4
+      and sent.text == "Zab 86"
+
+    wait(1s)
+    tab.click("Zab")
+    tab.click(css(".report .seat-1 input"))
+    visit_map(tab, "Back to your vote", ["Ann", "Zab"], height)
+    tab.click("Lock it in")
+    expect party.known_to(ann).choice == 6 and party.known_to(ann).report == some([1])
+    expect not tab.is_visible("Back to your vote")
+  })
+}
+
 test "how to play explains both games, to a visitor and to a player" {
   play(() => {
     player = tab_of(started(), ann)

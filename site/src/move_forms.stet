@@ -5,6 +5,7 @@ import ../../share/basics { Freshness, Link, max_note_length, NoteText, Round, S
 import ../../share/hearsay
 import ../../src/games
 import ../../src/perspective { Peer, Perspective }
+import ./map_jump { ToMap }
 import ./note_log { PlayerName, Route }
 
 pub view NoteForm(
@@ -34,6 +35,7 @@ pub view NoteForm(
   }
 
   <form class="card move" on.submit={send()}>
+    <ToMap/>
     <SeatPicker
       legend="Send one note to"
       peers={known.peers}
@@ -124,6 +126,7 @@ pub view LeaderForm(
   }
 
   <form class="card move" on.submit={name_leader()}>
+    <ToMap/>
     <SeatPicker legend="Name the leader" peers={known.peers} picked={edit @picked}/>
     if known.kind is :post_mortem {
       <ReportFields known={known} links={links} marked={edit @marked}/>
@@ -155,8 +158,9 @@ view ReportFields(known: Perspective, links: List<Link>, edit marked: List<Seat>
   </fieldset>
 }
 
+// The way back from the map leads here, since a whole form can be taller than a phone.
 view SeatPicker(legend: Str, peers: List<Peer>, except: Seat? = none, edit picked: Seat?) {
-  <fieldset class="choices">
+  <fieldset id="own-move" class="choices" tabindex="-1">
     <legend>{legend}</legend>
     for seat, peer in peers if except != seat key seat {
       <label class="seat-{seat}">

@@ -9,7 +9,7 @@
 /* On a phone the figures stay at the top, and the drawing goes below the notes. */
 @media (max-width: 44rem) {
   .own-map { display: contents }
-  .own-map > :global(:not(dl)) { order: 1 }
+  .drawing { order: 1; scroll-margin-block: 4rem 1rem }
 }
 
 .sender { display: flex; flex-wrap: wrap; justify-content: center; align-items: center; gap: .25rem .5rem; font-size: .85rem; font-weight: 400; color: var(--muted-foreground) }
