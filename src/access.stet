@@ -137,4 +137,6 @@ pub fn running_game(db: State, tx: Tx, id: Str) -> Game? {
   if played.is_over() { none } else { played }
 }
 
-fn no_such_game() -> calls.CallError { calls.not_found("That game isn't in any of your clusters.") }
+pub fn no_such_game() -> calls.CallError {
+  calls.not_found("That game isn't in any of your clusters.")
+}

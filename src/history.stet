@@ -49,9 +49,30 @@ export query recent(user: User, db: State, id: Text) -> List<PastGame> {
 
 // The games that the record covers, each with its term. The newest comes first.
 pub fn latest_games(db: State, user: User, id: Str) -> List<(Int, Game)> {
+  claim succeeds == (db.is_member(id, user.id) and covered_games(db, id) is not none)
+  claim if succeeds { identical(some(result), covered_games(db, id)) }
+  claim if fails refusal and db.is_member(id, user.id) { identical(refusal, access.no_such_game()) }
+
   latest = access.own_cluster(db, user, id).latest_term
   var found = List<(Int, Game)>()
   for term in reverse 1..=latest {
+    invariant found.size <= games_listed
+    invariant match finished_down_from(db, id, term, 100 - found.size) {
+      some(rest) => identical(covered_games(db, id), some(found + rest))
+      none => covered_games(db, id) is none
+    }
+
+    invariant every (at, played) in found {
+      at > term and played.status != :running and identical(db.saved_game(id, at), some(played))
+    }
+
+    invariant every at in 1..found.size { found[at - 1].0 > found[at].0 }
+    invariant every later in term + 1..=latest {
+      if is_finished(db, id, later) {
+        any entry in found { entry.0 == later }
+      }
+    }
+
     if found.size == games_listed { break }
     if access.sight_of_game(db, user, id, term) is :everything(played) {
       found.push((term, played))
@@ -80,6 +101,18 @@ fn summary(term: Int, played: Game) -> PastGame {
 }
 
 // ## What the claims mean
+
+// A cluster's latest 100 games that are over, each with its term. It's none if a game is missing.
+pub spec fn covered_games(db: State, id: Str) -> List<(Int, Game)>? {
+  finished_down_from(db, id, db.clusters.row(id)?.latest_term else 0, 100)
+}
+
+pub spec fn finished_down_from(db: State, id: Str, term: Int, most: Int) -> List<(Int, Game)>? {
+  if term < 1 or most < 1 { return [] }
+  played = try db.saved_game(id, term)
+  if played.status == :running { return finished_down_from(db, id, term - 1, most) }
+  [(term, played)] + (try finished_down_from(db, id, term - 1, most - 1))
+}
 
 spec fn describes(listed: PastGame, played: Game) -> Bool {
   players = played.deal.players

@@ -6,7 +6,9 @@ import ./access
 import ./clusters
 import ./game { Game }
 import ./games
+import ./history
 import ./hosting
+import ./luck
 import ./perspective
 import ./state { State }
 
@@ -91,7 +93,8 @@ fn reply<T, E>(call: fn() -> T fails E) -> Reply<T, E> {
   :answered(call() catch refusal { return :refused(refusal) })
 }
 
-// There's one of these for each query that shows something of a running game, and for each move.
+// There's one of these for each query that shows something of a running game, for the Luck table,
+// and for each move.
 pub fn board_tells_nothing(
   one: State,
   other: State,
@@ -123,6 +126,24 @@ pub fn mine_tells_nothing(one: State, other: State, user: User) -> ProofOnly<Boo
   proof twins_give_the_same_sights(one, other, user.id)
   first = reply(() => clusters.mine(user, one))
   second = reply(() => clusters.mine(user, other))
+  proof_only(identical(first, second))
+}
+
+pub fn luck_tells_nothing(one: State, other: State, user: User, id: Text) -> ProofOnly<Bool>
+    fails nothing {
+  claim if are_twins(one, other, user.id) { result }
+
+  proof twins_give_the_same_sights(one, other, user.id)
+  proof twins_have_the_same_past(
+    one,
+    other,
+    user.id,
+    id,
+    one.clusters.row(id)?.latest_term else 0,
+    100,
+  )
+  first = reply(() => luck.standings(user, one, id))
+  second = reply(() => luck.standings(user, other, id))
   proof_only(identical(first, second))
 }
 
@@ -210,6 +231,28 @@ proof fn twins_give_the_same_sights(one: State, other: State, user_id: Str) {
       seat_sees_the_same(first, second, seat)
     }
   }
+}
+
+proof fn twins_have_the_same_past(
+  one: State,
+  other: State,
+  user_id: Str,
+  id: Text,
+  term: Int,
+  most: Int,
+) {
+  claim if are_twins(one, other, user_id) {
+    identical(
+      history.finished_down_from(one, id, term, most),
+      history.finished_down_from(other, id, term, most),
+    )
+  }
+
+  decreases term
+
+  if term < 1 { return }
+  twins_have_the_same_past(one, other, user_id, id, term - 1, most)
+  twins_have_the_same_past(one, other, user_id, id, term - 1, most - 1)
 }
 
 // This lists all that a move is checked against.
