@@ -9,6 +9,7 @@ import ./games { Party, started }
 import ./hosting
 import ./main { play }
 import ./post_mortem { post_mortem }
+import ./luck
 
 with scenarios
 
@@ -259,6 +260,25 @@ test "nobody can tell another player's number, or whether their own is the highe
       () => restart_with(party, [40, 5, 12], Link { from: 1, to: 2 }),
     )
     play_until(party, di, stage)
+  }, except: ending_the_game)
+}
+
+test "the Luck table of earlier games tells nothing of a running one's numbers or dead links" {
+  set_time_limit(5m)
+  two_worlds.run(play, worlds => {
+    party = party_of_three()
+    ann = party.people[0]
+    _ = restart_with(party, [40, 87, 12], Link { from: 0, to: 1 })
+    party.play_rounds(last: 2)
+    ann.send(Server.games.call_off(party.id, 1))
+    _ = worlds.secretly_either(
+      owner: party.people[1],
+      outsiders: [ann],
+      () => restart_with(party, [40, 87, 55], Link { from: 0, to: 1 }),
+      () => restart_with(party, [40, 5, 12], Link { from: 1, to: 2 }),
+    )
+    Party { ..party, term: 2 }.play_rounds()
+    expect ann.send(Server.luck.standings(party.id)) is some(rows) and rows.all(it => it.sent == 2)
   }, except: ending_the_game)
 }
 
