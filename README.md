@@ -4,7 +4,7 @@ A cooperative game for three to seven friends, each in their own browser. You're
 
 That's an Election. In a Post-mortem, which is harder, each of you also reports which of your own links are dead, and the group scores the links that it got right. A note such as "Ann>Bo" passes on word that a link works.
 
-A host makes a cluster and sends its link round. They choose the kind of game, how many links break and whether rounds have a clock, and can fill seats with bots, so one person can try it alone. NOTES.md has the rules in full.
+A host makes a cluster and sends its link round. They choose the kind of game, how many links break and whether rounds have a clock, and can fill seats with bots, so one person can try it alone. The lobby's Luck table shows whose notes keep vanishing, and who keeps waking up freshest, in the games that are over. NOTES.md has the rules in full.
 
 To keep out someone who has left, the host draws a new code. If the host has gone, a player of the latest game who hasn't left since can ask to be host, and takes over unless the host answers within five minutes. If nobody who may ask is left, the group needs a new cluster.
 
@@ -12,7 +12,7 @@ To keep out someone who has left, the host draws a new code. If the host has gon
     stet test           # a few tests need Chromium
     stet prove
 
-Start reading at src/game.stet. src/score.stet scores a Post-mortem, src/perspective.stet is what one player may know, src/access.stet says who may see and do what, src/state.stet has the saved data and its rules, and src/secrecy.stet proves that secrets are kept. The page is in site/, and share/ has what both sides use.
+Start reading at src/game.stet. src/score.stet scores a Post-mortem, src/luck.stet counts the Luck table, src/perspective.stet is what one player may know, src/access.stet says who may see and do what, src/state.stet has the saved data and its rules, and src/secrecy.stet proves that secrets are kept. The page is in site/, and share/ has what both sides use.
 
 ## What's proved
 **No mutation or timer can break these,** and each is also checked at every save (src/state.stet). They're about changes, so they say nothing of rows that another release saved.
@@ -41,7 +41,7 @@ Asking to be host, answering and drawing a new code are also accepted exactly wh
 **A running game keeps its secrets:**
 - A player is sent their own seat's view, a latecomer none, and a stranger is refused. The whole game is only shown once it's over (src/access.stet, and `board` in src/games.stet).
 - A seat's inbox has exactly the notes that were sent to it, in rounds that have closed, over working links (src/perspective.stet).
-- A seat sees who has moved. Apart from its inbox, nothing in its view depends on the breaks, the others' numbers, choices or reports, or what they wrote or to whom. So a sender isn't told whether their note arrived, or whether a mark or a link that they wrote is true. The same goes for all that the board, the lobby and the list of clusters reply, and for the reply to a note, a choice, a request to be host or its answer, refusals included (src/secrecy.stet). That proof covers just those seven routes, one request at a time.
+- A seat sees who has moved. Apart from its inbox, nothing in its view depends on the breaks, the others' numbers, choices or reports, or what they wrote or to whom. So a sender isn't told whether their note arrived, or whether a mark or a link that they wrote is true. The same goes for all that the board, the lobby, the Luck table and the list of clusters reply, and for the reply to a note, a choice, a request to be host or its answer, refusals included (src/secrecy.stet). That proof covers just those eight routes, one request at a time.
 - `move_bot` works out a bot's move from its own seat's view alone (src/turns.stet). No claim stops other code from moving for a bot.
 
 **The ending is told truly:**
@@ -49,6 +49,11 @@ Asking to be host, answering and drawing a new code are also accepted exactly wh
 - Just a Post-mortem whose vote has closed has a score. It's exactly the number of links that their own senders reported rightly, out of all links. It's a Full recovery just if that's every link, and the election is perfect. It lists as missed just the dead links that a report left unmarked, and as false alarms just the working ones that were marked (src/score.stet).
 - A replay has that outcome and that score, and the true kind, numbers and breaks. It has the true choices and reports if the vote closed, and otherwise none. It has just the notes of the rounds that closed, and marks as vanished just those that were sent over broken links (src/replay.stet).
 - The record goes only to members. It lists the latest 100 finished games, newest first, each with its true kind, outcome, score and leader, whether it was a Full recovery, and its numbers of players, links and dead links (src/history.stet).
+
+**The Luck table is counted truly** (src/luck.stet):
+- It goes only to members. It's made from just that cluster's members and its latest 100 finished games, and there's none until a game is over.
+- It has a row for each member. Sent is exactly their notes in the rounds that closed, Vanished is those of them whose link was dead in that game, and Freshest is the games in which they had the highest number. A person is matched by account, and a bot by name.
+- Share is the nearest whole percentage, with halves rounded up, and there's none just if they sent nothing. The largest exact share comes first, those who sent nothing come last, and ties keep the members' order.
 
 The proofs stop at the values that a query or a mutation returns. They trust Stet's store, and that sign-in found the right person. They say nothing of a request that panics, or of how long a reply takes.
 
@@ -67,9 +72,10 @@ The proofs stop at the values that a query or a mutation returns. They trust Ste
 - That a request outlasts a restart of the server. src/hosting_model.tests compares who is host, and who has asked, with a plain model.
 - How numbers and links are read from a note, and so which links a player has word of (share/hearsay.stet).
 - What a bot writes and marks in a Post-mortem, and that its note fits. That three who play as bots make a Full recovery is tried for every set of breaks and every order of their numbers.
+- That no two bots in a cluster have one name, which would give their notes two rows in the Luck table.
 - That a game which was saved with no kind goes on as an Election. The test builds such a game from the defaults, and doesn't read an older release's files.
 - How well the bots play, signing in, and what happens in races, crashes and lost replies.
-- Everything that the page shows, including the record's counts of wins and Full recoveries.
+- Everything that the page shows, including the record's counts of wins and Full recoveries, that the Luck table keeps up to date and fits a phone, and the way to the map and back.
 
 Nothing stops friends from talking outside the game, or one person from taking two seats with two accounts.
 
