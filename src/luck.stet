@@ -55,16 +55,6 @@ fn rows_for(members: [Member], counted: [(Int, Game)]) -> List<LuckRow> {
   claim keeps_ties(result, members.map(member => row_of(member, counted)), is_unluckier)
 
   var rows = members.map(member => row_of(member, counted))
-  prove every a in rows {
-    every b in rows {
-      every c in rows {
-        not is_unluckier(a, c) or is_unluckier(a, b) or is_unluckier(b, c)
-      }
-    }
-  } by {
-    shares_are_in_line(a, b, c)
-  }
-
   prove is_strict_weak_order(rows, is_unluckier)
   rows.sort_with(is_unluckier)
   rows
@@ -120,19 +110,6 @@ fn is_unluckier(one: LuckRow, other: LuckRow) -> Bool {
 
   one.sent > 0
     and (other.sent == 0 or i128(one.vanished) * other.sent > i128(other.vanished) * one.sent)
-}
-
-// A sort needs this of its order.
-proof fn shares_are_in_line(a: LuckRow, b: LuckRow, c: LuckRow) {
-  claim not is_unluckier(a, c) or is_unluckier(a, b) or is_unluckier(b, c)
-
-  if a.sent == 0 or b.sent == 0 or c.sent == 0 or is_unluckier(a, b) or is_unluckier(b, c) {
-    return
-  }
-
-  prove a.vanished * b.sent * c.sent <= b.vanished * a.sent * c.sent
-  prove b.vanished * c.sent * a.sent <= c.vanished * b.sent * a.sent
-  prove (a.vanished * c.sent) * b.sent <= (c.vanished * a.sent) * b.sent
 }
 
 // ## What the claims mean

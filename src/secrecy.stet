@@ -133,7 +133,6 @@ pub fn luck_tells_nothing(one: State, other: State, user: User, id: Text) -> Pro
     fails nothing {
   claim if are_twins(one, other, user.id) { result }
 
-  proof twins_give_the_same_sights(one, other, user.id)
   proof twins_have_the_same_past(
     one,
     other,
