@@ -15,47 +15,53 @@ To keep out someone who has left, the host draws a new code. If the host has gon
 Start reading at src/game.stet. src/score.stet scores a Post-mortem, src/luck.stet counts the Luck table, src/perspective.stet is what one player may know, src/access.stet says who may see and do what, src/state.stet has the saved data and its rules, and src/secrecy.stet proves that secrets are kept. The page is in site/, and share/ has what both sides use.
 
 ## What's proved
-**No mutation or timer can break these,** and each is also checked at every save (src/state.stet). They're about changes, so they say nothing of rows that another release saved.
+The proofs are about the server: what it saves, and what it replies. What the page shows, and that it sends the move that you picked, are only tested. The proofs trust Stet's store, and that sign-in found the right person. They say nothing of a request that panics, of how long a reply takes, or of whether data that an earlier release saved kept these rules.
+
+**No change to the saved data can break these rules,** and each is also checked at every save (src/state.stet).
 - People join a cluster by themselves. Only its host adds a bot, removes another person, changes the code or starts a game.
-- The host changes only when they leave, to the person who has been there longest, or when a request has gone unanswered for the full five minutes, to its asker. From that deadline the old host has none of a host's powers, even if the timer is late.
-- A request is made by the asker, while no other is open. They have a seat in the latest game, and haven't left or been removed since it began. For a game from before there were requests, a seat and being a member are enough.
-- A request ends early just if the host answers or leaves, or the asker goes. An answer here is any change by the host that ends the request and leaves the rest of the cluster alone. That a note doesn't do so is only tested.
-- A cluster's host stays one of its members, and no person is in it twice. It isn't deleted while another person is in it.
-- Nobody creates or joins a 21st cluster, and no cluster starts a term after its 500th.
+- The host changes in just two ways. If they leave, the first person in the list of members takes over. If a request to be host goes unanswered for the full five minutes, its asker does, and from that moment the old host has none of a host's powers. That the first in the list has been there longest is only tested.
+- You can ask to be host only for yourself, and only while no other request is open. You need a seat in the latest game, and mustn't have left or been removed since it began. If that game is older than this feature, a seat and being a member are enough.
+- A request ends early just if the host answers or leaves, or the asker goes. That nothing else the host does, such as sending a note, is taken for an answer is only tested.
+- A cluster's host stays one of its members, and no person is in it twice. Only its last person can delete it.
+- Nobody creates or joins a 21st cluster, and no cluster starts a 501st game.
 - A cluster plays one game at a time, and a new game seats just its members.
 - Nobody sends a note or names a leader for another person.
-- A player has at most one note in a round, and one choice. A note is for the open round and goes to a player. A choice comes after the sixth round and names a player. It marks links only in a Post-mortem, and only those to other players.
-- A round or the vote closes only when everyone has moved, or its deadline has passed. It does close once every person has moved.
-- Each turn's deadline is the time that the game's pace allows, counted from when the turn opened, and never moves. With no clock, there's none.
+- A player sends at most one note in a round, to another player, while that round is open.
+- A player names one of the players as leader at most once, after the sixth round. They mark links only in a Post-mortem, and only their own links to other players.
+- A round or the vote closes once every person has moved. It closes sooner only if its time is up.
+- With a clock, each round and the vote get just the time that the host chose, counted from when they open. With no clock, there's no deadline.
 - Only the host, or a player who is leaving, calls a game off. A game does end when a person who is playing leaves or is removed.
-- The kind, the numbers, the breaks, the pace, the damage, a move that's been made, with its report, and a game that's over never change.
+- A game's kind, numbers, breaks, clock and damage never change. Nor does a move that's been made, or a game that's over.
 
-**Valid requests work** (src/games.stet). A note, a choice with its report, or a restart is accepted exactly when it's allowed. A move is saved as it was sent, apart from the order of its marks and any repeats, from the caller's own seat. A new game has the kind, the pace and the damage that the host chose. When the timer handles a game whose time is up, the turn closes (src/deadlines.stet). That the timer runs on time is only tested.
+**What's allowed works** (src/games.stet, src/deadlines.stet, src/hosting.stet, src/clusters.stet):
+- Each of these is accepted exactly when it's allowed: a note, a choice of leader with its report, a restart, asking to be host, the host's answer, and drawing a new code.
+- A move is saved as it was sent, from the sender's own seat, except that a report's marks are sorted and repeats are dropped.
+- A new game has the kind, the clock and the damage that the host chose.
+- When a timer takes up a round, a vote or a request to be host whose time is up, it closes the round or the vote, or grants the request. That the timers find each one, and on time, is only tested.
+- Neither a new code nor a timer's granting a request changes a game, or how much of one anyone is shown.
 
-Asking to be host, answering and drawing a new code are also accepted exactly when they're allowed, and the timer grants a request that it finds due (src/hosting.stet, src/clusters.stet). **Neither a new code nor the timer's granting a request changes a game, or how much of one anyone is shown.**
+**A cluster's lobby, which has its code, goes only to members.** Joining changes only the cluster whose current code was given, and an invitation is shown just if some cluster has that code now (src/clusters.stet).
 
-**A cluster's lobby, which has its code, goes only to members.** A request to join changes only the cluster whose current code it gave, and an invitation is shown just if some cluster has that code now (src/clusters.stet).
+**The breaks leave a route from every player to every other,** of six links at most, and there are just as many breaks as the players are told (src/network.stet). That this is a sixth, a third or half of the links is only tested.
 
-**The breaks that are drawn leave a route from every player to every other,** of six links at most, and there are just as many as the players are told (src/network.stet). That this is a sixth, a third or half of the links, and that the draw varies, are only tested.
-
-**A running game keeps its secrets:**
-- A player is sent their own seat's view, a latecomer none, and a stranger is refused. The whole game is only shown once it's over (src/access.stet, and `board` in src/games.stet).
-- A seat's inbox has exactly the notes that were sent to it, in rounds that have closed, over working links (src/perspective.stet).
-- A seat sees who has moved. Apart from its inbox, nothing in its view depends on the breaks, the others' numbers, choices or reports, or what they wrote or to whom. So a sender isn't told whether their note arrived, or whether a mark or a link that they wrote is true. The same goes for all that the board, the lobby, the Luck table and the list of clusters reply, and for the reply to a note, a choice, a request to be host or its answer, refusals included (src/secrecy.stet). That proof covers just those eight routes, one request at a time.
-- `move_bot` works out a bot's move from its own seat's view alone (src/turns.stet). No claim stops other code from moving for a bot.
+**A running game keeps its secrets.** That the numbers and the breaks are drawn at random, so that nobody could guess them, is only tested.
+- A player is sent their own seat's view, someone who joined during the game gets none, and a stranger is refused. The whole game is only shown once it's over (src/access.stet, src/games.stet).
+- A player receives exactly the notes that were sent to them over working links, in rounds that have closed (src/perspective.stet).
+- A player sees who has moved. Apart from the notes that they receive, nothing that they see depends on the breaks, or on the others' numbers, notes, choices or reports. So they aren't told whether their note arrived, or whether a link that they wrote or marked is dead (src/secrecy.stet).
+- That's proved of eight kinds of reply, one at a time, refusals included: the game, the lobby, the Luck table, the list of clusters, and the replies to a note, a choice, a request to be host and its answer. The other replies are only tested.
+- A bot's move is worked out from its own seat's view alone (`move_bot` in src/turns.stet). That no other code moves for a bot isn't proved.
 
 **The ending is told truly:**
 - The group wins exactly when the vote has closed, and everyone has named the same leader. The win is perfect just if that's the freshest player. No report makes any difference to either (src/game.stet).
-- Just a Post-mortem whose vote has closed has a score. It's exactly the number of links that their own senders reported rightly, out of all links. It's a Full recovery just if that's every link, and the election is perfect. It lists as missed just the dead links that a report left unmarked, and as false alarms just the working ones that were marked (src/score.stet).
+- A game has a score just if it's a Post-mortem whose vote has closed. The score is the number of links that their own senders reported rightly, out of all links. It's a Full recovery just if every link is right and the election is perfect (src/score.stet).
+- The missed links are just the dead ones that a report left unmarked, and the false alarms are just the working ones that were marked.
 - A replay has that outcome and that score, and the true kind, numbers and breaks. It has the true choices and reports if the vote closed, and otherwise none. It has just the notes of the rounds that closed, and marks as vanished just those that were sent over broken links (src/replay.stet).
 - The record goes only to members. It lists the latest 100 finished games, newest first, each with its true kind, outcome, score and leader, whether it was a Full recovery, and its numbers of players, links and dead links (src/history.stet).
 
 **The Luck table is counted truly** (src/luck.stet):
 - It goes only to members. It's made from just that cluster's members and its latest 100 finished games, and there's none until a game is over.
 - It has a row for each member. Sent is exactly their notes in the rounds that closed, Vanished is those of them whose link was dead in that game, and Freshest is the games in which they had the highest number. A person is matched by account, and a bot by name.
-- Share is the nearest whole percentage, with halves rounded up, and there's none just if they sent nothing. The largest exact share comes first, those who sent nothing come last, and ties keep the members' order.
-
-The proofs stop at the values that a query or a mutation returns. They trust Stet's store, and that sign-in found the right person. They say nothing of a request that panics, or of how long a reply takes.
+- Share is the nearest whole percentage, with halves rounded up, and there's none just if they sent nothing. The largest exact share comes first, those who sent nothing come last, and ties keep the order of the list of members.
 
 ## What's checked in other ways
 - The compiler checks that only three functions open a saved game (src/main.stet), apart from the index that reads its deadline.
@@ -65,7 +71,8 @@ The proofs stop at the values that a query or a mutation returns. They trust Ste
 - That nobody sets another person's name is checked at every save.
 
 ## What's only tested
-- That the other routes give away no note, choice, report, number or dead link during a game. The tests play a scene twice with different secrets, and compare every reply. Most leave out the four routes that can end a game, since its replay then tells all. Another test checks their replies when they don't end it.
+REVIEWS.md lists the bugs that are known in these parts.
+- That the other replies give away no note, choice, report, number or dead link during a game. The tests play a scene twice with different secrets, and compare every reply. Most leave out the four routes that can end a game, since its replay then tells all. Another test checks their replies when they don't end it.
 - That the list of clusters has only one's own, that an invitation describes the right cluster, that a code is hard to guess, and that joining by the right one is accepted.
 - That "New code" and removing a person give a different code, of 12 characters, and that leaving doesn't.
 - That the host's calling a game off is accepted, and that a game ends when a bot is removed.
