@@ -1,6 +1,7 @@
 // What a tab's title says about whose move it is.
 import test_tabs { BrowserTab }
 import server/scenarios { becomes_true, wait }
+import ../share/basics { Round, Seat }
 import ./account { joined }
 import ./clusters { code_of }
 import ./games { Party, started }
@@ -45,5 +46,70 @@ test "a tab that's left on a replay, the list or the lobby says when the next ga
     expect becomes_true(5s, () => not tabs.any(says_your_move))
     expect tabs.map(tab => tab.title())
       == ["Term 1 · Game night", "Who Is Leader Now", "Game night"]
+  })
+}
+
+// ## Any screen, at any point in a game
+
+type Player = Seat where it < 3
+type Step = move(Player) | all_move | call_off | restart
+type Steps = List<Step> where it.size <= 8
+
+// `turn` is a round, or 7 for the vote. `awaited` is empty between games.
+type Table { party: Party, turn: Int, awaited: List<Seat> }
+
+fn Table.move(edit self, seat: Seat) {
+  if not @awaited.has(seat) { return }
+  match Round.of(@turn) {
+    some(round) => @party.write(round, seat, (seat + 1) % 3, "hello")
+    none => @party.people[seat].send(Server.games.name_leader(@party.id, @party.term, 0))
+  }
+
+  @awaited.retain(other => other != seat)
+  if @awaited.is_empty() and @turn < 7 { (@turn, @awaited) = (@turn + 1, [0, 1, 2]) }
+}
+
+fn Table.play(edit self, step: Step) {
+  host = @party.people[0]
+  match step {
+    :move(seat) => @move(seat)
+    :all_move => for seat in copy @awaited { @move(seat) }
+    :call_off => if not @awaited.is_empty() {
+      host.send(Server.games.call_off(@party.id, @party.term))
+      @awaited = []
+    }
+    :restart => if @awaited.is_empty() {
+      @party.term = host.send(Server.games.restart(@party.id, :flaky))
+      (@turn, @awaited) = (1, [0, 1, 2])
+    }
+  }
+}
+
+test "the list and a cluster's screens say \"Your move\" just while there's one to make" (
+  steps: Steps,
+  is_hidden: Bool,
+) {
+  set_time_limit(2m)
+  play(() => {
+    first = started()
+    (id, bo) = (first.id, first.people[1])
+    var model = Table { party: first, turn: 1, awaited: [0, 1, 2] }
+    for step in [Step.call_off, :restart] { model.play(step) }
+    for _ in 0..5 { model.play(:all_move) }
+
+    elsewhere = bo.open_tab("/clusters/{bo.send(Server.clusters.create("Lunch"))}")
+    tabs = ["/", "/clusters/{id}", "/clusters/{id}/terms/1", "/clusters/{id}/terms/2"].map(
+      address => bo.open_tab(address)
+    )
+    if is_hidden {
+      for tab in tabs { tab.hide() }
+    }
+
+    for step in steps + [:all_move, :all_move, :restart] {
+      model.play(step)
+      wait(5s)
+      for tab in tabs { expect says_your_move(tab) == model.awaited.has(1) }
+      expect elsewhere.title() == "Lunch"
+    }
   })
 }
