@@ -109,8 +109,9 @@ The Luck table:
 - With a clock, a player who misses a round sends nothing, and a missed choice loses the game.
 - On a phone, the map comes after the notes. One tap goes to it from the note form or the vote, and
   one comes back, with what was typed, picked or marked still there.
-- A tab's title says when it's the player's move. In the background that takes up to 5 seconds,
-  or longer if the browser slows the tab down.
+- While someone has a move to make, the title begins "Your move" in their tabs on that cluster's
+  lobby, games and replays, and on the list of clusters. A replay stays put. In the background a
+  title takes up to 5 seconds to change, or longer if the browser slows the tab down.
 - Someone who joins during a game waits for the next one.
 - If a player leaves or is removed during a game, it's called off. That counts as a game that
   wasn't won, and its replay has only the rounds that closed, and no choices.

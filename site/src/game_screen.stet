@@ -2,7 +2,7 @@
 import widgets/dialog
 import ../../src/clusters
 import ../../src/games
-import ./layout { Shell }
+import ./layout { Shell, Title }
 import ./play { Play }
 import ./replay_player { ReplayPlayer }
 import ./request_notice { RequestNotice }
@@ -13,7 +13,7 @@ view GameScreen(id: Text, term: Int) at "/clusters/{id}/terms/{term}" in Shell {
   live lobby = await Server.clusters.lobby(id)
   live board = await Server.games.board(id, term)
 
-  <title>"Term {term} · {@lobby.name}"</title>
+  <Title usual="Term {term} · {@lobby.name}" has_move={@lobby.activity is :to_move}/>
   <nav class="row" aria-label="This game">
     <a href="/clusters/{id}">"← {@lobby.name}"</a>
     <span class="muted">"Term {term}"</span>

@@ -1,12 +1,13 @@
 // The first screen lists the clusters that someone is in, and lets them start or join another.
 import router
 import ../../src/clusters { ClusterCard }
-import ./layout { Field, Shell }
+import ./layout { Field, Shell, Title }
 import ./welcome { HowToPlay }
 
 view HomeScreen() at "/" in Shell {
   live cards = await Server.clusters.mine()
 
+  <Title usual="Who Is Leader Now" has_move={@cards.any(card => card.activity is :to_move)}/>
   <h1>"Your clusters"</h1>
   if @cards.is_empty() { <p class="empty">"You aren't in a cluster yet."</p> }
   <ul class="cluster-cards">

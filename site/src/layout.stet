@@ -54,6 +54,11 @@ pub view Shell(children: view()) in Layout {
   </div>
 }
 
+// A screen's title, which gives way while the player has a move to make.
+pub view Title(usual: Str, has_move: Bool) {
+  <title>{if has_move { "Your move · Who Is Leader Now" } else { usual }}</title>
+}
+
 view Help() {
   var is_open = false
 

@@ -4,7 +4,7 @@ import widgets/dialog
 import ../../src/clusters
 import ../../src/history
 import ../../src/luck
-import ./layout { Shell }
+import ./layout { Shell, Title }
 import ./luck_table { LuckTable }
 import ./next_game { NextGame }
 import ./record { Record }
@@ -24,7 +24,7 @@ view LobbyScreen(id: Text) at "/clusters/{id}" in Shell {
     router.push("/clusters/{id}/terms/{@lobby.latest_term}")
   }
 
-  <title>{@lobby.name}</title>
+  <Title usual={@lobby.name} has_move={@lobby.activity is :to_move}/>
   <header>
     <h1>{@lobby.name}</h1>
     <button class="ghost" on.click={leave(id)}>"Leave the cluster"</button>

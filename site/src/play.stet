@@ -21,7 +21,6 @@ pub view Play(id: Text, term: Int, known: Perspective) {
   var recipient: Seat? = none
   var leader: Seat? = none
 
-  if not @has_moved { <title>"Your move · Who Is Leader Now"</title> }
   <header>
     <h1 aria-live="polite">
       if known.round is some(round) {
