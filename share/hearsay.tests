@@ -85,3 +85,29 @@ test "any run of the form's phrases is read back as it was meant" (phrases: List
   expect reading_of(text, 0, players, :post_mortem) == meant
   expect reading_of(text, 0, players, :election) == Reading { ..meant, links: [] }
 }
+
+// ## Emoji
+
+// What's read from a note of Ann's.
+fn read_among(playing: [Text], text: Str, kind: Kind) -> Text {
+  reading = reading_of(text, 0, playing, kind)
+  numbers = reading.rumors.map(it => "{playing[it.seat]} {it.freshness}")
+  (numbers + reading.links.map(it => phrase(it, playing))).join(", ")
+}
+
+fn with_emoji(text: Str, kind: Kind) -> Text {
+  read_among(["Ann", "Bo", "Ed", "Raft", "Zoë"], text, kind)
+}
+
+test with_emoji {
+  "⭐\u{fe0f}Bo 99", :election           => "Bo 99"
+  "⭐Bo 99", :election                   => "Bo 99"
+  "Bo ❤\u{fe0f}87", :election            => "Bo 87"
+  "Bo ➡\u{fe0f}87", :election            => "Bo 87"
+  "Bo 12, 9\u{fe0f}\u{20e3}", :election  => "Bo 12"
+  "✔\u{fe0f}Bo>Ed", :post_mortem         => "Bo>Ed"
+  "Bo❤\u{fe0f}>Ed", :post_mortem         => ""
+  "❤\u{fe0f}Zo\u{eb} 55", :post_mortem   => "Zoë 55"
+  "❤\u{fe0f}Zoe\u{308} 55", :post_mortem => "Zoë 55"
+  "Zoe 55", :post_mortem                 => "Ann 55"
+}

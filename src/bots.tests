@@ -25,6 +25,11 @@ test "a bot believes a rumor about anyone but itself" {
   expect note_text(cy_after_hearing("Cy 99")) == "I have 12, the highest so far."
 }
 
+test "a bot passes on the player whose name follows an emoji" {
+  known = cy_after_hearing("⭐\u{fe0f}Bo 99")
+  expect note_text(known) == "I have 12. Highest so far: Bo 99." and leader(known) == 1
+}
+
 // How many of 100 games a table of bots wins perfectly. Their names are as long as a name can be.
 fn perfect_games(size: Size, damage: Damage) -> Int {
   members = List.filled_by(size, seat => Member { name: "LongestName{seat}", user_id: none })
