@@ -111,3 +111,48 @@ test with_emoji {
   "❤\u{fe0f}Zoe\u{308} 55", :post_mortem => "Zoë 55"
   "Zoe 55", :post_mortem                 => "Ann 55"
 }
+
+// Every character that Unicode calls an emoji. Those in ASCII are only one in a keycap.
+fn every_emoji() -> List<Text> {
+  var found = List<Text>()
+  for range in (unicode.property_ranges("Emoji") else never).chunks(2) {
+    for code in range[0]..=range[1] {
+      character = Char.of(u32(code)) else never
+      if code < 128 {
+        found.extend(["{character}\u{20e3}", "{character}\u{fe0f}\u{20e3}"])
+      } else {
+        found.push("{character}")
+      }
+    }
+  }
+
+  found
+}
+
+// Selectors, joiners, tags, a skin tone, a filler that counts as a letter, and an enclosing mark.
+const emoji_endings: List<Text> = [
+  "", "\u{fe0f}", "\u{fe0e}", "\u{fe0f}\u{fe0f}", "\u{200b}\u{fe0f}", "\u{e0100}", "\u{34f}",
+  "\u{fe0f}\u{200d}♀\u{fe0f}", "\u{e0067}\u{e007f}", "\u{1f3fd}\u{fe0f}", "\u{3164}", "\u{20e0}",
+]
+
+test "every emoji is read as a comma is, wherever it's put and whatever comes with it" {
+  ending = each(emoji_endings)
+  for emoji in every_emoji() {
+    text = ",Bo,12,Zoe\u{308},>Ed ,Bo>Ed,Ed>,Bo 8,7 round, 2 Ra,ft 3,"
+    expect with_emoji(text.replace(",", emoji + ending), :post_mortem)
+      == "Bo 12, Bo 8, Bo 7, Bo 3, Bo>Ed"
+  }
+}
+
+// Such a name can only be typed on purpose, but the bots and the form's phrases would use it.
+test "a player whose own name has an emoji in it is still named by it" {
+  name = each("Bo9\u{fe0f}\u{20e3}", "ℹ\u{fe0f}Bo", "Boℹ")
+  expect names.is_one_word(name)
+  expect read_among(["Ann", "Bo", name], "{name} 87, Bo 12 ❤\u{fe0f}{name}>Bo", :post_mortem)
+    == "{name} 87, Bo 12, {name}>Bo"
+}
+
+test "a mark that follows no emoji is part of a word" {
+  text = each("Bo\u{301} 55", "Bo\u{fe0f} 55", "- \u{301}Bo 55", "❤\u{fe0f} \u{301}Bo 55")
+  expect with_emoji(text, :election) == "Ann 55"
+}
