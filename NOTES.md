@@ -82,6 +82,8 @@ The Luck table:
   to the sender, and keep the highest for each. A bot names the freshest player that it has heard of.
   A name or a number has to be a word of its own, so "Bo87" says nothing. A name's case doesn't
   matter, but its accents do. "I" and "me" name the sender, and a number after "round" is skipped.
+- An emoji ends a word as a comma does, whichever invisible characters come with it. A keycap such as
+  9️⃣ is an emoji, and gives no number. A player whose own name has an emoji in it is still named by it.
 - In both kinds of game, a player is shown what will be read from their note as they type it: the
   highest number that it gives each player, and each link.
 - In a Post-mortem's notes, "Ann>Bo" says that the link from Ann to Bo works. It takes two different

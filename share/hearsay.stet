@@ -1,10 +1,10 @@
 // Picks the freshness numbers and the links out of notes, which are free text. Bots rely on this,
 // and the page uses it to jot down what a player has been told. It's never given the deal, so it
 // reads what's false just as it reads what's true.
-import unicode
 import ./basics { Freshness, Link, Note, Seat }
 import ./names
 import ./setup { Kind }
+import ./words { Word }
 
 pub data Rumor { seat: Seat, freshness: Freshness }
 
@@ -14,20 +14,21 @@ pub data Reading { rumors: List<Rumor>, links: List<Link> }
 // A number belongs to the last player who was named before it, outside a link, or else to the
 // sender. `players` has everyone's name, by seat.
 pub fn reading_of(text: Str, sender: Seat, players: [Text], kind: Kind) -> Reading {
-  words = words_of(text)
-  named = words.map(word => seat_named(word.key, sender, players))
+  written = words.of(text, players)
+  keys = written.map(word => names.key(word.text))
+  named = keys.map(key => seat_named(key, sender, players))
   var reading = Reading { rumors: [], links: [] }, subject = sender, previous = ""
-  for at, word in words {
-    if kind is :post_mortem and link_ending_at(at, words, named) is some(link) {
+  for at, key in keys {
+    if kind is :post_mortem and link_ending_at(at, written, named) is some(link) {
       if not reading.links.has(link) { reading.links.push(link) }
     } else if named[at] is some(seat) {
-      starts_link = kind is :post_mortem and link_ending_at(at + 1, words, named) is not none
+      starts_link = kind is :post_mortem and link_ending_at(at + 1, written, named) is not none
       if not starts_link { subject = seat }
-    } else if previous != "round" and read_freshness(word.key) is some(freshness) {
+    } else if previous != "round" and read_freshness(key) is some(freshness) {
       reading.rumors.push(Rumor { seat: subject, freshness })
     }
 
-    previous = word.key
+    previous = key
   }
 
   reading
@@ -68,33 +69,10 @@ fn seat_named(word: Str, sender: Seat, players: [Text]) -> Seat? {
 }
 
 // `named` has the player that each word names, if any.
-fn link_ending_at(at: Size, words: [Word], named: [Seat?]) -> Link? {
-  if at == 0 or not (try words.get(at)).follows_arrow { return none }
+fn link_ending_at(at: Size, written: [Word], named: [Seat?]) -> Link? {
+  if at == 0 or not (try written.get(at)).follows_arrow() { return none }
   (from, to) = (try named[at - 1], try named[at])
   if from == to { none } else { Link { from, to } }
 }
 
 fn read_freshness(word: Str) -> Freshness? { Freshness.of(try word.to_int()) }
-
-// A word follows an arrow if there's just one ">" before it, with any spaces.
-data Word { key: Text, follows_arrow: Bool }
-
-fn words_of(text: Str) -> List<Word> {
-  var words = List<Word>(), gap = "", word = ""
-  padded = "{text} "  // so that the last word ends as the others do
-  for character in padded.chars {
-    if unicode.is_word_char(character) {
-      word.push_char(character)
-      continue
-    }
-
-    if not word.is_empty() {
-      words.push(Word { key: names.key(word), follows_arrow: unicode.trim(gap) == ">" })
-      (gap, word) = ("", "")
-    }
-
-    gap.push_char(character)
-  }
-
-  words
-}

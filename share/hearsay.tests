@@ -1,3 +1,4 @@
+import unicode
 import ./basics { NoteText }
 
 const players: List<Text> = ["Ann", "Zoë", "R2D2"]
