@@ -157,3 +157,21 @@ test "a mark that follows no emoji is part of a word" {
   text = each("Bo\u{301} 55", "Bo\u{fe0f} 55", "- \u{301}Bo 55", "❤\u{fe0f} \u{301}Bo 55")
   expect with_emoji(text, :election) == "Ann 55"
 }
+
+// ## Apostrophes
+
+fn with_don(text: Str) -> Text { read_among(["Ann", "Bo", "Don", "Can"], text, :election) }
+
+test with_don {
+  "Bo is best, don't forget: 91" => "Bo 91"
+  "Bo is best, don’t forget: 91" => "Bo 91"
+  "Bo, DON'T forget 91"          => "Bo 91"
+  "I don't lead, only 12"        => "Ann 12"
+  "Bo can't beat 70"             => "Bo 70"
+  "Don's 91"                     => "Don 91"
+  "Don 91, don't forget"         => "Don 91"
+  "'Bo' 87"                      => "Bo 87"
+  "Bo 12, I'm 40"                => "Bo 12, Ann 40"
+  "Bo 12, my number is 40"       => "Bo 12, Ann 40"
+  "Bo 12, mine is 40"            => "Bo 12, Ann 40"
+}
