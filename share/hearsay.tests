@@ -175,3 +175,23 @@ test with_don {
   "Bo 12, my number is 40"       => "Bo 12, Ann 40"
   "Bo 12, mine is 40"            => "Bo 12, Ann 40"
 }
+
+const ending_in_n: [Str] = ["Don", "Can", "Won", "Isn", "Ann", "Zoën", "R2N"]
+
+test "a word that ends in n't is read as any other that names nobody, wherever it's put" {
+  (name, apostrophe, t) = (each(ending_in_n), each("'", "’", "‘"), each("t", "T"))
+  playing: List<Text> = ["Cy", "Bo", name]
+  for stem in [name, unicode.lower(name), unicode.upper(name)] {
+    for text in ["_ 91", "Bo _ 91", "Bo>_ 91", "_>Bo 91", "Bo '_' 91", "Bo ❤\u{fe0f}_ℹ\u{fe0f}91"] {
+      for kind in Kind.all {
+        expect read_among(playing, text.replace("_", "{stem}{apostrophe}{t}"), kind)
+          == read_among(playing, text.replace("_", "never"), kind)
+      }
+    }
+  }
+}
+
+test "any other apostrophe ends a name" {
+  ending = each("'s", "’ll", "'", "'Tis", "'t2", "' t", "''t", " 't", "-t")
+  expect with_don("Don{ending} 91") == "Don 91" and with_don("Bo't 91") == "Bo 91"
+}
