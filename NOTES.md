@@ -81,7 +81,10 @@ The Luck table:
 - Bots and the map read a number in a note as belonging to the last player named before it, or else
   to the sender, and keep the highest for each. A bot names the freshest player that it has heard of.
   A name or a number has to be a word of its own, so "Bo87" says nothing. A name's case doesn't
-  matter, but its accents do. "I" and "me" name the sender, and a number after "round" is skipped.
+  matter, but its accents do. "I", "me", "my" and "mine" name the sender, and a number after "round"
+  is skipped.
+- A word that ends in "n't" names nobody, in any case, and with a straight or a curly apostrophe. Any
+  other apostrophe ends a word, so "Don's 91" is Don's, and "I'm 40" the sender's.
 - An emoji ends a word as a comma does, whichever invisible characters come with it. A keycap such as
   9️⃣ is an emoji, and gives no number. A player whose own name has an emoji in it is still named by it.
 - In both kinds of game, a player is shown what will be read from their note as they type it: the
@@ -89,7 +92,7 @@ The Luck table:
 - In a Post-mortem's notes, "Ann>Bo" says that the link from Ann to Bo works. It takes two different
   players, with only ">" and spaces between them, and "Ann>Bo>Cy" gives two links. Names in a link
   are passed over in deciding whose a number is. Those in "Ann>Ann" or "Ann>Zed" aren't in a link.
-  "I" and "me" name the sender here too, so "Bo>me" is the link from Bo to the sender.
+  The words for the sender count here too, so "Bo>me" is the link from Bo to the sender.
 - A player has word of a link if a note came to them over it, or one that reached them says that it
   works, truly or not. In a Post-mortem their map shows those links, with hearsay drawn differently,
   and the note form offers them as phrases. The map's hearsay can be thinned to one sender's links.

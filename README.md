@@ -4,6 +4,8 @@ A cooperative game for three to seven friends, each in their own browser. You're
 
 That's an Election. In a Post-mortem, which is harder, each of you also reports which of your own links are dead, and the group scores the links that it got right. A note such as "Ann>Bo" passes on word that a link works.
 
+Bots and the map read a number as belonging to the last player named before it. They don't know English, so a name that's also an ordinary word, such as Will, is always read as the player. The form shows how a note will be read as you type it.
+
 A host makes a cluster and sends its link round. They choose the kind of game, how many links break and whether rounds have a clock, and can fill seats with bots, so one person can try it alone. The lobby's Luck table shows whose notes keep vanishing, and who keeps waking up freshest, in the games that are over. NOTES.md has the rules in full.
 
 To keep out someone who has left, the host draws a new code. If the host has gone, a player of the latest game who hasn't left since can ask to be host, and takes over unless the host answers within five minutes. If nobody who may ask is left, the group needs a new cluster.

@@ -24,8 +24,24 @@ pub fn of(text: Str, players: [Text]) -> List<Word> {
   words
 }
 
-// A keycap and ℹ️ are emoji that are made of a word's own characters, so a name can have one.
+const apostrophes: [Str] = ["'", "’", "‘"]
+
+// An apostrophe ends a word, as in "Don's", unless that would leave a name in "don't".
 fn leading_word(text: Str, players: [Text]) -> Str {
+  from text
+
+  stem = leading_run(text, players)
+  if not (stem.ends_with("n") or stem.ends_with("N")) { return stem }
+  for apostrophe in apostrophes {
+    ending = text[stem.size..].strip_prefix(apostrophe) else continue
+    if leading_run(ending, players) is "t" | "T" { return text[..stem.size + apostrophe.size + 1] }
+  }
+
+  stem
+}
+
+// A keycap and ℹ️ are emoji that are made of a word's own characters, so a name can have one.
+fn leading_run(text: Str, players: [Text]) -> Str {
   from text
 
   (run, _) = unicode.split_prefix_where(text, unicode.is_word_char)
