@@ -7,6 +7,7 @@ import ../../src/games
 import ../../src/perspective { Peer, Perspective }
 import ./map_jump { ToMap }
 import ./note_log { PlayerName, Route }
+import ./note_words { NoteWords }
 
 pub view NoteForm(
   id: Text,
@@ -58,7 +59,7 @@ pub view NoteForm(
     <div class="row phrases">
       for seat, number in numbers key seat {
         phrase = "{@names[seat]} {number else continue}"
-        <Phrase phrase={phrase} on.add={add(phrase)}/>
+        <Phrase phrase={phrase} names={@names} on.add={add(phrase)}/>
       }
       <button class="primary end"><Icon name={icons.send}/>"Send"</button>
     </div>
@@ -66,7 +67,7 @@ pub view NoteForm(
       <div class="row phrases links">
         for link in links key "{link.from} {link.to}" {
           phrase = hearsay.phrase(link, @names)
-          <Phrase phrase={phrase} on.add={add(phrase)}/>
+          <Phrase phrase={phrase} names={@names} on.add={add(phrase)}/>
         }
       </div>
     }
@@ -81,9 +82,9 @@ pub view NoteForm(
   </form>
 }
 
-view Phrase(phrase: Str, on.add) {
+view Phrase(phrase: Str, names: List<Text>, on.add) {
   <button type="button" class="small" aria-label="Add {phrase}" on.click={on.add()}>
-    "+ {phrase}"
+    <span>"+ " <NoteWords text={phrase} names={names}/></span>
   </button>
 }
 

@@ -1,6 +1,7 @@
 // The notes that a player has sent and received, and how any note is drawn.
 import ../../share/basics { Link, Note, round_count, Seat }
 import ../../src/perspective { Perspective }
+import ./note_words { NoteWords }
 
 // The newest round comes first.
 pub view NoteLog(known: Perspective, names: List<Text>) {
@@ -31,7 +32,7 @@ pub view NoteCard(note: Note, names: List<Text>, remark: Str = "", ...li) {
   <li class="note seat-{note.from}" ...>
     <p class="route"><Route link={note.link()} names={names}/></p>
     if not remark.is_empty() { <p class="remark">{remark}</p> }
-    <p class="words">{note.text}</p>
+    <p class="words"><NoteWords text={note.text} names={names}/></p>
   </li>
 }
 

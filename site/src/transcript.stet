@@ -2,12 +2,14 @@
 import fields
 import extra/data_table { DataTable, Query }
 import ../../src/replay { Replay }
+import ./note_words { NoteWords }
 
 data NoteRow { round: Int, from: Text, to: Text, text: Text, fate: Text }
 
 NoteRow is fields.Fields
 
 pub view Transcript(shown: Replay) {
+  live names = shown.players.map(player => player.name)
   live rows = shown.notes.sorted_by(it => (it.note.round, it.note.from)).map(traced => NoteRow {
     round: traced.note.round,
     from: shown.players[traced.note.from].name,
@@ -38,6 +40,7 @@ pub view Transcript(shown: Replay) {
     <DataTable table={@table} label="Every note" empty="No round was finished.">
       view cell(row, field) {
         match field {
+          "text" => <NoteWords text={row.text} names={@names}/>
           "fate" => <span class="status {if row.fate == "Arrived" { "success" } else { "danger" }}">
             {row.fate}
           </span>
