@@ -1,7 +1,9 @@
 // Where a note's words are drawn, when some of them are written from right to left.
-import test_tabs { BrowserTab, css }
+import random
+import test_tabs { BoundingBox, BrowserTab, css }
 import server/scenarios { wait }
-import ../share/basics { NoteText }
+import ../share/basics { Note, NoteText }
+import ../share/words
 import ./clusters { gathered }
 import ./games { Party }
 import ./main { play }
@@ -104,5 +106,150 @@ test "a note that begins with a right-to-left override is accepted, and drawn as
     // It's saved as it was sent, just as an earlier release saved it.
     expect party.board_of(0) is :over(shown)
       and shown.notes.any(traced => traced.note.text == "\u{202e}Raft 87")
+  })
+}
+
+// ## Any note
+
+const seated: [Str] = ["Ann", "DAN", "RON", "ALI", "Bartholomews", "Raft"]
+
+fn one_of(edit rng: random.Rng, choices: [Str]) -> Text { choices[rng.below(choices.size)] }
+
+// Up to 50 characters of links, numbers, names and other words.
+fn any_note(edit rng: random.Rng) -> Text {
+  var text = ""
+  loop {
+    (name, other) = (one_of(edit rng, seated), one_of(edit rng, seated))
+    phrase = match rng.below(6) {
+      0 | 1 => name + one_of(edit rng, [">", " > ", "\u{2029}>"]) + other
+      2 | 3 => name + one_of(edit rng, [" ", ": ", "="]) + one_of(edit rng, ["7", "87", "87,12"])
+      4 => name
+      else => one_of(edit rng, ["HELLO", "ALL", "BEST", "hello", "(ok)"])
+    }
+
+    longer = spelled(text + phrase + one_of(edit rng, [" ", ", "]))
+    if longer.char_count() > 50 { return text.trim() }
+    text = longer
+  }
+}
+
+const direction_marks: [Str] = [
+  "\u{61c}", "\u{200e}", "\u{200f}", "\u{202a}", "\u{202b}", "\u{202c}", "\u{202d}", "\u{202e}",
+  "\u{2066}", "\u{2067}", "\u{2068}", "\u{2069}",
+]
+
+fn with_marks(edit rng: random.Rng, text: Str) -> Text {
+  var marked = "", room = 10
+  for character in text.chars {
+    if room > 0 and rng.below(6) == 0 {
+      marked.add(one_of(edit rng, direction_marks))
+      room -= 1
+    }
+
+    marked.push_char(character)
+  }
+
+  marked
+}
+
+fn share_a_line(one: BoundingBox, other: BoundingBox) -> Bool { (one.y - other.y).abs() < 9.0 }
+
+// Each name that's followed by an arrow or a number has that next word beside it.
+fn expect_pairs_together(tab: BrowserTab, place: Str, text: Str) {
+  players = seated.map(name => spelled(name))
+  (written, boxes) = (words.of(text, players), tab.bounding_boxes(css("{place} .word")))
+  expect tab.texts(css("{place} .word")) == written.map(word => word.text)
+  for at in 1..written.size {
+    is_pair = written[at].follows_arrow() or written[at].text.to_int() is not none
+    if not is_pair or not players.has(written[at - 1].text) { continue }
+    (one, other) = (boxes[at - 1], boxes[at])
+    expect share_a_line(one, other)
+    expect not boxes.any(box => {
+      share_a_line(box, one) and min(one.x, other.x) < box.x < max(one.x, other.x)
+    })
+  }
+}
+
+fn lefts(tab: BrowserTab, place: Str) -> List<F64> {
+  tab.bounding_boxes(css("{place} .word")).map(box => box.x)
+}
+
+test "any note keeps its links and numbers together, and direction marks change nothing" (
+  seed: u32,
+) {
+  set_time_limit(5m)
+  play(() => {
+    party = post_mortem_of(seated[..5])
+    var rng = random.new(seed)
+    for round in 1..=6 {
+      first = any_note(edit rng)
+      texts = [copy first, with_marks(edit rng, first)] + List.filled_by(3, _ => any_note(edit rng))
+      for from, text in texts { party.write(round, from, (from + 1) % 5, note(text)) }
+    }
+
+    tab = tab_of(party, 0)
+    tab.resize(360, 800)
+    for row, sent in party.known_to(0).outbox.reversed() {
+      expect_pairs_together(tab, ".logged-round:nth-of-type({row + 1}) .sent", sent.text)
+    }
+
+    call_off(party)
+    wait(2s)
+    tab.type("Rows per page", "50")
+    :over(shown) = party.board_of(0) else never
+    for row, traced in shown.notes.sorted_by(it => (it.note.round, it.note.from)) {
+      Note { round, from, text, .. } = traced.note
+      tab.click("R{round}")
+      (card, cell) = (".step .note.seat-{from}", "tbody tr:nth-child({row + 1})")
+      if from == 1 {
+        expect lefts(tab, card) == lefts(tab, ".step .note.seat-0")
+        expect lefts(tab, cell) == lefts(tab, "tbody tr:nth-child({row})")
+      } else {
+        for place in [card, cell] { expect_pairs_together(tab, place, text) }
+      }
+    }
+  })
+}
+
+test "a sentence reads its own way, whatever names and numbers are in it" {
+  set_time_limit(2m)
+  play(() => {
+    party = post_mortem_of(["Ann", "DAN", "RON"])
+    sentences = [
+      ("DAN 87 HELLO ALL", "ALL HELLO 87 DAN"),
+      ("HELLO DAN>RON ALL", "ALL RON DAN HELLO"),
+      ("Raft 87 HELLO ALL", "ALL HELLO Raft 87"),
+      ("BEST Ann>DAN HELLO", "HELLO Ann DAN BEST"),
+      ("RON 12 DAN 87", "87 DAN 12 RON"),
+      ("hi, DAN 87 HELLO RON", "hi RON HELLO 87 DAN"),
+      ("HELLO, Ann is best", "Ann is best HELLO"),
+      ("DAN, RON 87 is best", "DAN RON 87 is best"),
+      ("Raft DAN 87", "Raft DAN 87"),
+    ]
+
+    for at, (text, _) in sentences { party.write(at / 3 + 1, at % 3, (at + 1) % 3, note(text)) }
+    call_off(party)
+    tab = tab_of(party, 0)
+    for at, (_, left_to_right) in sentences {
+      tab.click("R{at / 3 + 1}")
+      expect drawn(tab, ".step .note.seat-{at % 3}") == left_to_right
+    }
+  })
+}
+
+test "the form's phrases are drawn as notes are" {
+  play(() => {
+    party = post_mortem_of(["Ann", "DAN", "RON"])
+    party.write(1, 0, 1, "hello")
+    for from in [1, 2] { party.write(1, from, 0, note("DAN 87 Ann>DAN>RON>Raft")) }
+    tab = tab_of(party, 0)
+    for (phrase, left_to_right) in [
+      ("DAN 87", "87 DAN"),
+      ("Ann>DAN", "Ann DAN"),
+      ("DAN>RON", "RON DAN"),
+      ("RON>Raft", "RON Raft"),
+    ] {
+      expect drawn(tab, "[aria-label='Add {spelled(phrase)}']") == left_to_right
+    }
   })
 }
