@@ -93,6 +93,14 @@ The Luck table:
   players, with only ">" and spaces between them, and "Ann>Bo>Cy" gives two links. Names in a link
   are passed over in deciding whose a number is. Those in "Ann>Ann" or "Ann>Zed" aren't in a link.
   The words for the sender count here too, so "Bo>me" is the link from Bo to the sender.
+- Wherever a sent note or one of the form's phrases is shown, a link's two names are side by side, with
+  the arrow pointing at its recipient, and a number that directly follows a name stays beside it. A
+  line breaks between them only in a chain that's longer than the line.
+- A sentence in Hebrew or Arabic reads from right to left. A note runs the way of its first word that
+  isn't a name or a number, or if it has none, from the right only if all of its names do.
+- Invisible characters that set a direction are accepted and saved, and make no difference to how a
+  note is drawn. In reading it they end a word, as a comma does. The field that one types in is left
+  to the browser.
 - A player has word of a link if a note came to them over it, or one that reached them says that it
   works, truly or not. In a Post-mortem their map shows those links, with hearsay drawn differently,
   and the note form offers them as phrases. The map's hearsay can be thinned to one sender's links.

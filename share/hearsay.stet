@@ -63,6 +63,11 @@ pub fn links_in(inbox: [Note], players: [Text], kind: Kind) -> List<Link> {
 // How a note says that a link works.
 pub fn phrase(link: Link, players: [Text]) -> Text { "{players[link.from]}>{players[link.to]}" }
 
+// Whether a word names a player, whoever wrote it.
+pub fn is_name(word: Str, players: [Text]) -> Bool {
+  seat_named(names.key(word), 0, players) is not none
+}
+
 fn seat_named(word: Str, sender: Seat, players: [Text]) -> Seat? {
   if names.words_for_oneself.has(word) { return sender }
   players.find_where(name => names.key(name) == word)

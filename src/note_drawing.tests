@@ -174,10 +174,9 @@ fn lefts(tab: BrowserTab, place: Str) -> List<F64> {
   tab.bounding_boxes(css("{place} .word")).map(box => box.x)
 }
 
-test "any note keeps its links and numbers together, and direction marks change nothing" (
-  seed: u32,
-) {
+test "any note keeps its links and numbers together, and direction marks change nothing" {
   set_time_limit(5m)
+  seed = each(0..4)
   play(() => {
     party = post_mortem_of(seated[..5])
     var rng = random.new(seed)
