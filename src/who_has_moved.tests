@@ -64,3 +64,65 @@ test "before she moves, a player sees who has, and is told when she's the last" 
     expect becomes_true(2s, () => tab.is_visible("Round 2 of 6")) and sign(tab) == at_first
   })
 }
+
+// ## Any table, in any order
+
+const people_names: [Str] = ["Ann", "Bartholomews", "WWWWWWWWWWWW", "דן", "Di", "Jo"]
+
+type PeopleCount = Size where 2 <= it <= 6
+type Moves = List<(u8, Bool)> where it.size <= 8
+
+// What's expected is worked out from who has moved alone, so it can tell no secret of a move.
+test "the sign and the title say just who has moved, whatever their moves were" (
+  size: PeopleCount,
+  viewer_pick: u8,
+  is_voting: Bool,
+  moves: Moves,
+) {
+  set_time_limit(2m)
+  play(() => {
+    (party, viewer) = (with_a_bot(people_names[..size]), Int(viewer_pick) % size)
+    if is_voting { party.play_rounds() }
+    tab = tab_of(party, viewer)
+    others = List.filled_by(size, seat => seat).filter(seat => seat != viewer)
+    var moved = Set<Seat>()
+    for (pick, variant) in moves + [(0, true)] {
+      seat = others[Int(pick) % others.size]
+      if moved.has(seat) { continue }
+      move(party, seat, variant)
+      moved.add(seat)
+      wait(2s)
+      expect sign(tab)[1..] == others.map(other => {
+        "{people_names[other]} {if moved.has(other) { "has" } else { "hasn't" }} moved"
+      })
+
+      expect sign(tab)[0].ends_with("only for you.") == (moved.size == others.size)
+      expect tab.title() == "Your move · Who Is Leader Now"
+    }
+  })
+}
+
+test "at a full table, nobody's move shifts the form" {
+  set_time_limit(2m)
+  width = each(320, 360, 1280)
+  play(() => {
+    party = with_a_bot(people_names)
+    tab = tab_of(party, 0)
+    tab.resize(width, 640)
+    boxes = form_boxes(tab)
+    for seat in 1..6 {
+      move(party, seat)
+      expect becomes_true(2s, () => sign(tab).has("{people_names[seat]} has moved"))
+      expect form_boxes(tab) == boxes and not tab.overflows_horizontally(css("html"))
+    }
+  })
+}
+
+test "someone who plays with bots alone is never shown waiting for one" {
+  play(() => {
+    (id, people) = gathered(["Ann"])
+    for _ in 0..2 { people[0].send(Server.clusters.add_bot(id)) }
+    _ = people[0].send(Server.games.restart(id, :flaky))
+    expect sign(tab_of(Party { id, people }, 0)) == ["The round waits only for you."]
+  })
+}
