@@ -58,6 +58,8 @@ Secrets, until the game is over:
 - Nobody sees another player's number, choice or report, or which links are broken. That includes
   the host.
 - Marks, and links that are written in notes, are treated alike whether they're true or false.
+- Neither a tab's title nor the sign of who has moved tells anything of a note, a choice, a report,
+  a number or a link.
 - A bot knows only what a person in its seat would.
 
 Once it's over, the replay shows the cluster's members every note of each round that closed,
@@ -77,7 +79,9 @@ The Luck table:
 - A note has up to 60 characters. Freshness numbers run from 1 to 99.
 - A sixth, a third or half of the links are broken, rounded down, as the host chooses. Everyone is
   told how many.
-- Everyone sees who has moved in this round, but not whom they wrote to or named.
+- Everyone sees who has moved in this round or the vote, but not whom they wrote to or named. Before
+  moving, a player sees that for each of the other people, and is told when they're the last. Bots are
+  never shown as awaited. Another's move doesn't shift the form, or change what's in it.
 - Bots and the map read a number in a note as belonging to the last player named before it, or else
   to the sender, and keep the highest for each. A bot names the freshest player that it has heard of.
   A name or a number has to be a word of its own, so "Bo87" says nothing. A name's case doesn't

@@ -4,6 +4,7 @@ import ../../share/hearsay
 import ../../src/perspective { Perspective }
 import ./countdown { Countdown }
 import ./move_forms { LeaderForm, NoteForm }
+import ./movers { Movers }
 import ./note_log { Marks, NoteLog }
 import ./own_map { OwnMap }
 
@@ -39,6 +40,9 @@ pub view Play(id: Text, term: Int, known: Perspective) {
       <OwnMap known={known} numbers={@numbers} links={@links} picked={edit @recipient}/>
     }
     <div class="stack">
+      if not @has_moved {
+        <Movers peers={known.peers} own_seat={known.seat} is_voting={known.round is none}/>
+      }
       if @has_moved {
         <Waiting known={known}/>
       } else if known.round is some(round) {
