@@ -1,7 +1,7 @@
 // Games that are played through the page.
 import test_tabs { BrowserTab, css }
 import server/scenarios { becomes_true, wait }
-import ../share/basics { Link, Seat }
+import ../share/basics { Link, NoteText, Seat }
 import ./account { joined }
 import ./clusters { code_of, gathered }
 import ./games { Party, started }
@@ -278,6 +278,34 @@ test "one person plays a whole game with two bots" {
     tab.click(best.cut(' ').0)
     tab.click("Lock it in")
     expect tab.texts(css("h1")) == ["Perfect election"]
+  })
+}
+
+test "the preview, the map and a bot read an emoji or a \"don't\" alike" {
+  text =
+    each("⭐\u{fe0f}Bo 99", "Bo ❤\u{fe0f}99, 9\u{fe0f}\u{20e3}", "Bo is best, don’t forget: 99")
+  play(() => {
+    (id, people) = gathered(["Ann", "Bo", "Don"])
+    people[0].send(Server.clusters.add_bot(id))
+
+    // These draw 1, 2, 3 and 4 as the numbers.
+    for _ in 0..4 { Random.below.answer_next(0) }
+    _ = people[0].send(Server.games.restart(id, :flaky))
+    party = Party { id, people }
+    tab = tab_of(party, 0)
+    tab.type("Your note", text)
+    expect tab.texts(css(".preview li")) == ["Bo 99"]
+
+    // Everyone keeps telling Don and Raft, since any two links may be dead.
+    for round, to in [2, 3, 2, 3, 2, 3] {
+      for from in 0..3 {
+        party.write(round + 1, from, if from == to { 3 } else { to }, NoteText.of(text) else never)
+      }
+    }
+
+    expect tab_of(party, 2).texts(css(".node"))[1] == "Bo 99"
+    party.vote([1, 1, 1])
+    expect party.board_of(0) is :over(shown) and shown.leader == 1
   })
 }
 
