@@ -1,11 +1,7 @@
 # Notes
 
 ## Open questions
-- Should Luck count a game that's still running? The ticket says to count every round that has closed,
-  and to keep up to date. But Vanished and Share would then tell a sender after each round whether
-  their note arrived, and Freshest would give away whom to name. The rules about secrets outrank the
-  ticket, so a game is counted only once it's over, and the table first appears when the first game
-  ends. Sent waits too, since it would skew Share.
+None.
 
 ## Rules that always hold
 
@@ -41,6 +37,7 @@ The game:
 - The group wins only if everyone names a leader, and they all name the same one. Agreeing on a
   stale leader wins, but only agreeing on the freshest is perfect.
 - A game that's over never changes.
+- The preview, the map and the bots read a note alike.
 
 A Post-mortem's reports:
 - A player who names a leader also marks which of their own links they think are dead. Leader and
@@ -70,7 +67,7 @@ The Luck table:
 - A note that's counted is counted once, for its sender, and as vanished just if its link was dead
   in that game.
 - Only a cluster's members see its table, and nothing from another cluster is in it.
-- A running game makes no difference to it.
+- A game is counted only once it's over, so a running one makes no difference to it.
 
 ## Other rules that a player would notice
 - An account is a name and a password. A name has 2 to 12 letters or digits and starts with a letter.
@@ -149,8 +146,8 @@ The Luck table:
 - A cluster's record lists and counts its latest 100 games. It shows each one's kind and score, and
   counts Full recoveries, each of which is also a win and a perfect election.
 - Luck is above the record, and covers the same games: the latest 100 that are over, of both kinds,
-  even if they were called off. It counts the notes of the rounds that closed. A game counts toward
-  Freshest even if none did.
+  even if they were called off. It counts the notes of the rounds that closed. A game that's called
+  off before any round closes still counts toward Freshest. There's no table until a game is over.
 - Luck is the same for every member, and has a row for each current one. A person's figures go with
   their account and a bot's with its name, so whoever returns has them back.
 - Share is Vanished out of Sent, as a whole percentage with halves rounded up, or a dash if none were

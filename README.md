@@ -73,13 +73,15 @@ The proofs are about the server: what it saves, and what it replies. What the pa
 - That nobody sets another person's name is checked at every save.
 
 ## What's only tested
-REVIEWS.md lists the bugs that are known in these parts.
+REVIEWS.md lists the bugs that have been found in these parts, and says which are still open.
 - That the other replies give away no note, choice, report, number or dead link during a game. The tests play a scene twice with different secrets, and compare every reply. Most leave out the four routes that can end a game, since its replay then tells all. Another test checks their replies when they don't end it.
 - That the list of clusters has only one's own, that an invitation describes the right cluster, that a code is hard to guess, and that joining by the right one is accepted.
 - That "New code" and removing a person give a different code, of 12 characters, and that leaving doesn't.
 - That the host's calling a game off is accepted, and that a game ends when a bot is removed.
 - That a request outlasts a restart of the server. src/hosting_model.tests compares who is host, and who has asked, with a plain model.
-- How numbers and links are read from a note, and so which links a player has word of (share/hearsay.stet).
+- How numbers and links are read from a note, and so which links a player has word of (share/hearsay.stet). Every emoji in Unicode is tried as the end of a word.
+- Where a note's words are drawn when some run from right to left (site/src/note_words.stet). The tests measure them in Chromium, and trust it to mirror an arrow.
+- That a tab's title says "Your move" just while there's one to make, and that the sign of who has moved is right and doesn't shift the form. Both are drawn from replies that are proved to keep a running game's secrets.
 - What a bot writes and marks in a Post-mortem, and that its note fits. That three who play as bots make a Full recovery is tried for every set of breaks and every order of their numbers.
 - That no two bots in a cluster have one name, which would give their notes two rows in the Luck table.
 - That a game which was saved with no kind goes on as an Election. The test builds such a game from the defaults, and doesn't read an older release's files.

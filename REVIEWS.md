@@ -1,4 +1,5 @@
 # Reviews
+Three of the bugs below are still open: 4 and 5 of the first review, and 3 of the second. The second's 2 was settled as built, and so was the gap about Luck. The other bugs have been fixed.
 
 ## 2027-01-08, at d8a0f5d
 Five bugs. None leaks a secret or loses saved data.
