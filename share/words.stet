@@ -9,6 +9,8 @@ pub data Word { gap: Text, text: Text }
 pub fn Word.follows_arrow(self) -> Bool { unicode.trim(@gap) == ">" }
 
 pub fn of(text: Str, players: [Text]) -> List<Word> {
+  claim terminates
+
   var words = List<Word>(), gap_start = 0, at = 0
   while at < text.size {
     word = leading_word(text[at..], players)

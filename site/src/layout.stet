@@ -56,7 +56,9 @@ pub view Shell(children: view()) in Layout {
 
 // A screen's title, which gives way while the player has a move to make.
 pub view Title(usual: Str, has_move: Bool) {
-  <title>{if has_move { "Your move · Who Is Leader Now" } else { usual }}</title>
+  <title>
+    {if has_move { "Your move · Who Is Leader Now" } else { usual }}
+  </title>
 }
 
 view Help() {

@@ -8,7 +8,8 @@ pub view Movers(peers: List<Peer>, own_seat: Seat, is_voting: Bool) {
   live turn = if is_voting { "vote" } else { "round" }
 
   // Bots keep nobody waiting.
-  live others = List.filled_by(peers.size, seat => seat)
+  live others = List
+    .filled_by(peers.size, seat => seat)
     .filter(seat => seat != own_seat and not peers[seat].is_bot)
   live awaited = @others.count(seat => not peers[seat].has_moved)
 
