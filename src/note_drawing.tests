@@ -189,7 +189,7 @@ test "any note keeps its links and numbers together, and direction marks change 
     tab = tab_of(party, 0)
     tab.resize(360, 800)
     for row, sent in party.known_to(0).outbox.reversed() {
-      expect_pairs_together(tab, ".logged-round:nth-of-type({row + 1}) .sent", sent.text)
+      expect_pairs_together(tab, ":nth-child({row + 1} of .logged-round) .sent", sent.text)
     }
 
     call_off(party)
