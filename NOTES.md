@@ -1,7 +1,10 @@
 # Notes
 
 ## Open questions
-None.
+- Should an invisible direction mark be ignored in reading a note, as it is in drawing one? With one
+  beside its arrow, "Ann>Bo" is drawn as a link but gives none, and one inside a name or a number
+  splits it. The ticket says that such a note is read as it was, so it is, and the sender's preview
+  shows that.
 
 ## Rules that always hold
 
