@@ -1,11 +1,5 @@
 # Notes
 
-## Open questions
-- Should an invisible direction mark be ignored in reading a note, as it is in drawing one? With one
-  beside its arrow, "Ann>Bo" is drawn as a link but gives none, and one inside a name or a number
-  splits it. The ticket says that such a note is read as it was, so it is, and the sender's preview
-  shows that.
-
 ## Rules that always hold
 
 Who may do what:
@@ -103,8 +97,8 @@ The Luck table:
 - A sentence in Hebrew or Arabic reads from right to left. A note runs the way of its first word that
   isn't a name or a number, or if it has none, from the right only if all of its names do.
 - Invisible characters that set a direction are accepted and saved, and make no difference to how a
-  note is drawn. In reading it they end a word, as a comma does. The field that one types in is left
-  to the browser.
+  note is drawn. In reading it they end a word, as a comma does, so "Ann>Bo" with one beside its
+  arrow looks like a link and gives none. The field that one types in is left to the browser.
 - A player has word of a link if a note came to them over it, or one that reached them says that it
   works, truly or not. In a Post-mortem their map shows those links, with hearsay drawn differently,
   and the note form offers them as phrases. The map's hearsay can be thinned to one sender's links.
