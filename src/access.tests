@@ -4,12 +4,13 @@ import server/two_worlds
 import ../share/basics { Link }
 import ../share/setup { Kind }
 import ./account { joined }
-import ./clusters { code_of, gathered }
-import ./games { Party, started }
 import ./hosting
 import ./main { play }
 import ./post_mortem { post_mortem }
 import ./luck
+import ./party { code_of, gathered, Party, started }
+import ./clusters
+import ./games
 
 with scenarios
 
@@ -77,8 +78,7 @@ const ending_the_game: [Str] = [
 fn vote_too_early(party: Party, voters: [Int]) {
   for voter in voters {
     for leader in 0..party.people.size {
-      expect party.people[voter].send(Server.games.name_leader(party.id, 1, leader)) fails e
-        and e.kind is :invalid
+      expect party.name_leader(voter, leader) fails e and e.kind is :invalid
     }
   }
 }
@@ -270,7 +270,7 @@ test "the Luck table of earlier games tells nothing of a running one's numbers o
     ann = party.people[0]
     _ = restart_with(party, [40, 87, 12], Link { from: 0, to: 1 })
     party.play_rounds(last: 2)
-    ann.send(Server.games.call_off(party.id, 1))
+    party.call_off()
     _ = worlds.secretly_either(
       owner: party.people[1],
       outsiders: [ann],
@@ -294,7 +294,7 @@ test "a player can't tell whether a link that they read, write or mark is dead" 
     )
     for from in 0..3 { party.write(1, from, (from + 1) % 3, "Ann>Bo>Cy") }
     party.play_rounds(first: 2)
-    party.people[0].send(Server.games.name_leader(party.id, 1, 1, [1]))
+    party.name_leader(0, 1, [1])
   }, except: ending_the_game)
 }
 
@@ -313,7 +313,7 @@ test "a route that could end the game tells no secret when it doesn't" {
 
     if is_voting {
       party.play_rounds()
-      party.people[1].send(Server.games.name_leader(id, 1, secret_seat))
+      party.name_leader(1, secret_seat)
     } else {
       party.write(1, 1, secret_seat, "a secret")
     }

@@ -4,20 +4,10 @@ import server/saved_state
 import server/scenarios { TestClient, becomes_true, kill, start, wait }
 import ./account { join_by_form, joined }
 import ./main { play }
-import ./games { started }
+import ./party { code_of, gathered, started }
+import ./games
 
 with scenarios
-
-// Makes a cluster of new users, of whom the first is the host. Returns its id and their clients.
-pub fn gathered(names: [Str]) -> (Text, List<TestClient>) {
-  people = names.map(name => joined(name))
-  id = people[0].send(Server.clusters.create("Game night"))
-  code = code_of(people[0], id)
-  for person in people[1..] { _ = person.send(Server.clusters.join(code)) }
-  (id, people)
-}
-
-pub fn code_of(member: TestClient, id: Str) -> Text { member.send(Server.clusters.lobby(id)).code }
 
 test "the first screen lists only one's own clusters, newest first" with test_tabs {
   play(() => {

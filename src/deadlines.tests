@@ -1,8 +1,7 @@
 import test_tabs { css }
 import server/scenarios { becomes_true, kill, start, wait }
-import ./games { started }
 import ./main { play }
-import ./playing { tab_of }
+import ./party { started }
 
 with scenarios
 
@@ -43,7 +42,7 @@ test "the page counts down, and a choice that's missed loses the game" with test
     party = started(pace: :steady)
     wait(30s)
     party.play_rounds()
-    tab = tab_of(party, 0)
+    tab = party.tab_of(0)
     wait(55500ms)
     expect tab.texts(css("[role=timer]")) == ["1:05"]
     party.vote([1, 1])

@@ -1,63 +1,16 @@
 // Games that are played by calling the server directly, as anyone could.
 import tasks
 import server/scenarios { TestClient, anonymous, kill, start }
-import ../share/basics { Link }
 import ../share/outcome { Outcome }
 import ./account { joined }
-import ./clusters { code_of, gathered }
 import ./main { play }
+import ./party { code_of, gathered, Party, started }
+import ./clusters
 
 with scenarios
 
-// Friends who are playing their cluster's first game. `people` is by seat.
-pub data Party { id: Text, people: List<TestClient>, term: Int = 1 }
-
-pub fn started(names: [Str] = ["Ann", "Bo", "Cy"], pace: Pace = :untimed) -> Party {
-  (id, people) = gathered(names)
-  _ = people[0].send(Server.games.restart(id, :flaky, pace))
-  Party { id, people }
-}
-
-pub fn Party.board_of(self, seat: Seat) -> Board {
-  @people[seat].send(Server.games.board(@id, @term))
-}
-
-pub fn Party.known_to(self, seat: Seat) -> Perspective {
-  :playing(known) = @board_of(seat) else panic("they aren't playing")
-  known
-}
-
-pub fn Party.write(self, round: Round, from: Seat, to: Seat, text: NoteText) {
-  @people[from].send(Server.games.send(@id, @term, round, to, text))
-}
-
-// Everyone writes to the next seat in odd rounds, and to the one before in even rounds. A note such
-// as "r2 0>1" gives its round, its sender and its recipient.
-pub fn Party.play_rounds(self, first: Round = 1, last: Round = 6) {
-  size = @people.size
-  for round in first..=last {
-    for from in 0..size {
-      to = (from + if round % 2 == 1 { 1 } else { size - 1 }) % size
-      @write(round, from, to, "r{round} {from}>{to}")
-    }
-  }
-}
-
-// Plays two rounds, which try every link among three players, and sees which note went missing.
-pub fn Party.find_broken_link(self) -> Link {
-  @play_rounds(last: 2)
-  to = [0, 1, 2].first_where(seat => @known_to(seat).inbox.size == 1) else never
-  Link { from: 3 - to - @known_to(to).inbox[0].from, to }
-}
-
-pub fn Party.vote(self, leaders: [Seat]) {
-  for voter, leader in leaders {
-    @people[voter].send(Server.games.name_leader(@id, @term, leader))
-  }
-}
-
-fn Party.outcome(self) -> Outcome? {
-  :over(shown) = @board_of(0) else return none
+fn outcome_of(party: Party) -> Outcome? {
+  :over(shown) = party.board_of(0) else return none
   shown.outcome
 }
 
@@ -76,7 +29,7 @@ test "a game runs through six rounds and a vote, and survives a restart of the s
     expect [0, 1, 2].sum(seat => party.known_to(seat).inbox.size) == 15
     freshest = [0, 1, 2].max_by(seat => party.known_to(seat).freshness) else never
     party.vote([freshest, freshest, freshest])
-    expect party.outcome() == :perfect
+    expect outcome_of(party) == :perfect
   })
 }
 
@@ -99,7 +52,7 @@ test "a cluster can play 500 games, and then keeps their replays" {
     (ann, restarting) = (people[0], Server.games.restart(id, :flaky))
     for _ in 0..500 { ann.send(Server.games.call_off(id, ann.send(restarting))) }
     expect ann.send(restarting) fails e and e.message.contains("Create a new one")
-    expect Party { id, people }.outcome() == :called_off
+    expect outcome_of(Party { id, people }) == :called_off
   })
 }
 
@@ -145,7 +98,7 @@ test "a latecomer sits out, and a stranger sees nothing" {
     expect di.send(looking) is :sitting_out
     expect di.send(sending) fails e and e.kind is :forbidden
     di.send(Server.clusters.leave(party.id))
-    expect party.outcome() is none
+    expect outcome_of(party) is none
   })
 }
 
@@ -155,7 +108,7 @@ test "only the host calls a game off, and an old screen can't touch the next one
     (ann, calling_off) = (party.people[0], Server.games.call_off(party.id, 1))
     expect party.people[1].send(calling_off) fails e and e.kind is :forbidden
     ann.send(calling_off)
-    expect party.outcome() == :called_off
+    expect outcome_of(party) == :called_off
 
     _ = ann.send(Server.games.restart(party.id, :flaky))
     expect ann.send(calling_off) fails e and e.message == "This game is already over."
@@ -173,7 +126,7 @@ test "a game is called off if a player leaves or is removed, and they lose all a
       party.people[0].send(Server.clusters.remove(party.id, "Bo"))
     }
 
-    expect party.outcome() == :called_off
+    expect outcome_of(party) == :called_off
     expect party.board_of(1) fails e and e.kind is :not_found
     expect party.write(1, 1, 0, "still here") fails e and e.kind is :not_found
     for call in [Server.games.name_leader(party.id, 1, 0), Server.games.call_off(party.id, 1)] {
@@ -193,10 +146,10 @@ test "removing a bot calls its game off, unless it came late, and leaves the oth
     _ = ann.send(Server.games.restart(id, :flaky))
     ann.send(Server.clusters.add_bot(id))
     ann.send(Server.clusters.remove(id, "Zab"))
-    expect party.outcome() is none
+    expect outcome_of(party) is none
 
     ann.send(Server.clusters.remove(id, "Raft"))
-    expect party.outcome() == :called_off
+    expect outcome_of(party) == :called_off
     expect ann.send(Server.clusters.lobby(id)).members.map(it => it.name) == ["Ann", "Paxos"]
   })
 }

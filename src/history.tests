@@ -5,8 +5,9 @@ import server/scenarios
 import ../share/basics { Choice }
 import ./cluster { Cluster, Member }
 import ./game { sample_game }
-import ./games { Party, started }
 import ./main { play }
+import ./party { Party, started }
+import ./games
 
 with scenarios, test_tabs
 
@@ -17,7 +18,7 @@ fn finish(edit party: Party, ending: Outcome) -> Text {
   name = party.known_to(0).peers[leader].name
   party.play_rounds()
   match ending {
-    :called_off => party.people[0].send(Server.games.call_off(party.id, party.term))
+    :called_off => party.call_off()
     :split => party.vote([low, low, high])
     else => party.vote([leader, leader, leader])
   }

@@ -5,11 +5,12 @@ import server/scenarios { becomes_true, kill, move_clock, start, wait }
 import ../share/setup { Pace }
 import ./account { joined }
 import ./cluster { Member }
-import ./clusters { code_of, gathered }
 import ./game { sample_game }
-import ./games { Party, started }
 import ./history
 import ./main { play }
+import ./party { code_of, gathered, Party, started }
+import ./clusters
+import ./games
 
 with scenarios
 
@@ -55,7 +56,7 @@ test "whenever the host vanishes, any player can get the group playing again, wi
     (id, heir) = (party.id, party.people[seat])
     if stage is :at_the_vote | :decided { party.play_rounds() }
     if stage is :decided { party.vote([0, 0, 0, 0]) }
-    if stage is :called_off { party.people[0].send(Server.games.call_off(id, 1)) }
+    if stage is :called_off { party.call_off() }
 
     tab = heir.open_tab("/clusters/{id}")
     tab.click("Ask to be host")

@@ -5,13 +5,12 @@ import ../share/basics { Link, Note }
 import ../share/setup { Kind, Pace }
 import ./account { joined }
 import ./cluster { Cluster }
-import ./clusters { code_of, gathered }
 import ./deal { Deal }
 import ./game { sample_game }
-import ./games { Party }
 import ./main { play }
-import ./playing { names }
-import ./post_mortem { ann, bo, cy }
+import ./party { ann, bo, code_of, cy, gathered, Party, trio }
+import ./games
+import ./clusters
 
 with scenarios, test_tabs
 
@@ -47,14 +46,10 @@ fn begin_post_mortem(id: Text, people: List<TestClient>) -> Party {
   party
 }
 
-fn call_off(party: Party) {
-  party.people[ann].send(Server.games.call_off(party.id, party.term))
-}
-
 fn after_both_games() -> (Text, List<TestClient>) {
-  (id, people) = gathered(names)
+  (id, people) = gathered(trio)
   play_election(id, people)
-  call_off(begin_post_mortem(id, people))
+  begin_post_mortem(id, people).call_off()
   (id, people)
 }
 
@@ -74,14 +69,14 @@ fn sent_to(member: TestClient, id: Str) -> List<Text> {
 
 test "games of both kinds are counted once they're over, and still after a restart" {
   play(() => {
-    (id, people) = gathered(names)
+    (id, people) = gathered(trio)
     expect people[ann].send(Server.luck.standings(id)) is none
     play_election(id, people)
     for member in people { expect sent_to(member, id) == after_election }
 
     party = begin_post_mortem(id, people)
     for member in people { expect sent_to(member, id) == after_election }
-    call_off(party)
+    party.call_off()
     for member in people { expect sent_to(member, id) == after_both }
     kill()
     start([])
@@ -91,7 +86,7 @@ test "games of both kinds are counted once they're over, and still after a resta
 
 test "the first game shows nothing while it runs, even at its vote" {
   play(() => {
-    (id, people) = gathered(names)
+    (id, people) = gathered(trio)
     party = restarted(id, people, :election)
     party.play_rounds()
     party.vote([bo, bo])
@@ -115,7 +110,7 @@ test "only members see the table, and whoever returns has their figures back, in
     // Cy now has Bo's seat, and Di has Cy's.
     party = restarted(id, [people[ann], people[cy], di], :election)
     write_to(party, 1, [1, 0, 0])
-    call_off(party)
+    party.call_off()
     _ = people[bo].send(joining)
     expect sent_to(people[bo], id)
       == ["Ann 9 4 44% 0", "Bo 8 3 38% 2", "Cy 9 1 11% 1", "Di 1 0 0% 0"]
@@ -149,12 +144,12 @@ test "missed rounds aren't counted, ties keep the lobby's order, and clusters ar
 
 test "whoever looks as a game ends sees all of it or none of it" {
   play(() => {
-    (id, people) = gathered(names)
+    (id, people) = gathered(trio)
     play_election(id, people)
     party = begin_post_mortem(id, people)
     simulate(only: [], () => {
       _ = tasks.map_index(3, seat => {
-        if seat == ann { call_off(party) }
+        if seat == ann { party.call_off() }
         expect [after_election, after_both].has(sent_to(people[seat], id))
       })
     })
@@ -169,7 +164,7 @@ fn shown_in(tab: BrowserTab) -> List<Text> { tab.texts(css(".luck tbody tr")) }
 
 test "an open lobby gets its table when the first game ends, and not before" {
   play(() => {
-    ((id, people), di) = (gathered(names), joined("Di"))
+    ((id, people), di) = (gathered(trio), joined("Di"))
     tab = people[ann].open_tab("/clusters/{id}")
     expect tab.is_visible("Your record") and not tab.is_visible("Luck")
 
@@ -181,7 +176,7 @@ test "an open lobby gets its table when the first game ends, and not before" {
     write_to(party, 1, [cy, ann, ann])
     wait(2s)
     expect watching.is_visible("Term 1 is under way") and not watching.is_visible("Luck")
-    call_off(party)
+    party.call_off()
     expect becomes_true(2s, () => watching.is_visible("Luck"))
     expect shown_in(watching) == ["Ann 1 1 100% 0", "Bo 1 1 100% 1", "Cy 1 0 0% 0", "Di 0 0 – 0"]
     expect watching.texts(css(".luck thead th"))
@@ -218,7 +213,7 @@ test "the table fits a phone, with seven members and names of 12 letters" {
     (id, people) = gathered(long_names)
     party = Party { id, people, term: people[ann].send(Server.games.restart(id, :meltdown)) }
     party.play_rounds()
-    call_off(party)
+    party.call_off()
     tab = people[ann].open_tab("/clusters/{id}")
     tab.resize(360, 800)
     cells = tab.bounding_boxes(css(".luck th, .luck td"))
@@ -253,7 +248,7 @@ test "a bot's figures go with its name" {
     expect rows_of(party).map(row => row.name).sorted() == ["Ann", "Paxos"]
     for _ in 0..2 { party.people[ann].send(Server.clusters.add_bot(party.id)) }
 
-    :over(shown) = party.board_of(ann) else panic("it was played to its end")
+    shown = party.replay_for(ann)
     rows = rows_of(party)
     for seat, player in shown.players {
       row = rows.first_where(it => it.name == player.name) else never
@@ -276,7 +271,7 @@ test "the table covers the latest 100 games, and a running one doesn't push any 
     // Only the first game has been left out.
     var vanished = 0
     for term in 2..=101 {
-      :over(shown) = Party { ..party, term }.board_of(ann) else panic("it was played to its end")
+      shown = Party { ..party, term }.replay_for(ann)
       vanished += shown.notes.count(traced => not traced.has_arrived)
     }
 

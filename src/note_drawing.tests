@@ -4,10 +4,10 @@ import test_tabs { BoundingBox, BrowserTab, css }
 import server/scenarios { wait }
 import ../share/basics { Note, NoteText }
 import ../share/words
-import ./clusters { gathered }
-import ./games { Party }
 import ./main { play }
-import ./playing { tab_of }
+import ./party { gathered, Party }
+import ./clusters
+import ./games
 
 with scenarios, test_tabs
 
@@ -39,10 +39,6 @@ fn post_mortem_of(people_names: [Str]) -> Party {
   Party { id, people }
 }
 
-fn call_off(party: Party) {
-  party.people[0].send(Server.games.call_off(party.id, party.term))
-}
-
 // The words of one line, as they stand from left to right.
 fn drawn(tab: BrowserTab, place: Str) -> Text {
   (texts, boxes) = (tab.texts(css("{place} .word")), tab.bounding_boxes(css("{place} .word")))
@@ -67,12 +63,12 @@ test "a link's names are side by side, in the list of notes and in the replay" {
   play(() => {
     party = post_mortem_of(["Ann", "DAN", "RON"])
     party.write(1, 0, 1, note(text))
-    tab = tab_of(party, 0)
+    tab = party.tab_of(0)
     expect drawn(tab, ".sent") == left_to_right
     expect tab.texts(css(".sent .words")) == [spelled(text)]
 
     for from in [1, 2] { party.write(1, from, 0, "hello") }
-    call_off(party)
+    party.call_off()
     wait(2s)
     tab.click("R1")
     expect drawn(tab, ".step .note.seat-0") == left_to_right
@@ -88,16 +84,16 @@ test "a note that begins with a right-to-left override is accepted, and drawn as
       party.write(1, 1, 0, "\u{202e}Raft 87")
       party.write(1, 0, 1, "hello")
       if party.known_to(0).inbox.any(note => note.from == 1) { break }
-      call_off(party)
+      party.call_off()
       party.term = party.people[0].send(Server.games.restart(party.id, :flaky))
     }
 
-    tab = tab_of(party, 0)
+    tab = party.tab_of(0)
     expect drawn(tab, ".received.seat-1") == "Raft 87"
     expect tab.texts(css(".received.seat-1 .words")) == ["Raft 87"]
     expect tab.texts(css(".node"))[2] == "Raft 87"
 
-    call_off(party)
+    party.call_off()
     wait(2s)
     tab.click("R1")
     expect drawn(tab, ".step .note.seat-1") == "Raft 87"
@@ -186,16 +182,16 @@ test "any note keeps its links and numbers together, and direction marks change 
       for from, text in texts { party.write(round, from, (from + 1) % 5, note(text)) }
     }
 
-    tab = tab_of(party, 0)
+    tab = party.tab_of(0)
     tab.resize(360, 800)
     for row, sent in party.known_to(0).outbox.reversed() {
       expect_pairs_together(tab, ":nth-child({row + 1} of .logged-round) .sent", sent.text)
     }
 
-    call_off(party)
+    party.call_off()
     wait(2s)
     tab.type("Rows per page", "50")
-    :over(shown) = party.board_of(0) else never
+    shown = party.replay_for(0)
     for row, traced in shown.notes.sorted_by(it => (it.note.round, it.note.from)) {
       Note { round, from, text, .. } = traced.note
       tab.click("R{round}")
@@ -227,8 +223,8 @@ test "a sentence reads its own way, whatever names and numbers are in it" {
     ]
 
     for at, (text, _) in sentences { party.write(at / 3 + 1, at % 3, (at + 1) % 3, note(text)) }
-    call_off(party)
-    tab = tab_of(party, 0)
+    party.call_off()
+    tab = party.tab_of(0)
     for at, (_, left_to_right) in sentences {
       tab.click("R{at / 3 + 1}")
       expect drawn(tab, ".step .note.seat-{at % 3}") == left_to_right
@@ -241,7 +237,7 @@ test "the form's phrases are drawn as notes are" {
     party = post_mortem_of(["Ann", "DAN", "RON"])
     party.write(1, 0, 1, "hello")
     for from in [1, 2] { party.write(1, from, 0, note("DAN 87 Ann>DAN>RON>Raft")) }
-    tab = tab_of(party, 0)
+    tab = party.tab_of(0)
     for (phrase, left_to_right) in [
       ("DAN 87", "87 DAN"),
       ("Ann>DAN", "Ann DAN"),

@@ -3,29 +3,17 @@ import test_tabs { BrowserTab, css }
 import server/scenarios { becomes_true, wait }
 import ../share/basics { Link, NoteText, Seat }
 import ./account { joined }
-import ./clusters { code_of, gathered }
-import ./games { Party, started }
 import ./main { play }
+import ./party { code_of, gathered, Party, send_note, started, trio }
+import ./clusters
+import ./games
 
 with scenarios, test_tabs
-
-pub const names: List<Text> = ["Ann", "Bo", "Cy"]
-
-pub fn tab_of(party: Party, seat: Seat) -> BrowserTab {
-  party.people[seat].open_tab("/clusters/{party.id}/terms/{party.term}")
-}
-
-pub fn send_note(tab: BrowserTab, to: Str, text: Str) {
-  wait(1s)
-  tab.click(to)
-  tab.type("Your note", text)
-  tab.click("Send")
-}
 
 test "a player sees their own number, sends a note, and waits for the round to close" {
   play(() => {
     party = started()
-    (tab, number) = (tab_of(party, 1), party.known_to(1).freshness)
+    (tab, number) = (party.tab_of(1), party.known_to(1).freshness)
     expect tab.texts(css(".facts dd")) == ["{number}", "1 of 6"]
     expect tab.texts(css(".node")) == ["Ann ?", "Bo {number}", "Cy ?"]
     expect tab.texts(css(".lit .name")) == ["Bo"]
@@ -55,10 +43,10 @@ test "the log and the map show just the notes that arrived" {
     party.write(3, heard, reader, "I have 55")
     party.write(3, reader, heard, "hello")
 
-    tab = tab_of(party, reader)
+    tab = party.tab_of(reader)
     expect tab.count(css(".received")) == 2 and tab.texts(css(".received .words"))[0] == "I have 55"
-    expect tab.texts(css(".node"))[heard] == "{names[heard]} 55"
-    expect tab.texts(css(".node"))[unheard] == "{names[unheard]} ?"
+    expect tab.texts(css(".node"))[heard] == "{trio[heard]} 55"
+    expect tab.texts(css(".node"))[unheard] == "{trio[unheard]} ?"
     expect tab.count(css(".wire.working")) == 1 and tab.count(css(".wire.unknown")) == 2
     expect tab.count(css(".wire.working.from-{heard}.to-{reader}")) == 1
   })
@@ -68,7 +56,7 @@ test "an arrow starts at its sender, and points at its recipient" {
   play(() => {
     party = started()
     party.write(1, 0, 1, "hello")
-    tab = tab_of(party, 0)
+    tab = party.tab_of(0)
     expect tab.attribute(css(".node.seat-0"), "transform") == "translate(220 99)"
     expect tab.attribute(css(".node.seat-1"), "transform") == "translate(348 321)"
     expect tab.attribute(css(".wire"), "transform")
@@ -80,14 +68,14 @@ test "a note's arrow points at its recipient, even if their names are written ri
   play(() => {
     party = started(["דן", "רון", "Cy"])
     party.write(1, 0, 1, "hello")
-    [from, to] = tab_of(party, 0).bounding_boxes(css(".route .player-name")) else never
+    [from, to] = party.tab_of(0).bounding_boxes(css(".route .player-name")) else never
     expect from.x < to.x
   })
 }
 
 test "a mistake in a note is explained, and what was typed stays" {
   play(() => {
-    tab = tab_of(started(), 0)
+    tab = started().tab_of(0)
     tab.click("Send")
     expect tab.has_text(css("body"), "Choose who to send it to.")
     text = each("  ", "x".repeat(61))
@@ -101,7 +89,7 @@ test "the round's last note is sent once, whatever the network does" {
   play(() => {
     party = started()
     for from in [1, 2] { party.write(1, from, 0, "hello") }
-    tab = tab_of(party, 0)
+    tab = party.tab_of(0)
     tab.set_network(each(:lost_request(1), :lost_reply(1), :repeat(5s)))
     send_note(tab, "Bo", "just once")
     wait(45s)
@@ -113,7 +101,7 @@ test "the round's last note is sent once, whatever the network does" {
 test "a note that's overtaken by one from another device doesn't use up the next round" {
   play(() => {
     party = started()
-    tab = tab_of(party, 0)
+    tab = party.tab_of(0)
     tab.set_network(:late_request(1s))
     send_note(tab, "Bo", "too slow")
     party.play_rounds(last: 1)
@@ -127,7 +115,7 @@ test "after six rounds a player names a leader, who may be themselves" {
   play(() => {
     party = started()
     party.play_rounds()
-    tab = tab_of(party, 2)
+    tab = party.tab_of(2)
     tab.click("Lock it in")
     expect tab.has_text(css("body"), "Choose a leader first.")
     tab.click("Cy")
@@ -140,7 +128,7 @@ test "whom a player was writing to when the time ran out isn't picked as their l
   play(() => {
     party = started(pace: :brisk)
     party.play_rounds(last: 5)
-    tab = tab_of(party, 0)
+    tab = party.tab_of(0)
     tab.click("Bo")
     wait(46s)
     expect tab.is_visible("Lock it in") and not tab.is_checked("Bo")
@@ -156,7 +144,7 @@ test "however the last round ends, the only leader picked is the one that the pl
     party = started(pace: :brisk)
     party.play_rounds(last: 5)
     for from in [1, 2] { party.write(6, from, 0, "hello") }
-    tab = tab_of(party, 0)
+    tab = party.tab_of(0)
     tab.click(if on_the_map { css(".node.seat-1") } else { "Bo" })
     tab.type("Your note", "last words")
     if last_note is :reply_lost { tab.set_network(:lost_reply(1)) }
@@ -170,7 +158,7 @@ test "however the last round ends, the only leader picked is the one that the pl
     if last_note is :sent_offline | :never_sent { wait(46s) }
     tab.set_network(:ok)
     expect becomes_true(30s, () => tab.is_visible("Lock it in"))
-    expect not tab.is_visible(css(".picked")) and not names.any(name => tab.is_checked(name))
+    expect not tab.is_visible(css(".picked")) and not trio.any(name => tab.is_checked(name))
 
     wait(1s)
     tab.click(if on_the_map { css(".node.seat-2") } else { "Cy" })
@@ -184,7 +172,7 @@ test "however the last round ends, the only leader picked is the one that the pl
 test "the host calls a game off, and the others see that" {
   play(() => {
     party = started()
-    (host, bo) = (tab_of(party, 0), tab_of(party, 1))
+    (host, bo) = (party.tab_of(0), party.tab_of(1))
     host.click("Call the game off")
     host.click("Call it off")
     expect becomes_true(2s, () => bo.texts(css("h1")) == ["Called off"])
@@ -222,7 +210,7 @@ test "the first screen says whose move it is" {
     expect tab.is_visible("Your move")
     party.write(1, 1, 0, "hello")
     expect becomes_true(2s, () => tab.is_visible("Game under way"))
-    party.people[0].send(Server.games.call_off(party.id, 1))
+    party.call_off()
     expect becomes_true(2s, () => tab.is_visible("Between games"))
   })
 }
@@ -231,7 +219,7 @@ test "a tab in the background says in its title that it's the player's move" {
   play(() => {
     party = started()
     party.write(1, 0, 1, "hello")
-    tab = tab_of(party, 0)
+    tab = party.tab_of(0)
     tab.hide()
     wait(1m)
     for from in [1, 2] { party.write(1, from, 0, "hello") }
@@ -241,7 +229,7 @@ test "a tab in the background says in its title that it's the player's move" {
 
 test "a hidden tab keeps up with a visible one, from the lobby to the verdict" {
   play(() => {
-    (id, people) = gathered(names)
+    (id, people) = gathered(trio)
     party = Party { id, people }
     [visible, hidden] = people[1..].map(person => person.open_tab("/clusters/{id}")) else never
     hidden.hide()
@@ -292,7 +280,7 @@ test "the preview, the map and a bot read an emoji or a \"don't\" alike" {
     for _ in 0..4 { Random.below.answer_next(0) }
     _ = people[0].send(Server.games.restart(id, :flaky))
     party = Party { id, people }
-    tab = tab_of(party, 0)
+    tab = party.tab_of(0)
     tab.type("Your note", text)
     expect tab.texts(css(".preview li")) == ["Bo 99"]
 
@@ -303,7 +291,7 @@ test "the preview, the map and a bot read an emoji or a \"don't\" alike" {
       }
     }
 
-    expect tab_of(party, 2).texts(css(".node"))[1] == "Bo 99"
+    expect party.tab_of(2).texts(css(".node"))[1] == "Bo 99"
     party.vote([1, 1, 1])
     expect party.board_of(0) is :over(shown) and shown.leader == 1
   })
@@ -326,7 +314,7 @@ test "a latecomer is told to wait, and gets the replay when the game ends" {
 test "someone who is removed while they're playing is told that they're out" {
   play(() => {
     party = started()
-    tab = tab_of(party, 1)
+    tab = party.tab_of(1)
     party.people[0].send(Server.clusters.remove(party.id, "Bo"))
     expect becomes_true(5s, () => tab.has_text(css("h1"), "You aren't in this cluster."))
   })

@@ -4,20 +4,16 @@ import test_tabs { BrowserTab, css }
 import server/scenarios { anonymous, becomes_true, kill, start, wait }
 import ../share/basics { Seat }
 import ../share/setup { Pace }
-import ./clusters { gathered }
-import ./games { Party, started }
 import ./main { play }
-import ./playing { names, send_note, tab_of }
+import ./party { ann, bo, cy, gathered, Party, send_note, started, trio }
+import ./games
+import ./clusters
 
 with scenarios, test_tabs
 
-pub const ann: Seat = 0
-pub const bo: Seat = 1
-pub const cy: Seat = 2
-
 // Ann (40), Bo (87) and Cy (12) play on Degraded. The dead links are Ann to Cy, and Bo to Ann.
 pub fn post_mortem(pace: Pace = :untimed) -> Party {
-  (id, people) = gathered(names)
+  (id, people) = gathered(trio)
 
   // These draw the numbers, then the ring, and then the breaks.
   for roll in [39, 85, 11, 0, 0, 0, 0, 0] { Random.below.answer_next(roll) }
@@ -25,14 +21,10 @@ pub fn post_mortem(pace: Pace = :untimed) -> Party {
   Party { id, people }
 }
 
-pub fn report(party: Party, voter: Seat, leader: Seat, marked: List<Seat>) {
-  party.people[voter].send(Server.games.name_leader(party.id, party.term, leader, marked))
-}
-
 test "the host picks the kind, which is an Election unless they say, and everyone sees it" {
   (picked, label) = each((false, "Election"), (true, "Post-mortem"))
   play(() => {
-    (id, people) = gathered(names)
+    (id, people) = gathered(trio)
     (host, guest) = (people[0].open_tab("/clusters/{id}"), people[1].open_tab("/clusters/{id}"))
     expect host.is_checked("Election")
     if picked { host.click("Post-mortem") }
@@ -60,16 +52,16 @@ test "a leader and a report are one move, which only its maker sees, even after 
     party = post_mortem()
     party.play_rounds()
     var seen_by_bo = party.known_to(bo)
-    expect report(party, ann, bo, [ann]) fails e and e.kind is :invalid
+    expect party.name_leader(ann, bo, [ann]) fails e and e.kind is :invalid
     expect party.known_to(ann).choice is none and party.known_to(ann).report is none
     expect party.known_to(bo) == seen_by_bo
 
-    report(party, ann, bo, [bo, cy])
-    expect report(party, ann, bo, [cy]) fails e and e.message.contains("already named")
+    party.name_leader(ann, bo, [bo, cy])
+    expect party.name_leader(ann, bo, [cy]) fails e and e.message.contains("already named")
     kill()
     start([])
     expect party.known_to(ann).choice == bo and party.known_to(ann).report == some([bo, cy])
-    expect tab_of(party, ann)
+    expect party.tab_of(ann)
       .has_text(css(".card[role=status]"), "You marked the links to Bo and Cy as dead.")
     seen_by_bo.peers[ann].has_moved = true
     expect party.known_to(bo) == seen_by_bo
@@ -80,7 +72,7 @@ test "the report form starts with nothing marked, and sends what's marked at the
   play(() => {
     party = post_mortem()
     party.play_rounds()
-    tab = tab_of(party, bo)
+    tab = party.tab_of(bo)
     expect tab.texts(css(".report label")) == ["To Ann No word", "To Cy No word"]
     expect tab.count(css(".report :checked")) == 0
     for seat in [cy, ann, cy] { tab.click(css(".report .seat-{seat} input")) }
@@ -99,9 +91,9 @@ test "what's sent is what's shown as marked, after a reload or another player's 
   play(() => {
     party = post_mortem()
     party.play_rounds()
-    tab = tab_of(party, bo)
+    tab = party.tab_of(bo)
     tab.click(css(".report .seat-{cy} input"))
-    report(party, ann, bo, [])
+    party.name_leader(ann, bo, [])
     wait(2s)
     expect tab.count(css(".report :checked")) == 1
     if each(true, false) { tab.reload() }
@@ -116,11 +108,11 @@ test "an Election has no report form, and refuses a mark" {
   play(() => {
     party = started()
     party.play_rounds()
-    tab = tab_of(party, ann)
+    tab = party.tab_of(ann)
     expect tab.is_visible("Lock it in") and tab.count(css(".report")) == 0
-    expect report(party, ann, bo, [cy]) fails e
+    expect party.name_leader(ann, bo, [cy]) fails e
       and e.message.contains("only marked in a Post-mortem")
-    report(party, ann, bo, [])
+    party.name_leader(ann, bo, [])
     expect party.known_to(ann).choice == bo and party.known_to(ann).report is none
   })
 }
@@ -146,8 +138,8 @@ test "of two moves that a player sends at once, one is saved whole" {
 // Plays the six rounds and has each player in turn name a leader and report. Opens Bo's screen.
 fn ended(party: Party, leaders: [Seat], reports: [List<Seat>]) -> BrowserTab {
   party.play_rounds()
-  for voter, leader in leaders { report(party, voter, leader, reports[voter]) }
-  tab_of(party, bo)
+  for voter, leader in leaders { party.name_leader(voter, leader, reports[voter]) }
+  party.tab_of(bo)
 }
 
 const true_reports: List<List<Seat>> = [[cy], [ann], []]
@@ -223,8 +215,8 @@ test "a game that's called off at its vote shows no report and has no score" {
   play(() => {
     party = post_mortem(pace: :brisk)
     tab = ended(party, [bo, bo], true_reports)
-    party.people[ann].send(Server.games.call_off(party.id, 1))
-    :over(shown) = party.board_of(cy) else panic("it was called off")
+    party.call_off()
+    shown = party.replay_for(cy)
     expect shown.score is none and shown.players.all(player => player.report is none)
     expect becomes_true(2s, () => tab.is_visible("Called off"))
     expect tab.count(css(".score")) == 0 and not tab.is_visible("Reports")
@@ -247,7 +239,8 @@ test "an Election's replay has no reports and no score" {
 test "a player is shown what will be read from their note, as they type it" {
   is_post_mortem = each(true, false)
   play(() => {
-    tab = tab_of(if is_post_mortem { post_mortem() } else { started() }, cy)
+    party = if is_post_mortem { post_mortem() } else { started() }
+    tab = party.tab_of(cy)
     for (typed, in_post_mortem, in_election) in [
       ("", "no number or link", "no number"),
       ("bo 87, Ann > Bo>Cy", "Bo 87; Ann → Bo; Bo → Cy", "Bo 87"),
@@ -269,9 +262,9 @@ test "the map and the replay pass over a link's names, as the preview does" {
     party = post_mortem()
     party.write(1, bo, cy, "Ann>Cy 87")
     for from in [ann, cy] { party.write(1, from, bo, "hello") }
-    tab = tab_of(party, cy)
+    tab = party.tab_of(cy)
     expect tab.texts(css(".node")) == ["Ann ?", "Bo 87", "Cy 12"]
-    party.people[ann].send(Server.games.call_off(party.id, 1))
+    party.call_off()
     wait(2s)
     tab.click("R1")
     expect tab.texts(css(".lit .name")) == ["Bo", "Cy"]
@@ -283,7 +276,7 @@ test "a player has word of a link that a note came over, or that one which arriv
     party = post_mortem()
     party.write(1, cy, ann, "Ann>Cy")
     party.write(1, bo, ann, "Ann>Bo")
-    tab = tab_of(party, ann)
+    tab = party.tab_of(ann)
     expect tab.count(css(".wire")) == 0 and tab.texts(css(".phrases .small")) == ["+ Ann 40"]
 
     party.write(1, ann, cy, "Bo>Cy")
@@ -311,7 +304,7 @@ test "an Election's map and form take no links from notes" {
     party = started()
     party.write(1, ann, bo, "hello")
     for from in [bo, cy] { party.write(1, from, ann, "Bo>Cy") }
-    tab = tab_of(party, ann)
+    tab = party.tab_of(ann)
     expect tab.count(css(".wire.working")) > 0
     expect tab.count(css(".hearsay")) == 0 and tab.count(css(".links")) == 0
   })
@@ -341,7 +334,7 @@ test "a crowded map can be thinned to one sender's hearsay, and fits a phone" {
   play(() => {
     party = crowded_table()
     heard = Set.of(party.known_to(ann).inbox.map(note => note.from)).size
-    tab = tab_of(party, ann)
+    tab = party.tab_of(ann)
     tab.resize(360, 800)
     expect tab.count(css(".wire.working")) == heard and tab.count(css(".wire.hearsay")) == 6 * heard
     expect tab.count(css(".links button")) == 7 * heard
@@ -393,7 +386,7 @@ test "on a phone, the map is one tap from either form, which keeps what was type
       if round < 6 { party.write(round, ann, 1, "hello") }
     }
 
-    tab = tab_of(party, ann)
+    tab = party.tab_of(ann)
     tab.resize(1280, 800)
     expect not tab.is_visible("See the map") and not tab.is_visible("Back to your note")
     tab.resize(360, height)
@@ -418,7 +411,7 @@ test "on a phone, the map is one tap from either form, which keeps what was type
 
 test "how to play explains both games, to a visitor and to a player" {
   play(() => {
-    player = tab_of(started(), ann)
+    player = started().tab_of(ann)
     player.resize(360, 700)
     player.click("How to play")
     expect player.bounding_boxes(css("dialog h3"))[0].y > 0.0

@@ -1,8 +1,8 @@
 import test_tabs { css }
 import server/scenarios { becomes_true, wait }
-import ./games { Party, started }
 import ./main { play }
-import ./playing { names, tab_of }
+import ./party { Party, started, trio }
+import ./games
 
 with scenarios, test_tabs
 
@@ -15,32 +15,27 @@ test "the verdict says who was named, and who should have been" {
     [low, _, high] = [0, 1, 2].sorted_by(seat => numbers[seat]) else never
     truth = "was the freshest, with {numbers[high]}."
     (leaders, title, detail) = each(
-      (
-        [high, high, high],
-        "Perfect election",
-        "You win! Everyone named {names[high]}, who {truth}",
-      ),
+      ([high, high, high], "Perfect election", "You win! Everyone named {trio[high]}, who {truth}"),
       (
         [low, low, low],
         "Stale leader",
-        "You win! Everyone named {names[low]}, who had {numbers[low]}. But {names[high]} {truth}",
+        "You win! Everyone named {trio[low]}, who had {numbers[low]}. But {trio[high]} {truth}",
       ),
       (
         [high, high, low],
         "Split brain",
-        "You lose: you named 2 different leaders. {names[high]} {truth}",
+        "You lose: you named 2 different leaders. {trio[high]} {truth}",
       ),
     )
     party.play_rounds()
-    tab = tab_of(party, 1)
+    tab = party.tab_of(1)
     party.vote(leaders.map(it => Seat(it)))
     expect becomes_true(2s, () => tab.is_visible(title)) and tab.is_visible(detail)
 
     wait(1s)
     tab.click("Vote")
-    expect tab.texts(css(".step li"))
-      == [0, 1, 2].map(it => "{names[it]} named {names[leaders[it]]}")
-    expect tab.texts(css(".node")) == [0, 1, 2].map(it => "{names[it]} {numbers[it]}")
+    expect tab.texts(css(".step li")) == [0, 1, 2].map(it => "{trio[it]} named {trio[leaders[it]]}")
+    expect tab.texts(css(".node")) == [0, 1, 2].map(it => "{trio[it]} {numbers[it]}")
     expect tab.count(css(".crown")) == 1 and tab.count(css(".node.seat-{high} .crown")) == 1
   })
 }
@@ -51,8 +46,8 @@ test "the replay shows the dead link, and the notes that vanished there" {
     Link { from, to } = party.find_broken_link()
     party.play_rounds(first: 3)
     party.vote([0, 0, 0])
-    tab = tab_of(party, 2)
-    expect tab.texts(css(".step li")) == ["{names[from]} couldn't reach {names[to]}"]
+    tab = party.tab_of(2)
+    expect tab.texts(css(".step li")) == ["{trio[from]} couldn't reach {trio[to]}"]
     expect tab.count(css(".wire")) == 1 and tab.count(css(".broken.from-{from}.to-{to}")) == 1
 
     round = if to == (from + 1) % 3 { 1 } else { 2 }
@@ -60,13 +55,13 @@ test "the replay shows the dead link, and the notes that vanished there" {
     expect tab.is_visible("Round {round}: 2 of 3 arrived") and tab.count(css(".wire.arrived")) == 2
     expect tab.count(css(".wire.vanished.from-{from}.to-{to}")) == 1
     expect tab.texts(css(".note.vanished"))
-      == ["{names[from]} → {names[to]} vanished r{round} {from}>{to}"]
+      == ["{trio[from]} → {trio[to]} vanished r{round} {from}>{to}"]
 
     tab.type("Rows per page", "25")
     rows = tab.texts(css("tbody tr"))
     expect tab.is_visible("18 sent, 3 vanished") and rows.size == 18
     expect rows.filter(row => row.contains("Vanished")) == [round, round + 2, round + 4].map(it => {
-      "r{it} {from}>{to} {it} {names[from]} {names[to]} Vanished"
+      "r{it} {from}>{to} {it} {trio[from]} {trio[to]} Vanished"
     })
   })
 }
@@ -79,13 +74,13 @@ test "a server lights up in the round that it's told the highest number" {
     told = [0, 1, 2].first_where(to => to != best and Link { from: best, to } != dead) else never
     party.write(3, best, told, "I have {numbers[best]}")
     for from in [told, 3 - best - told] { party.write(3, from, best, "hello") }
-    party.people[0].send(Server.games.call_off(party.id, 1))
+    party.call_off()
 
-    tab = tab_of(party, 0)
+    tab = party.tab_of(0)
     tab.click("R2")
-    expect tab.texts(css(".lit .name")) == [names[best]]
+    expect tab.texts(css(".lit .name")) == [trio[best]]
     tab.click("R3")
-    expect tab.texts(css(".lit .name")) == [best, told].sorted().map(seat => names[seat])
+    expect tab.texts(css(".lit .name")) == [best, told].sorted().map(seat => "{trio[seat]}")
   })
 }
 
@@ -95,7 +90,7 @@ test "a server isn't lit by a note that vanished" {
 
     // The freshest player is always lit, so this needs a deal whose dead link leads to another.
     while numbers_of(party).max() == numbers_of(party)[dead.to] {
-      party.people[0].send(Server.games.call_off(party.id, party.term))
+      party.call_off()
       party.term = party.people[0].send(Server.games.restart(party.id, :flaky))
       dead = party.find_broken_link()
     }
@@ -103,8 +98,8 @@ test "a server isn't lit by a note that vanished" {
     numbers = numbers_of(party)
     party.write(3, dead.from, dead.to, "Ann {numbers[0]}, Bo {numbers[1]}, Cy {numbers[2]}")
     for from in [dead.to, 3 - dead.from - dead.to] { party.write(3, from, dead.from, "hello") }
-    party.people[0].send(Server.games.call_off(party.id, party.term))
-    tab = tab_of(party, 0)
+    party.call_off()
+    tab = party.tab_of(0)
     tab.click("R3")
     expect tab.count(css(".lit")) == 1
   })
@@ -115,8 +110,8 @@ test "a game that's called off replays only the rounds that closed, by itself if
     party = started()
     party.play_rounds(last: 3)
     party.write(4, 1, 2, "never delivered")
-    party.people[0].send(Server.games.call_off(party.id, 1))
-    tab = tab_of(party, 0)
+    party.call_off()
+    tab = party.tab_of(0)
     expect tab.texts(css("[role=tab]")) == ["Breaks", "R1", "R2", "R3"]
     expect tab.count(css("tbody tr")) == 9
 

@@ -3,10 +3,10 @@ import test_tabs { BrowserTab }
 import server/scenarios { becomes_true, wait }
 import ../share/basics { Round, Seat }
 import ./account { joined }
-import ./clusters { code_of }
-import ./games { Party, started }
 import ./main { play }
-import ./playing { tab_of }
+import ./party { code_of, Party, started }
+import ./clusters
+import ./games
 
 with scenarios, test_tabs
 
@@ -19,7 +19,7 @@ test "a tab that's left on a replay, the list or the lobby says when the next ga
     first.vote([0, 0, 0])
     (id, ann, bo) = (first.id, first.people[0], first.people[1])
     elsewhere = bo.open_tab("/clusters/{bo.send(Server.clusters.create("Lunch"))}")
-    (replay, list) = (tab_of(first, 1), bo.open_tab("/"))
+    (replay, list) = (first.tab_of(1), bo.open_tab("/"))
     replay.hide()
 
     second = Party { ..first, term: ann.send(Server.games.restart(id, :flaky)) }
@@ -42,7 +42,7 @@ test "a tab that's left on a replay, the list or the lobby says when the next ga
     expect becomes_true(5s, () => tabs.all(says_your_move))
     expect not latecomer.any(says_your_move)
 
-    ann.send(Server.games.call_off(id, 2))
+    second.call_off()
     expect becomes_true(5s, () => not tabs.any(says_your_move))
     expect tabs.map(tab => tab.title())
       == ["Term 1 · Game night", "Who Is Leader Now", "Game night"]
@@ -62,7 +62,7 @@ fn Table.move(edit self, seat: Seat) {
   if not @awaited.has(seat) { return }
   match Round.of(@turn) {
     some(round) => @party.write(round, seat, (seat + 1) % 3, "hello")
-    none => @party.people[seat].send(Server.games.name_leader(@party.id, @party.term, 0))
+    none => @party.name_leader(seat, 0)
   }
 
   @awaited.retain(other => other != seat)
@@ -75,7 +75,7 @@ fn Table.play(edit self, step: Step) {
     :move(seat) => @move(seat)
     :all_move => for seat in copy @awaited { @move(seat) }
     :call_off => if not @awaited.is_empty() {
-      host.send(Server.games.call_off(@party.id, @party.term))
+      @party.call_off()
       @awaited = []
     }
     :restart => if @awaited.is_empty() {

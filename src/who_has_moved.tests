@@ -2,10 +2,10 @@
 import test_tabs { BoundingBox, BrowserTab, css }
 import server/scenarios { becomes_true, wait }
 import ../share/basics { Round, Seat }
-import ./clusters { gathered }
-import ./games { Party }
 import ./main { play }
-import ./playing { tab_of }
+import ./party { gathered, Party }
+import ./clusters
+import ./games
 
 with scenarios, test_tabs
 
@@ -22,9 +22,7 @@ fn move(party: Party, seat: Seat, variant: Bool = false) {
   other = if variant { party.people.size } else { (seat + 1) % party.people.size }
   match party.known_to(seat).round {
     some(round) => party.write(round, seat, other, if variant { "Ann>Raft, me 99" } else { "hi" })
-    none => party.people[seat].send(
-      Server.games.name_leader(party.id, 1, other, if variant { [other] } else { [] })
-    )
+    none => party.name_leader(seat, other, if variant { [other] } else { [] })
   }
 }
 
@@ -40,7 +38,7 @@ test "before she moves, a player sees who has, and is told when she's the last" 
   play(() => {
     party = with_a_bot(["Ann", "Bo", "Cy"])
     if is_voting { party.play_rounds() }
-    tab = tab_of(party, 0)
+    tab = party.tab_of(0)
     tab.resize(360, 640)
     tab.click("Cy")
     mark = css(".report .seat-1 input")
@@ -83,7 +81,7 @@ test "the sign and the title say just who has moved, whatever their moves were" 
   play(() => {
     (party, viewer) = (with_a_bot(people_names[..size]), Int(viewer_pick) % size)
     if is_voting { party.play_rounds() }
-    tab = tab_of(party, viewer)
+    tab = party.tab_of(viewer)
     others = List.filled_by(size, seat => seat).filter(seat => seat != viewer)
     var moved = Set<Seat>()
     for (pick, variant) in moves + [(0, true)] {
@@ -107,7 +105,7 @@ test "at a full table, nobody's move shifts the form" {
   width = each(320, 360, 1280)
   play(() => {
     party = with_a_bot(people_names)
-    tab = tab_of(party, 0)
+    tab = party.tab_of(0)
     tab.resize(width, 640)
     boxes = form_boxes(tab)
     for seat in 1..6 {
@@ -123,6 +121,6 @@ test "someone who plays with bots alone is never shown waiting for one" {
     (id, people) = gathered(["Ann"])
     for _ in 0..2 { people[0].send(Server.clusters.add_bot(id)) }
     _ = people[0].send(Server.games.restart(id, :flaky))
-    expect sign(tab_of(Party { id, people }, 0)) == ["The round waits only for you."]
+    expect sign(Party { id, people }.tab_of(0)) == ["The round waits only for you."]
   })
 }

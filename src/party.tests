@@ -1,0 +1,104 @@
+// How a scene gathers some friends and plays their games. It has no tests of the game itself.
+import test_tabs { BrowserTab }
+import server/scenarios { TestClient, wait }
+import ../share/basics { Link, NoteText, Round, Seat }
+import ../share/setup { Pace }
+import ./account { joined }
+import ./clusters
+import ./games { Board }
+import ./perspective { Perspective }
+import ./replay { Replay }
+
+// Most scenes have these three, in these seats.
+pub const trio: [Str] = ["Ann", "Bo", "Cy"]
+pub const ann: Seat = 0
+pub const bo: Seat = 1
+pub const cy: Seat = 2
+
+// The people in a cluster, by seat, of whom the first is its host. The methods act on game `term`.
+pub data Party { id: Text, people: List<TestClient>, term: Int = 1 }
+
+// ## Setting up
+
+// Makes a cluster of new users, of whom the first is the host. Returns its id and their clients.
+pub fn gathered(names: [Str]) -> (Text, List<TestClient>) {
+  people = names.map(name => joined(name))
+  id = people[0].send(Server.clusters.create("Game night"))
+  code = code_of(people[0], id)
+  for person in people[1..] { _ = person.send(Server.clusters.join(code)) }
+  (id, people)
+}
+
+pub fn started(names: [Str] = trio, pace: Pace = :untimed) -> Party {
+  (id, people) = gathered(names)
+  _ = people[0].send(Server.games.restart(id, :flaky, pace))
+  Party { id, people }
+}
+
+pub fn code_of(member: TestClient, id: Str) -> Text { member.send(Server.clusters.lobby(id)).code }
+
+// ## Playing
+
+pub fn Party.write(self, round: Round, from: Seat, to: Seat, text: NoteText) {
+  @people[from].send(Server.games.send(@id, @term, round, to, text))
+}
+
+// Everyone writes to the next seat in odd rounds, and to the one before in even rounds. A note such
+// as "r2 0>1" gives its round, its sender and its recipient.
+pub fn Party.play_rounds(self, first: Round = 1, last: Round = 6) {
+  size = @people.size
+  for round in first..=last {
+    for from in 0..size {
+      to = (from + if round % 2 == 1 { 1 } else { size - 1 }) % size
+      @write(round, from, to, "r{round} {from}>{to}")
+    }
+  }
+}
+
+// Plays two rounds, which try every link among three players, and sees which note went missing.
+pub fn Party.find_broken_link(self) -> Link {
+  @play_rounds(last: 2)
+  to = [0, 1, 2].first_where(seat => @known_to(seat).inbox.size == 1) else never
+  Link { from: 3 - to - @known_to(to).inbox[0].from, to }
+}
+
+pub fn Party.name_leader(self, voter: Seat, leader: Seat, marked: List<Seat> = []) {
+  @people[voter].send(Server.games.name_leader(@id, @term, leader, marked))
+}
+
+// Has each player in turn name one of these.
+pub fn Party.vote(self, leaders: [Seat]) {
+  for voter, leader in leaders { @name_leader(voter, leader) }
+}
+
+pub fn Party.call_off(self) { @people[0].send(Server.games.call_off(@id, @term)) }
+
+// ## Looking
+
+pub fn Party.board_of(self, seat: Seat) -> Board {
+  @people[seat].send(Server.games.board(@id, @term))
+}
+
+pub fn Party.known_to(self, seat: Seat) -> Perspective {
+  :playing(known) = @board_of(seat) else panic("they aren't playing")
+  known
+}
+
+pub fn Party.replay_for(self, seat: Seat) -> Replay {
+  :over(shown) = @board_of(seat) else panic("the game isn't over")
+  shown
+}
+
+// ## The page
+
+// Opens the game's screen.
+pub fn Party.tab_of(self, seat: Seat) -> BrowserTab {
+  @people[seat].open_tab("/clusters/{@id}/terms/{@term}")
+}
+
+pub fn send_note(tab: BrowserTab, to: Str, text: Str) {
+  wait(1s)
+  tab.click(to)
+  tab.type("Your note", text)
+  tab.click("Send")
+}
