@@ -8,9 +8,9 @@ import ./hosting
 import ./main { play }
 import ./post_mortem { post_mortem }
 import ./luck
-import ./party { code_of, gathered, Party, started }
 import ./clusters
 import ./games
+import ./party { code_of, gathered, Party, started }
 
 with scenarios
 
@@ -50,15 +50,15 @@ const only_for_the_host = """
   /_calls/clusters/new_code /_calls/hosting/answer
   """
 
-fn play_into_third_game(party: Party) {
-  (host, restarting) = (party.people[0], Server.games.restart(party.id, :flaky))
-  _ = host.send(restarting)
+fn play_into_third_game(take party: Party) {
+  party.restart()
   party.play_rounds()
   party.vote([0, 0, 0])
   party.people[1].send(Server.hosting.ask(party.id))
-  host.send(Server.hosting.answer(party.id))
-  host.send(Server.games.call_off(party.id, host.send(restarting)))
-  _ = host.send(restarting)
+  party.people[0].send(Server.hosting.answer(party.id))
+  party.restart()
+  party.call_off()
+  party.restart()
 }
 
 // ## Secrets among the players
@@ -197,15 +197,10 @@ fn restart_with(party: Party, numbers: [Int], dead: Link, kind: Kind = :election
   party.people[0].post_call(Server.games.restart(party.id, :flaky, :untimed, kind))
 }
 
-fn party_of_three() -> Party {
-  (id, people) = gathered(["Ann", "Bo", "Cy"])
-  Party { id, people }
-}
-
 test "loaded dice give the deal that was asked for" {
   (from, step) = (each(0..3), each(1, 2))
   play(() => {
-    (party, dead) = (party_of_three(), Link { from, to: (from + step) % 3 })
+    (party, dead) = (gathered(), Link { from, to: (from + step) % 3 })
     _ = restart_with(party, [40, 87, 12], dead)
     expect [0, 1, 2].map(seat => party.known_to(seat).freshness) == [40, 87, 12]
     expect party.find_broken_link() == dead
@@ -218,7 +213,7 @@ type Stage = about_to_write | written | about_to_vote | voted
 // Ann writes to Bo in odd rounds, and names him. Di joins too late to play.
 fn play_until(party: Party, di: TestClient, stage: Stage) {
   ann = party.people[0]
-  _ = di.send(Server.clusters.join(code_of(ann, party.id)))
+  party.admit(di)
   party.play_rounds(last: 2)
   vote_too_early(party, [0])
   if stage is :about_to_vote | :voted { party.play_rounds(first: 3) }
@@ -237,7 +232,7 @@ test "a sender can't tell whether their note arrived, even if they're the host" 
   set_time_limit(5m)
   stage = each(Stage.all)
   two_worlds.run(play, worlds => {
-    (party, di) = (party_of_three(), joined("Di"))
+    (party, di) = (gathered(), joined("Di"))
     _ = worlds.secretly_either(
       owner: party.people[1],
       outsiders: [party.people[0], di],
@@ -252,7 +247,7 @@ test "nobody can tell another player's number, or whether their own is the highe
   set_time_limit(5m)
   stage = each(Stage.all)
   two_worlds.run(play, worlds => {
-    (party, di) = (party_of_three(), joined("Di"))
+    (party, di) = (gathered(), joined("Di"))
     _ = worlds.secretly_either(
       owner: party.people[1],
       outsiders: [party.people[0], di],
@@ -266,7 +261,7 @@ test "nobody can tell another player's number, or whether their own is the highe
 test "the Luck table of earlier games tells nothing of a running one's numbers or dead links" {
   set_time_limit(5m)
   two_worlds.run(play, worlds => {
-    party = party_of_three()
+    party = gathered()
     ann = party.people[0]
     _ = restart_with(party, [40, 87, 12], Link { from: 0, to: 1 })
     party.play_rounds(last: 2)
@@ -285,7 +280,7 @@ test "the Luck table of earlier games tells nothing of a running one's numbers o
 test "a player can't tell whether a link that they read, write or mark is dead" {
   set_time_limit(5m)
   two_worlds.run(play, worlds => {
-    party = party_of_three()
+    party = gathered()
     _ = worlds.secretly_either(
       owner: party.people[1],
       outsiders: [party.people[0]],
@@ -304,12 +299,10 @@ test "a route that could end the game tells no secret when it doesn't" {
   (dead, secret_seat) = each((Link { from: 0, to: 1 }, 0), (Link { from: 1, to: 2 }, 2))
   is_voting = each(false, true)
   play(() => {
-    party = party_of_three()
+    party = gathered()
     (id, ann, cy, di) = (party.id, party.people[0], party.people[2], joined("Di"))
     _ = restart_with(party, numbers, dead)
-    for latecomer in [copy di, joined("Ed")] {
-      _ = latecomer.send(Server.clusters.join(code_of(ann, id)))
-    }
+    for latecomer in [copy di, joined("Ed")] { party.admit(latecomer) }
 
     if is_voting {
       party.play_rounds()

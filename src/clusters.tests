@@ -4,8 +4,8 @@ import server/saved_state
 import server/scenarios { TestClient, becomes_true, kill, start, wait }
 import ./account { join_by_form, joined }
 import ./main { play }
-import ./party { code_of, gathered, started }
 import ./games
+import ./party { code_of, gathered, Party, started }
 
 with scenarios
 
@@ -27,7 +27,7 @@ test "the first screen lists only one's own clusters, newest first" with test_ta
 
 test "a newcomer follows the host's link, makes an account and joins" with test_tabs {
   play(() => {
-    (id, people) = gathered(["Ann"])
+    Party { id, people, .. } = gathered(["Ann"])
     (host, path) = (people[0].open_tab("/clusters/{id}"), "/join/{code_of(people[0], id)}")
     expect host.is_visible("Whoever joins can read this cluster's earlier replays.")
     host.click("Copy link")
@@ -46,7 +46,7 @@ test "a newcomer follows the host's link, makes an account and joins" with test_
 
 test "a code can be typed in lower case, and a wrong one is explained" with test_tabs {
   play(() => {
-    (id, people) = gathered(["Ann"])
+    Party { id, people, .. } = gathered(["Ann"])
     tab = joined("Bo").open_tab("/")
     tab.type("Invite code", "AAAAAAAA")
     tab.click("Join")
@@ -60,7 +60,7 @@ test "a code can be typed in lower case, and a wrong one is explained" with test
 
 test "joining twice takes one seat, and of three who race for the last, one gets it" {
   play(() => {
-    (id, people) = gathered(["Ann", "Bo", "Cy", "Di", "Ed", "Flo"])
+    Party { id, people, .. } = gathered(["Ann", "Bo", "Cy", "Di", "Ed", "Flo"])
     code = code_of(people[0], id)
     _ = people[1].send(Server.clusters.join(code))
     late = ["Gus", "Hal", "Ivy"].map(name => joined(name))
@@ -72,11 +72,9 @@ test "joining twice takes one seat, and of three who race for the last, one gets
 
 test "a person can be in 20 clusters, and has to leave one to create or join another" {
   play(() => {
-    (bos_id, people) = gathered(["Bo"])
-    ann = joined("Ann")
+    (bos_code, ann) = (gathered(["Bo"]).code(), joined("Ann"))
     ids = List.filled_by(20, _ => ann.send(Server.clusters.create("Game night")))
-    one_more =
-      each(Server.clusters.create("One more"), Server.clusters.join(code_of(people[0], bos_id)))
+    one_more = each(Server.clusters.create("One more"), Server.clusters.join(bos_code))
     expect ann.send(one_more) fails e and e.message.contains("Leave one")
     expect ann.send(Server.clusters.join(code_of(ann, ids[0]))) == ids[0]
 
@@ -88,7 +86,7 @@ test "a person can be in 20 clusters, and has to leave one to create or join ano
 
 test "only the host removes someone, who then can't come back with the old code" with test_tabs {
   play(() => {
-    (id, people) = gathered(["Ann", "Bo", "Cy"])
+    Party { id, people, .. } = gathered()
     old_code = code_of(people[1], id)
     expect people[2].send(Server.clusters.remove(id, "Bo")) fails e and e.kind is :forbidden
 
@@ -103,7 +101,7 @@ test "only the host removes someone, who then can't come back with the old code"
 
 test "a host who leaves hands over, and the last to leave deletes the cluster" with test_tabs {
   play(() => {
-    (id, people) = gathered(["Ann", "Bo", "Cy"])
+    Party { id, people, .. } = gathered()
     (code, tab) = (code_of(people[0], id), people[0].open_tab("/clusters/{id}"))
     tab.click("Leave the cluster")
     tab.click("Leave")
@@ -118,7 +116,7 @@ test "a host who leaves hands over, and the last to leave deletes the cluster" w
 test "only the host adds bots, until the cluster is full, and a bot never becomes the host"
     with test_tabs {
   play(() => {
-    (id, people) = gathered(["Ann"])
+    Party { id, people, .. } = gathered(["Ann"])
     (code, host, bo) = (code_of(people[0], id), people[0].open_tab("/clusters/{id}"), joined("Bo"))
     host.click("Add a bot")
     expect host.texts(css(".roster strong")) == ["Ann", "Raft"]
@@ -206,7 +204,7 @@ test "however people came and went, the host can void every code that they saw" 
           seen.push(code_of(ann, id))
         }
         :joins(guest) => {
-          _ = people[guest].send(Server.clusters.join(code_of(ann, id)))
+          party.admit(people[guest])
           is_in[guest] = true
         }
         :crash => {

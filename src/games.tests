@@ -4,8 +4,8 @@ import server/scenarios { TestClient, anonymous, kill, start }
 import ../share/outcome { Outcome }
 import ./account { joined }
 import ./main { play }
-import ./party { code_of, gathered, Party, started }
 import ./clusters
+import ./party { gathered, Party, started }
 
 with scenarios
 
@@ -35,10 +35,10 @@ test "a game runs through six rounds and a vote, and survives a restart of the s
 
 test "only the host restarts a cluster, with three players or more, and one game at a time" {
   play(() => {
-    (id, people) = gathered(["Ann", "Bo"])
-    restarting = Server.games.restart(id, :flaky)
+    party = gathered(["Ann", "Bo"])
+    (people, restarting) = (party.people, Server.games.restart(party.id, :flaky))
     expect people[0].send(restarting) fails e and e.message.contains("at least 3 players")
-    _ = joined("Cy").send(Server.clusters.join(code_of(people[0], id)))
+    party.admit(joined("Cy"))
     expect people[1].send(restarting) fails e and e.kind is :forbidden
     expect people[0].send(restarting) == 1
     expect people[0].send(restarting) fails e and e.message == "A game is already running."
@@ -48,11 +48,14 @@ test "only the host restarts a cluster, with three players or more, and one game
 test "a cluster can play 500 games, and then keeps their replays" {
   set_time_limit(2m)
   play(() => {
-    (id, people) = gathered(["Ann", "Bo", "Cy"])
-    (ann, restarting) = (people[0], Server.games.restart(id, :flaky))
-    for _ in 0..500 { ann.send(Server.games.call_off(id, ann.send(restarting))) }
-    expect ann.send(restarting) fails e and e.message.contains("Create a new one")
-    expect outcome_of(Party { id, people }) == :called_off
+    var party = gathered()
+    for _ in 0..500 {
+      party.restart()
+      party.call_off()
+    }
+
+    expect party.restart() fails e and e.message.contains("Create a new one")
+    expect outcome_of(Party { ..party, term: 1 }) == :called_off
   })
 }
 
@@ -94,7 +97,7 @@ test "a latecomer sits out, and a stranger sees nothing" {
     expect di.send(looking) fails e and e.kind is :not_found
     expect di.send(sending) fails e and e.kind is :not_found
 
-    _ = di.send(Server.clusters.join(code_of(party.people[0], party.id)))
+    party.admit(di)
     expect di.send(looking) is :sitting_out
     expect di.send(sending) fails e and e.kind is :forbidden
     di.send(Server.clusters.leave(party.id))
@@ -140,11 +143,9 @@ test "a game is called off if a player leaves or is removed, and they lose all a
 
 test "removing a bot calls its game off, unless it came late, and leaves the other bots" {
   play(() => {
-    (id, people) = gathered(["Ann"])
-    (ann, party) = (people[0], Party { id, people })
-    for _ in 0..2 { ann.send(Server.clusters.add_bot(id)) }
-    _ = ann.send(Server.games.restart(id, :flaky))
-    ann.send(Server.clusters.add_bot(id))
+    party = started(["Ann"], bots: 2)
+    (id, ann) = (party.id, party.people[0])
+    party.add_bots(1)
     ann.send(Server.clusters.remove(id, "Zab"))
     expect outcome_of(party) is none
 

@@ -6,8 +6,8 @@ import ../share/basics { Choice }
 import ./cluster { Cluster, Member }
 import ./game { sample_game }
 import ./main { play }
-import ./party { Party, started }
 import ./games
+import ./party { Party, started }
 
 with scenarios, test_tabs
 
@@ -23,7 +23,7 @@ fn finish(edit party: Party, ending: Outcome) -> Text {
     else => party.vote([leader, leader, leader])
   }
 
-  party.term = party.people[0].send(Server.games.restart(party.id, :meltdown))
+  party.restart(damage: :meltdown)
   name
 }
 
@@ -34,7 +34,7 @@ test "the record lists finished games, newest first, and counts the wins" {
       leaders.push(finish(edit party, ending))
     }
 
-    tab = party.people[1].open_tab("/clusters/{party.id}")
+    tab = party.lobby_tab_of(1)
     expect tab.texts(css(".stats dd")) == ["4 of 6", "1", "0", "2"]
     expect tab.texts(css(".record tbody tr")) == [
       "Term 6 Election Stale leader {leaders[5]} now 3 3",
@@ -53,10 +53,10 @@ test "the record lists finished games, newest first, and counts the wins" {
 
 test "the record has the latest 100 games" {
   play(() => {
-    party = started()
-    for term in 1..=101 {
-      party.people[0].send(Server.games.call_off(party.id, term))
-      _ = party.people[0].send(Server.games.restart(party.id, :flaky))
+    var party = started()
+    for _ in 0..101 {
+      party.call_off()
+      party.restart()
     }
 
     past = party.people[0].send(Server.history.recent(party.id))

@@ -8,9 +8,9 @@ import ./cluster { Member }
 import ./game { sample_game }
 import ./history
 import ./main { play }
-import ./party { code_of, gathered, Party, started }
 import ./clusters
 import ./games
+import ./party { gathered, Party, started }
 
 with scenarios
 
@@ -108,10 +108,10 @@ test "a second request has its own five minutes, and the host's note doesn't ans
 
 test "nobody may ask before the first game, and the host never may" {
   play(() => {
-    (id, people) = gathered(four)
-    asking = Server.hosting.ask(id)
+    var party = gathered(four)
+    (people, asking) = (copy party.people, Server.hosting.ask(party.id))
     expect people[1].send(asking) fails e and e.message.contains("before the cluster's first game")
-    _ = people[0].send(Server.games.restart(id, :flaky))
+    party.restart()
     expect people[0].send(asking) fails e and e.message == "You're already the host."
   })
 }
@@ -121,7 +121,7 @@ test "a newcomer, or someone who went and came back, may not ask until the next 
     (party, ed) = (started(four), joined("Ed"))
     [ann, _, _, di] = party.people else never
     (id, asking) = (party.id, Server.hosting.ask(party.id))
-    _ = ed.send(Server.clusters.join(code_of(ann, id)))
+    party.admit(ed)
     expect ed.send(asking) fails e and e.message.contains("you had no seat in the latest game")
 
     if each(true, false) {
@@ -131,7 +131,7 @@ test "a newcomer, or someone who went and came back, may not ask until the next 
     }
 
     expect di.send(asking) fails e and e.kind is :not_found
-    _ = di.send(Server.clusters.join(code_of(ann, id)))
+    party.admit(di)
     expect di.send(asking) fails e and e.message.contains("you left or were removed")
 
     _ = ann.send(Server.games.restart(id, :flaky))
@@ -164,7 +164,7 @@ test "a request ends if the asker leaves or is removed, even if they come back" 
       cy.send(Server.clusters.leave(party.id))
     }
 
-    if comes_back { _ = cy.send(Server.clusters.join(code_of(ann, party.id))) }
+    if comes_back { party.admit(cy) }
     wait(5m)
     expect host_of(party) == "Ann"
   })
@@ -284,7 +284,7 @@ test "every member sees who asked and how long is left, and only the host can an
   play(() => {
     (party, ed) = (started(four), joined("Ed"))
     [ann, bo, cy, _] = party.people else never
-    _ = ed.send(Server.clusters.join(code_of(ann, party.id)))
+    party.admit(ed)
     tabs = [ann, bo, cy, ed].map(person => person.open_tab("/clusters/{party.id}{screen}"))
     cy.send(Server.hosting.ask(party.id))
     wait(55500ms)
@@ -302,7 +302,7 @@ test "every member sees who asked and how long is left, and only the host can an
 test "someone who may not ask is told why" with test_tabs {
   play(() => {
     (party, ed) = (started(), joined("Ed"))
-    _ = ed.send(Server.clusters.join(code_of(party.people[0], party.id)))
+    party.admit(ed)
     tab = ed.open_tab("/clusters/{party.id}")
     tab.click("Ask to be host")
     expect tab.has_text(css("body"), "you had no seat in the latest game")
@@ -317,7 +317,7 @@ test "a request keeps its deadline through a restart of the server" with test_ta
     kill()
     wait(1m)
     start([])
-    tab = party.people[0].open_tab("/clusters/{party.id}")
+    tab = party.lobby_tab_of(0)
     expect becomes_true(1s, () => tab.texts(css("[role=timer]")) == ["3:00"])
     wait(178s)
     expect host_of(party) == "Ann" and not tab.is_visible("Ask to be host")

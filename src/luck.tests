@@ -8,16 +8,15 @@ import ./cluster { Cluster }
 import ./deal { Deal }
 import ./game { sample_game }
 import ./main { play }
-import ./party { ann, bo, code_of, cy, gathered, Party, trio }
-import ./games
 import ./clusters
+import ./party { ann, bo, code_of, cy, gathered, Party, started }
 
 with scenarios, test_tabs
 
 // Ann (40), Bo (87) and Cy (12) play on Degraded. The dead links are Ann to Cy, and Bo to Ann.
-fn restarted(id: Text, people: List<TestClient>, kind: Kind, pace: Pace = :untimed) -> Party {
+fn restart_as_usual(edit party: Party, kind: Kind, pace: Pace = :untimed) {
   for roll in [39, 85, 11, 0, 0, 0, 0, 0] { Random.below.answer_next(roll) }
-  Party { id, people, term: people[ann].send(Server.games.restart(id, :degraded, pace, kind)) }
+  party.restart(kind, :degraded, pace)
 }
 
 // Has Ann, Bo and Cy write to these seats.
@@ -25,8 +24,8 @@ fn write_to(party: Party, round: Int, recipients: [Seat]) {
   for from, to in recipients { party.write(round, from, to, "hello") }
 }
 
-fn play_election(id: Text, people: List<TestClient>) {
-  party = restarted(id, people, :election)
+fn play_election(edit party: Party) {
+  restart_as_usual(edit party, :election)
   for round in 1..=6 {
     write_to(party, round, [
       if round <= 4 { cy } else { bo },
@@ -39,18 +38,18 @@ fn play_election(id: Text, people: List<TestClient>) {
 }
 
 // This stops in round 3, when only Ann has written.
-fn begin_post_mortem(id: Text, people: List<TestClient>) -> Party {
-  party = restarted(id, people, :post_mortem)
+fn begin_post_mortem(edit party: Party) {
+  restart_as_usual(edit party, :post_mortem)
   for round in 1..=2 { write_to(party, round, [bo, ann, bo]) }
   party.write(3, ann, cy, "never counted")
-  party
 }
 
-fn after_both_games() -> (Text, List<TestClient>) {
-  (id, people) = gathered(trio)
-  play_election(id, people)
-  begin_post_mortem(id, people).call_off()
-  (id, people)
+fn after_both_games() -> Party {
+  var party = gathered()
+  play_election(edit party)
+  begin_post_mortem(edit party)
+  party.call_off()
+  party
 }
 
 const after_election: List<Text> = ["Ann 6 4 67% 0", "Bo 6 1 17% 1", "Cy 6 0 0% 0"]
@@ -69,12 +68,13 @@ fn sent_to(member: TestClient, id: Str) -> List<Text> {
 
 test "games of both kinds are counted once they're over, and still after a restart" {
   play(() => {
-    (id, people) = gathered(trio)
+    var party = gathered()
+    Party { id, people, .. } = copy party
     expect people[ann].send(Server.luck.standings(id)) is none
-    play_election(id, people)
+    play_election(edit party)
     for member in people { expect sent_to(member, id) == after_election }
 
-    party = begin_post_mortem(id, people)
+    begin_post_mortem(edit party)
     for member in people { expect sent_to(member, id) == after_election }
     party.call_off()
     for member in people { expect sent_to(member, id) == after_both }
@@ -86,17 +86,17 @@ test "games of both kinds are counted once they're over, and still after a resta
 
 test "the first game shows nothing while it runs, even at its vote" {
   play(() => {
-    (id, people) = gathered(trio)
-    party = restarted(id, people, :election)
+    var party = gathered()
+    restart_as_usual(edit party, :election)
     party.play_rounds()
     party.vote([bo, bo])
-    for member in people { expect member.send(Server.luck.standings(id)) is none }
+    for member in party.people { expect member.send(Server.luck.standings(party.id)) is none }
   })
 }
 
 test "only members see the table, and whoever returns has their figures back, in any seat" {
   play(() => {
-    ((id, people), di) = (after_both_games(), joined("Di"))
+    (Party { id, people, .. }, di) = (after_both_games(), joined("Di"))
     (looking, joining) = (Server.luck.standings(id), Server.clusters.join(code_of(people[ann], id)))
     expect anonymous().send(looking) fails e and e.kind is :signed_out
     expect di.send(looking) fails e and e.kind is :not_found
@@ -108,7 +108,8 @@ test "only members see the table, and whoever returns has their figures back, in
     expect sent_to(di, id) == ["Ann 8 4 50% 0", "Cy 8 0 0% 0", "Di 0 0 – 0"]
 
     // Cy now has Bo's seat, and Di has Cy's.
-    party = restarted(id, [people[ann], people[cy], di], :election)
+    var party = Party { id, people: [people[ann], people[cy], di] }
+    restart_as_usual(edit party, :election)
     write_to(party, 1, [1, 0, 0])
     party.call_off()
     _ = people[bo].send(joining)
@@ -123,13 +124,11 @@ test "missed rounds aren't counted, ties keep the lobby's order, and clusters ar
     (cy, ["Ann 6 0 0% 0", "Bo 6 0 0% 1", "Cy 0 0 – 0"]),
   )
   play(() => {
-    (first_id, people) = after_both_games()
+    Party { id: first_id, people, .. } = after_both_games()
     id = people[ann].send(Server.clusters.create("Lunch"))
-    for guest in people[1..] {
-      _ = guest.send(Server.clusters.join(code_of(people[ann], id)))
-    }
-
-    party = restarted(id, people, :election, pace: :brisk)
+    var party = Party { id, people }
+    for guest in people[1..] { party.admit(guest) }
+    restart_as_usual(edit party, :election, pace: :brisk)
     for round in 1..=6 {
       write_to(party, round, [bo, bo_writes_to])
       wait(46s)
@@ -144,9 +143,10 @@ test "missed rounds aren't counted, ties keep the lobby's order, and clusters ar
 
 test "whoever looks as a game ends sees all of it or none of it" {
   play(() => {
-    (id, people) = gathered(trio)
-    play_election(id, people)
-    party = begin_post_mortem(id, people)
+    var party = gathered()
+    Party { id, people, .. } = copy party
+    play_election(edit party)
+    begin_post_mortem(edit party)
     simulate(only: [], () => {
       _ = tasks.map_index(3, seat => {
         if seat == ann { party.call_off() }
@@ -164,15 +164,14 @@ fn shown_in(tab: BrowserTab) -> List<Text> { tab.texts(css(".luck tbody tr")) }
 
 test "an open lobby gets its table when the first game ends, and not before" {
   play(() => {
-    ((id, people), di) = (gathered(trio), joined("Di"))
-    tab = people[ann].open_tab("/clusters/{id}")
+    var party = gathered()
+    (tab, di) = (party.lobby_tab_of(ann), joined("Di"))
     expect tab.is_visible("Your record") and not tab.is_visible("Luck")
 
     // A player's lobby would take them to the game, so Di watches as a latecomer.
-    joining = Server.clusters.join(code_of(people[ann], id))
-    party = restarted(id, people, :election)
-    _ = di.send(joining)
-    watching = di.open_tab("/clusters/{id}")
+    restart_as_usual(edit party, :election)
+    party.admit(di)
+    watching = di.open_tab("/clusters/{party.id}")
     write_to(party, 1, [cy, ann, ann])
     wait(2s)
     expect watching.is_visible("Term 1 is under way") and not watching.is_visible("Luck")
@@ -187,17 +186,17 @@ test "an open lobby gets its table when the first game ends, and not before" {
 
 test "a row comes and goes with its member, without a reload" {
   play(() => {
-    (id, people) = after_both_games()
-    (tab, bos_tab) = (people[ann].open_tab("/clusters/{id}"), people[bo].open_tab("/clusters/{id}"))
+    party = after_both_games()
+    (tab, bos_tab) = (party.lobby_tab_of(ann), party.lobby_tab_of(bo))
     expect shown_in(tab) == after_both and shown_in(bos_tab) == after_both
-    joining = Server.clusters.join(code_of(people[ann], id))
+    joining = Server.clusters.join(party.code())
     _ = joined("Di").send(joining)
     expect becomes_true(2s, () => shown_in(tab) == after_both + ["Di 0 0 – 0"])
 
-    people[bo].send(Server.clusters.leave(id))
+    party.people[bo].send(Server.clusters.leave(party.id))
     expect becomes_true(2s, () => shown_in(tab) == ["Ann 8 4 50% 0", "Cy 8 0 0% 0", "Di 0 0 – 0"])
     expect becomes_true(2s, () => not bos_tab.is_visible("Luck"))
-    _ = people[bo].send(joining)
+    _ = party.people[bo].send(joining)
     expect becomes_true(2s, () => shown_in(tab) == after_both + ["Di 0 0 – 0"])
   })
 }
@@ -210,11 +209,10 @@ const long_names: [Str] = [
 test "the table fits a phone, with seven members and names of 12 letters" {
   set_time_limit(2m)
   play(() => {
-    (id, people) = gathered(long_names)
-    party = Party { id, people, term: people[ann].send(Server.games.restart(id, :meltdown)) }
+    party = started(long_names, damage: :meltdown)
     party.play_rounds()
     party.call_off()
-    tab = people[ann].open_tab("/clusters/{id}")
+    tab = party.lobby_tab_of(ann)
     tab.resize(360, 800)
     cells = tab.bounding_boxes(css(".luck th, .luck td"))
     expect cells.size == 40 and cells.all(box => box.x >= 0.0 and box.x + box.width <= 360.0)
@@ -224,14 +222,8 @@ test "the table fits a phone, with seven members and names of 12 letters" {
 
 // ## With bots
 
-fn with_two_bots() -> Party {
-  (id, people) = gathered(["Ann"])
-  for _ in 0..2 { people[ann].send(Server.clusters.add_bot(id)) }
-  Party { id, people, term: 0 }
-}
-
 fn play_next_game(edit party: Party) {
-  party.term = party.people[ann].send(Server.games.restart(party.id, :meltdown))
+  party.restart(damage: :meltdown)
   for round in 1..=6 { party.write(round, ann, 1, "hello") }
   party.vote([ann])
 }
@@ -242,11 +234,11 @@ fn rows_of(party: Party) -> List<LuckRow> {
 
 test "a bot's figures go with its name" {
   play(() => {
-    var party = with_two_bots()
+    var party = gathered(["Ann"], bots: 2)
     play_next_game(edit party)
     party.people[ann].send(Server.clusters.remove(party.id, "Raft"))
     expect rows_of(party).map(row => row.name).sorted() == ["Ann", "Paxos"]
-    for _ in 0..2 { party.people[ann].send(Server.clusters.add_bot(party.id)) }
+    party.add_bots(2)
 
     shown = party.replay_for(ann)
     rows = rows_of(party)
@@ -263,7 +255,7 @@ test "a bot's figures go with its name" {
 test "the table covers the latest 100 games, and a running one doesn't push any out" {
   set_time_limit(2m)
   play(() => {
-    var party = with_two_bots()
+    var party = gathered(["Ann"], bots: 2)
     for _ in 0..101 { play_next_game(edit party) }
     rows = rows_of(party)
     expect rows.map(row => row.sent) == [600, 600, 600] and rows.sum(row => row.freshest) == 100
@@ -276,7 +268,7 @@ test "the table covers the latest 100 games, and a running one doesn't push any 
     }
 
     expect rows.sum(row => row.vanished) == vanished
-    _ = party.people[ann].send(Server.games.restart(party.id, :flaky))
+    party.restart()
     expect rows_of(party) == rows
   })
 }

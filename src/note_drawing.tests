@@ -5,9 +5,7 @@ import server/scenarios { wait }
 import ../share/basics { Note, NoteText }
 import ../share/words
 import ./main { play }
-import ./party { gathered, Party }
-import ./clusters
-import ./games
+import ./party { started }
 
 with scenarios, test_tabs
 
@@ -21,6 +19,9 @@ const stand_ins: [(Str, Str)] = [
   ("BEST", "الأفضل"),
 ]
 
+// These are Ann, DAN, RON, ALI and Bartholomews. Raft has the seat after them.
+const people: [Str] = ["Ann", stand_ins[0].1, stand_ins[1].1, stand_ins[2].1, "Bartholomews"]
+
 fn spelled(text: Str) -> Text {
   var real = "{text}"
   for (stand_in, word) in stand_ins { real = real.replace(stand_in, word) }
@@ -30,14 +31,6 @@ fn spelled(text: Str) -> Text {
 fn stand_in_for(word: Str) -> Text { stand_ins.first_where(pair => pair.1 == word)?.0 else word }
 
 fn note(text: Str) -> NoteText { NoteText.of(spelled(text)) else never }
-
-// The last seat is Raft's.
-fn post_mortem_of(people_names: [Str]) -> Party {
-  (id, people) = gathered(people_names.map(name => spelled(name)).map(name => name[..]))
-  people[0].send(Server.clusters.add_bot(id))
-  _ = people[0].send(Server.games.restart(id, :flaky, :untimed, :post_mortem))
-  Party { id, people }
-}
 
 // The words of one line, as they stand from left to right.
 fn drawn(tab: BrowserTab, place: Str) -> Text {
@@ -61,7 +54,7 @@ test "a link's names are side by side, in the list of notes and in the replay" {
   set_time_limit(2m)
   (text, left_to_right) = each(drawings)
   play(() => {
-    party = post_mortem_of(["Ann", "DAN", "RON"])
+    party = started(people[..3], bots: 1, kind: :post_mortem)
     party.write(1, 0, 1, note(text))
     tab = party.tab_of(0)
     expect drawn(tab, ".sent") == left_to_right
@@ -79,13 +72,13 @@ test "a link's names are side by side, in the list of notes and in the replay" {
 test "a note that begins with a right-to-left override is accepted, and drawn as if it didn't" {
   set_time_limit(2m)
   play(() => {
-    var party = post_mortem_of(["Ann", "Bo"])
+    var party = started(["Ann", "Bo"], bots: 1, kind: :post_mortem)
     loop {
       party.write(1, 1, 0, "\u{202e}Raft 87")
       party.write(1, 0, 1, "hello")
       if party.known_to(0).inbox.any(note => note.from == 1) { break }
       party.call_off()
-      party.term = party.people[0].send(Server.games.restart(party.id, :flaky))
+      party.restart()
     }
 
     tab = party.tab_of(0)
@@ -174,7 +167,7 @@ test "any note keeps its links and numbers together, and direction marks change 
   set_time_limit(5m)
   seed = each(0..4)
   play(() => {
-    party = post_mortem_of(seated[..5])
+    party = started(people, bots: 1, kind: :post_mortem)
     var rng = random.new(seed)
     for round in 1..=6 {
       first = any_note(edit rng)
@@ -209,7 +202,7 @@ test "any note keeps its links and numbers together, and direction marks change 
 test "a sentence reads its own way, whatever names and numbers are in it" {
   set_time_limit(2m)
   play(() => {
-    party = post_mortem_of(["Ann", "DAN", "RON"])
+    party = started(people[..3], bots: 1, kind: :post_mortem)
     sentences = [
       ("DAN 87 HELLO ALL", "ALL HELLO 87 DAN"),
       ("HELLO DAN>RON ALL", "ALL RON DAN HELLO"),
@@ -234,7 +227,7 @@ test "a sentence reads its own way, whatever names and numbers are in it" {
 
 test "the form's phrases are drawn as notes are" {
   play(() => {
-    party = post_mortem_of(["Ann", "DAN", "RON"])
+    party = started(people[..3], bots: 1, kind: :post_mortem)
     party.write(1, 0, 1, "hello")
     for from in [1, 2] { party.write(1, from, 0, note("DAN 87 Ann>DAN>RON>Raft")) }
     tab = party.tab_of(0)

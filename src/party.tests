@@ -2,7 +2,7 @@
 import test_tabs { BrowserTab }
 import server/scenarios { TestClient, wait }
 import ../share/basics { Link, NoteText, Round, Seat }
-import ../share/setup { Pace }
+import ../share/setup { Damage, Kind, Pace }
 import ./account { joined }
 import ./clusters
 import ./games { Board }
@@ -20,20 +20,45 @@ pub data Party { id: Text, people: List<TestClient>, term: Int = 1 }
 
 // ## Setting up
 
-// Makes a cluster of new users, of whom the first is the host. Returns its id and their clients.
-pub fn gathered(names: [Str]) -> (Text, List<TestClient>) {
+// Makes a cluster of new users. The bots, from Raft on, have the seats after theirs.
+pub fn gathered(names: [Str] = trio, bots: Int = 0) -> Party {
   people = names.map(name => joined(name))
-  id = people[0].send(Server.clusters.create("Game night"))
-  code = code_of(people[0], id)
-  for person in people[1..] { _ = person.send(Server.clusters.join(code)) }
-  (id, people)
+  party = Party { id: people[0].send(Server.clusters.create("Game night")), people }
+  for person in party.people[1..] { party.admit(person) }
+  party.add_bots(bots)
+  party
 }
 
-pub fn started(names: [Str] = trio, pace: Pace = :untimed) -> Party {
-  (id, people) = gathered(names)
-  _ = people[0].send(Server.games.restart(id, :flaky, pace))
-  Party { id, people }
+// Makes a cluster, and begins its first game.
+pub fn started(
+  names: [Str] = trio,
+  bots: Int = 0,
+  kind: Kind = :election,
+  damage: Damage = :flaky,
+  pace: Pace = :untimed,
+) -> Party {
+  var party = gathered(names, bots)
+  party.restart(kind, damage, pace)
+  party
 }
+
+pub fn Party.restart(
+  edit self,
+  kind: Kind = :election,
+  damage: Damage = :flaky,
+  pace: Pace = :untimed,
+) {
+  @term = @people[0].send(Server.games.restart(@id, damage, pace, kind))
+}
+
+// Has someone join by the current code. They aren't added to `people`.
+pub fn Party.admit(self, guest: TestClient) { _ = guest.send(Server.clusters.join(@code())) }
+
+pub fn Party.add_bots(self, count: Int) {
+  for _ in 0..count { @people[0].send(Server.clusters.add_bot(@id)) }
+}
+
+pub fn Party.code(self) -> Text { code_of(@people[0], @id) }
 
 pub fn code_of(member: TestClient, id: Str) -> Text { member.send(Server.clusters.lobby(id)).code }
 
@@ -94,6 +119,10 @@ pub fn Party.replay_for(self, seat: Seat) -> Replay {
 // Opens the game's screen.
 pub fn Party.tab_of(self, seat: Seat) -> BrowserTab {
   @people[seat].open_tab("/clusters/{@id}/terms/{@term}")
+}
+
+pub fn Party.lobby_tab_of(self, seat: Seat) -> BrowserTab {
+  @people[seat].open_tab("/clusters/{@id}")
 }
 
 pub fn send_note(tab: BrowserTab, to: Str, text: Str) {

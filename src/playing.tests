@@ -4,9 +4,8 @@ import server/scenarios { becomes_true, wait }
 import ../share/basics { Link, NoteText, Seat }
 import ./account { joined }
 import ./main { play }
-import ./party { code_of, gathered, Party, send_note, started, trio }
 import ./clusters
-import ./games
+import ./party { gathered, send_note, started, trio }
 
 with scenarios, test_tabs
 
@@ -181,10 +180,10 @@ test "the host calls a game off, and the others see that" {
 
 test "a restart takes everyone in the lobby to the game, and they can still go back" {
   play(() => {
-    (id, people) = gathered(["Ann", "Bo"])
-    (host, bo) = (people[0].open_tab("/clusters/{id}"), people[1].open_tab("/clusters/{id}"))
+    party = gathered(["Ann", "Bo"])
+    (host, bo) = (party.lobby_tab_of(0), party.lobby_tab_of(1))
     expect host.is_visible("You need 1 more server") and not host.is_visible("Restart the cluster")
-    for _ in 0..2 { people[0].send(Server.clusters.add_bot(id)) }
+    party.add_bots(2)
     wait(2s)
     expect host.texts(css("[name=damage] ~ small")) == ["2 dead", "4 dead", "6 dead"]
     expect bo.is_visible("Waiting for the host to restart it")
@@ -229,13 +228,12 @@ test "a tab in the background says in its title that it's the player's move" {
 
 test "a hidden tab keeps up with a visible one, from the lobby to the verdict" {
   play(() => {
-    (id, people) = gathered(trio)
-    party = Party { id, people }
-    [visible, hidden] = people[1..].map(person => person.open_tab("/clusters/{id}")) else never
+    var party = gathered()
+    (visible, hidden) = (party.lobby_tab_of(1), party.lobby_tab_of(2))
     hidden.hide()
     for step in 0..=7 {
       match step {
-        0 => _ = people[0].send(Server.games.restart(id, :flaky))
+        0 => party.restart()
         7 => party.vote([0, 0, 0])
         else => party.play_rounds(first: step, last: step)
       }
@@ -250,9 +248,7 @@ test "a hidden tab keeps up with a visible one, from the lobby to the verdict" {
 
 test "one person plays a whole game with two bots" {
   play(() => {
-    (id, people) = gathered(["Ann"])
-    for _ in 0..2 { people[0].send(Server.clusters.add_bot(id)) }
-    tab = people[0].open_tab("/clusters/{id}")
+    tab = gathered(["Ann"], bots: 2).lobby_tab_of(0)
     tab.click("Restart the cluster")
     for round in 1..=6 {
       expect becomes_true(2s, () => tab.is_visible("Round {round} of 6"))
@@ -273,13 +269,11 @@ test "the preview, the map and a bot read an emoji or a \"don't\" alike" {
   text =
     each("⭐\u{fe0f}Bo 99", "Bo ❤\u{fe0f}99, 9\u{fe0f}\u{20e3}", "Bo is best, don’t forget: 99")
   play(() => {
-    (id, people) = gathered(["Ann", "Bo", "Don"])
-    people[0].send(Server.clusters.add_bot(id))
+    var party = gathered(["Ann", "Bo", "Don"], bots: 1)
 
     // These draw 1, 2, 3 and 4 as the numbers.
     for _ in 0..4 { Random.below.answer_next(0) }
-    _ = people[0].send(Server.games.restart(id, :flaky))
-    party = Party { id, people }
+    party.restart()
     tab = party.tab_of(0)
     tab.type("Your note", text)
     expect tab.texts(css(".preview li")) == ["Bo 99"]
@@ -300,7 +294,7 @@ test "the preview, the map and a bot read an emoji or a \"don't\" alike" {
 test "a latecomer is told to wait, and gets the replay when the game ends" {
   play(() => {
     (party, di) = (started(), joined("Di"))
-    _ = di.send(Server.clusters.join(code_of(party.people[0], party.id)))
+    party.admit(di)
     tab = di.open_tab("/clusters/{party.id}")
     expect tab.is_visible("It began before you joined. You'll be in the next one.")
     party.play_rounds()

@@ -5,27 +5,26 @@ import server/scenarios { anonymous, becomes_true, kill, start, wait }
 import ../share/basics { Seat }
 import ../share/setup { Pace }
 import ./main { play }
-import ./party { ann, bo, cy, gathered, Party, send_note, started, trio }
 import ./games
-import ./clusters
+import ./party { ann, bo, cy, gathered, Party, send_note, started }
 
 with scenarios, test_tabs
 
 // Ann (40), Bo (87) and Cy (12) play on Degraded. The dead links are Ann to Cy, and Bo to Ann.
 pub fn post_mortem(pace: Pace = :untimed) -> Party {
-  (id, people) = gathered(trio)
+  var party = gathered()
 
   // These draw the numbers, then the ring, and then the breaks.
   for roll in [39, 85, 11, 0, 0, 0, 0, 0] { Random.below.answer_next(roll) }
-  _ = people[ann].send(Server.games.restart(id, :degraded, pace, :post_mortem))
-  Party { id, people }
+  party.restart(:post_mortem, :degraded, pace)
+  party
 }
 
 test "the host picks the kind, which is an Election unless they say, and everyone sees it" {
   (picked, label) = each((false, "Election"), (true, "Post-mortem"))
   play(() => {
-    (id, people) = gathered(trio)
-    (host, guest) = (people[0].open_tab("/clusters/{id}"), people[1].open_tab("/clusters/{id}"))
+    party = gathered()
+    (host, guest) = (party.lobby_tab_of(ann), party.lobby_tab_of(bo))
     expect host.is_checked("Election")
     if picked { host.click("Post-mortem") }
     host.click("Meltdown")
@@ -36,11 +35,11 @@ test "the host picks the kind, which is an Election unless they say, and everyon
       expect tab.texts(css("nav .badge")) == [label] and tab.is_visible("3 of 6")
     }
 
-    expect Party { id, people }.known_to(1).deadline is not none
-    people[0].send(Server.games.call_off(id, 1))
+    expect party.known_to(bo).deadline is not none
+    party.call_off()
     expect becomes_true(2s, () => guest.is_visible("Called off"))
     expect guest.texts(css("nav .badge")) == [label]
-    guest.visit("/clusters/{id}")
+    guest.visit("/clusters/{party.id}")
     expect guest.texts(css(".record tbody td"))[..3] == ["Term 1", label, "Called off"]
   })
 }
@@ -316,9 +315,7 @@ const seven: [Str] = [
 
 // In five rounds, each of the others tries to tell Ann that all of their links work.
 fn crowded_table() -> Party {
-  (id, people) = gathered(seven)
-  _ = people[ann].send(Server.games.restart(id, :flaky, :untimed, :post_mortem))
-  party = Party { id, people }
+  party = started(seven, kind: :post_mortem)
   for round in 1..=5 {
     party.write(round, ann, round, "hello")
     for from in 1..7 {
@@ -374,10 +371,7 @@ test "on a phone, the map is one tap from either form, which keeps what was type
   set_time_limit(2m)
   height = each(640, 800)
   play(() => {
-    (id, people) = gathered(seven[..4])
-    for _ in 0..3 { people[ann].send(Server.clusters.add_bot(id)) }
-    _ = people[ann].send(Server.games.restart(id, :flaky, :untimed, :post_mortem))
-    party = Party { id, people }
+    party = started(seven[..4], bots: 3, kind: :post_mortem)
     for round in 1..=6 {
       for from in 1..4 {
         party.write(round, from, ann, "Ann>me>Raft>Zab>Paxos>me {from}")
@@ -427,9 +421,7 @@ test "how to play explains both games, to a visitor and to a player" {
 test "a person who passes on all that the form offers makes a Full recovery with two bots" {
   damage = each("Flaky", "Degraded", "Meltdown")
   play(() => {
-    (id, people) = gathered(["Ann"])
-    for _ in 0..2 { people[ann].send(Server.clusters.add_bot(id)) }
-    tab = people[ann].open_tab("/clusters/{id}")
+    tab = gathered(["Ann"], bots: 2).lobby_tab_of(ann)
     for label in ["Post-mortem", damage, "Restart the cluster"] { tab.click(label) }
     for round in 1..=6 {
       expect becomes_true(2s, () => tab.is_visible("Round {round} of 6"))

@@ -2,7 +2,6 @@ import test_tabs { css }
 import server/scenarios { becomes_true, wait }
 import ./main { play }
 import ./party { Party, started, trio }
-import ./games
 
 with scenarios, test_tabs
 
@@ -91,7 +90,7 @@ test "a server isn't lit by a note that vanished" {
     // The freshest player is always lit, so this needs a deal whose dead link leads to another.
     while numbers_of(party).max() == numbers_of(party)[dead.to] {
       party.call_off()
-      party.term = party.people[0].send(Server.games.restart(party.id, :flaky))
+      party.restart()
       dead = party.find_broken_link()
     }
 

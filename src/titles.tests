@@ -4,9 +4,8 @@ import server/scenarios { becomes_true, wait }
 import ../share/basics { Round, Seat }
 import ./account { joined }
 import ./main { play }
-import ./party { code_of, Party, started }
 import ./clusters
-import ./games
+import ./party { Party, started }
 
 with scenarios, test_tabs
 
@@ -14,15 +13,15 @@ fn says_your_move(tab: BrowserTab) -> Bool { tab.title().starts_with("Your move"
 
 test "a tab that's left on a replay, the list or the lobby says when the next game wants a move" {
   play(() => {
-    first = started()
-    first.play_rounds()
-    first.vote([0, 0, 0])
-    (id, ann, bo) = (first.id, first.people[0], first.people[1])
+    var party = started()
+    party.play_rounds()
+    party.vote([0, 0, 0])
+    (id, bo) = (copy party.id, copy party.people[1])
     elsewhere = bo.open_tab("/clusters/{bo.send(Server.clusters.create("Lunch"))}")
-    (replay, list) = (first.tab_of(1), bo.open_tab("/"))
+    (replay, list) = (party.tab_of(1), bo.open_tab("/"))
     replay.hide()
 
-    second = Party { ..first, term: ann.send(Server.games.restart(id, :flaky)) }
+    party.restart()
     expect becomes_true(5s, () => says_your_move(replay) and says_your_move(list))
     expect elsewhere.title() == "Lunch"
     expect replay.address() == "/clusters/{id}/terms/1" and replay.is_visible("Term 1")
@@ -30,19 +29,19 @@ test "a tab that's left on a replay, the list or the lobby says when the next ga
     expect tabs.all(says_your_move)
 
     di = joined("Di")
-    _ = di.send(Server.clusters.join(code_of(ann, id)))
+    party.admit(di)
     latecomer = ["/", "/clusters/{id}", "/clusters/{id}/terms/1", "/clusters/{id}/terms/2"].map(
       address => di.open_tab(address)
     )
     expect not latecomer.any(says_your_move)
 
-    second.write(1, 1, 0, "from my phone")
+    party.write(1, 1, 0, "from my phone")
     expect becomes_true(5s, () => not tabs.any(says_your_move))
-    for from in [0, 2] { second.write(1, from, 1, "hello") }
+    for from in [0, 2] { party.write(1, from, 1, "hello") }
     expect becomes_true(5s, () => tabs.all(says_your_move))
     expect not latecomer.any(says_your_move)
 
-    second.call_off()
+    party.call_off()
     expect becomes_true(5s, () => not tabs.any(says_your_move))
     expect tabs.map(tab => tab.title())
       == ["Term 1 · Game night", "Who Is Leader Now", "Game night"]
@@ -70,7 +69,6 @@ fn Table.move(edit self, seat: Seat) {
 }
 
 fn Table.play(edit self, step: Step) {
-  host = @party.people[0]
   match step {
     :move(seat) => @move(seat)
     :all_move => for seat in copy @awaited { @move(seat) }
@@ -79,7 +77,7 @@ fn Table.play(edit self, step: Step) {
       @awaited = []
     }
     :restart => if @awaited.is_empty() {
-      @party.term = host.send(Server.games.restart(@party.id, :flaky))
+      @party.restart()
       (@turn, @awaited) = (1, [0, 1, 2])
     }
   }

@@ -3,21 +3,11 @@ import test_tabs { BoundingBox, BrowserTab, css }
 import server/scenarios { becomes_true, wait }
 import ../share/basics { Round, Seat }
 import ./main { play }
-import ./party { gathered, Party }
-import ./clusters
-import ./games
+import ./party { Party, started }
 
 with scenarios, test_tabs
 
-// A Post-mortem in which Raft has the last seat.
-fn with_a_bot(names: [Str]) -> Party {
-  (id, people) = gathered(names)
-  people[0].send(Server.clusters.add_bot(id))
-  _ = people[0].send(Server.games.restart(id, :flaky, :untimed, :post_mortem))
-  Party { id, people }
-}
-
-// Makes a move that differs in every secret way as `variant` does.
+// Makes a move in a Post-mortem with Raft, which differs in every secret way as `variant` does.
 fn move(party: Party, seat: Seat, variant: Bool = false) {
   other = if variant { party.people.size } else { (seat + 1) % party.people.size }
   match party.known_to(seat).round {
@@ -36,7 +26,7 @@ test "before she moves, a player sees who has, and is told when she's the last" 
   set_time_limit(2m)
   (turn, is_voting) = each(("round", false), ("vote", true))
   play(() => {
-    party = with_a_bot(["Ann", "Bo", "Cy"])
+    party = started(["Ann", "Bo", "Cy"], bots: 1, kind: :post_mortem)
     if is_voting { party.play_rounds() }
     tab = party.tab_of(0)
     tab.resize(360, 640)
@@ -79,7 +69,8 @@ test "the sign and the title say just who has moved, whatever their moves were" 
 ) {
   set_time_limit(2m)
   play(() => {
-    (party, viewer) = (with_a_bot(people_names[..size]), Int(viewer_pick) % size)
+    party = started(people_names[..size], bots: 1, kind: :post_mortem)
+    viewer = Int(viewer_pick) % size
     if is_voting { party.play_rounds() }
     tab = party.tab_of(viewer)
     others = List.filled_by(size, seat => seat).filter(seat => seat != viewer)
@@ -104,7 +95,7 @@ test "at a full table, nobody's move shifts the form" {
   set_time_limit(2m)
   width = each(320, 360, 1280)
   play(() => {
-    party = with_a_bot(people_names)
+    party = started(people_names, bots: 1, kind: :post_mortem)
     tab = party.tab_of(0)
     tab.resize(width, 640)
     boxes = form_boxes(tab)
@@ -118,9 +109,6 @@ test "at a full table, nobody's move shifts the form" {
 
 test "someone who plays with bots alone is never shown waiting for one" {
   play(() => {
-    (id, people) = gathered(["Ann"])
-    for _ in 0..2 { people[0].send(Server.clusters.add_bot(id)) }
-    _ = people[0].send(Server.games.restart(id, :flaky))
-    expect sign(Party { id, people }.tab_of(0)) == ["The round waits only for you."]
+    expect sign(started(["Ann"], bots: 2).tab_of(0)) == ["The round waits only for you."]
   })
 }
