@@ -6,9 +6,9 @@ import ../share/setup { Kind }
 import ./account { joined }
 import ./hosting
 import ./main { play }
-import ./post_mortem { post_mortem }
 import ./luck
 import ./clusters
+import ./fixed_deal { FixedDeal, usual_deal }
 import ./games
 import ./party { code_of, gathered, Party, started }
 
@@ -170,7 +170,7 @@ test "nobody can tell whom another player has named" {
 test "nobody can tell what another player has marked" {
   set_time_limit(5m)
   two_worlds.run(play, worlds => {
-    party = post_mortem()
+    party = started(kind: :post_mortem, deal: usual_deal)
     party.play_rounds()
     bo = party.people[1]
     _ = worlds.secretly_either(
@@ -183,28 +183,15 @@ test "nobody can tell what another player has marked" {
 }
 
 // ## Secrets of the deal
-// The server draws these, so the tests load its dice.
 
-// Has the host start a game for three, with these numbers and this dead link.
-fn restart_with(party: Party, numbers: [Int], dead: Link, kind: Kind = :election) -> Reply {
-  for seat, number in numbers {
-    Random.below.answer_next(number - 1 - numbers[..seat].count(drawn => drawn < number))
-  }
+// Each of these deals has one dead link, which is either one of Ann's own or not.
+const ann_to_bo = Link { from: 0, to: 1 }
+const bo_to_cy = Link { from: 1, to: 2 }
 
-  // The ring has to run against the dead link. Each seat then has one spare link.
-  second_in_ring = if dead.to == (dead.from + 1) % 3 { 1 } else { 0 }
-  for roll in [0, second_in_ring, 0, dead.from] { Random.below.answer_next(roll) }
+// Has the host ask for a game with this deal. The worlds compare her reply too.
+fn restart_reply(party: Party, numbers: List<Int>, dead: Link, kind: Kind = :election) -> Reply {
+  FixedDeal { numbers, dead: [dead] }.load_dice()
   party.people[0].post_call(Server.games.restart(party.id, :flaky, :untimed, kind))
-}
-
-test "loaded dice give the deal that was asked for" {
-  (from, step) = (each(0..3), each(1, 2))
-  play(() => {
-    (party, dead) = (gathered(), Link { from, to: (from + step) % 3 })
-    _ = restart_with(party, [40, 87, 12], dead)
-    expect [0, 1, 2].map(seat => party.known_to(seat).freshness) == [40, 87, 12]
-    expect party.find_broken_link() == dead
-  })
 }
 
 // How far a scene goes before the outsiders try every route.
@@ -236,8 +223,8 @@ test "a sender can't tell whether their note arrived, even if they're the host" 
     _ = worlds.secretly_either(
       owner: party.people[1],
       outsiders: [party.people[0], di],
-      () => restart_with(party, [40, 87, 12], Link { from: 0, to: 1 }),
-      () => restart_with(party, [40, 87, 12], Link { from: 1, to: 2 }),
+      () => restart_reply(party, [40, 87, 12], ann_to_bo),
+      () => restart_reply(party, [40, 87, 12], bo_to_cy),
     )
     play_until(party, di, stage)
   }, except: ending_the_game)
@@ -251,8 +238,8 @@ test "nobody can tell another player's number, or whether their own is the highe
     _ = worlds.secretly_either(
       owner: party.people[1],
       outsiders: [party.people[0], di],
-      () => restart_with(party, [40, 87, 55], Link { from: 1, to: 2 }),
-      () => restart_with(party, [40, 5, 12], Link { from: 1, to: 2 }),
+      () => restart_reply(party, [40, 87, 55], bo_to_cy),
+      () => restart_reply(party, [40, 5, 12], bo_to_cy),
     )
     play_until(party, di, stage)
   }, except: ending_the_game)
@@ -261,16 +248,15 @@ test "nobody can tell another player's number, or whether their own is the highe
 test "the Luck table of earlier games tells nothing of a running one's numbers or dead links" {
   set_time_limit(5m)
   two_worlds.run(play, worlds => {
-    party = gathered()
+    party = started(deal: FixedDeal { numbers: [40, 87, 12], dead: [ann_to_bo] })
     ann = party.people[0]
-    _ = restart_with(party, [40, 87, 12], Link { from: 0, to: 1 })
     party.play_rounds(last: 2)
     party.call_off()
     _ = worlds.secretly_either(
       owner: party.people[1],
       outsiders: [ann],
-      () => restart_with(party, [40, 87, 55], Link { from: 0, to: 1 }),
-      () => restart_with(party, [40, 5, 12], Link { from: 1, to: 2 }),
+      () => restart_reply(party, [40, 87, 55], ann_to_bo),
+      () => restart_reply(party, [40, 5, 12], bo_to_cy),
     )
     Party { ..party, term: 2 }.play_rounds()
     expect ann.send(Server.luck.standings(party.id)) is some(rows) and rows.all(it => it.sent == 2)
@@ -284,8 +270,8 @@ test "a player can't tell whether a link that they read, write or mark is dead" 
     _ = worlds.secretly_either(
       owner: party.people[1],
       outsiders: [party.people[0]],
-      () => restart_with(party, [40, 87, 12], Link { from: 0, to: 1 }, kind: :post_mortem),
-      () => restart_with(party, [40, 87, 12], Link { from: 1, to: 2 }, kind: :post_mortem),
+      () => restart_reply(party, [40, 87, 12], ann_to_bo, kind: :post_mortem),
+      () => restart_reply(party, [40, 87, 12], bo_to_cy, kind: :post_mortem),
     )
     for from in 0..3 { party.write(1, from, (from + 1) % 3, "Ann>Bo>Cy") }
     party.play_rounds(first: 2)
@@ -296,12 +282,11 @@ test "a player can't tell whether a link that they read, write or mark is dead" 
 // The tests above leave these routes out. This calls each in a way that leaves the game running.
 test "a route that could end the game tells no secret when it doesn't" {
   numbers = each([40, 87, 55], [40, 5, 12])
-  (dead, secret_seat) = each((Link { from: 0, to: 1 }, 0), (Link { from: 1, to: 2 }, 2))
+  (dead, secret_seat) = each((ann_to_bo, 0), (bo_to_cy, 2))
   is_voting = each(false, true)
   play(() => {
-    party = gathered()
+    party = started(deal: FixedDeal { numbers, dead: [dead] })
     (id, ann, cy, di) = (party.id, party.people[0], party.people[2], joined("Di"))
-    _ = restart_with(party, numbers, dead)
     for latecomer in [copy di, joined("Ed")] { party.admit(latecomer) }
 
     if is_voting {

@@ -2,22 +2,16 @@ import tasks
 import test_tabs { BrowserTab, css }
 import server/scenarios { TestClient, anonymous, becomes_true, kill, start, wait }
 import ../share/basics { Link, Note }
-import ../share/setup { Kind, Pace }
 import ./account { joined }
 import ./cluster { Cluster }
 import ./deal { Deal }
 import ./game { sample_game }
 import ./main { play }
 import ./clusters
+import ./fixed_deal { usual_deal }
 import ./party { ann, bo, code_of, cy, gathered, Party, started }
 
 with scenarios, test_tabs
-
-// Ann (40), Bo (87) and Cy (12) play on Degraded. The dead links are Ann to Cy, and Bo to Ann.
-fn restart_as_usual(edit party: Party, kind: Kind, pace: Pace = :untimed) {
-  for roll in [39, 85, 11, 0, 0, 0, 0, 0] { Random.below.answer_next(roll) }
-  party.restart(kind, :degraded, pace)
-}
 
 // Has Ann, Bo and Cy write to these seats.
 fn write_to(party: Party, round: Int, recipients: [Seat]) {
@@ -25,7 +19,7 @@ fn write_to(party: Party, round: Int, recipients: [Seat]) {
 }
 
 fn play_election(edit party: Party) {
-  restart_as_usual(edit party, :election)
+  party.restart(deal: usual_deal)
   for round in 1..=6 {
     write_to(party, round, [
       if round <= 4 { cy } else { bo },
@@ -39,7 +33,7 @@ fn play_election(edit party: Party) {
 
 // This stops in round 3, when only Ann has written.
 fn begin_post_mortem(edit party: Party) {
-  restart_as_usual(edit party, :post_mortem)
+  party.restart(kind: :post_mortem, deal: usual_deal)
   for round in 1..=2 { write_to(party, round, [bo, ann, bo]) }
   party.write(3, ann, cy, "never counted")
 }
@@ -86,8 +80,7 @@ test "games of both kinds are counted once they're over, and still after a resta
 
 test "the first game shows nothing while it runs, even at its vote" {
   play(() => {
-    var party = gathered()
-    restart_as_usual(edit party, :election)
+    party = started(deal: usual_deal)
     party.play_rounds()
     party.vote([bo, bo])
     for member in party.people { expect member.send(Server.luck.standings(party.id)) is none }
@@ -109,7 +102,7 @@ test "only members see the table, and whoever returns has their figures back, in
 
     // Cy now has Bo's seat, and Di has Cy's.
     var party = Party { id, people: [people[ann], people[cy], di] }
-    restart_as_usual(edit party, :election)
+    party.restart(deal: usual_deal)
     write_to(party, 1, [1, 0, 0])
     party.call_off()
     _ = people[bo].send(joining)
@@ -128,7 +121,7 @@ test "missed rounds aren't counted, ties keep the lobby's order, and clusters ar
     id = people[ann].send(Server.clusters.create("Lunch"))
     var party = Party { id, people }
     for guest in people[1..] { party.admit(guest) }
-    restart_as_usual(edit party, :election, pace: :brisk)
+    party.restart(pace: :brisk, deal: usual_deal)
     for round in 1..=6 {
       write_to(party, round, [bo, bo_writes_to])
       wait(46s)
@@ -169,7 +162,7 @@ test "an open lobby gets its table when the first game ends, and not before" {
     expect tab.is_visible("Your record") and not tab.is_visible("Luck")
 
     // A player's lobby would take them to the game, so Di watches as a latecomer.
-    restart_as_usual(edit party, :election)
+    party.restart(deal: usual_deal)
     party.admit(di)
     watching = di.open_tab("/clusters/{party.id}")
     write_to(party, 1, [cy, ann, ann])

@@ -2,8 +2,9 @@
 import random
 import test_tabs { BoundingBox, BrowserTab, css }
 import server/scenarios { wait }
-import ../share/basics { Note, NoteText }
+import ../share/basics { Link, Note, NoteText }
 import ../share/words
+import ./fixed_deal { FixedDeal }
 import ./main { play }
 import ./party { started }
 
@@ -72,15 +73,10 @@ test "a link's names are side by side, in the list of notes and in the replay" {
 test "a note that begins with a right-to-left override is accepted, and drawn as if it didn't" {
   set_time_limit(2m)
   play(() => {
-    var party = started(["Ann", "Bo"], bots: 1, kind: :post_mortem)
-    loop {
-      party.write(1, 1, 0, "\u{202e}Raft 87")
-      party.write(1, 0, 1, "hello")
-      if party.known_to(0).inbox.any(note => note.from == 1) { break }
-      party.call_off()
-      party.restart()
-    }
-
+    deal = FixedDeal { numbers: [40, 55, 12], dead: [Link { from: 0, to: 2 }] }
+    party = started(["Ann", "Bo"], bots: 1, kind: :post_mortem, deal: deal)
+    party.write(1, 1, 0, "\u{202e}Raft 87")
+    party.write(1, 0, 1, "hello")
     tab = party.tab_of(0)
     expect drawn(tab, ".received.seat-1") == "Raft 87"
     expect tab.texts(css(".received.seat-1 .words")) == ["Raft 87"]

@@ -5,6 +5,7 @@ import ../share/basics { Link, NoteText, Round, Seat }
 import ../share/setup { Damage, Kind, Pace }
 import ./account { joined }
 import ./clusters
+import ./fixed_deal { FixedDeal }
 import ./games { Board }
 import ./perspective { Perspective }
 import ./replay { Replay }
@@ -36,19 +37,23 @@ pub fn started(
   kind: Kind = :election,
   damage: Damage = :flaky,
   pace: Pace = :untimed,
+  deal: FixedDeal? = none,
 ) -> Party {
   var party = gathered(names, bots)
-  party.restart(kind, damage, pace)
+  party.restart(kind, damage, pace, deal)
   party
 }
 
+// A `deal` brings its own damage. Without one, the numbers and the breaks are left to chance.
 pub fn Party.restart(
   edit self,
   kind: Kind = :election,
   damage: Damage = :flaky,
   pace: Pace = :untimed,
+  deal: FixedDeal? = none,
 ) {
-  @term = @people[0].send(Server.games.restart(@id, damage, pace, kind))
+  if deal is some(wanted) { wanted.load_dice() }
+  @term = @people[0].send(Server.games.restart(@id, deal?.damage() else damage, pace, kind))
 }
 
 // Has someone join by the current code. They aren't added to `people`.

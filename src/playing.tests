@@ -5,6 +5,7 @@ import ../share/basics { Link, NoteText, Seat }
 import ./account { joined }
 import ./main { play }
 import ./clusters
+import ./fixed_deal { FixedDeal }
 import ./party { gathered, send_note, started, trio }
 
 with scenarios, test_tabs
@@ -269,16 +270,13 @@ test "the preview, the map and a bot read an emoji or a \"don't\" alike" {
   text =
     each("⭐\u{fe0f}Bo 99", "Bo ❤\u{fe0f}99, 9\u{fe0f}\u{20e3}", "Bo is best, don’t forget: 99")
   play(() => {
-    var party = gathered(["Ann", "Bo", "Don"], bots: 1)
-
-    // These draw 1, 2, 3 and 4 as the numbers.
-    for _ in 0..4 { Random.below.answer_next(0) }
-    party.restart()
+    dead: List<Link> = [Link { from: 0, to: 2 }, Link { from: 1, to: 3 }]
+    party = started(["Ann", "Bo", "Don"], bots: 1, deal: FixedDeal { numbers: [1, 2, 3, 4], dead })
     tab = party.tab_of(0)
     tab.type("Your note", text)
     expect tab.texts(css(".preview li")) == ["Bo 99"]
 
-    // Everyone keeps telling Don and Raft, since any two links may be dead.
+    // Everyone keeps telling Don and Raft, since a link to each is dead.
     for round, to in [2, 3, 2, 3, 2, 3] {
       for from in 0..3 {
         party.write(round + 1, from, if from == to { 3 } else { to }, NoteText.of(text) else never)

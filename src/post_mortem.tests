@@ -3,22 +3,13 @@ import tasks
 import test_tabs { BrowserTab, css }
 import server/scenarios { anonymous, becomes_true, kill, start, wait }
 import ../share/basics { Seat }
-import ../share/setup { Pace }
+import ../share/setup { Kind }
+import ./fixed_deal { usual_deal }
 import ./main { play }
 import ./games
 import ./party { ann, bo, cy, gathered, Party, send_note, started }
 
 with scenarios, test_tabs
-
-// Ann (40), Bo (87) and Cy (12) play on Degraded. The dead links are Ann to Cy, and Bo to Ann.
-pub fn post_mortem(pace: Pace = :untimed) -> Party {
-  var party = gathered()
-
-  // These draw the numbers, then the ring, and then the breaks.
-  for roll in [39, 85, 11, 0, 0, 0, 0, 0] { Random.below.answer_next(roll) }
-  party.restart(:post_mortem, :degraded, pace)
-  party
-}
 
 test "the host picks the kind, which is an Election unless they say, and everyone sees it" {
   (picked, label) = each((false, "Election"), (true, "Post-mortem"))
@@ -48,7 +39,7 @@ test "the host picks the kind, which is an Election unless they say, and everyon
 
 test "a leader and a report are one move, which only its maker sees, even after a restart" {
   play(() => {
-    party = post_mortem()
+    party = started(kind: :post_mortem, deal: usual_deal)
     party.play_rounds()
     var seen_by_bo = party.known_to(bo)
     expect party.name_leader(ann, bo, [ann]) fails e and e.kind is :invalid
@@ -69,7 +60,7 @@ test "a leader and a report are one move, which only its maker sees, even after 
 
 test "the report form starts with nothing marked, and sends what's marked at the end" {
   play(() => {
-    party = post_mortem()
+    party = started(kind: :post_mortem, deal: usual_deal)
     party.play_rounds()
     tab = party.tab_of(bo)
     expect tab.texts(css(".report label")) == ["To Ann No word", "To Cy No word"]
@@ -88,7 +79,7 @@ test "the report form starts with nothing marked, and sends what's marked at the
 
 test "what's sent is what's shown as marked, after a reload or another player's move" {
   play(() => {
-    party = post_mortem()
+    party = started(kind: :post_mortem, deal: usual_deal)
     party.play_rounds()
     tab = party.tab_of(bo)
     tab.click(css(".report .seat-{cy} input"))
@@ -118,7 +109,7 @@ test "an Election has no report form, and refuses a mark" {
 
 test "of two moves that a player sends at once, one is saved whole" {
   play(() => {
-    party = post_mortem()
+    party = started(kind: :post_mortem, deal: usual_deal)
     party.play_rounds()
     replies = simulate(only: [], () => {
       tasks.map([bo, cy], seat => {
@@ -156,7 +147,7 @@ test "every link right is a Full recovery only in a perfect election" {
     ([bo, bo, ann], "Split brain", 0, 0),
   )
   play(() => {
-    tab = ended(post_mortem(), leaders, true_reports)
+    tab = ended(started(kind: :post_mortem, deal: usual_deal), leaders, true_reports)
     expect tab.texts(css("h1")) == [outcome]
     cheer = if recoveries == 1 { "Full recovery! " } else { "" }
     expect tab.texts(css(".score")) == ["{cheer}You got 6 of 6 links right."]
@@ -181,7 +172,7 @@ test "every link right is a Full recovery only in a perfect election" {
 
 test "the replay shows which links were missed, and which were false alarms" {
   play(() => {
-    tab = ended(post_mortem(), [bo, bo, bo], [[bo], [ann, cy], []])
+    tab = ended(started(kind: :post_mortem, deal: usual_deal), [bo, bo, bo], [[bo], [ann, cy], []])
     expect tab.texts(css("h1")) == ["Perfect election"]
     expect tab.texts(css(".score")) == ["You got 3 of 6 links right."]
     tab.click("Reports")
@@ -199,7 +190,7 @@ test "the replay shows which links were missed, and which were false alarms" {
 
 test "a player who misses the vote gets no link right" {
   play(() => {
-    tab = ended(post_mortem(pace: :brisk), [bo, bo], true_reports)
+    tab = ended(started(kind: :post_mortem, pace: :brisk, deal: usual_deal), [bo, bo], true_reports)
     expect tab.count(css(".score")) == 0
     expect becomes_true(50s, () => tab.texts(css("h1")) == ["Split brain"])
     expect tab.texts(css(".score")) == ["You got 4 of 6 links right."]
@@ -212,7 +203,7 @@ test "a player who misses the vote gets no link right" {
 
 test "a game that's called off at its vote shows no report and has no score" {
   play(() => {
-    party = post_mortem(pace: :brisk)
+    party = started(kind: :post_mortem, pace: :brisk, deal: usual_deal)
     tab = ended(party, [bo, bo], true_reports)
     party.call_off()
     shown = party.replay_for(cy)
@@ -236,10 +227,9 @@ test "an Election's replay has no reports and no score" {
 // ## Links in notes
 
 test "a player is shown what will be read from their note, as they type it" {
-  is_post_mortem = each(true, false)
+  kind = each(Kind.all)
   play(() => {
-    party = if is_post_mortem { post_mortem() } else { started() }
-    tab = party.tab_of(cy)
+    tab = started(kind: kind, deal: usual_deal).tab_of(cy)
     for (typed, in_post_mortem, in_election) in [
       ("", "no number or link", "no number"),
       ("bo 87, Ann > Bo>Cy", "Bo 87; Ann → Bo; Bo → Cy", "Bo 87"),
@@ -251,14 +241,14 @@ test "a player is shown what will be read from their note, as they type it" {
     ] {
       tab.type("Your note", typed)
       expect tab.texts(css(".preview li")).join("; ")
-        == if is_post_mortem { in_post_mortem } else { in_election }
+        == if kind is :post_mortem { in_post_mortem } else { in_election }
     }
   })
 }
 
 test "the map and the replay pass over a link's names, as the preview does" {
   play(() => {
-    party = post_mortem()
+    party = started(kind: :post_mortem, deal: usual_deal)
     party.write(1, bo, cy, "Ann>Cy 87")
     for from in [ann, cy] { party.write(1, from, bo, "hello") }
     tab = party.tab_of(cy)
@@ -272,7 +262,7 @@ test "the map and the replay pass over a link's names, as the preview does" {
 
 test "a player has word of a link that a note came over, or that one which arrived says works" {
   play(() => {
-    party = post_mortem()
+    party = started(kind: :post_mortem, deal: usual_deal)
     party.write(1, cy, ann, "Ann>Cy")
     party.write(1, bo, ann, "Ann>Bo")
     tab = party.tab_of(ann)

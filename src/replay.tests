@@ -1,7 +1,8 @@
 import test_tabs { css }
 import server/scenarios { becomes_true, wait }
+import ./fixed_deal { usual_deal }
 import ./main { play }
-import ./party { Party, started, trio }
+import ./party { ann, bo, cy, Party, started, trio }
 
 with scenarios, test_tabs
 
@@ -85,18 +86,11 @@ test "a server lights up in the round that it's told the highest number" {
 
 test "a server isn't lit by a note that vanished" {
   play(() => {
-    var party = started(), dead = party.find_broken_link()
-
-    // The freshest player is always lit, so this needs a deal whose dead link leads to another.
-    while numbers_of(party).max() == numbers_of(party)[dead.to] {
-      party.call_off()
-      party.restart()
-      dead = party.find_broken_link()
-    }
-
-    numbers = numbers_of(party)
-    party.write(3, dead.from, dead.to, "Ann {numbers[0]}, Bo {numbers[1]}, Cy {numbers[2]}")
-    for from in [dead.to, 3 - dead.from - dead.to] { party.write(3, from, dead.from, "hello") }
+    // The freshest player is always lit, so the dead link has to lead to another.
+    party = started(deal: usual_deal)
+    party.play_rounds(last: 2)
+    party.write(3, ann, cy, "Ann 40, Bo 87, Cy 12")
+    for from in [bo, cy] { party.write(3, from, ann, "hello") }
     party.call_off()
     tab = party.tab_of(0)
     tab.click("R3")
