@@ -2,7 +2,8 @@ import ../share/basics { PlayerCount }
 import ../share/setup { Damage }
 import ./cluster { Member }
 import ./deal { Deal, Player }
-import ./game { Game, sample_game }
+import ./game { Game }
+import ./samples { sample_game }
 import ./score
 import ./turns
 

@@ -6,6 +6,7 @@ import ./account { join_by_form, joined }
 import ./main { play }
 import ./games
 import ./party { code_of, gathered, Party, started }
+import ./samples { short_code, with_old_cluster }
 
 with scenarios
 
@@ -171,14 +172,12 @@ test "only the host draws a new code, which leaves a running game as it was" {
 }
 
 test "a new code has 12 characters, in place of an older one of 8" {
-  var db = State {}, tx = saved_state.fake_tx("ann", Moment.epoch())
-  members: List<Member> = [Member { name: "Ann", user_id: "ann" }]
-  db.clusters.insert("old", Cluster { name: "Lunch", code: "K7QM2X9D", host_id: "ann", members })
+  var db = with_old_cluster([]), tx = saved_state.fake_tx("ann", Moment.epoch())
   ann = backend.fake_user("ann")
-  expect invitation(ann, db, "K7QM2X9D").name == "Lunch"
+  expect invitation(ann, db, short_code).name == "Lunch"
   new_code(ann, edit db, edit tx, "old")
   expect lobby(ann, db, "old").code.size == 12
-  expect invitation(ann, db, "K7QM2X9D") fails calls.CallError(e) and e.kind is :not_found
+  expect invitation(ann, db, short_code) fails calls.CallError(e) and e.kind is :not_found
 }
 
 type Guest = Size where 1 <= it <= 3

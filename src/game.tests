@@ -1,21 +1,5 @@
-import ../share/basics { Link }
 import ./cluster { Member }
-import ./deal { Player }
-
-// Bo is the freshest, and only the link from Ann to Bo is broken.
-pub fn sample_game() -> Game {
-  players: List<Player> = [
-    Player { name: "Ann", user_id: "ann", freshness: 40 },
-    Player { name: "Bo", user_id: "bo", freshness: 87 },
-    Player { name: "Cy", user_id: "cy", freshness: 12 },
-  ]
-
-  Game {
-    deal: Deal { players, broken: [Link { from: 0, to: 1 }] },
-    damage: :flaky,
-    started: Moment.epoch(),
-  }
-}
+import ./samples { sample_game }
 
 fn outcome_of(leaders: [Seat]) -> Outcome? {
   var voted = Game { ..sample_game(), closed_rounds: 6 }

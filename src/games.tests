@@ -6,6 +6,7 @@ import ./account { joined }
 import ./main { play }
 import ./clusters
 import ./party { gathered, Party, started }
+import ./samples { sample_game }
 
 with scenarios
 
@@ -156,7 +157,7 @@ test "removing a bot calls its game off, unless it came late, and leaves the oth
 }
 
 test "a move at the deadline is refused, even if the turn hasn't been closed yet" {
-  timed = Game { ..game.sample_game(), deadline: Moment.epoch() + 45s }
+  timed = Game { ..sample_game(), deadline: Moment.epoch() + 45s }
   expect check_in_time(timed, Moment.epoch() + 44s) succeeds
   expect check_in_time(timed, Moment.epoch() + 45s) fails e and e.message.contains("has run out")
 }

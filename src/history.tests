@@ -3,11 +3,10 @@ import test_tabs { css }
 import server/saved_state
 import server/scenarios
 import ../share/basics { Choice }
-import ./cluster { Cluster, Member }
-import ./game { sample_game }
 import ./main { play }
 import ./games
 import ./party { Party, started }
+import ./samples { sample_game, with_old_cluster }
 
 with scenarios, test_tabs
 
@@ -68,18 +67,8 @@ test "a game that an earlier release saved at its vote goes on as an Election, w
   // These give no kind and no marks, so they have the defaults that older rows are read with.
   choices = [0, 1, 2].map(voter => Choice { voter, leader: 1 })
   voting = Game { ..sample_game(), closed_rounds: 6, choices: choices[1..] }
-  members = voting.deal.players.map(it => Member { name: it.name, user_id: it.user_id })
-  var db = State {}, tx = saved_state.fake_tx("ann", Moment.epoch())
-  db.clusters.insert("old", Cluster {
-    name: "Lunch",
-    code: "CODE",
-    host_id: "ann",
-    members,
-    latest_term: 2,
-  })
-
-  db.add_game("old", 1, Game { ..voting, status: :decided, choices })
-  db.add_game("old", 2, voting)
+  var db = with_old_cluster([Game { ..voting, status: :decided, choices }, voting])
+  var tx = saved_state.fake_tx("ann", Moment.epoch())
 
   expect games.name_leader(edit db, edit tx, "old", 2, 0, [1]) fails calls.CallError(e)
     and e.message.contains("only marked in a Post-mortem")

@@ -4,13 +4,12 @@ import server/saved_state
 import server/scenarios { becomes_true, kill, move_clock, start, wait }
 import ../share/setup { Pace }
 import ./account { joined }
-import ./cluster { Member }
-import ./game { sample_game }
 import ./history
 import ./main { play }
 import ./clusters
 import ./games
 import ./party { gathered, Party, started }
+import ./samples { sample_game, short_code, with_old_cluster }
 
 with scenarios
 
@@ -171,17 +170,13 @@ test "a request ends if the asker leaves or is removed, even if they come back" 
 }
 
 test "for a game that an earlier release began, a seat and being a member now are enough" {
-  var db = State {}, tx = saved_state.fake_tx("bo", Moment.epoch())
-  members = sample_game().deal.players.map(it => Member { name: it.name, user_id: it.user_id })
-  saved = Cluster { name: "Lunch", code: "CODE", host_id: "ann", members, latest_term: 1 }
-  db.clusters.insert("old", saved)
-  db.add_game("old", 1, sample_game())
+  var db = with_old_cluster([sample_game()]), tx = saved_state.fake_tx("bo", Moment.epoch())
   for name in ["Bo", "Ed"] { db.names.insert(name.lower_ascii(), name) }
 
   (bo, ed) = (backend.fake_user("bo"), backend.fake_user("ed"))
   if each(false, true) { clusters.leave(bo, edit db, edit tx, "old") }
-  _ = clusters.join(bo, edit db, "CODE")
-  _ = clusters.join(ed, edit db, "CODE")
+  _ = clusters.join(bo, edit db, short_code)
+  _ = clusters.join(ed, edit db, short_code)
   expect ask(ed, edit db, edit tx, "old") fails calls.CallError(e) and e.message.contains("no seat")
   expect ask(bo, edit db, edit tx, "old") succeeds
 }

@@ -3,13 +3,12 @@ import test_tabs { BrowserTab, css }
 import server/scenarios { TestClient, anonymous, becomes_true, kill, start, wait }
 import ../share/basics { Link, Note }
 import ./account { joined }
-import ./cluster { Cluster }
 import ./deal { Deal }
-import ./game { sample_game }
 import ./main { play }
 import ./clusters
 import ./fixed_deal { usual_deal }
 import ./party { ann, bo, code_of, cy, gathered, Party, started }
+import ./samples { sample_game, sample_members, with_old_cluster }
 
 with scenarios, test_tabs
 
@@ -270,17 +269,7 @@ test "the table covers the latest 100 games, and a running one doesn't push any 
 
 // A cluster's table after these games, for which the members are in the order Cy, Bo, Ann.
 fn table_after(finished: [Game]) -> List<Text> {
-  members = sample_game().deal.players.map(it => Member { name: it.name, user_id: it.user_id })
-  var db = State {}
-  db.clusters.insert("old", Cluster {
-    name: "Lunch",
-    code: "CODE",
-    host_id: "ann",
-    members: members.reversed(),
-    latest_term: finished.size,
-  })
-
-  for at, played in finished { db.add_game("old", at + 1, played) }
+  db = with_old_cluster(finished, members: sample_members().reversed())
   as_text(standings(backend.fake_user("ann"), db, "old"))
 }
 

@@ -1,4 +1,4 @@
-import ./game { sample_game }
+import ./samples { sample_game }
 
 fn inboxes(played: Game) -> List<Text> {
   List.filled_by(3, seat => of(played, seat).inbox.map(note => "{note.text}").join(", "))

@@ -2,7 +2,7 @@ import ../share/basics { PlayerCount, Seat }
 import ../share/setup { Damage }
 import ./cluster { Member }
 import ./deal
-import ./game { sample_game }
+import ./samples { sample_game }
 
 type Conduct = truthful | marks_none | marks_all | absent
 

@@ -3,7 +3,7 @@
 import ../share/basics { Choice, Note }
 import ./cluster { HostRequest, Member }
 import ./deal { Deal }
-import ./game { sample_game }
+import ./samples { sample_game, sample_members }
 
 fn person(id: Str) -> Member { Member { name: id, user_id: id } }
 fn bot() -> Member { Member { name: "Raft", user_id: none } }
@@ -194,10 +194,7 @@ fn at_the_vote() -> Game { Game { ..sample_game(), closed_rounds: 6 } }
 fn after_anns_choice() -> Game { Game { ..at_the_vote(), choices: [anns_choice()] } }
 
 // The sample game's players.
-fn trio() -> Cluster {
-  players = sample_game().deal.players
-  Cluster { ..lunch(), members: players.map(it => Member { name: it.name, user_id: it.user_id }) }
-}
+fn trio() -> Cluster { Cluster { ..lunch(), members: sample_members() } }
 
 fn start(edit db: State, saved: Cluster, term: Int, new: Game) {
   db.clusters.put("lunch", in_term(saved, term))
