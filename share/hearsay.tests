@@ -2,13 +2,15 @@ import unicode
 import ./basics { NoteText }
 
 const players: List<Text> = ["Ann", "Zoë", "R2D2"]
+const trio: List<Text> = ["Ann", "Bo", "Cy"]
 
 fn from_ann(text: NoteText) -> Note { Note { round: 1, from: 0, to: 1, text } }
 
-fn gist(text: NoteText) -> Text {
-  rumors_in(from_ann(text), players, :election)
-    .map(it => "{players[it.seat]} {it.freshness}")
-    .join(", ")
+// What's read from a note: its numbers, and then its links.
+fn gist(text: Str, kind: Kind = :election, among: [Text] = players, sender: Seat = 0) -> Text {
+  reading = reading_of(text, sender, among, kind)
+  numbers = reading.rumors.map(it => "{among[it.seat]} {it.freshness}")
+  (numbers + reading.links.map(it => phrase(it, among))).join(", ")
 }
 
 expect gist("42") == "Ann 42"
@@ -33,35 +35,33 @@ test "any note can be read" (text: NoteText, kind: Kind) {
 
 // ## Links
 
-const trio: List<Text> = ["Ann", "Bo", "Cy"]
-
-fn from_cy(text: Str, kind: Kind) -> Text {
-  reading = reading_of(text, 2, trio, kind)
-  numbers = reading.rumors.map(it => "{trio[it.seat]} {it.freshness}")
-  (numbers + reading.links.map(it => "{trio[it.from]}>{trio[it.to]}")).join(", ")
+test "an arrow between two players is a link in a Post-mortem, whose names get no number" {
+  (text, kind, meant) = each(
+    ("bo 87, Ann > Bo>Cy", Kind.post_mortem, "Bo 87, Ann>Bo, Bo>Cy"),
+    ("Ann>Bo 12", :post_mortem, "Cy 12, Ann>Bo"),
+    ("Ann>Bo 12", :election, "Bo 12"),
+    ("87 is Bo's", :post_mortem, "Cy 87"),
+    ("87 is Bo's", :election, "Cy 87"),
+    ("Bo Ann>Cy 87", :post_mortem, "Bo 87, Ann>Cy"),
+    ("ANN\u{a0}>  bo>ann>bo", :post_mortem, "Ann>Bo, Bo>Ann"),
+    ("Bo>me, I>Ann", :post_mortem, "Bo>Cy, Cy>Ann"),
+    ("Ann>Ann 40", :post_mortem, "Ann 40"),
+    ("Ann>Zed 40", :post_mortem, "Ann 40"),
+    ("Ann>Ann>Bo 40", :post_mortem, "Ann 40, Ann>Bo"),
+    ("Ann 40>Bo 87", :post_mortem, "Ann 40, Bo 87"),
+  )
+  expect gist(text, kind, trio, sender: 2) == meant
 }
 
-test from_cy {
-  "bo 87, Ann > Bo>Cy", :post_mortem    => "Bo 87, Ann>Bo, Bo>Cy"
-  "Ann>Bo 12", :post_mortem             => "Cy 12, Ann>Bo"
-  "Ann>Bo 12", :election                => "Bo 12"
-  "87 is Bo's", :post_mortem            => "Cy 87"
-  "87 is Bo's", :election               => "Cy 87"
-  "Bo Ann>Cy 87", :post_mortem          => "Bo 87, Ann>Cy"
-  "ANN\u{a0}>  bo>ann>bo", :post_mortem => "Ann>Bo, Bo>Ann"
-  "Bo>me, I>Ann", :post_mortem          => "Bo>Cy, Cy>Ann"
-  "Ann>Ann 40", :post_mortem            => "Ann 40"
-  "Ann>Zed 40", :post_mortem            => "Ann 40"
-  "Ann>Ann>Bo 40", :post_mortem         => "Ann 40, Ann>Bo"
-  "Ann 40>Bo 87", :post_mortem          => "Ann 40, Bo 87"
+test "a link takes two different players" {
+  text = each("Ann>Ann", "Ann>Zed", "Ann>Zed>Bo", "Cy>me", "Ann>Bo87", "Ann>Bö")
+  expect gist(text, :post_mortem, trio, sender: 2) == ""
 }
 
-expect from_cy(
-  each("Ann>Ann", "Ann>Zed", "Ann>Zed>Bo", "Cy>me", "Ann>Bo87", "Ann>Bö"),
-  :post_mortem,
-) == ""
-
-expect from_cy(each("Ann>>Bo", "Ann->Bo", "Ann,>Bo", "Ann<Bo", ">Ann Bo>", ""), :post_mortem) == ""
+test "a link has one arrow between its names, and nothing else but spaces" {
+  text = each("Ann>>Bo", "Ann->Bo", "Ann,>Bo", "Ann<Bo", ">Ann Bo>", "")
+  expect gist(text, :post_mortem, trio, sender: 2) == ""
+}
 
 type Place = Seat where it < 3
 type Phrase = number(Place, Freshness) | link(Place, Place)
@@ -89,28 +89,22 @@ test "any run of the form's phrases is read back as it was meant" (phrases: List
 
 // ## Emoji
 
-// What's read from a note of Ann's.
-fn read_among(playing: [Text], text: Str, kind: Kind) -> Text {
-  reading = reading_of(text, 0, playing, kind)
-  numbers = reading.rumors.map(it => "{playing[it.seat]} {it.freshness}")
-  (numbers + reading.links.map(it => phrase(it, playing))).join(", ")
-}
+const five: List<Text> = ["Ann", "Bo", "Ed", "Raft", "Zoë"]
 
-fn with_emoji(text: Str, kind: Kind) -> Text {
-  read_among(["Ann", "Bo", "Ed", "Raft", "Zoë"], text, kind)
-}
-
-test with_emoji {
-  "⭐\u{fe0f}Bo 99", :election           => "Bo 99"
-  "⭐Bo 99", :election                   => "Bo 99"
-  "Bo ❤\u{fe0f}87", :election            => "Bo 87"
-  "Bo ➡\u{fe0f}87", :election            => "Bo 87"
-  "Bo 12, 9\u{fe0f}\u{20e3}", :election  => "Bo 12"
-  "✔\u{fe0f}Bo>Ed", :post_mortem         => "Bo>Ed"
-  "Bo❤\u{fe0f}>Ed", :post_mortem         => ""
-  "❤\u{fe0f}Zo\u{eb} 55", :post_mortem   => "Zoë 55"
-  "❤\u{fe0f}Zoe\u{308} 55", :post_mortem => "Zoë 55"
-  "Zoe 55", :post_mortem                 => "Ann 55"
+test "an emoji ends a word" {
+  (text, kind, meant) = each(
+    ("⭐\u{fe0f}Bo 99", Kind.election, "Bo 99"),
+    ("⭐Bo 99", :election, "Bo 99"),
+    ("Bo ❤\u{fe0f}87", :election, "Bo 87"),
+    ("Bo ➡\u{fe0f}87", :election, "Bo 87"),
+    ("Bo 12, 9\u{fe0f}\u{20e3}", :election, "Bo 12"),
+    ("✔\u{fe0f}Bo>Ed", :post_mortem, "Bo>Ed"),
+    ("Bo❤\u{fe0f}>Ed", :post_mortem, ""),
+    ("❤\u{fe0f}Zo\u{eb} 55", :post_mortem, "Zoë 55"),
+    ("❤\u{fe0f}Zoe\u{308} 55", :post_mortem, "Zoë 55"),
+    ("Zoe 55", :post_mortem, "Ann 55"),
+  )
+  expect gist(text, kind, five) == meant
 }
 
 // Every character that Unicode calls an emoji. Those in ASCII are only one in a keycap.
@@ -140,7 +134,7 @@ test "every emoji is read as a comma is, wherever it's put and whatever comes wi
   ending = each(emoji_endings)
   for emoji in every_emoji() {
     text = ",Bo,12,Zoe\u{308},>Ed ,Bo>Ed,Ed>,Bo 8,7 round, 2 Ra,ft 3,"
-    expect with_emoji(text.replace(",", emoji + ending), :post_mortem)
+    expect gist(text.replace(",", emoji + ending), :post_mortem, five)
       == "Bo 12, Bo 8, Bo 7, Bo 3, Bo>Ed"
   }
 }
@@ -149,31 +143,34 @@ test "every emoji is read as a comma is, wherever it's put and whatever comes wi
 test "a player whose own name has an emoji in it is still named by it" {
   name = each("Bo9\u{fe0f}\u{20e3}", "ℹ\u{fe0f}Bo", "Boℹ")
   expect names.is_one_word(name)
-  expect read_among(["Ann", "Bo", name], "{name} 87, Bo 12 ❤\u{fe0f}{name}>Bo", :post_mortem)
+  expect gist("{name} 87, Bo 12 ❤\u{fe0f}{name}>Bo", :post_mortem, ["Ann", "Bo", name])
     == "{name} 87, Bo 12, {name}>Bo"
 }
 
 test "a mark that follows no emoji is part of a word" {
   text = each("Bo\u{301} 55", "Bo\u{fe0f} 55", "- \u{301}Bo 55", "❤\u{fe0f} \u{301}Bo 55")
-  expect with_emoji(text, :election) == "Ann 55"
+  expect gist(text, among: five) == "Ann 55"
 }
 
 // ## Apostrophes
 
-fn with_don(text: Str) -> Text { read_among(["Ann", "Bo", "Don", "Can"], text, :election) }
+const with_don: List<Text> = ["Ann", "Bo", "Don", "Can"]
 
-test with_don {
-  "Bo is best, don't forget: 91" => "Bo 91"
-  "Bo is best, don’t forget: 91" => "Bo 91"
-  "Bo, DON'T forget 91"          => "Bo 91"
-  "I don't lead, only 12"        => "Ann 12"
-  "Bo can't beat 70"             => "Bo 70"
-  "Don's 91"                     => "Don 91"
-  "Don 91, don't forget"         => "Don 91"
-  "'Bo' 87"                      => "Bo 87"
-  "Bo 12, I'm 40"                => "Bo 12, Ann 40"
-  "Bo 12, my number is 40"       => "Bo 12, Ann 40"
-  "Bo 12, mine is 40"            => "Bo 12, Ann 40"
+test "n't keeps a word from naming a player, and any other apostrophe doesn't" {
+  (text, meant) = each(
+    ("Bo is best, don't forget: 91", "Bo 91"),
+    ("Bo is best, don’t forget: 91", "Bo 91"),
+    ("Bo, DON'T forget 91", "Bo 91"),
+    ("I don't lead, only 12", "Ann 12"),
+    ("Bo can't beat 70", "Bo 70"),
+    ("Don's 91", "Don 91"),
+    ("Don 91, don't forget", "Don 91"),
+    ("'Bo' 87", "Bo 87"),
+    ("Bo 12, I'm 40", "Bo 12, Ann 40"),
+    ("Bo 12, my number is 40", "Bo 12, Ann 40"),
+    ("Bo 12, mine is 40", "Bo 12, Ann 40"),
+  )
+  expect gist(text, among: with_don) == meant
 }
 
 const ending_in_n: [Str] = ["Don", "Can", "Won", "Isn", "Ann", "Zoën", "R2N"]
@@ -184,8 +181,8 @@ test "a word that ends in n't is read as any other that names nobody, wherever i
   for stem in [name, unicode.lower(name), unicode.upper(name)] {
     for text in ["_ 91", "Bo _ 91", "Bo>_ 91", "_>Bo 91", "Bo '_' 91", "Bo ❤\u{fe0f}_ℹ\u{fe0f}91"] {
       for kind in Kind.all {
-        expect read_among(playing, text.replace("_", "{stem}{apostrophe}{t}"), kind)
-          == read_among(playing, text.replace("_", "never"), kind)
+        expect gist(text.replace("_", "{stem}{apostrophe}{t}"), kind, playing)
+          == gist(text.replace("_", "never"), kind, playing)
       }
     }
   }
@@ -193,5 +190,6 @@ test "a word that ends in n't is read as any other that names nobody, wherever i
 
 test "any other apostrophe ends a name" {
   ending = each("'s", "’ll", "'", "'Tis", "'t2", "' t", "''t", " 't", "-t")
-  expect with_don("Don{ending} 91") == "Don 91" and with_don("Bo't 91") == "Bo 91"
+  expect gist("Don{ending} 91", among: with_don) == "Don 91"
+  expect gist("Bo't 91", among: with_don) == "Bo 91"
 }
