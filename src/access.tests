@@ -4,12 +4,12 @@ import server/two_worlds
 import ../share/basics { Link }
 import ../share/setup { Kind }
 import ./account { joined }
-import ./hosting
-import ./main { play }
-import ./luck
 import ./clusters
 import ./fixed_deal { FixedDeal, usual_deal }
 import ./games
+import ./hosting
+import ./luck
+import ./main { play }
 import ./party { code_of, gathered, Party, started }
 
 with scenarios

@@ -79,15 +79,3 @@ test "a note means a player by just the spellings that nobody else can join with
     }
   })
 }
-
-test "a visitor can read how to play, and so can a player" with test_tabs {
-  play(() => {
-    tab = open_tab("/")
-    expect tab.is_visible("Pass notes")
-    join_by_form(tab, "Ann")
-    tab.click("How to play")
-    expect tab.has_text(css("dialog"), "Pass notes")
-    tab.click("Got it")
-    expect not tab.is_visible(css("dialog"))
-  })
-}

@@ -1,10 +1,10 @@
 import tasks
 import test_tabs { css, open_tab }
 import server/saved_state
-import server/scenarios { TestClient, becomes_true, kill, start, wait }
+import server/scenarios { becomes_true, kill, start, wait }
 import ./account { join_by_form, joined }
-import ./main { play }
 import ./games
+import ./main { play }
 import ./party { code_of, gathered, Party, started }
 import ./samples { short_code, with_old_cluster }
 

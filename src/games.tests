@@ -1,10 +1,10 @@
 // Games that are played by calling the server directly, as anyone could.
 import tasks
-import server/scenarios { TestClient, anonymous, kill, start }
+import server/scenarios { anonymous, kill, start }
 import ../share/outcome { Outcome }
 import ./account { joined }
-import ./main { play }
 import ./clusters
+import ./main { play }
 import ./party { gathered, Party, started }
 import ./samples { sample_game }
 

@@ -3,8 +3,8 @@ import test_tabs { css }
 import server/saved_state
 import server/scenarios
 import ../share/basics { Choice }
-import ./main { play }
 import ./games
+import ./main { play }
 import ./party { Party, started }
 import ./samples { sample_game, with_old_cluster }
 

@@ -4,10 +4,10 @@ import server/saved_state
 import server/scenarios { becomes_true, kill, move_clock, start, wait }
 import ../share/setup { Pace }
 import ./account { joined }
-import ./history
-import ./main { play }
 import ./clusters
 import ./games
+import ./history
+import ./main { play }
 import ./party { gathered, Party, started }
 import ./samples { sample_game, short_code, with_old_cluster }
 

@@ -1,11 +1,11 @@
 // Compares the server with a plain model of who is host, over drawn sequences of events.
 import server/scenarios { kill, start, TestClient, wait }
 import ./account { joined }
+import ./clusters
+import ./games
 import ./hosting
 import ./main { play }
 import ./party { code_of, started }
-import ./clusters
-import ./games
 
 with scenarios
 

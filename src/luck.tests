@@ -3,10 +3,10 @@ import test_tabs { BrowserTab, css }
 import server/scenarios { TestClient, anonymous, becomes_true, kill, start, wait }
 import ../share/basics { Link, Note }
 import ./account { joined }
-import ./deal { Deal }
-import ./main { play }
 import ./clusters
+import ./deal { Deal }
 import ./fixed_deal { usual_deal }
+import ./main { play }
 import ./party { ann, bo, code_of, cy, gathered, Party, started }
 import ./samples { sample_game, sample_members, with_old_cluster }
 

@@ -43,6 +43,15 @@ fn drawn(tab: BrowserTab, place: Str) -> Text {
     .join(" ")
 }
 
+test "a note's arrow points at its recipient, even if their names are written right to left" {
+  play(() => {
+    party = started([people[1], people[2], "Cy"])
+    party.write(1, 0, 1, "hello")
+    [from, to] = party.tab_of(0).bounding_boxes(css(".route .player-name")) else never
+    expect from.x < to.x
+  })
+}
+
 // An arrow that's drawn from right to left is mirrored, so it still points at the second name.
 const drawings: [(Str, Str)] = [
   ("Ann>DAN, RON>Raft", "Ann DAN RON Raft"),

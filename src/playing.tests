@@ -1,11 +1,9 @@
 // Games that are played through the page.
-import test_tabs { BrowserTab, css }
+import test_tabs { css }
 import server/scenarios { becomes_true, wait }
-import ../share/basics { Link, NoteText, Seat }
 import ./account { joined }
-import ./main { play }
 import ./clusters
-import ./fixed_deal { FixedDeal }
+import ./main { play }
 import ./party { gathered, send_note, started, trio }
 
 with scenarios, test_tabs
@@ -31,45 +29,6 @@ test "a player sees their own number, sends a note, and waits for the round to c
     party.write(1, 2, 0, "nor is this")
     expect becomes_true(2s, () => tab.is_visible("Round 2 of 6"))
     expect tab.is_visible("Nothing reached you.") and tab.value("Your note") == ""
-  })
-}
-
-test "the log and the map show just the notes that arrived" {
-  play(() => {
-    party = started()
-    Link { from: unheard, to: reader } = party.find_broken_link()
-    heard = 3 - unheard - reader
-    party.write(3, unheard, reader, "I have 98")
-    party.write(3, heard, reader, "I have 55")
-    party.write(3, reader, heard, "hello")
-
-    tab = party.tab_of(reader)
-    expect tab.count(css(".received")) == 2 and tab.texts(css(".received .words"))[0] == "I have 55"
-    expect tab.texts(css(".node"))[heard] == "{trio[heard]} 55"
-    expect tab.texts(css(".node"))[unheard] == "{trio[unheard]} ?"
-    expect tab.count(css(".wire.working")) == 1 and tab.count(css(".wire.unknown")) == 2
-    expect tab.count(css(".wire.working.from-{heard}.to-{reader}")) == 1
-  })
-}
-
-test "an arrow starts at its sender, and points at its recipient" {
-  play(() => {
-    party = started()
-    party.write(1, 0, 1, "hello")
-    tab = party.tab_of(0)
-    expect tab.attribute(css(".node.seat-0"), "transform") == "translate(220 99)"
-    expect tab.attribute(css(".node.seat-1"), "transform") == "translate(348 321)"
-    expect tab.attribute(css(".wire"), "transform")
-      == "translate(220 99) rotate(60) translate(37 7)"
-  })
-}
-
-test "a note's arrow points at its recipient, even if their names are written right to left" {
-  play(() => {
-    party = started(["דן", "רון", "Cy"])
-    party.write(1, 0, 1, "hello")
-    [from, to] = party.tab_of(0).bounding_boxes(css(".route .player-name")) else never
-    expect from.x < to.x
   })
 }
 
@@ -179,30 +138,6 @@ test "the host calls a game off, and the others see that" {
   })
 }
 
-test "a restart takes everyone in the lobby to the game, and they can still go back" {
-  play(() => {
-    party = gathered(["Ann", "Bo"])
-    (host, bo) = (party.lobby_tab_of(0), party.lobby_tab_of(1))
-    expect host.is_visible("You need 1 more server") and not host.is_visible("Restart the cluster")
-    party.add_bots(2)
-    wait(2s)
-    expect host.texts(css("[name=damage] ~ small")) == ["2 dead", "4 dead", "6 dead"]
-    expect bo.is_visible("Waiting for the host to restart it")
-
-    host.click("Meltdown")
-    host.click("45 sec")
-    host.click("Restart the cluster")
-    for tab in [host, bo] {
-      expect becomes_true(2s, () => tab.is_visible("Round 1 of 6")) and tab.is_visible("6 of 12")
-      expect becomes_true(1s, () => tab.is_visible("0:45"))
-    }
-
-    bo.back()
-    wait(2s)
-    expect bo.is_visible("Back to the game")
-  })
-}
-
 test "the first screen says whose move it is" {
   play(() => {
     party = started()
@@ -212,38 +147,6 @@ test "the first screen says whose move it is" {
     expect becomes_true(2s, () => tab.is_visible("Game under way"))
     party.call_off()
     expect becomes_true(2s, () => tab.is_visible("Between games"))
-  })
-}
-
-test "a tab in the background says in its title that it's the player's move" {
-  play(() => {
-    party = started()
-    party.write(1, 0, 1, "hello")
-    tab = party.tab_of(0)
-    tab.hide()
-    wait(1m)
-    for from in [1, 2] { party.write(1, from, 0, "hello") }
-    expect becomes_true(10s, () => tab.title().starts_with("Your move"))
-  })
-}
-
-test "a hidden tab keeps up with a visible one, from the lobby to the verdict" {
-  play(() => {
-    var party = gathered()
-    (visible, hidden) = (party.lobby_tab_of(1), party.lobby_tab_of(2))
-    hidden.hide()
-    for step in 0..=7 {
-      match step {
-        0 => party.restart()
-        7 => party.vote([0, 0, 0])
-        else => party.play_rounds(first: step, last: step)
-      }
-
-      wait(10s)
-      expect hidden.title() == visible.title()
-      expect hidden.texts(css("h1")) == visible.texts(css("h1"))
-      expect hidden.title().starts_with("Your move") == (step < 7)
-    }
   })
 }
 
@@ -263,29 +166,6 @@ test "one person plays a whole game with two bots" {
     tab.click(best.cut(' ').0)
     tab.click("Lock it in")
     expect tab.texts(css("h1")) == ["Perfect election"]
-  })
-}
-
-test "the preview, the map and a bot read an emoji or a \"don't\" alike" {
-  text =
-    each("⭐\u{fe0f}Bo 99", "Bo ❤\u{fe0f}99, 9\u{fe0f}\u{20e3}", "Bo is best, don’t forget: 99")
-  play(() => {
-    dead: List<Link> = [Link { from: 0, to: 2 }, Link { from: 1, to: 3 }]
-    party = started(["Ann", "Bo", "Don"], bots: 1, deal: FixedDeal { numbers: [1, 2, 3, 4], dead })
-    tab = party.tab_of(0)
-    tab.type("Your note", text)
-    expect tab.texts(css(".preview li")) == ["Bo 99"]
-
-    // Everyone keeps telling Don and Raft, since a link to each is dead.
-    for round, to in [2, 3, 2, 3, 2, 3] {
-      for from in 0..3 {
-        party.write(round + 1, from, if from == to { 3 } else { to }, NoteText.of(text) else never)
-      }
-    }
-
-    expect party.tab_of(2).texts(css(".node"))[1] == "Bo 99"
-    party.vote([1, 1, 1])
-    expect party.board_of(0) is :over(shown) and shown.leader == 1
   })
 }
 

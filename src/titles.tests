@@ -1,15 +1,47 @@
 // What a tab's title says about whose move it is.
-import test_tabs { BrowserTab }
+import test_tabs { BrowserTab, css }
 import server/scenarios { becomes_true, wait }
 import ../share/basics { Round, Seat }
 import ./account { joined }
-import ./main { play }
 import ./clusters
-import ./party { Party, started }
+import ./main { play }
+import ./party { gathered, Party, started }
 
 with scenarios, test_tabs
 
 fn says_your_move(tab: BrowserTab) -> Bool { tab.title().starts_with("Your move") }
+
+test "a tab in the background says in its title that it's the player's move" {
+  play(() => {
+    party = started()
+    party.write(1, 0, 1, "hello")
+    tab = party.tab_of(0)
+    tab.hide()
+    wait(1m)
+    for from in [1, 2] { party.write(1, from, 0, "hello") }
+    expect becomes_true(10s, () => says_your_move(tab))
+  })
+}
+
+test "a hidden tab keeps up with a visible one, from the lobby to the verdict" {
+  play(() => {
+    var party = gathered()
+    (visible, hidden) = (party.lobby_tab_of(1), party.lobby_tab_of(2))
+    hidden.hide()
+    for step in 0..=7 {
+      match step {
+        0 => party.restart()
+        7 => party.vote([0, 0, 0])
+        else => party.play_rounds(first: step, last: step)
+      }
+
+      wait(10s)
+      expect hidden.title() == visible.title()
+      expect hidden.texts(css("h1")) == visible.texts(css("h1"))
+      expect says_your_move(hidden) == (step < 7)
+    }
+  })
+}
 
 test "a tab that's left on a replay, the list or the lobby says when the next game wants a move" {
   play(() => {
