@@ -46,6 +46,7 @@ test "a name has to be one word that nobody else has, in any case" with test_tab
   (name, refusal) = each(
     ("ZOË", "Someone already has that name."),
     ("raft", "The game uses that name itself."),
+    ("Bartholomewss", "Use 2 to 12 letters or digits"),
     ("Ann Lee", "Use 2 to 12 letters or digits"),
     ("87", "Use 2 to 12 letters or digits"),
   )
@@ -53,6 +54,20 @@ test "a name has to be one word that nobody else has, in any case" with test_tab
     (_, tab) = (joined("Zoë"), open_tab("/"))
     join_by_form(tab, name)
     expect tab.has_text(css("form"), refusal)
+  })
+}
+
+test "words that notes use are reserved, but not every word that's also a name" {
+  play(() => {
+    for name in ["Me", "MINE", "round", "Has", "Quorum"] {
+      expect anonymous()
+          .send(Server.account.join(PlayerName.of(name) else never, "a-password")) fails e
+        and e.message == "The game uses that name itself."
+    }
+
+    for name in ["Will", "Bartholomews"] {
+      expect joined(name).send(Server.account.my_name()) == name
+    }
   })
 }
 

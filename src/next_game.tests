@@ -53,3 +53,22 @@ test "the host picks the kind, which is an Election unless they say, and everyon
     expect guest.texts(css(".record tbody td"))[..3] == ["Term 1", label, "Called off"]
   })
 }
+
+test "a game that the host sits through ends by itself, and her picks last until a reload" {
+  play(() => {
+    tab = gathered(["Ann"], bots: 2).lobby_tab_of(ann)
+    picks = ["Post-mortem", "Meltdown", "45 sec"]
+    for pick in picks { tab.click(pick) }
+    tab.click("Restart the cluster")
+    wait(320s)
+    expect tab.texts(css("h1")) == ["Split brain"]
+    expect tab.has_text(css(".verdict"), "not everyone named a leader in time")
+    expect tab.has_text(css("section h2"), "Every note 12 sent")
+
+    tab.click("Play again")
+    expect picks.all(pick => tab.is_checked(pick))
+    expect tab.texts(css(".luck tbody tr"))[2].starts_with("Ann 0 0 –")
+    tab.reload()
+    expect ["Election", "Degraded", "None"].all(pick => tab.is_checked(pick))
+  })
+}

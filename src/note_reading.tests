@@ -66,3 +66,32 @@ test "the preview, the map and a bot read an emoji or a \"don't\" alike" {
     expect party.board_of(0) is :over(shown) and shown.leader == 1
   })
 }
+
+test "the map and the phrases have the highest number heard, which never replaces one's own" {
+  play(() => {
+    party = started(kind: :post_mortem, deal: usual_deal)
+    party.write(1, ann, bo, "Bo 99, Cy 30")
+    party.write(1, cy, bo, "me 12, Ann 7")
+    party.write(1, bo, ann, "hi")
+    tab = party.tab_of(bo)
+    expect tab.texts(css(".node")) == ["Ann 7", "Bo 87", "Cy 30"]
+    expect tab.texts(css(".phrases .small"))
+      == ["+ Ann 7", "+ Bo 87", "+ Cy 30", "+ Ann>Bo", "+ Cy>Bo"]
+  })
+}
+
+test "a direction mark ends a word, though it isn't drawn" {
+  play(() => {
+    party = started(kind: :post_mortem, deal: usual_deal)
+    sender = party.tab_of(bo)
+    sender.type("Your note", "Ann\u{200f}>Bo, Cy 8\u{200f}7")
+    expect sender.texts(css(".preview li")) == ["Cy 8"]
+    sender.click("Cy")
+    sender.click("Send")
+    for from in [ann, cy] { party.write(1, from, bo, "hi") }
+
+    reader = party.tab_of(cy)
+    expect reader.texts(css(".received .words")) == ["Ann>Bo, Cy 87"]
+    expect reader.count(css(".wire.hearsay")) == 0
+  })
+}

@@ -44,6 +44,22 @@ test "a mistake in a note is explained, and what was typed stays" {
   })
 }
 
+test "a note's length is counted in characters, without the spaces around it" {
+  play(() => {
+    party = started()
+    (tab, longest) = (party.tab_of(0), "😀".repeat(60))
+    send_note(tab, "Bo", "{longest}😀")
+    expect tab.is_visible("61/60") and party.known_to(0).outbox.is_empty()
+    expect tab.has_text(css("body"), "Write a note of up to 60 characters.")
+
+    wait(1s)
+    tab.type("Your note", "  {longest} ")
+    expect tab.is_visible("60/60")
+    tab.click("Send")
+    expect party.known_to(0).outbox.map(note => "{note.text}") == [longest]
+  })
+}
+
 test "the round's last note is sent once, whatever the network does" {
   play(() => {
     party = started()

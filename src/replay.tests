@@ -1,4 +1,4 @@
-import test_tabs { css }
+import test_tabs { BrowserTab, css }
 import server/scenarios { becomes_true, wait }
 import ./fixed_deal { usual_deal }
 import ./main { play }
@@ -98,6 +98,8 @@ test "a server isn't lit by a note that vanished" {
   })
 }
 
+fn step_shown(tab: BrowserTab) -> Text { tab.texts(css("[role=tab][aria-selected=true]")).join("") }
+
 test "a game that's called off replays only the rounds that closed, by itself if asked" {
   play(() => {
     party = started()
@@ -112,6 +114,48 @@ test "a game that's called off replays only the rounds that closed, by itself if
     wait(5s)
     tab.click("Pause")
     wait(1m)
-    expect tab.texts(css("[role=tab][aria-selected=true]")) == ["R2"]
+    expect step_shown(tab) == "R2"
+  })
+}
+
+test "a search of every note narrows the table, and leaves its heading as it was" {
+  play(() => {
+    party = started(kind: :post_mortem, deal: usual_deal)
+    party.write(1, ann, cy, "Hello Cy")
+    party.write(1, bo, cy, "hello again")
+    party.write(1, cy, ann, "Cy 12")
+    party.call_off()
+    tab = party.tab_of(ann)
+    tab.type(css("input[type=search]"), "hello")
+    wait(1s)
+    expect tab.texts(css("tbody tr"))
+      == ["Hello Cy 1 Ann Cy Vanished", "hello again 1 Bo Cy Arrived"]
+    expect tab.is_visible("3 sent, 1 vanished")
+  })
+}
+
+test "playing from the last step starts again at the first, and picking a step stops it" {
+  play(() => {
+    party = started(["Ann"], bots: 2, kind: :post_mortem, damage: :meltdown, pace: :brisk)
+    wait(320s)
+    tab = party.tab_of(ann)
+    tab.click("Reports")
+    tab.click("Play the replay")
+    expect step_shown(tab) == "Breaks"
+    wait(5s)
+    expect step_shown(tab) == "R1"
+    tab.click("R4")
+    wait(20s)
+    expect step_shown(tab) == "R4"
+  })
+}
+
+test "a game that's called off in round 1 replays only its breaks" {
+  play(() => {
+    party = started()
+    party.write(1, ann, bo, "never delivered")
+    party.call_off()
+    tab = party.tab_of(ann)
+    expect tab.texts(css("[role=tab]")) == ["Breaks"] and tab.is_visible("No round was finished.")
   })
 }

@@ -1,9 +1,9 @@
-// What a player is shown of the others' moves, before making their own.
+// What a player is shown of the others' moves, before making their own and after.
 import test_tabs { BoundingBox, BrowserTab, css }
 import server/scenarios { becomes_true, wait }
 import ../share/basics { Round, Seat }
 import ./main { play }
-import ./party { Party, started }
+import ./party { Party, send_note, started }
 
 with scenarios, test_tabs
 
@@ -50,6 +50,17 @@ test "before she moves, a player sees who has, and is told when she's the last" 
     if is_voting { return }
     tab.click("Send")
     expect becomes_true(2s, () => tab.is_visible("Round 2 of 6")) and sign(tab) == at_first
+  })
+}
+
+test "once she has moved, the sign gives way to the names of the people who haven't" {
+  play(() => {
+    party = started(bots: 1)
+    tab = party.tab_of(0)
+    send_note(tab, "Bo", "hi")
+    expect tab.is_visible("Waiting for Bo, Cy") and sign(tab).is_empty()
+    party.write(1, 2, 0, "hi")
+    expect becomes_true(2s, () => tab.is_visible("Waiting for Bo"))
   })
 }
 
