@@ -4,10 +4,11 @@ import calls
 import server/backend { Tx, User }
 import server/private_rows
 import ../share/basics { Seat }
+import ../share/knowledge { Perspective }
 import ./cluster { Cluster }
 import ./game { Game }
 import ./invite_code
-import ./perspective { Perspective }
+import ./perspective
 import ./state { State }
 
 // ## Clusters

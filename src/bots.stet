@@ -1,8 +1,8 @@
 // How a bot plays. It's given only a Perspective, so it knows no more than a person would.
 import ../share/basics { Link, max_note_length, Note, NoteText, Seat }
 import ../share/hearsay { Rumor }
+import ../share/knowledge { Perspective }
 import ./network
-import ./perspective { Perspective }
 
 // A bot believes what it's told, and names the freshest player that it has heard of.
 pub fn leader(known: Perspective) -> Seat { freshest(known).seat }
@@ -10,7 +10,7 @@ pub fn leader(known: Perspective) -> Seat { freshest(known).seat }
 // In a Post-mortem, it marks each of its own links of which it has no word.
 pub fn marked(known: Perspective) -> List<Seat> {
   if known.kind is :election { return [] }
-  heard = links_heard(known)
+  heard = known.links_heard()
   network.seats(known.peers.size).filter(to => {
     to != known.seat and not heard.has(Link { from: known.seat, to })
   })
@@ -33,7 +33,7 @@ pub fn recipient(known: Perspective) -> Seat {
 }
 
 fn election_note(known: Perspective) -> Text {
-  (names, best) = (names_of(known), freshest(known))
+  (names, best) = (known.names(), freshest(known))
   if best.seat == known.seat {
     "I have {best.freshness}, the highest so far."
   } else {
@@ -44,8 +44,8 @@ fn election_note(known: Perspective) -> Text {
 // The recipient's own links come first, since those are what they have to report on. After that
 // the shorter come first, so that the most fit.
 fn post_mortem_note(known: Perspective) -> Text {
-  (names, best, reader) = (names_of(known), freshest(known), recipient(known))
-  links = links_heard(known).filter(link => link.from != known.seat).sorted_by(link => {
+  (names, best, reader) = (known.names(), freshest(known), recipient(known))
+  links = known.links_heard().filter(link => link.from != known.seat).sorted_by(link => {
     (link.from != reader, hearsay.phrase(link, names).char_count())
   })
 
@@ -82,20 +82,14 @@ fn times_told(known: Perspective, seat: Seat, news: Rumor) -> Int {
 }
 
 fn tells(known: Perspective, note: Note, news: Rumor) -> Bool {
-  hearsay.rumors_in(note, names_of(known), known.kind).has(news)
+  hearsay.rumors_in(note, known.names(), known.kind).has(news)
 }
 
 // Two players can only tie if a note was wrong. Every bot then picks the same one.
 fn freshest(known: Perspective) -> Rumor {
   own = Rumor { seat: known.seat, freshness: known.freshness }
-  var rumors = known.inbox.flat_map(note => hearsay.rumors_in(note, names_of(known), known.kind))
+  var rumors = known.inbox.flat_map(note => hearsay.rumors_in(note, known.names(), known.kind))
   rumors.retain(rumor => rumor.seat != known.seat)
   rumors.push(own)
   rumors.max_by(rumor => (rumor.freshness, rumor.seat)) else never
 }
-
-fn links_heard(known: Perspective) -> List<Link> {
-  hearsay.links_in(known.inbox, names_of(known), known.kind)
-}
-
-fn names_of(known: Perspective) -> List<Text> { known.peers.map(peer => peer.name) }

@@ -3,6 +3,7 @@ import ../share/setup { Damage }
 import ./cluster { Member }
 import ./deal { Deal, Player }
 import ./game { Game }
+import ./perspective
 import ./samples { sample_game }
 import ./score
 import ./turns
@@ -116,7 +117,7 @@ test "a bot goes round the table, and its note has just the whole links that fit
     expect (note.to + size - note.from) % size == 1 + (note.round - 1) % (size - 1)
 
     known = perspective.of(Game { ..played, closed_rounds: note.round - 1 }, note.from)
-    heard = links_heard(known).filter(link => link.from != note.from)
+    heard = known.links_heard().filter(link => link.from != note.from)
     phrases = heard.map(link => "{long_table[link.from]}>{long_table[link.to]}")
     words = note.text.words().list()
     expect note.text.char_count() <= 60 and words[0] == long_table[leader(known)]

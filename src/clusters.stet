@@ -70,7 +70,7 @@ export query lobby(user: User, db: State, id: Text) -> Lobby {
 fn activity_of(db: State, user: User, id: Str, saved: Cluster) -> Activity {
   if saved.latest_term == 0 { return :idle }
   match access.sight_of_game(db, user, id, saved.latest_term) {
-    :own_seat(known) => if known.peers[known.seat].has_moved { :waiting } else { :to_move }
+    :own_seat(known) => if known.has_moved() { :waiting } else { :to_move }
     :nothing => :sitting_out
     :everything(_) => :idle
   }

@@ -2,12 +2,13 @@
 import calls
 import server/backend { Tx, User }
 import ../share/basics { min_players, Note, NoteText, Round, Seat }
+import ../share/knowledge { Perspective }
 import ../share/setup { Damage, Kind, Pace }
 import ./access
 import ./cluster { Cluster, max_terms }
 import ./deal
 import ./game { Game }
-import ./perspective { Perspective }
+import ./perspective
 import ./replay { Replay }
 import ./state { State }
 import ./turns

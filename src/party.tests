@@ -2,12 +2,12 @@
 import test_tabs { BrowserTab }
 import server/scenarios { TestClient, wait }
 import ../share/basics { Link, NoteText, Round, Seat }
+import ../share/knowledge { Perspective }
 import ../share/setup { Damage, Kind, Pace }
 import ./account { joined }
 import ./clusters
 import ./fixed_deal { FixedDeal }
 import ./games { Board }
-import ./perspective { Perspective }
 import ./replay { Replay }
 
 // Most scenes have these three, in these seats.

@@ -1,25 +1,8 @@
-// All that one player may know while a game is running. It's what their page is sent.
-import ../share/basics { Choice, Freshness, Link, Note, Round, Seat }
-import ../share/setup { Kind }
+// Picks out of a running game all that one player may know. It's what their page is sent.
+import ../share/basics { Link, Note, Seat }
+import ../share/knowledge { Peer, Perspective }
 import ./deal { Deal }
 import ./game { Game }
-
-pub data Peer { name: Text, is_bot: Bool, has_moved: Bool }
-
-// `peers` has every player by seat, including this one. `round` is none during the vote.
-pub data Perspective {
-  kind: Kind,
-  seat: Seat,
-  freshness: Freshness,
-  peers: List<Peer>,
-  round: Round?,
-  deadline: Moment?,
-  break_count: Size,
-  inbox: List<Note>,
-  outbox: List<Note>,
-  choice: Seat?,
-  report: List<Seat>?,
-}
 
 pub fn of(played: Game, seat: Seat) -> Perspective {
   require seat < played.deal.players.size

@@ -3,8 +3,8 @@ import calls
 import icons { Icon }
 import ../../share/basics { Freshness, Link, max_note_length, NoteText, Round, Seat }
 import ../../share/hearsay
+import ../../share/knowledge { Peer, Perspective }
 import ../../src/games
-import ../../src/perspective { Peer, Perspective }
 import ./map_jump { ToMap }
 import ./note_log { PlayerName, Route }
 import ./note_words { NoteWords }
@@ -18,7 +18,7 @@ pub view NoteForm(
   links: List<Link>,
   edit picked: Seat?,
 ) {
-  live names = known.peers.map(peer => peer.name)
+  live names = known.names()
   var typed = ""
 
   action send() {
@@ -90,7 +90,7 @@ view Phrase(phrase: Str, names: List<Text>, on.add) {
 
 // What a bot, or the recipient's map, would take from a note.
 view Preview(text: Str, known: Perspective) {
-  live names = known.peers.map(peer => peer.name)
+  live names = known.names()
   live reading = hearsay.reading_of(text, known.seat, @names, known.kind)
 
   <div class="preview" role="status">

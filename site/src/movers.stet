@@ -1,17 +1,11 @@
 // Tells a player who hasn't moved yet which of the other people have. It's above their form, so
 // its size mustn't depend on that.
 import icons { Icon }
-import ../../share/basics { Seat }
-import ../../src/perspective { Peer }
+import ../../share/knowledge { Perspective }
 
-pub view Movers(peers: List<Peer>, own_seat: Seat, is_voting: Bool) {
-  live turn = if is_voting { "vote" } else { "round" }
-
-  // Bots keep nobody waiting.
-  live others = List
-    .filled_by(peers.size, seat => seat)
-    .filter(seat => seat != own_seat and not peers[seat].is_bot)
-  live awaited = @others.count(seat => not peers[seat].has_moved)
+pub view Movers(known: Perspective) {
+  live turn = if known.is_voting() { "vote" } else { "round" }
+  live awaited = known.awaited().size
 
   <div class="movers" role="status">
     <p class.last={@awaited == 0}>
@@ -22,8 +16,8 @@ pub view Movers(peers: List<Peer>, own_seat: Seat, is_voting: Bool) {
       }
     </p>
     <ul>
-      for seat in @others {
-        peer = peers[seat]
+      for seat in known.other_people() {
+        peer = known.peers[seat]
         <li class="seat-{seat}">
           <bdi>{peer.name}</bdi>
           " "

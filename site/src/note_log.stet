@@ -1,10 +1,12 @@
 // The notes that a player has sent and received, and how any note is drawn.
 import ../../share/basics { Link, Note, round_count, Seat }
-import ../../src/perspective { Perspective }
+import ../../share/knowledge { Perspective }
 import ./note_words { NoteWords }
 
 // The newest round comes first.
-pub view NoteLog(known: Perspective, names: List<Text>) {
+pub view NoteLog(known: Perspective) {
+  live names = known.names()
+
   if known.round == 1 and known.outbox.is_empty() {
     <p class="empty">"Any notes that reach you will appear here when the round closes."</p>
   }
@@ -17,11 +19,11 @@ pub view NoteLog(known: Perspective, names: List<Text>) {
       <h2 class="eyebrow">"Round {round}"</h2>
       <ul class="notes">
         for note in received key note.from {
-          <NoteCard note={note} names={names} class="received"/>
+          <NoteCard note={note} names={@names} class="received"/>
         }
         if received.is_empty() and not is_open { <li class="silence">"Nothing reached you."</li> }
         if sent is some(note) {
-          <NoteCard note={note} names={names} remark="fate unknown" class="sent"/>
+          <NoteCard note={note} names={@names} remark="fate unknown" class="sent"/>
         }
       </ul>
     </div>

@@ -1,8 +1,8 @@
 // The network as far as one player knows it. Clicking a server is a shortcut for choosing it in
 // the form, which also works by keyboard.
 import ../../share/basics { Freshness, Link, Seat }
+import ../../share/knowledge { Perspective }
 import ../../share/setup
-import ../../src/perspective { Perspective }
 import ./map_jump { BackToMove }
 import ./network_map { NetworkMap, Node, Wire }
 
@@ -20,7 +20,7 @@ pub view OwnMap(
   var sender: Seat? = none
 
   fn may_pick(seat: Seat) -> Bool {
-    not known.peers[known.seat].has_moved and (seat != known.seat or known.round is none)
+    not known.has_moved() and (seat != known.seat or known.is_voting())
   }
 
   <div class="card stack own-map">
@@ -35,7 +35,7 @@ pub view OwnMap(
       </div>
     </dl>
     <div id="own-map" class="stack drawing" tabindex="-1">
-      if not known.peers[known.seat].has_moved { <BackToMove is_voting={known.round is none}/> }
+      if not known.has_moved() { <BackToMove is_voting={known.is_voting()}/> }
       <NetworkMap label="What you know of the network">
         for link in @hearsay
             if @sender is none or @sender == link.from

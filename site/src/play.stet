@@ -1,7 +1,6 @@
 // A running game, as one player sees it.
-import ../../share/basics { Freshness, round_count, Seat }
-import ../../share/hearsay
-import ../../src/perspective { Perspective }
+import ../../share/basics { round_count, Seat }
+import ../../share/knowledge { Perspective }
 import ./countdown { Countdown }
 import ./move_forms { LeaderForm, NoteForm }
 import ./movers { Movers }
@@ -9,14 +8,8 @@ import ./note_log { Marks, NoteLog }
 import ./own_map { OwnMap }
 
 pub view Play(id: Text, term: Int, known: Perspective) {
-  live names = known.peers.map(peer => peer.name)
-  live has_moved = known.peers[known.seat].has_moved
-  live numbers = numbers_known(known)
-  live links = if known.kind is :post_mortem {
-    hearsay.links_in(known.inbox, @names, known.kind)
-  } else {
-    []
-  }
+  live numbers = known.numbers()
+  live links = known.links_heard()
 
   // Each of these is chosen on the map, or in its form.
   var recipient: Seat? = none
@@ -34,40 +27,33 @@ pub view Play(id: Text, term: Int, known: Perspective) {
     <Progress turn={known.round else (round_count + 1)}/>
   </header>
   <div class="halves play">
-    if known.round is none {
+    if known.is_voting() {
       <OwnMap known={known} numbers={@numbers} links={@links} picked={edit @leader}/>
     } else {
       <OwnMap known={known} numbers={@numbers} links={@links} picked={edit @recipient}/>
     }
     <div class="stack">
-      if not @has_moved {
-        <Movers peers={known.peers} own_seat={known.seat} is_voting={known.round is none}/>
-      }
-      if @has_moved {
+      if known.has_moved() {
         <Waiting known={known}/>
-      } else if known.round is some(round) {
-        <NoteForm
-          id={id}
-          term={term}
-          round={round}
-          known={known}
-          numbers={@numbers}
-          links={@links}
-          picked={edit @recipient}
-        />
       } else {
-        <LeaderForm id={id} term={term} known={known} links={@links} picked={edit @leader}/>
+        <Movers known={known}/>
+        if known.round is some(round) {
+          <NoteForm
+            id={id}
+            term={term}
+            round={round}
+            known={known}
+            numbers={@numbers}
+            links={@links}
+            picked={edit @recipient}
+          />
+        } else {
+          <LeaderForm id={id} term={term} known={known} links={@links} picked={edit @leader}/>
+        }
       }
-      <NoteLog known={known} names={@names}/>
+      <NoteLog known={known}/>
     </div>
   </div>
-}
-
-// By seat, the player's own number and those that they've been told.
-fn numbers_known(known: Perspective) -> List<Freshness?> {
-  var numbers = hearsay.numbers_in(known.inbox, known.peers.map(peer => peer.name), known.kind)
-  numbers[known.seat] = known.freshness
-  numbers
 }
 
 view Progress(turn: Int) {
@@ -79,17 +65,17 @@ view Progress(turn: Int) {
 }
 
 view Waiting(known: Perspective) {
-  live late = known.peers.filter(peer => not peer.has_moved).map(peer => peer.name)
+  live awaited = known.awaited().map(seat => known.peers[seat].name)
 
   <div class="card stack" role="status">
     if known.choice is some(leader) {
       <h2>"You named {known.peers[leader].name}."</h2>
       if known.report is some(marked) {
-        <p>"You " <Marks marked={marked} names={known.peers.map(peer => peer.name)}/> "."</p>
+        <p>"You " <Marks marked={marked} names={known.names()}/> "."</p>
       }
     } else {
       <h2>"Your note is on its way. Or is it?"</h2>
     }
-    <p class="row muted"><span class="spinner"></span>"Waiting for {@late.join(", ")}"</p>
+    <p class="row muted"><span class="spinner"></span>"Waiting for {@awaited.join(", ")}"</p>
   </div>
 }
