@@ -6,8 +6,8 @@ import ../../share/hearsay
 import ../../share/knowledge { Peer, Perspective }
 import ../../src/games
 import ./map_jump { ToMap }
-import ./note_log { PlayerName, Route }
 import ./note_words { NoteWords }
+import ./seat_names { Route, SeatName }
 
 pub view NoteForm(
   id: Text,
@@ -98,7 +98,7 @@ view Preview(text: Str, known: Perspective) {
     <ul>
       for seat, highest in hearsay.highest(@reading.rumors, @names.size) key seat {
         number = highest else continue
-        <li><PlayerName seat={seat} names={@names}/>" {number}"</li>
+        <li><SeatName seat={seat} names={@names}/>" {number}"</li>
       }
       for i, link in @reading.links key i { <li><Route link={link} names={@names}/></li> }
       if @reading.rumors.is_empty() and @reading.links.is_empty() {

@@ -1,7 +1,7 @@
-// The notes that a player has sent and received, and how any note is drawn.
-import ../../share/basics { Link, Note, round_count, Seat }
+// The notes that a player has sent and received.
+import ../../share/basics { round_count }
 import ../../share/knowledge { Perspective }
-import ./note_words { NoteWords }
+import ./note_card { NoteCard }
 
 // The newest round comes first.
 pub view NoteLog(known: Perspective) {
@@ -28,39 +28,4 @@ pub view NoteLog(known: Perspective) {
       </ul>
     </div>
   }
-}
-
-pub view NoteCard(note: Note, names: List<Text>, remark: Str = "", ...li) {
-  <li class="note seat-{note.from}" ...>
-    <p class="route"><Route link={note.link()} names={names}/></p>
-    if not remark.is_empty() { <p class="remark">{remark}</p> }
-    <p class="words"><NoteWords text={note.text} names={names}/></p>
-  </li>
-}
-
-pub view Route(link: Link, names: List<Text>) {
-  <PlayerName seat={link.from} names={names}/>
-  " → "
-  <PlayerName seat={link.to} names={names}/>
-}
-
-// What a report says, to follow the name of whoever made it.
-pub view Marks(marked: List<Seat>, names: List<Text>) {
-  if marked.is_empty() {
-    "marked no link"
-  } else {
-    if marked.size == 1 { "marked the link to " } else { "marked the links to " }
-    for i, seat in marked key seat {
-      if i > 0 {
-        if i == marked.size - 1 { " and " } else { ", " }
-      }
-      <PlayerName seat={seat} names={names}/>
-    }
-  }
-  " as dead"
-}
-
-// Without the bdi, two names that are written right to left would swap places.
-pub view PlayerName(seat: Seat, names: List<Text>) {
-  <strong class="player-name seat-{seat}"><bdi>{names[seat]}</bdi></strong>
 }

@@ -4,8 +4,9 @@ import ../../share/knowledge { Perspective }
 import ./countdown { Countdown }
 import ./move_forms { LeaderForm, NoteForm }
 import ./movers { Movers }
-import ./note_log { Marks, NoteLog }
+import ./note_log { NoteLog }
 import ./own_map { OwnMap }
+import ./seat_names { Marks }
 
 pub view Play(id: Text, term: Int, known: Perspective) {
   live numbers = known.numbers()

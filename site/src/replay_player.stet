@@ -6,7 +6,8 @@ import ../../share/hearsay
 import ../../src/replay { Replay, TracedNote }
 import ../../src/score { Score }
 import ./network_map { NetworkMap, Node, Wire, WireKind }
-import ./note_log { Marks, NoteCard, PlayerName, Route }
+import ./note_card { NoteCard }
+import ./seat_names { Marks, Route, SeatName }
 
 type Step = breaks | round(Size) | vote | reports
 
@@ -138,11 +139,11 @@ view Breaks(shown: Replay) {
       if dead.is_empty() { continue }
       <li class="note">
         <p>
-          <PlayerName seat={from} names={@names}/>
+          <SeatName seat={from} names={@names}/>
           " couldn't reach "
           for i, link in dead key i {
             if i > 0 { " or " }
-            <PlayerName seat={link.to} names={@names}/>
+            <SeatName seat={link.to} names={@names}/>
           }
         </p>
       </li>
@@ -174,10 +175,10 @@ view Votes(shown: Replay) {
     for seat, player in shown.players key seat {
       <li class="note">
         <p>
-          <PlayerName seat={seat} names={@names}/>
+          <SeatName seat={seat} names={@names}/>
           " named "
           if player.choice is some(leader) {
-            <PlayerName seat={leader} names={@names}/>
+            <SeatName seat={leader} names={@names}/>
           } else {
             "nobody"
           }
@@ -195,7 +196,7 @@ view Reports(shown: Replay, score: Score) {
     for seat, player in shown.players key seat {
       <li class="note report">
         <p>
-          <PlayerName seat={seat} names={@names}/>
+          <SeatName seat={seat} names={@names}/>
           " "
           if player.report is some(marked) {
             <Marks marked={marked} names={@names}/>
