@@ -4,7 +4,7 @@
 import ./basics { Freshness, Link, Note, Seat }
 import ./names
 import ./setup { Kind }
-import ./words { Word }
+import ./words
 
 pub data Rumor { seat: Seat, freshness: Freshness }
 
@@ -14,21 +14,13 @@ pub data Reading { rumors: List<Rumor>, links: List<Link> }
 // A number belongs to the last player who was named before it, outside a link, or else to the
 // sender. `players` has everyone's name, by seat.
 pub fn reading_of(text: Str, sender: Seat, players: [Text], kind: Kind) -> Reading {
-  written = words.of(text, players)
-  keys = written.map(word => names.key(word.text))
-  named = keys.map(key => seat_named(key, sender, players))
-  var reading = Reading { rumors: [], links: [] }, subject = sender, previous = ""
-  for at, key in keys {
-    if kind is :post_mortem and link_ending_at(at, written, named) is some(link) {
-      if not reading.links.has(link) { reading.links.push(link) }
-    } else if named[at] is some(seat) {
-      starts_link = kind is :post_mortem and link_ending_at(at + 1, written, named) is not none
-      if not starts_link { subject = seat }
-    } else if previous != "round" and read_freshness(key) is some(freshness) {
-      reading.rumors.push(Rumor { seat: subject, freshness })
+  var reading = Reading { rumors: [], links: [] }, subject = sender
+  for mention in mentions_in(text, sender, players, kind) {
+    match mention {
+      :player(seat) => subject = seat
+      :number(freshness) => reading.rumors.push(Rumor { seat: subject, freshness })
+      :link(link) => if not reading.links.has(link) { reading.links.push(link) }
     }
-
-    previous = key
   }
 
   reading
@@ -65,19 +57,44 @@ pub fn phrase(link: Link, players: [Text]) -> Text { "{players[link.from]}>{play
 
 // Whether a word names a player, whoever wrote it.
 pub fn is_name(word: Str, players: [Text]) -> Bool {
-  seat_named(names.key(word), 0, players) is not none
+  key = names.key(word)
+  names.words_for_oneself.has(key) or seat_of(key, players) is not none
 }
 
-fn seat_named(word: Str, sender: Seat, players: [Text]) -> Seat? {
-  if names.words_for_oneself.has(word) { return sender }
-  players.find_where(name => names.key(name) == word)
+// ## From words to what they mention
+
+type Mention = player(Seat) | number(Freshness) | link(Link)
+
+// These are in the note's order. A link stands for both of its names, and other words are skipped.
+fn mentions_in(text: Str, sender: Seat, players: [Text], kind: Kind) -> List<Mention> {
+  var mentions = List<Mention>(), previous_key = "", previous_seat: Seat? = none
+  for word in words.of(text, players) {
+    key = names.key(word.text)
+    seat = if names.words_for_oneself.has(key) { some(sender) } else { seat_of(key, players) }
+    if kind is :post_mortem
+        and word.follows_arrow()
+        and link_between(previous_seat, seat) is some(link) {
+      // The first name was taken for a player, unless it ended another link.
+      if mentions.last() is some(:player(_)) { _ = mentions.pop() }
+      mentions.push(:link(link))
+    } else if seat is some(named) {
+      mentions.push(:player(named))
+    } else if previous_key != "round" and read_freshness(key) is some(freshness) {
+      mentions.push(:number(freshness))
+    }
+
+    (previous_key, previous_seat) = (key, seat)
+  }
+
+  mentions
 }
 
-// `named` has the player that each word names, if any.
-fn link_ending_at(at: Size, written: [Word], named: [Seat?]) -> Link? {
-  if at == 0 or not (try written.get(at)).follows_arrow() { return none }
-  (from, to) = (try named[at - 1], try named[at])
-  if from == to { none } else { Link { from, to } }
+fn seat_of(key: Str, players: [Text]) -> Seat? {
+  players.find_where(name => names.key(name) == key)
+}
+
+fn link_between(from: Seat?, to: Seat?) -> Link? {
+  if from == to { none } else { Link { from: try from, to: try to } }
 }
 
 fn read_freshness(word: Str) -> Freshness? { Freshness.of(try word.to_int()) }

@@ -7,7 +7,9 @@ pub type PlayerName = Text
 // In a note, these stand for its sender.
 pub const words_for_oneself: List<Text> = ["i", "im", "me", "my", "mine"]
 
-const words_before_numbers: List<Text> = ["have", "has", "is", "round"]
+// These are in so many notes that a player with such a name would be given other people's numbers.
+// They're listed only so that nobody takes one as a name.
+const other_reserved_words: List<Text> = ["have", "has", "is", "round"]
 
 pub const bot_names: List<Text> = ["Raft", "Paxos", "Zab", "Chubby", "Gossip", "Quorum"]
 
@@ -17,7 +19,7 @@ pub fn key(name: Str) -> Text { unicode.nfc(unicode.fold_simple(unicode.nfc(name
 
 // Nobody can have one of these names, since a note that used it would be ambiguous.
 pub fn is_reserved(name: Str) -> Bool {
-  (bot_names + words_for_oneself + words_before_numbers).any(word => key(word) == key(name))
+  (bot_names + words_for_oneself + other_reserved_words).any(word => key(word) == key(name))
 }
 
 pub fn is_one_word(name: Str) -> Bool {

@@ -13,7 +13,7 @@ pub fn of(text: Str, players: [Text]) -> List<Word> {
 
   var words = List<Word>(), gap_start = 0, at = 0
   while at < text.size {
-    word = leading_word(text[at..], players)
+    word = whole_word(text[at..], players)
     if word.is_empty() {
       at += separator_size(text[at..])
     } else {
@@ -28,22 +28,26 @@ pub fn of(text: Str, players: [Text]) -> List<Word> {
 
 const apostrophes: [Str] = ["'", "’", "‘"]
 
-// An apostrophe ends a word, as in "Don's", unless that would leave a name in "don't".
-fn leading_word(text: Str, players: [Text]) -> Str {
+// The word that the text begins with, which is empty if there's none. An apostrophe ends it, as in
+// "Don's", unless that would leave a name in "don't".
+fn whole_word(text: Str, players: [Text]) -> Str {
   from text
 
-  stem = leading_run(text, players)
+  stem = word_up_to_apostrophe(text, players)
   if not (stem.ends_with("n") or stem.ends_with("N")) { return stem }
   for apostrophe in apostrophes {
     ending = text[stem.size..].strip_prefix(apostrophe) else continue
-    if leading_run(ending, players) is "t" | "T" { return text[..stem.size + apostrophe.size + 1] }
+    if word_up_to_apostrophe(ending, players) is "t" | "T" {
+      return text[..stem.size + apostrophe.size + 1]
+    }
   }
 
   stem
 }
 
-// A keycap and ℹ️ are emoji that are made of a word's own characters, so a name can have one.
-fn leading_run(text: Str, players: [Text]) -> Str {
+// The letters, digits and marks that the text begins with, up to any emoji. A keycap and ℹ️ are
+// emoji that are made of those, so a player's name can have one, and is kept whole.
+fn word_up_to_apostrophe(text: Str, players: [Text]) -> Str {
   from text
 
   (run, _) = unicode.split_prefix_where(text, unicode.is_word_char)
