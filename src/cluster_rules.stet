@@ -1,6 +1,7 @@
 // How a cluster may change. `State.rules` asks these about each row that a change has touched.
 // `was` is none for a row that's being added, and `now` is none for one that's being deleted.
 import ./cluster { Cluster, Member }
+import ./game { Game }
 
 // An asker is the host from the moment that their request's time is up, even before that's saved.
 pub fn host_at(saved: Cluster, time: Moment) -> Text {
@@ -35,6 +36,33 @@ pub fn host_changes_fairly(was: Cluster?, now: Cluster?, user_id: Str, time: Mom
   is_left_to_the_timer =
     changed.host_id == earlier.host_id and changed.host_request == earlier.host_request
   changed.host_id == host_id or is_left_to_the_timer
+}
+
+// `latest_game_of` is only called for a new request, so that other changes don't open a game.
+pub fn request_begins_fairly(
+  was: Cluster?,
+  now: Cluster?,
+  user_id: Str,
+  time: Moment,
+  latest_game_of: fn(Cluster) -> Game?,
+) -> Bool {
+  request = now?.host_request else return true
+  earlier = was else return false
+  if earlier.host_request == request { return true }
+  request.asker_id == user_id
+    and request.deadline == time + 5m
+    and may_ask_to_be_host(latest_game_of(earlier), earlier, user_id, time)
+}
+
+pub fn may_ask_to_be_host(latest: Game?, earlier: Cluster, user_id: Str, time: Moment) -> Bool {
+  has_seat = latest is some(played) and played.deal.players.any(it => it.user_id == user_id)
+  has_gone_since = earlier.stayer_ids is some(ids) and not ids.has(user_id)
+  is_one_open = earlier.host_request is some(request) and time < request.deadline
+  earlier.has_member(user_id)
+    and host_at(earlier, time) != user_id
+    and has_seat
+    and not has_gone_since
+    and not is_one_open
 }
 
 // `host_changes_fairly` says what becomes of a request whose time is up.

@@ -156,17 +156,6 @@ pub fn may_call_off(
     or (is_leaving and played.deal.players.any(player => player.user_id == user_id))
 }
 
-pub fn may_ask_to_be_host(latest: Game?, earlier: Cluster, user_id: Str, time: Moment) -> Bool {
-  has_seat = latest is some(played) and played.deal.players.any(it => it.user_id == user_id)
-  has_gone_since = earlier.stayer_ids is some(ids) and not ids.has(user_id)
-  is_one_open = earlier.host_request is some(request) and time < request.deadline
-  earlier.has_member(user_id)
-    and host_at(earlier, time) != user_id
-    and has_seat
-    and not has_gone_since
-    and not is_one_open
-}
-
 // Such a game would wait for a note that can never be sent.
 pub fn is_stranded(played: Game, earlier: Cluster, later: Cluster) -> Bool {
   played.status == :running and played.deal.players.any(player => {

@@ -4,7 +4,7 @@ import server/backend { Tx, User }
 import server/jobs
 import ./access
 import ./cluster { Cluster, HostRequest }
-import ./game_rules
+import ./cluster_rules
 import ./state { database, State }
 
 const time_to_answer = 5m
@@ -21,7 +21,7 @@ export mutation ask(user: User, edit db: State, edit tx: Tx, id: Text) {
 
 spec fn may_ask(db: State, user_id: Str, id: Str, now: Moment) -> Bool {
   db.clusters.row(id) is some(saved)
-    and game_rules.may_ask_to_be_host(db.saved_game(id, saved.latest_term), saved, user_id, now)
+    and cluster_rules.may_ask_to_be_host(db.saved_game(id, saved.latest_term), saved, user_id, now)
 }
 
 export mutation answer(user: User, edit db: State, edit tx: Tx, id: Text) {

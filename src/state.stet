@@ -123,13 +123,9 @@ pub State is saved_state.Stored {
     proved require kept_hosts
 
     requests = clusters.all_changes(before.clusters, (id, was, now) => {
-      request = now?.host_request else return true
-      earlier = was else return false
-      if earlier.host_request == request { return true }
-      latest = latest_game(before, id, earlier)
-      request.asker_id == tx.user_id
-        and request.deadline == tx.now + 5m
-        and game_rules.may_ask_to_be_host(latest, earlier, tx.user_id, tx.now)
+      cluster_rules.request_begins_fairly(was, now, tx.user_id, tx.now, saved => {
+        latest_game(before, id, saved)
+      })
     })
 
     kept_requests = tx.keeps_rule(
