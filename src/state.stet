@@ -95,210 +95,274 @@ pub State is saved_state.Stored {
   // This runs after every change, whichever mutation, job or sign-up made it. If a rule is broken,
   // nothing is saved.
   fn rules(before: State, after: State, edit tx: saved_state.Tx) {
-    State { names, clusters, games } = after
+    // A new table won't compile until it's listed here, as a reminder to give it rules.
+    State { names, clusters: _, games } = after
 
     only_own_name = names.all_changes(before.names, (member_id, _, _) => member_id == tx.user_id)
     tx.guard_rule("nobody sets someone else's name", only_own_name)
 
-    joins = clusters.all_changes(before.clusters, (_, was, now) => {
+    // The groups' proofs only reach the routes while this function has a `proved require` itself.
+    filed_under_owner = tx.keeps_rule(
+      "a game belongs to the cluster that it's saved under",
+      games.all_changes(before.games, ((id, _), _, now) => now is none or now?.owner == id),
+    )
+    proved require filed_under_owner
+
+    check_members(before, after, edit tx)
+    check_host(before, after, edit tx)
+    check_limits(before, after, edit tx)
+    check_starts(before, after, edit tx)
+    check_moves(before, after, edit tx)
+    check_turns(before, after, edit tx)
+    check_call_offs(before, after, edit tx)
+  }
+}
+
+// A proved rule takes two statements. `keeps_rule` checks it at every save, and `proved require`
+// has it proved of every route and job. The prover needs that on the very next line, with a new
+// name for each rule. A helper could hold both, but `stet review` would then miss a dropped rule.
+
+// ## Who is in a cluster
+
+fn check_members(before: State, after: State, edit tx: saved_state.Tx) {
+  fair_joins = tx.keeps_rule(
+    "people join by themselves, and only the host adds a bot",
+    after.clusters.all_changes(before.clusters, (_, was, now) => {
       cluster_rules.people_join_by_themselves(was, now, tx.user_id, tx.now)
-    })
+    }),
+  )
+  proved require fair_joins
 
-    kept_joins = tx.keeps_rule("people join by themselves, and only the host adds a bot", joins)
-    proved require kept_joins
-
-    removals = clusters.all_changes(before.clusters, (_, was, now) => {
+  fair_removals = tx.keeps_rule(
+    "only the host removes someone else",
+    after.clusters.all_changes(before.clusters, (_, was, now) => {
       cluster_rules.only_host_removes_others(was, now, tx.user_id, tx.now)
-    })
+    }),
+  )
+  proved require fair_removals
 
-    kept_removals = tx.keeps_rule("only the host removes someone else", removals)
-    proved require kept_removals
+  nobody_twice = tx.keeps_rule(
+    "nobody is in a cluster twice",
+    after.clusters.all_changes(before.clusters, (_, was, now) => {
+      cluster_rules.seats_nobody_twice(was, now)
+    }),
+  )
+  proved require nobody_twice
 
-    hosts = clusters.all_changes(before.clusters, (_, was, now) => {
+  last_one_deletes = tx.keeps_rule(
+    "a cluster isn't deleted while someone else is in it",
+    after.clusters.all_changes(before.clusters, (_, was, now) => {
+      cluster_rules.only_last_person_deletes(was, now, tx.user_id)
+    }),
+  )
+  proved require last_one_deletes
+
+  knows_stayers = tx.keeps_rule(
+    "a cluster knows who has stayed since its game began",
+    after.clusters.all_changes(before.clusters, (_, was, now) => {
+      cluster_rules.tracks_who_has_stayed(was, now)
+    }),
+  )
+  proved require knows_stayers
+}
+
+// ## Who is its host
+
+fn check_host(before: State, after: State, edit tx: saved_state.Tx) {
+  fair_host = tx.keeps_rule(
+    "a cluster's creator is its host, until they leave or fail to answer",
+    after.clusters.all_changes(before.clusters, (_, was, now) => {
       cluster_rules.host_changes_fairly(was, now, tx.user_id, tx.now)
-    })
+    }),
+  )
+  proved require fair_host
 
-    kept_hosts =
-      tx.keeps_rule("a cluster's creator is its host, until they leave or fail to answer", hosts)
-    proved require kept_hosts
-
-    requests = clusters.all_changes(before.clusters, (id, was, now) => {
+  fair_requests = tx.keeps_rule(
+    "a player who has stayed asks to be host, one at a time, and waits five minutes",
+    after.clusters.all_changes(before.clusters, (id, was, now) => {
       cluster_rules.request_begins_fairly(was, now, tx.user_id, tx.now, saved => {
         latest_game(before, id, saved)
       })
-    })
+    }),
+  )
+  proved require fair_requests
 
-    kept_requests = tx.keeps_rule(
-      "a player who has stayed asks to be host, one at a time, and waits five minutes",
-      requests,
-    )
-    proved require kept_requests
-
-    answers = clusters.all_changes(before.clusters, (_, was, now) => {
+  fair_answers = tx.keeps_rule(
+    "a request ends early just if the host answers, or the host or the asker goes",
+    after.clusters.all_changes(before.clusters, (_, was, now) => {
       cluster_rules.request_ends_fairly(was, now, tx.user_id, tx.now)
-    })
+    }),
+  )
+  proved require fair_answers
 
-    kept_answers = tx.keeps_rule(
-      "a request ends early just if the host answers, or the host or the asker goes",
-      answers,
-    )
-    proved require kept_answers
-
-    codes = clusters.all_changes(before.clusters, (_, was, now) => {
+  host_sets_code = tx.keeps_rule(
+    "only the host changes the code",
+    after.clusters.all_changes(before.clusters, (_, was, now) => {
       cluster_rules.only_host_changes_code(was, now, tx.user_id, tx.now)
-    })
+    }),
+  )
+  proved require host_sets_code
 
-    kept_codes = tx.keeps_rule("only the host changes the code", codes)
-    proved require kept_codes
-
-    hosted = clusters.all_changes(before.clusters, (_, was, now) => {
+  host_is_member = tx.keeps_rule(
+    "a cluster's host is one of its members",
+    after.clusters.all_changes(before.clusters, (_, was, now) => {
       cluster_rules.keeps_a_host(was, now)
-    })
+    }),
+  )
+  proved require host_is_member
+}
 
-    kept_hosted = tx.keeps_rule("a cluster's host is one of its members", hosted)
-    proved require kept_hosted
+// ## How much one account can save
 
-    seated = clusters.all_changes(before.clusters, (_, was, now) => {
-      cluster_rules.seats_nobody_twice(was, now)
-    })
-
-    kept_seated = tx.keeps_rule("nobody is in a cluster twice", seated)
-    proved require kept_seated
-
-    deletions = clusters.all_changes(before.clusters, (_, was, now) => {
-      cluster_rules.only_last_person_deletes(was, now, tx.user_id)
-    })
-
-    kept_deletions = tx.keeps_rule("a cluster isn't deleted while someone else is in it", deletions)
-    proved require kept_deletions
-
-    stayers = clusters.all_changes(before.clusters, (_, was, now) => {
-      cluster_rules.tracks_who_has_stayed(was, now)
-    })
-
-    kept_stayers = tx.keeps_rule("a cluster knows who has stayed since its game began", stayers)
-    proved require kept_stayers
-
-    few_clusters = clusters.all_changes(before.clusters, (_, was, now) => {
+fn check_limits(before: State, after: State, edit tx: saved_state.Tx) {
+  few_clusters = tx.keeps_rule(
+    "nobody joins more than their share of clusters",
+    after.clusters.all_changes(before.clusters, (_, was, now) => {
       not cluster_rules.is_joining(was, now, tx.user_id)
-        or clusters.count_by(it => it.member, tx.user_id) <= max_clusters_each
-    })
+        or after.clusters.count_by(it => it.member, tx.user_id) <= max_clusters_each
+    }),
+  )
+  proved require few_clusters
 
-    kept_few_clusters =
-      tx.keeps_rule("nobody joins more than their share of clusters", few_clusters)
-    proved require kept_few_clusters
-
-    few_terms = clusters.all_new_values(
+  few_terms = tx.keeps_rule(
+    "no cluster plays more than its share of games",
+    after.clusters.all_new_values(
       before.clusters,
       saved => saved.latest_term,
       term => term <= max_terms,
-    )
-    kept_few_terms = tx.keeps_rule("no cluster plays more than its share of games", few_terms)
-    proved require kept_few_terms
+    ),
+  )
+  proved require few_terms
+}
 
-    starts = games.all_changes(before.games, ((id, _), was, now) => {
-      started = now else return not clusters.has(id)
+// ## How a game begins
+
+fn check_starts(before: State, after: State, edit tx: saved_state.Tx) {
+  host_starts = tx.keeps_rule(
+    "only the host starts a game, and it lasts as long as its cluster",
+    after.games.all_changes(before.games, ((id, _), was, now) => {
+      started = now else return not after.clusters.has(id)
       was is not none
         or (before.clusters.get(id) is some(earlier)
           and cluster_rules.host_at(earlier, tx.now) == tx.user_id
           and game_rules.is_fresh(opened(started), tx.now))
-    })
+    }),
+  )
+  proved require host_starts
 
-    kept_starts =
-      tx.keeps_rule("only the host starts a game, and it lasts as long as its cluster", starts)
-    proved require kept_starts
-
-    dealt = games.all_changes(before.games, ((id, term), was, now) => {
+  seats_members = tx.keeps_rule(
+    "a new game is its cluster's latest, and seats just its members",
+    after.games.all_changes(before.games, ((id, term), was, now) => {
       (none, some(stored)) = (was, now) else return true
-      (some(earlier), some(later)) = (before.clusters.get(id), clusters.get(id)) else return false
+      (some(earlier), some(later)) =
+        (before.clusters.get(id), after.clusters.get(id)) else return false
       game_rules.is_next_game_of(opened(stored), term, earlier, later)
-    })
+    }),
+  )
+  proved require seats_members
 
-    kept_dealt =
-      tx.keeps_rule("a new game is its cluster's latest, and seats just its members", dealt)
-    proved require kept_dealt
-
-    terms = clusters.all_changes(before.clusters, (id, was, now) => {
+  one_at_a_time = tx.keeps_rule(
+    "a cluster plays one game at a time",
+    after.clusters.all_changes(before.clusters, (id, was, now) => {
       (some(earlier), some(later)) = (was, now) else return true
       later.latest_term == earlier.latest_term
         or latest_game(after, id, earlier)?.status != :running
-    })
+    }),
+  )
+  proved require one_at_a_time
+}
 
-    kept_terms = tx.keeps_rule("a cluster plays one game at a time", terms)
-    proved require kept_terms
+// ## Moves
 
-    past = all_game_edits(before, after, game_rules.keeps_its_past)
-    kept_past = tx.keeps_rule("a deal, a setting, a move and a finished game never change", past)
-    proved require kept_past
+fn check_moves(before: State, after: State, edit tx: saved_state.Tx) {
+  past_is_fixed = tx.keeps_rule(
+    "a deal, a setting, a move and a finished game never change",
+    all_game_edits(before, after, game_rules.keeps_its_past),
+  )
+  proved require past_is_fixed
 
-    own = all_game_edits(
-      before,
-      after,
-      (was, now) => game_rules.moves_are_own(was, now, tx.user_id),
-    )
-    kept_own = tx.keeps_rule("nobody moves for another person", own)
-    proved require kept_own
+  own_moves = tx.keeps_rule(
+    "nobody moves for another person",
+    all_game_edits(before, after, (was, now) => game_rules.moves_are_own(was, now, tx.user_id)),
+  )
+  proved require own_moves
 
-    in_turn = all_game_edits(before, after, game_rules.moves_are_in_turn)
-    kept_in_turn =
-      tx.keeps_rule("a player has one note in each round, and then one choice", in_turn)
-    proved require kept_in_turn
+  in_turn = tx.keeps_rule(
+    "a player has one note in each round, and then one choice",
+    all_game_edits(before, after, game_rules.moves_are_in_turn),
+  )
+  proved require in_turn
 
-    once = all_game_edits(before, after, game_rules.repeats_no_move)
-    kept_once = tx.keeps_rule("no move is saved twice", once)
-    proved require kept_once
+  saved_once = tx.keeps_rule(
+    "no move is saved twice",
+    all_game_edits(before, after, game_rules.repeats_no_move),
+  )
+  proved require saved_once
 
-    named = all_game_edits(before, after, game_rules.moves_name_players)
-    kept_named = tx.keeps_rule("only a player is written to, or named as the leader", named)
-    proved require kept_named
+  names_players = tx.keeps_rule(
+    "only a player is written to, or named as the leader",
+    all_game_edits(before, after, game_rules.moves_name_players),
+  )
+  proved require names_players
 
-    marks = all_game_edits(before, after, game_rules.marks_are_own_links)
-    kept_marks = tx.keeps_rule("a mark is for a link to another player, in a Post-mortem", marks)
-    proved require kept_marks
+  own_marks = tx.keeps_rule(
+    "a mark is for a link to another player, in a Post-mortem",
+    all_game_edits(before, after, game_rules.marks_are_own_links),
+  )
+  proved require own_marks
+}
 
-    waits = all_game_edits(before, after, (was, now) => {
+// ## When a turn closes
+
+fn check_turns(before: State, after: State, edit tx: saved_state.Tx) {
+  waits_for_all = tx.keeps_rule(
+    "a turn waits for everyone, until its time is up",
+    all_game_edits(before, after, (was, now) => {
       game_rules.turn_waits_for_everyone(was, now, tx.now)
-    })
+    }),
+  )
+  proved require waits_for_all
 
-    kept_waits = tx.keeps_rule("a turn waits for everyone, until its time is up", waits)
-    proved require kept_waits
+  closes_when_ready = tx.keeps_rule(
+    "a turn closes once every person has moved",
+    all_game_edits(before, after, game_rules.turn_closes_when_ready),
+  )
+  proved require closes_when_ready
 
-    closes = all_game_edits(before, after, game_rules.turn_closes_when_ready)
-    kept_closes = tx.keeps_rule("a turn closes once every person has moved", closes)
-    proved require kept_closes
+  keeps_pace = tx.keeps_rule(
+    "each turn has just the time that the host chose",
+    all_game_edits(before, after, (was, now) => game_rules.keeps_to_its_pace(was, now, tx.now)),
+  )
+  proved require keeps_pace
+}
 
-    paced = all_game_edits(before, after, (was, now) => {
-      game_rules.keeps_to_its_pace(was, now, tx.now)
-    })
+// ## How a game is called off
 
-    kept_paced = tx.keeps_rule("each turn has just the time that the host chose", paced)
-    proved require kept_paced
-
-    call_offs = games.all_changes(before.games, ((id, _), _, now) => {
+fn check_call_offs(before: State, after: State, edit tx: saved_state.Tx) {
+  fair_call_offs = tx.keeps_rule(
+    "only the host, or a player who leaves, calls a game off",
+    after.games.all_changes(before.games, ((id, _), _, now) => {
       stored = now else return true
       if opened(stored).status != :called_off { return true }
-      (some(earlier), some(later)) = (before.clusters.get(id), clusters.get(id)) else return false
+      (some(earlier), some(later)) =
+        (before.clusters.get(id), after.clusters.get(id)) else return false
       game_rules.may_call_off(opened(stored), earlier, later, tx.user_id, tx.now)
-    })
+    }),
+  )
+  proved require fair_call_offs
 
-    kept_call_offs =
-      tx.keeps_rule("only the host, or a player who leaves, calls a game off", call_offs)
-    proved require kept_call_offs
-
-    endings = clusters.all_changes(before.clusters, (id, was, now) => {
+  none_stranded = tx.keeps_rule(
+    "a game ends when a person who is playing goes",
+    after.clusters.all_changes(before.clusters, (id, was, now) => {
       (some(earlier), some(later)) = (was, now) else return true
       played = latest_game(after, id, earlier) else return true
       not game_rules.is_stranded(played, earlier, later)
-    })
-
-    kept_endings = tx.keeps_rule("a game ends when a person who is playing goes", endings)
-    proved require kept_endings
-
-    owners = games.all_changes(before.games, ((id, _), _, now) => now is none or now?.owner == id)
-    kept_owners = tx.keeps_rule("a game belongs to the cluster that it's saved under", owners)
-    proved require kept_owners
-  }
+    }),
+  )
+  proved require none_stranded
 }
+
+// ## What the rules share
 
 fn all_game_edits(before: State, after: State, rule: fn(Game, Game) -> Bool) -> Bool {
   after.games.all_changes(before.games, (_, was, now) => {
