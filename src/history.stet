@@ -28,7 +28,8 @@ pub data PastGame {
 
 pub PastGame is fields.Fields
 
-// The newest comes first.
+// The newest comes first. These claims follow from `covered_games`, but don't use it, so they would
+// catch a slip in that definition.
 export query recent(user: User, db: State, id: Text) -> List<PastGame> {
   spec latest_term = db.clusters.row(id)?.latest_term else 0
   claim if succeeds { db.is_member(id, user.id) and is_true_record(db, id, result) }
@@ -44,6 +45,7 @@ export query recent(user: User, db: State, id: Text) -> List<PastGame> {
     }
   }
 
+  proof finds_the_latest(db, id, latest_term, 100)
   latest_games(db, user, id).map(((term, played)) => summary(term, played))
 }
 
@@ -60,17 +62,6 @@ pub fn latest_games(db: State, user: User, id: Str) -> List<(Int, Game)> {
     invariant match finished_down_from(db, id, term, 100 - found.size) {
       some(rest) => identical(covered_games(db, id), some(found + rest))
       none => covered_games(db, id) is none
-    }
-
-    invariant every (at, played) in found {
-      at > term and played.status != :running and identical(db.saved_game(id, at), some(played))
-    }
-
-    invariant every at in 1..found.size { found[at - 1].0 > found[at].0 }
-    invariant every later in term + 1..=latest {
-      if is_finished(db, id, later) {
-        any entry in found { entry.0 == later }
-      }
     }
 
     if found.size == games_listed { break }
@@ -143,4 +134,30 @@ spec fn is_finished(db: State, id: Str, term: Int) -> Bool {
 
 spec fn is_listed(past: [PastGame], term: Int) -> Bool {
   any listed in past { listed.term == term }
+}
+
+// ## Why the covered games make a true record
+
+proof fn finds_the_latest(db: State, id: Str, term: Int, most: Int) {
+  require term <= Int.max_value() and most >= 0
+  claim match finished_down_from(db, id, term, most) {
+    none => any at in 1..=term { db.saved_game(id, at) is none }
+    some(found) => found.size <= most
+      and every (at, played) in found {
+        1 <= at <= term
+          and played.status != :running
+          and identical(db.saved_game(id, at), some(played))
+      }
+      and every at in 1..found.size { found[at - 1].0 > found[at].0 }
+      and every left_out in 1..=term {
+        if is_finished(db, id, left_out) and every entry in found { entry.0 != left_out } {
+          found.size == most and every entry in found { entry.0 > left_out }
+        }
+      }
+  }
+
+  decreases term
+
+  if term < 1 or most < 1 { return }
+  finds_the_latest(db, id, term - 1, if is_finished(db, id, term) { most - 1 } else { most })
 }
