@@ -53,6 +53,9 @@ fn peer(played: Game, seat: Seat) -> Peer {
 
 // A player would see just the same if everyone else had other numbers, and other links were broken,
 // apart from those that lead to them. So they can't tell whether their own notes arrived.
+// `secrecy.seat_sees_the_same` only covers games that it defines as alike, and would still be
+// proved if that definition let in too few. This names the deal's secrets directly, so it doesn't
+// rest on it.
 pub proof fn hides_the_deal(played: Game, seat: Seat, other: Deal) {
   require seat < played.deal.players.size and other.players.size == played.deal.players.size
   require every at, player in played.deal.players {
