@@ -1,5 +1,5 @@
 // How a scene gathers some friends and plays their games. It has no tests of the game itself.
-import test_tabs { BrowserTab }
+import test_tabs { BrowserTab, css }
 import server/scenarios { TestClient, wait }
 import ../share/basics { Link, NoteText, Round, Seat }
 import ../share/knowledge { Perspective }
@@ -135,4 +135,9 @@ pub fn send_note(tab: BrowserTab, to: Str, text: Str) {
   tab.click(to)
   tab.type("Your note", text)
   tab.click("Send")
+}
+
+// The player with the highest number that the map shows, as in "Bo 87".
+pub fn freshest_on_map(tab: BrowserTab) -> Text {
+  tab.texts(css(".node")).max_by(node => node.cut(' ').1?.to_int() else 0) else never
 }

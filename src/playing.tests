@@ -4,7 +4,7 @@ import server/scenarios { becomes_true, wait }
 import ./account { joined }
 import ./clusters
 import ./main { play }
-import ./party { gathered, send_note, started, trio }
+import ./party { freshest_on_map, gathered, send_note, started, trio }
 
 with scenarios, test_tabs
 
@@ -176,10 +176,8 @@ test "one person plays a whole game with two bots" {
       send_note(tab, if round % 2 == 0 { "Raft" } else { "Paxos" }, everything_known)
     }
 
-    known = tab.texts(css(".node"))
-    best = known.max_by(node => node.cut(' ').1?.to_int() else 0) else never
     wait(1s)
-    tab.click(best.cut(' ').0)
+    tab.click(freshest_on_map(tab).cut(' ').0)
     tab.click("Lock it in")
     expect tab.texts(css("h1")) == ["Perfect election"]
   })

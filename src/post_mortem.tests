@@ -6,7 +6,7 @@ import ../share/basics { Seat }
 import ./fixed_deal { usual_deal }
 import ./games
 import ./main { play }
-import ./party { ann, bo, cy, gathered, Party, send_note, started }
+import ./party { ann, bo, cy, freshest_on_map, gathered, Party, send_note, started }
 
 with scenarios, test_tabs
 
@@ -226,8 +226,4 @@ test "a person who passes on all that the form offers makes a Full recovery with
     tab.click("Lock it in")
     expect tab.texts(css(".score")) == ["Full recovery! You got 6 of 6 links right."]
   })
-}
-
-fn freshest_on_map(tab: BrowserTab) -> Text {
-  tab.texts(css(".node")).max_by(node => node.cut(' ').1?.to_int() else 0) else never
 }
